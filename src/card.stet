@@ -1,0 +1,47 @@
+// What the engine knows of a memory card: it reads and writes pages within one group at a time.
+//
+// If the power is cut, every page of every group that was written since the last sync may be left
+// old, new or scrambled, including the pages that weren't written. No other group is harmed.
+
+// New bytes for the page at `index` within its group. They fill the page.
+pub data Image { index: Int, bytes: List<u8> }
+
+pub type Fault = power_cut(group: Int) | broken(Text)
+
+pub port Card {
+  read(group: Int, first: Int, count: Int) within forever -> done(List<u8>) | failed(Fault)
+  write(group: Int, images: [Image]) keeps within forever -> done | failed(Fault)
+  sync() keeps within forever -> done | failed(Fault)
+}
+
+const no_answer = Fault.broken("the card didn't answer")
+
+// Returns `count` of the group's pages, joined together.
+pub fn read(group: Int, first: Int, count: Int) -> List<u8> {
+  match take Card.read(group, first, count) {
+    :done(bytes) => bytes
+    :failed(fault) => fail fault
+    :timed_out | :canceled | :malformed => fail no_answer
+  }
+}
+
+pub fn write(group: Int, images: [Image]) {
+  claim before Card.write(written, _) { written == group }
+  claim if succeeds { Card.write returned :done }
+
+  match Card.write(group, images) {
+    :done => {}
+    :failed(fault) => fail fault
+    :timed_out | :canceled | :malformed => fail no_answer
+  }
+}
+
+pub fn sync() {
+  claim if succeeds { Card.sync returned :done }
+
+  match Card.sync() {
+    :done => {}
+    :failed(fault) => fail fault
+    :timed_out | :canceled | :malformed => fail no_answer
+  }
+}
