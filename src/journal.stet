@@ -1,0 +1,205 @@
+// A journal in a card's first groups, laid out so that a later entry can't destroy an earlier one.
+//
+//     group:  0        1        2         3         4         5
+//             anchor   anchor | entry a | entry b   entry b | free ...
+//
+// Every entry starts in a group of its own, and the rest of its last group is left empty. The
+// entries since the latest restart are a *round*. A round begins with a short entry, its *anchor*,
+// and rounds take turns with groups 0 and 1, so that a restart can't harm the round that it ends.
+//
+// Each group begins with a header. In an entry's first group, that has its checksum, its round and
+// its size. In the others it's zero, so that an entry's own bytes can never pass for a header.
+import xxh
+import ./card { Image }
+import ./geometry { Geometry, PageSize }
+
+const anchor_groups = 2
+const header_size = 24
+
+// An anchor has to fit in one group, which may be a single page of the smallest size.
+pub const max_anchor_size = 128 - header_size
+
+// A journal that no power cut could have left.
+pub type Damage = no_anchor | entry_lost(group: Int)
+
+pub type Journal {
+  page_size: PageSize,
+  // How many pages each of the journal's groups has.
+  pub readonly group_sizes: List<Int>,
+  pub readonly round: Int = 0,
+  // The first group after the round's entries.
+  pub readonly end: Int = anchor_groups,
+}
+  claim anchor_groups <= @end <= @group_sizes.size and @round >= 0
+
+// Whether `recover` would have to read this group.
+pub spec fn Journal.needs(self, group: Int) -> Bool { group == @round % 2 or 2 <= group < @end }
+
+// A journal that hasn't been read from the card or started on it yet.
+pub fn Journal.new(geometry: Geometry, group_count: Int) -> Journal {
+  require anchor_groups <= group_count <= geometry.groups.size
+
+  group_sizes = geometry.groups[..group_count].map(group => group.size)
+  Journal { page_size: geometry.page_size, group_sizes }
+}
+
+// How many of an entry's bytes a group holds.
+fn Journal.capacity(self, group: Int) -> Int { @group_sizes[group] * @page_size - header_size }
+
+// Where an entry would end if it started at group `start`, or none if it wouldn't fit.
+fn Journal.end_of(self, start: Int, size: Int) -> Int? {
+  claim if result is some(end) { start < end <= @group_sizes.size }
+
+  var left = size
+  for group in start..@group_sizes.size {
+    left -= @capacity(group)
+    if left <= 0 { return group + 1 }
+  }
+
+  none
+}
+
+fn Journal.fits_from(self, start: Int, sizes: [Int]) -> Bool {
+  var end = start
+  for size in sizes { end = @end_of(end, size) else return false }
+  true
+}
+
+// Whether entries of these sizes could be appended now, one after another.
+pub fn Journal.has_room(self, sizes: [Int]) -> Bool { @fits_from(@end, sizes) }
+
+// Whether they could be appended just after a restart.
+pub fn Journal.has_room_when_empty(self, sizes: [Int]) -> Bool { @fits_from(anchor_groups, sizes) }
+
+// It depends on the round and the place, so that an entry doesn't count anywhere else.
+fn checksum(entry: [u8], round: u64, start: Int) -> u64 {
+  xxh.xxh64(entry, seed: xxh.xxh64(round.le_bytes(), seed: u64(start)))
+}
+
+// Writes an entry in the groups `start..end`, each of them once, and waits until it's durable.
+fn Journal.write_entry(self, round: Int, start: Int, end: Int, entry: [u8]) {
+  claim before card.write(group, _) { start <= group < end }
+  claim if succeeds {
+    after card.write(_, _) returned _ { card.sync returned _ }
+  }
+
+  var rest = entry
+  for group in start..end {
+    var bytes = List<u8>()
+    if group == start {
+      bytes.put_le64(checksum(entry, u64(round), start))
+      bytes.put_le64(u64(round))
+      bytes.put_le64(u64(entry.size))
+    }
+
+    bytes.grow_to(header_size, 0)
+    piece = rest.first_items(@capacity(group))
+    rest = rest[piece.size..]
+    bytes.extend(piece)
+    page_count = bytes.size.ceil_div(@page_size)
+    bytes.grow_to(page_count * @page_size, 0)
+    images = List.filled_by(page_count, index => {
+      Image { index, bytes: copy bytes.chunk(index, @page_size) }
+    })
+
+    card.write(group, images)
+  }
+
+  card.sync()
+}
+
+// Adds an entry durably. The caller has to know that there's room for it.
+pub fn Journal.append(edit self, entry: [u8]) {
+  // It writes only in the journal, and never in a group that's still needed.
+  claim before card.write(group, _) {
+    0 <= group < old @group_sizes.size and not (old self).needs(group)
+  }
+
+  // What it wrote is needed from now on, along with all that was needed before.
+  claim if succeeds {
+    every card.write(group, _) returned _ { @needs(group) }
+  }
+
+  claim every group: Int {
+    if (old self).needs(group) { @needs(group) }
+  }
+
+  claim if succeeds {
+    after card.write(_, _) returned _ { card.sync returned _ }
+  }
+
+  end = @end_of(@end, entry.size) else panic("room was kept for the entry")
+  @write_entry(@round, @end, end, entry)
+  @end = end
+}
+
+// Drops every entry, and begins the next round with this anchor.
+pub fn Journal.restart(edit self, anchor: [u8]) {
+  require anchor.size <= max_anchor_size
+  claim before card.write(group, _) {
+    0 <= group < old @group_sizes.size and not (old self).needs(group)
+  }
+
+  claim if succeeds {
+    every card.write(group, _) returned _ { @needs(group) }
+  }
+
+  // The old round stays needed until the new anchor is durable.
+  claim if fails { identical(self, old self) }
+  claim if succeeds {
+    after card.write(_, _) returned _ { card.sync returned _ }
+  }
+
+  round = @round + 1
+  group = round % anchor_groups
+  @write_entry(round, group, group + 1, anchor)
+  @round = round
+  @end = anchor_groups
+}
+
+data Found { round: Int, end: Int, entry: List<u8> }
+
+// Returns the entry that starts at this group, if it's whole and its round is `min_round` or later.
+fn Journal.read_entry(self, start: Int, min_round: Int) -> Found? {
+  claim if succeeds and result is some(found) {
+    start < found.end <= @group_sizes.size and found.round >= min_round
+  }
+
+  header = card.read(start, 0, 1)
+  round = try Size.of(header.load_le64(8))
+  size = try Size.of(header.load_le64(16))
+  if round < min_round { return none }
+  end = try @end_of(start, size)
+  var entry = List<u8>()
+  for group in start..end {
+    entry.extend(card.read(group, 0, @group_sizes[group])[header_size..])
+  }
+
+  entry.truncate(size)
+  if checksum(entry, u64(round), start) != header.load_le64(0) { return none }
+  Found { round, end, entry }
+}
+
+// Reads the latest round from the card, and returns its entries in order, with the anchor first.
+pub fn Journal.recover(edit self) -> List<List<u8>> {
+  claim card.write never called
+
+  anchors = [0, 1].filter_map(group => @read_entry(group, 1))
+  anchor = anchors.max_by(found => found.round) else fail Damage.no_anchor
+  var entries: List<List<u8>> = [anchor.entry], end = anchor_groups
+  while end < @group_sizes.size {
+    found = @read_entry(end, anchor.round) else break
+    if found.round != anchor.round { break }
+    entries.push(found.entry)
+    end = found.end
+  }
+
+  // A power cut can only spoil the last entry, so a whole one after the gap means other damage.
+  for group in end..@group_sizes.size {
+    if @read_entry(group, anchor.round) is not none { fail Damage.entry_lost(end) }
+  }
+
+  @round = anchor.round
+  @end = end
+  entries
+}

@@ -1,0 +1,87 @@
+import ./card { Card }
+import ./fake_card { FakeCard, Harm }
+
+// Uneven groups, of which two are interleaved. An entry has 104 bytes of a one-page group.
+fn test_geometry() -> Geometry {
+  description =
+    "page-size 128\ngroup 0\ngroup 1-2\ngroup 3 5\ngroup 4 6\ngroups 7-10 of 1\ngroup 11-13"
+  geometry.parse(description) catch _ { panic("the description is valid") }
+}
+
+with Card = FakeCard.new(test_geometry())
+
+fn unread() -> Journal { Journal.new(test_geometry(), 9) }
+
+fn started() -> Journal {
+  var journal = unread()
+  journal.restart("anchor")
+  journal
+}
+
+fn recovered() -> List<Text> {
+  var journal = unread()
+  journal.recover().map(entry => entry.utf8_lossy())
+}
+
+test "each entry starts in a group of its own, and anchors take turns" {
+  var journal = started()
+  long = "x".repeat(232 + 104 + 1)
+  journal.append("a")
+  journal.append(long)
+  journal.append("")
+  expect recovered() == ["anchor", "a", long, ""]
+  journal.restart("next")
+  journal.append("b")
+  expect recovered() == ["next", "b"]
+  expect Card.written == [1, 2, 3, 4, 5, 6, 0, 2]
+}
+
+test "room is counted in whole groups" {
+  var journal = started()
+  whole = 2 * 232 + 4 * 104 + 360
+  expect journal.has_room([whole]) and not journal.has_room([whole + 1])
+  expect journal.has_room([1; 7]) and not journal.has_room([1; 8])
+  journal.append("a")
+  expect not journal.has_room([whole]) and journal.has_room_when_empty([whole])
+}
+
+test "a card with no anchor has no journal" { expect recovered() fails Damage.no_anchor }
+
+test "a lost entry or anchor is reported if a later entry is whole" {
+  var journal = started()
+  journal.restart("second")
+  journal.append("a")
+  journal.append("b")
+  Card.groups[each(0, 2)][0][24] ^= 1
+  expect recovered() fails Damage.entry_lost(2)
+}
+
+type Step = append(u8) | append_long(u8) | restart
+data Attempt { step: Step, cut_after: u8?, harm: Harm }
+
+test "cuts lose nothing but the entry being written" (attempts: List<Attempt>, seed: u8) {
+  var journal = started(), expected: List<Text> = ["anchor"]
+  for number, attempt in attempts {
+    entry = match attempt.step {
+      :append(size) => "{number}" + "x".repeat(size)
+      :append_long(size) => "y".repeat(3 * Int(size)) + "{number}"
+      :restart => "anchor {number}"
+    }
+
+    restarts = attempt.step is :restart
+    if not restarts and not journal.has_room([entry.size]) { continue }
+    if_done: List<Text> = if restarts { [entry] } else { expected + [entry] }
+    Card.steps_left = attempt.cut_after.map(steps => Int(steps) % 5)
+    var was_cut = false
+    (if restarts { journal.restart(entry) } else { journal.append(entry) }) catch _ {
+      was_cut = true
+    }
+
+    Card.restart(attempt.harm, Int(seed) + number)
+
+    found = recovered()
+    expect found == if_done or (was_cut and found == expected)
+    expected = found
+    if was_cut { _ = journal.recover() }
+  }
+}
