@@ -1,0 +1,39 @@
+// What the pager puts in one journal entry: pages with their slots, and the totals so far.
+import cursor
+import ./page { Page, Slot }
+
+// Counts over the card's whole life.
+pub data Totals { commits: Int = 0 }
+
+pub data Entry { totals: Totals, pages: Map<Slot, Page> = Map() }
+
+const totals_size = 8
+const slot_size = 8
+
+// The size of an entry with this many pages, whose contents add up to `contents_size`.
+pub fn encoded_size(page_count: Int, contents_size: Int) -> Int {
+  totals_size + page_count * (slot_size + page.fields_size) + contents_size
+}
+
+pub fn Entry.encode(self) -> List<u8> {
+  var out = List<u8>()
+  out.put_le_i64(@totals.commits)
+  for slot, saved in @pages {
+    out.put_le32(u32(slot.group))
+    out.put_le32(u32(slot.index))
+    saved.encode_to(edit out)
+  }
+
+  out
+}
+
+pub fn decode(bytes: [u8]) -> Entry {
+  var input = cursor.new(bytes)
+  var entry = Entry { totals: Totals { commits: page.decode_count(edit input) } }
+  while not input.is_at_end() {
+    slot = Slot { group: input.le32(), index: input.le32() }
+    entry.pages[slot] = page.decode(edit input)
+  }
+
+  entry
+}

@@ -1,0 +1,11 @@
+test "an entry reads back, and its size is as foretold" (pages: List<(u8, u8, u32, List<u8>?)>) {
+  var entry = Entry { totals: Totals { commits: 1 } }
+  for (group, index, number, contents) in pages {
+    entry.pages[Slot { group, index }] = Page { number, contents }
+  }
+
+  bytes = entry.encode()
+  expect decode(bytes) == entry
+  contents_size = entry.pages.values().sum(saved => saved.contents_size())
+  expect bytes.size == encoded_size(entry.pages.size, contents_size)
+}

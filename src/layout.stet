@@ -1,0 +1,70 @@
+// Divides a card between the journal, which has the first groups, and the pages' homes.
+import ./entry
+import ./geometry { Geometry }
+import ./journal { Journal }
+import ./page
+
+// Two anchors, and enough for two pages and their bystanders if the groups are all one size.
+const smallest_default_journal = 6
+const largest_default_journal = 128
+
+pub type Layout {
+  pub readonly geometry: Geometry,
+  pub readonly journal_groups: Int,
+  // An empty journal can take a change to this many pages, wherever they are.
+  pub readonly sure_pages: Int,
+} where 2 <= journal_groups < geometry.groups.size
+
+pub type Misfit = journal_too_small(groups: Int) | journal_too_large(groups: Int)
+
+pub Misfit is Shown {
+  fn text(self) -> LogLine {
+    match self {
+      :journal_too_small(groups) =>
+        "a journal of {groups} groups is too small for two pages and their bystanders"
+      :journal_too_large(groups) => "a journal of {groups} groups leaves none for records"
+    }
+  }
+}
+
+// The size of an entry that holds this many full pages.
+pub fn largest_entry_size(geometry: Geometry, page_count: Int) -> Int {
+  entry.encoded_size(page_count, page_count * page.capacity(geometry.page_size))
+}
+
+fn count_sure_pages(geometry: Geometry, journal_groups: Int) -> Int {
+  empty = Journal.new(geometry, journal_groups)
+  largest_group = geometry.groups[journal_groups..].map(group => group.size).max() else 1
+
+  // At worst, each page is in a group of its own, of the largest size.
+  var fits = 0, too_many = empty.group_sizes.sum()
+  while too_many - fits > 1 {
+    count = (fits + too_many) / 2
+    sizes = [count, count * (largest_group - 1)].map(pages => largest_entry_size(geometry, pages))
+    if empty.has_room(sizes) { fits = count } else { too_many = count }
+  }
+
+  fits
+}
+
+// By default, the journal gets an eighth of the groups.
+pub fn Layout.new(take geometry: Geometry, wanted_groups: Int?) -> Layout {
+  journal_groups = wanted_groups
+    else (geometry.groups.size / 8).clamp(smallest_default_journal, largest_default_journal)
+  if journal_groups >= geometry.groups.size { fail Misfit.journal_too_large(journal_groups) }
+  if journal_groups < 2 { fail Misfit.journal_too_small(journal_groups) }
+
+  // Swapping two pages is the least that regrouping needs.
+  sure_pages = count_sure_pages(geometry, journal_groups)
+  if sure_pages < 2 { fail Misfit.journal_too_small(journal_groups) }
+  Layout { geometry, journal_groups, sure_pages }
+}
+
+pub fn Layout.group_count(self) -> Int { @geometry.groups.size }
+
+pub fn Layout.group_size(self, group: Int) -> Int { @geometry.groups[group].size }
+
+// Whether this is one of the groups where pages live.
+pub fn Layout.is_home(self, group: Int) -> Bool { @journal_groups <= group < @geometry.groups.size }
+
+pub fn Layout.page_capacity(self) -> Int { page.capacity(@geometry.page_size) }
