@@ -3,11 +3,11 @@ import cursor
 import ./page { Page, Slot }
 
 // Counts over the card's whole life.
-pub data Totals { commits: Int = 0 }
+pub data Totals { commits: Int = 0, bystander_copies: Int = 0 }
 
 pub data Entry { totals: Totals, pages: Map<Slot, Page> = Map() }
 
-const totals_size = 8
+const totals_size = 16
 const slot_size = 8
 
 // The size of an entry with this many pages, whose contents add up to `contents_size`.
@@ -18,6 +18,7 @@ pub fn encoded_size(page_count: Int, contents_size: Int) -> Int {
 pub fn Entry.encode(self) -> List<u8> {
   var out = List<u8>()
   out.put_le_i64(@totals.commits)
+  out.put_le_i64(@totals.bystander_copies)
   for slot, saved in @pages {
     out.put_le32(u32(slot.group))
     out.put_le32(u32(slot.index))
@@ -29,7 +30,12 @@ pub fn Entry.encode(self) -> List<u8> {
 
 pub fn decode(bytes: [u8]) -> Entry {
   var input = cursor.new(bytes)
-  var entry = Entry { totals: Totals { commits: page.decode_count(edit input) } }
+  totals = Totals {
+    commits: page.decode_count(edit input),
+    bystander_copies: page.decode_count(edit input),
+  }
+
+  var entry = Entry { totals }
   while not input.is_at_end() {
     slot = Slot { group: input.le32(), index: input.le32() }
     entry.pages[slot] = page.decode(edit input)

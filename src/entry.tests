@@ -1,5 +1,5 @@
 test "an entry reads back, and its size is as foretold" (pages: List<(u8, u8, u32, List<u8>?)>) {
-  var entry = Entry { totals: Totals { commits: 1 } }
+  var entry = Entry { totals: Totals { commits: 1, bystander_copies: 2 } }
   for (group, index, number, contents) in pages {
     entry.pages[Slot { group, index }] = Page { number, contents }
   }

@@ -11,7 +11,7 @@ pub type Harm =
   | by_group      // Each group gets one of those three.
   | by_page       // Each page does.
 
-pub type FakeCard {
+pub shared type FakeCard {
   page_size: Int,
   pub groups: List<List<List<u8>>>,
   // The groups that were written since the last sync, as they were at that sync.

@@ -59,17 +59,12 @@ fn Journal.end_of(self, start: Int, size: Int) -> Int? {
   none
 }
 
-fn Journal.fits_from(self, start: Int, sizes: [Int]) -> Bool {
-  var end = start
+// Whether entries of these sizes could be appended now, one after another.
+pub fn Journal.has_room(self, sizes: [Int]) -> Bool {
+  var end = @end
   for size in sizes { end = @end_of(end, size) else return false }
   true
 }
-
-// Whether entries of these sizes could be appended now, one after another.
-pub fn Journal.has_room(self, sizes: [Int]) -> Bool { @fits_from(@end, sizes) }
-
-// Whether they could be appended just after a restart.
-pub fn Journal.has_room_when_empty(self, sizes: [Int]) -> Bool { @fits_from(anchor_groups, sizes) }
 
 // It depends on the round and the place, so that an entry doesn't count anywhere else.
 fn checksum(entry: [u8], round: u64, start: Int) -> u64 {

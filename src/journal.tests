@@ -42,7 +42,9 @@ test "room is counted in whole groups" {
   expect journal.has_room([whole]) and not journal.has_room([whole + 1])
   expect journal.has_room([1; 7]) and not journal.has_room([1; 8])
   journal.append("a")
-  expect not journal.has_room([whole]) and journal.has_room_when_empty([whole])
+  expect not journal.has_room([whole])
+  journal.restart("next")
+  expect journal.has_room([whole])
 }
 
 test "a card with no anchor has no journal" { expect recovered() fails Damage.no_anchor }

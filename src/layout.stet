@@ -2,7 +2,7 @@
 import ./entry
 import ./geometry { Geometry }
 import ./journal { Journal }
-import ./page
+import ./page { Slot }
 
 // Two anchors, and enough for two pages and their bystanders if the groups are all one size.
 const smallest_default_journal = 6
@@ -66,5 +66,9 @@ pub fn Layout.group_size(self, group: Int) -> Int { @geometry.groups[group].size
 
 // Whether this is one of the groups where pages live.
 pub fn Layout.is_home(self, group: Int) -> Bool { @journal_groups <= group < @geometry.groups.size }
+
+pub fn Layout.has_slot(self, slot: Slot) -> Bool {
+  @is_home(slot.group) and 0 <= slot.index < @group_size(slot.group)
+}
 
 pub fn Layout.page_capacity(self) -> Int { page.capacity(@geometry.page_size) }

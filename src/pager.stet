@@ -1,0 +1,190 @@
+// Keeps numbered pages on a card, safe from a power cut that scrambles a whole group.
+//
+// A commit only appends the changed pages to the journal. When that fills, a *checkpoint* writes
+// them to their home slots. That endangers the other pages in their groups, the *bystanders*, so it
+// first appends those to the journal too. Recovery then writes nothing: it reads the journal, and
+// prefers a page's copy there to whatever is in its slot.
+//
+// After a `card.Fault` nobody knows what the card holds, so drop the pager and open it again.
+import ./card { Image }
+import ./entry { Entry, Totals }
+import ./journal { Journal }
+import ./layout { Layout }
+import ./page { Page, Slot }
+
+// A card that no power cut could have left.
+pub type Damage = scrambled_page(Slot) | misnumbered_page(Slot) | bad_entry
+
+// The commit's pages and their bystanders wouldn't fit even in an empty journal.
+pub data TooLarge {}
+
+pub type Pager {
+  pub readonly layout: Layout,
+  pub readonly totals: Totals = Totals {},
+  // Where each page lives, by its number.
+  slots: List<Slot> = [],
+  journal: Journal,
+  // The latest copy of each slot that's in the journal, and the groups of those slots.
+  journaled: Map<Slot, Page> = Map(),
+  touched: Set<Int> = Set(),
+}
+
+// The slots that pages live in. On a new card, the pages are numbered in this order.
+fn home_slots(layout: Layout) -> List<Slot> {
+  var slots = List<Slot>()
+  for group in layout.journal_groups..layout.group_count() {
+    for index in 0..layout.group_size(group) { slots.push(Slot { group, index }) }
+  }
+
+  slots
+}
+
+// Fills a new card with free pages. Even those have checksums, so that damage can't pass for one.
+pub fn format(layout: Layout) {
+  var number = 0
+  for group in layout.journal_groups..layout.group_count() {
+    images = List.filled_by(layout.group_size(group), index => {
+      free = Page { number: number + index }
+      Image { index, bytes: free.image(Slot { group, index }, layout.geometry.page_size) }
+    })
+
+    card.write(group, images)
+    number += images.size
+  }
+
+  card.sync()
+  var empty = Journal.new(layout.geometry, layout.journal_groups)
+  empty.restart(Entry { totals: Totals {} }.encode())
+}
+
+// Reads the whole card, and passes each page to `visit`.
+pub fn open<E>(take layout: Layout, visit: fn(Page) fails E) -> Pager {
+  var pager = Pager { journal: Journal.new(layout.geometry, layout.journal_groups), layout }
+  for bytes in pager.journal.recover() {
+    saved = entry.decode(bytes) catch _ { fail Damage.bad_entry }
+    if not saved.pages.all((slot, _) => pager.layout.has_slot(slot)) { fail Damage.bad_entry }
+    pager.adopt(saved)
+  }
+
+  var found = List<Slot?>.filled(home_slots(pager.layout).size, none)
+  for group in pager.layout.journal_groups..pager.layout.group_count() {
+    for index, current in pager.read_group(group) {
+      slot = Slot { group, index }
+      if found.get(current.number) is not some(none) { fail Damage.misnumbered_page(slot) }
+      found[current.number] = slot
+      visit(current)
+    }
+  }
+
+  pager.slots = found.map(slot => slot else panic("there are as many numbers as slots"))
+  pager
+}
+
+fn Pager.read_group(self, group: Int) -> List<Page> {
+  size = @layout.group_size(group)
+  images = card.read(group, 0, size)
+  List.filled_by(size, index => {
+    slot = Slot { group, index }
+    if @journaled.get(slot) is some(saved) { return copy saved }
+    page.from_image(images.chunk(index, @layout.geometry.page_size), slot)
+      else fail Damage.scrambled_page(slot)
+  })
+}
+
+pub fn Pager.page_count(self) -> Int { @slots.size }
+
+pub fn Pager.read(self, number: Int) -> Page {
+  slot = @slots[number]
+  if @journaled.get(slot) is some(saved) { return copy saved }
+  page.from_image(card.read(slot.group, slot.index, 1), slot) else fail Damage.scrambled_page(slot)
+}
+
+// Takes note of an entry that's durable in the journal.
+fn Pager.adopt(edit self, take saved: Entry) {
+  @totals = saved.totals
+  for (slot, latest) in (take saved.pages).into_list() {
+    @touched.add(slot.group)
+    @journaled[slot] = latest
+  }
+}
+
+fn Pager.save(edit self, take saved: Entry) {
+  @journal.append(saved.encode())
+  @adopt(saved)
+}
+
+// The sizes of the entries that these pages would need, at worst: their own, and one for all the
+// bystanders of the next checkpoint.
+fn Pager.room_needed(self, pages: Map<Slot, Page>) -> List<Int> {
+  new_groups = Set.of(pages.map((slot, _) => slot.group)).difference(@touched)
+  endangered = (@touched.keys() + new_groups.keys()).sum(group => @layout.group_size(group))
+  covered = @journaled.size + pages.count((slot, _) => not @journaled.has(slot))
+  [
+    entry.encoded_size(pages.size, pages.map((_, changed) => changed.contents_size()).sum()),
+    layout.largest_entry_size(@layout.geometry, endangered - covered),
+  ]
+}
+
+// Makes sure that the journal can take these pages, and still have room for a checkpoint.
+fn Pager.make_room(edit self, pages: Map<Slot, Page>) {
+  if @journal.has_room(@room_needed(pages)) { return }
+  @checkpoint()
+  if not @journal.has_room(@room_needed(pages)) { fail TooLarge {} }
+}
+
+// Gives these pages new contents, or frees those with none. It's all or nothing, and durable.
+pub fn Pager.commit(edit self, changes: Map<Int, List<u8>?>) {
+  require changes.all((_, contents) => (contents?.size else 0) <= @layout.page_capacity())
+
+  var pages = Map<Slot, Page>()
+  for number, contents in changes {
+    current = @read(number)
+    if current.contents != contents { pages[@slots[number]] = Page { ..current, contents } }
+  }
+
+  if pages.is_empty() { return }
+  @make_room(pages)
+  @save(Entry { totals: Totals { ..@totals, commits: @totals.commits + 1 }, pages })
+}
+
+// The pages that aren't in the journal, but share a group with one that is.
+fn Pager.read_bystanders(self) -> Map<Slot, Page> {
+  var bystanders = Map<Slot, Page>()
+  for group in @touched {
+    for index, current in @read_group(group) {
+      slot = Slot { group, index }
+      if not @journaled.has(slot) { bystanders[slot] = current }
+    }
+  }
+
+  bystanders
+}
+
+// Writes these pages of a group from the journal to their slots.
+fn Pager.write_home(self, group: Int, slots: [Slot]) {
+  images = slots.map(slot => {
+    Image { index: slot.index, bytes: @journaled[slot].image(slot, @layout.geometry.page_size) }
+  })
+
+  card.write(group, images)
+}
+
+// Writes the journal's pages home, and empties it.
+pub fn Pager.checkpoint(edit self) {
+  if @journaled.is_empty() { return }
+
+  // If an earlier checkpoint was cut short, its bystanders are among these, and so get repaired.
+  outdated = @journaled.keys().group_by(slot => slot.group)
+  bystanders = @read_bystanders()
+  if not bystanders.is_empty() {
+    // A free bystander takes only a few bytes of the entry, so it doesn't count as a copy.
+    copies = @totals.bystander_copies + bystanders.count((_, saved) => saved.contents is not none)
+    @save(Entry { totals: Totals { ..@totals, bystander_copies: copies }, pages: bystanders })
+  }
+
+  for group in @touched { @write_home(group, outdated[group]) }
+  card.sync()
+  @journal.restart(Entry { totals: @totals }.encode())
+  @journaled.clear()
+  @touched.clear()
+}
