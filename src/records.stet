@@ -1,0 +1,150 @@
+// Keeps records, each a key and a value, in the pager's pages. A record has whole pages to itself,
+// and keeps them when it changes, so a page is written only as often as its own record is.
+import cursor
+import ./layout { Layout }
+import ./pager { Pager }
+
+// A value of none deletes the record.
+pub data Change { key: Text, value: List<u8>? }
+
+pub type Refusal = key_too_long(max_size: Int) | value_too_long(max_size: Int) | card_full
+
+// Pages that passed their checksums, but that this module didn't write.
+pub data Damage {}
+
+// What one page holds. Each names its record, so the index can be rebuilt from the pages alone.
+data Piece { key: Str, position: Int, bytes: [u8] }
+
+const piece_overhead = 6
+
+fn Piece.encode(self) -> List<u8> {
+  var out = List<u8>()
+  out.put_le16(u16(@key.size))
+  out.put_le32(u32(@position))
+  out.extend(@key)
+  out.extend(@bytes)
+  out
+}
+
+fn decode_piece(contents: [u8]) -> Piece {
+  var input = cursor.new(contents)
+  {
+    key_size = input.le16()
+    position = input.le32()
+    key = input.bytes(key_size).utf8() else fail Damage {}
+    Piece { key, position, bytes: input.rest }
+  } catch cursor.Error(_) {
+    fail Damage {}
+  }
+}
+
+pub type Records {
+  pub readonly pager: Pager,
+  // The numbers of each record's pages, in order.
+  index: Map<Text, List<Int>>,
+  // The numbers of the free pages, with the lowest last.
+  free: List<Int>,
+}
+
+pub fn open(take layout: Layout) -> Records {
+  var pieces = Map<Text, List<(Int, Int)>>(), free = List<Int>()
+  opened = pager.open(layout, page => {
+    if page.contents is some(contents) {
+      piece = decode_piece(contents)
+      pieces.get_or_insert(piece.key, []).push((piece.position, page.number))
+    } else {
+      free.push(page.number)
+    }
+  })
+
+  var index = Map<Text, List<Int>>()
+  for (key, found) in pieces.into_list() {
+    in_order = found.sorted()
+    if any position in 0..in_order.size { in_order[position].0 != position } { fail Damage {} }
+    index[key] = in_order.map(((_, number)) => number)
+  }
+
+  free.sort_by_int(number => -number)
+  Records { pager: opened, index, free }
+}
+
+pub fn Records.keys(self) -> List<Text> { @index.keys().sorted() }
+
+pub fn Records.count(self) -> Int { @index.size }
+
+pub fn Records.has(self, key: Str) -> Bool { @index.has(key) }
+
+pub fn Records.free_page_count(self) -> Int { @free.size }
+
+pub fn Records.get(self, key: Str) -> List<u8>? {
+  var value = List<u8>()
+  for number in try @index.get(key) {
+    page = @pager.read(number)
+    value.extend(decode_piece(page.contents else fail Damage {}).bytes)
+  }
+
+  value
+}
+
+// Returns the contents of a record's pages. A record may have only as many as the journal is sure
+// to take, so that it can still be replaced or deleted however its pages come to be scattered.
+fn split(layout: Layout, key: Str, value: [u8]) -> List<List<u8>> {
+  room = layout.page_capacity() - piece_overhead
+  piece_size = room - key.size
+  if piece_size < 1 { fail Refusal.key_too_long(room - 1) }
+  max_size = piece_size * layout.sure_pages
+  if value.size > max_size { fail Refusal.value_too_long(max_size) }
+  List.filled_by(max(value.size.ceil_div(piece_size), 1), position => {
+    Piece { key, position, bytes: value.chunk_up_to(position, piece_size) }.encode()
+  })
+}
+
+// Makes all of the changes or none. Where several have the same key, the last one counts.
+pub fn Records.commit(edit self, changes: [Change]) {
+  var wanted = Map<Text, List<List<u8>>>()
+  for change in changes {
+    wanted[change.key] = if change.value is some(value) {
+      split(@pager.layout, change.key, value)
+    } else {
+      []
+    }
+  }
+
+  // Records that shrink give up their pages first, so that the others can have them.
+  var kept = Map<Text, List<Int>>(), released = List<Int>()
+  for key, pieces in wanted {
+    var numbers = copy @index.get(key) else []
+    released.append(numbers.split_off(min(pieces.size, numbers.size)))
+    kept[key] = numbers
+  }
+
+  var pages = Map<Int, List<u8>?>(), still_free = @free.size
+  for (key, pieces) in wanted.into_list() {
+    edit numbers = kept[key]
+    while numbers.size < pieces.size {
+      if released.pop() is some(number) {
+        numbers.push(number)
+      } else {
+        if still_free == 0 { fail Refusal.card_full }
+        still_free -= 1
+        numbers.push(@free[still_free])
+      }
+    }
+
+    for position, piece in pieces { pages[numbers[position]] = piece }
+  }
+
+  for number in released { pages[number] = none }
+  @pager.commit(pages)
+
+  @free.truncate(still_free)
+  for number in released {
+    @free.insert(@free.partition_point(other => other > number), number)
+  }
+
+  for (key, numbers) in kept.into_list() {
+    if numbers.is_empty() { @index.swap_remove(key) } else { @index[key] = numbers }
+  }
+}
+
+pub fn Records.checkpoint(edit self) { @pager.checkpoint() }
