@@ -28,6 +28,8 @@ pub fn FakeCard.new(geometry: Geometry) -> FakeCard {
   FakeCard { page_size: geometry.page_size, groups }
 }
 
+pub fn FakeCard.replace_with(edit self, geometry: Geometry) { self = FakeCard.new(geometry) }
+
 fn FakeCard.has_power_for_step(edit self) -> Bool {
   left = @steps_left else return true
   @steps_left = left - 1

@@ -1,5 +1,5 @@
 import ./card { Card }
-import ./fake_card { FakeCard }
+import ./fake_card { FakeCard, Harm }
 import ./geometry
 
 // Twelve pages for records.
@@ -61,4 +61,117 @@ test "pages that aren't a whole record are reported" {
   stray = each(Piece { key: "a", position: 1, bytes: [] }.encode(), copy "?".bytes)
   records.pager.commit(Map.of_pairs([(0, some(stray))]))
   expect open(test_layout()) fails Damage {}
+}
+
+// The rest of this file compares the engine with a plain Map, while the power is cut.
+
+table Shape | description: Str                  | journal_groups: Int {
+  even      | "page-size 128\ngroups 0-55 of 4" | 8
+  single    | "page-size 128\ngroups 0-35 of 1" | 12
+  uneven    | "page-size 128\ngroups 0-1 of 1\ngroups 2-25 of 3\ngroup 26 28 30 32 34\ngroup 27 29\ngroup 31\ngroups 35-50 of 4\ngroup 33" | 10
+}
+
+fn Shape.layout(self) -> Layout { Layout.new(geometry.parse(@description), @journal_groups) }
+
+type Model = Map<Text, List<u8>>
+
+fn Records.contents(self) -> Model {
+  Map.of(@keys(), key => (key, @get(key) else panic("a listed key has a value")))
+}
+
+fn changed(take model: Model, changes: [Change]) -> Model {
+  for change in changes {
+    if change.value is some(value) {
+      model[change.key] = value
+    } else {
+      model.swap_remove(change.key)
+    }
+  }
+
+  model
+}
+
+type Step = commit(List<Change>) | checkpoint
+
+// Takes a step, in which the power may be cut. If it is, this harms the card and opens it again.
+// Either way, it checks the records against the model, and returns whether there was a cut.
+fn take_step(edit records: Records, edit model: Model, step: Step, harm: Harm, seed: Int) -> Bool {
+  if_done = if step is :commit(changes) { changed(model, changes) } else { model }
+  {
+    match step {
+      :commit(changes) => records.commit(changes)
+      :checkpoint => records.checkpoint()
+    }
+
+    model = if_done
+    expect Card.is_synced()
+  } catch e {
+    match e {
+      card.Fault(_) => {
+        Card.restart(harm, seed)
+        records = open(records.pager.layout)
+        expect records.contents() == model or records.contents() == if_done
+        model = records.contents()
+        return true
+      }
+      Refusal(:card_full) | pager.TooLarge(_) => {}
+      else => panic("only a power cut or a lack of room may stop a step")
+    }
+  }
+
+  expect records.contents() == model and open(records.pager.layout).contents() == model
+  false
+}
+
+test "a cut at any write or sync of a long run loses no committed record" {
+  shape = each(Shape.all)
+  harm = each(Harm.all)
+  var steps = List<Step>()
+  for turn in 0..14 {
+    steps.push(:commit([put("{turn % 9}", 13 * turn), put("last", turn)]))
+    if turn % 5 == 4 { steps.push(:commit([delete("{turn % 3}")])) }
+  }
+
+  // Each pass cuts the power one write or sync later, until the run finishes without a cut.
+  for cut_after in 0..1000 {
+    Card.replace_with(shape.layout().geometry)
+    pager.format(shape.layout())
+    var records = open(shape.layout()), model = Model(), was_cut = false
+    Card.steps_left = cut_after
+    for step in steps {
+      was_cut |= take_step(edit records, edit model, step, harm, cut_after)
+    }
+
+    expect model.size >= 7
+    if not was_cut { return }
+  }
+
+  panic("the run never finished")
+}
+
+type Key = Int where 0 <= it < 8
+type ValueSize = Int where 0 <= it <= 190
+type Steps = Int where 0 <= it < 10
+type Action = commit(List<(Key, ValueSize?)>) | checkpoint
+data Attempt { action: Action, cut_after: Steps?, harm: Harm }
+
+test "records match a Map through any changes and cuts" (shape: Shape, attempts: List<Attempt>) {
+  Card.replace_with(shape.layout().geometry)
+  pager.format(shape.layout())
+  var records = open(shape.layout()), model = Model()
+  for key in 0..8 {
+    _ = take_step(edit records, edit model, :commit([put("{key}", 9)]), :keep_all, 0)
+  }
+
+  for turn, attempt in attempts {
+    step: Step = match attempt.action {
+      :commit(sizes) => :commit(sizes.map(((key, size)) => {
+        Change { key: "{key}", value: size.map(n => List.filled(n, u8.wrap(turn))) }
+      }))
+      :checkpoint => :checkpoint
+    }
+
+    Card.steps_left = attempt.cut_after
+    _ = take_step(edit records, edit model, step, attempt.harm, turn)
+  }
 }
