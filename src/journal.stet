@@ -22,6 +22,15 @@ pub const max_anchor_size = 128 - header_size
 // A journal that no power cut could have left.
 pub type Damage = no_anchor | entry_lost(group: Int)
 
+pub Damage is Shown {
+  fn text(self) -> LogLine {
+    match self {
+      :no_anchor => "it has no journal, so perhaps its format didn't finish"
+      :entry_lost(group) => "the journal is unreadable from group {group}, but goes on after that"
+    }
+  }
+}
+
 pub type Journal {
   page_size: PageSize,
   // How many pages each of the journal's groups has.

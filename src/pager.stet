@@ -15,6 +15,16 @@ import ./page { Page, Slot }
 // A card that no power cut could have left.
 pub type Damage = scrambled_page(Slot) | misnumbered_page(Slot) | bad_entry
 
+pub Damage is Shown {
+  fn text(self) -> LogLine {
+    match self {
+      :scrambled_page(slot) => "a page in group {slot.group} is scrambled"
+      :misnumbered_page(slot) => "a page in group {slot.group} has the wrong number"
+      :bad_entry => "a journal entry makes no sense"
+    }
+  }
+}
+
 // The commit's pages and their bystanders wouldn't fit even in an empty journal.
 pub data TooLarge {}
 

@@ -4,10 +4,28 @@ import cursor
 import ./layout { Layout }
 import ./pager { Pager }
 
+pub type Key = Text where is_word(it), "has to be one word, with no control characters"
+
+fn is_word(text: Str) -> Bool {
+  not text.is_empty()
+    and text.chars.all(char => not char.is_space() and not char.is_unsafe_to_print())
+}
+
 // A value of none deletes the record.
-pub data Change { key: Text, value: List<u8>? }
+pub data Change { key: Key, value: List<u8>? }
 
 pub type Refusal = key_too_long(max_size: Int) | value_too_long(max_size: Int) | card_full
+
+pub Refusal is Shown {
+  fn text(self) -> LogLine {
+    match self {
+      :key_too_long(max_size) => "on this card, a key can have at most {max_size} bytes"
+      :value_too_long(max_size) =>
+        "on this card, that key's value can have at most {max_size} bytes"
+      :card_full => "the card is full"
+    }
+  }
+}
 
 // Pages that passed their checksums, but that this module didn't write.
 pub data Damage {}

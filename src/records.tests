@@ -149,10 +149,10 @@ test "a cut at any write or sync of a long run loses no committed record" {
   panic("the run never finished")
 }
 
-type Key = Int where 0 <= it < 8
+type KeyNumber = Int where 0 <= it < 8
 type ValueSize = Int where 0 <= it <= 190
 type Steps = Int where 0 <= it < 10
-type Action = commit(List<(Key, ValueSize?)>) | checkpoint
+type Action = commit(List<(KeyNumber, ValueSize?)>) | checkpoint
 data Attempt { action: Action, cut_after: Steps?, harm: Harm }
 
 test "records match a Map through any changes and cuts" (shape: Shape, attempts: List<Attempt>) {
