@@ -8,11 +8,16 @@ import ./geometry
 import ./journal
 import ./layout { Layout }
 import ./pager
+import ./power
 import ./records { Change, Key, Records }
 import ./report
 
 // Keeps records on a simulated memory card, where a power cut can scramble a whole group of pages.
-data Options { card: cli.File, command: Command }
+data Options {
+  card: cli.File,
+  cut_power_at: power.WriteNumber?,  // scramble the whole group of this run's Nth write, and stop
+  command: Command,
+}
 
 type Command =
   | format(groups: cli.File, FormatOptions)  // make a new card from a description of its groups
@@ -26,7 +31,10 @@ data FormatOptions {
   journal: Int?,  // how many groups the journal gets (by default an eighth, from 6 to 128)
 }
 
-Options is cli.Cli { card as "CARD", command as "COMMAND" }
+Options is cli.Cli {
+  card as "CARD", cut_power_at as "--cut-power-at N", command as "COMMAND"
+}
+
 FormatOptions is cli.Cli { journal as "--journal N" }
 
 // What a command asks of a card that already exists.
@@ -55,38 +63,43 @@ fn answer(edit stored: Records, request: Request) -> List<u8> {
   []
 }
 
-fn serve(path: Path, request: Request) -> List<u8> {
+fn serve(path: Path, cut_at: power.WriteNumber?, request: Request) -> List<u8> {
   var file = card_file.open(path, access_for(request))
   described = copy file.layout
-  with Card = edit file {
+  with Card = edit file, Card = power.Supply.new(described.geometry, cut_at) {
     var stored = records.open(described)
     answer(edit stored, request)
   }
 }
 
-fn format(path: Path, groups: Path, options: FormatOptions) -> List<u8> {
+fn format(
+  path: Path,
+  cut_at: power.WriteNumber?,
+  groups: Path,
+  options: FormatOptions,
+) -> List<u8> {
   description = io.read_text(groups)
   chosen = Layout.new(geometry.parse(description), options.journal)
   card_file.create(path, description, chosen, (edit file) => {
-    with Card = edit file { pager.format(chosen) }
+    with Card = edit file, Card = power.Supply.new(chosen.geometry, cut_at) { pager.format(chosen) }
   })
 
   report.shape(chosen).into_bytes()
 }
 
-fn run(options: Options) {
+// Returns what to print.
+fn run(options: Options) -> List<u8> {
   path = options.card.path()
-  output = match options.command {
-    :format(groups, chosen) => format(path, groups.path(), chosen)
-    :put(key, value) =>
-      serve(path, :put(Change { key, value: system.raw_name_bytes(value.text()) }))
-    :get(key) => serve(path, :get(key))
-    :delete(key) => serve(path, :delete(key))
-    :list => serve(path, :list)
-    :checkpoint => serve(path, :checkpoint)
+  request: Request = match options.command {
+    :format(groups, chosen) => return format(path, options.cut_power_at, groups.path(), chosen)
+    :put(key, value) => :put(Change { key, value: system.raw_name_bytes(value.text()) })
+    :get(key) => :get(key)
+    :delete(key) => :delete(key)
+    :list => :list
+    :checkpoint => :checkpoint
   }
 
-  io.with_stdout(print => print(output))
+  serve(path, options.cut_power_at, request)
 }
 
 table Exit  | code: u8 {
@@ -100,7 +113,7 @@ fn stop(exit: Exit, message: LogLine) -> u8 { io.report(exit.code, "neighbors: {
 
 fn main() -> u8 {
   options = cli.read<Options>("neighbors") catch e { return cli.report(e) }
-  run(options) catch failure {
+  io.with_stdout(print => print(run(options))) catch failure {
     return match failure {
       NoSuchRecord(e) => stop(:refused, "there's no record {e.key}")
       records.Refusal(e) => stop(:refused, "{e}")

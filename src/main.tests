@@ -79,6 +79,25 @@ fn fill_journal() {
   for turn in 0..4 { _ = output_of("c put a {turn}") }
 }
 
+test "a cut scrambles one whole group of the file, and no record is lost" with scenarios {
+  // The commit first saves the bystanders, writes home, and restarts the journal.
+  (write_number, group) = each((1, 6), (2, 8), (3, 1), (4, 2))
+  with_card(() => {
+    fill_journal()
+    expect run_command("c --cut-power-at {write_number} put e new")
+      == failure(3, "the power was cut, and group {group} is scrambled")
+
+    // A page that the engine wrote always has some zeros in a row.
+    bytes = read_file_bytes("c") else panic("the card exists")
+    scrambled = bytes[4096..].chunks(128).map(page => not page.contains([0, 0, 0]))
+    expect every page in 0..64 { scrambled[page] == (page / 4 == group) }
+
+    expect output_of("c list") == "a 3\nb old\nc old\nd old\ne old\n"
+    expect output_of("c --cut-power-at 99 put e new") + output_of("c checkpoint") == ""
+    expect output_of("c list") == "a 3\nb old\nc old\nd old\ne new\n"
+  })
+}
+
 table Concurrent | arguments: Str {
   put            | "c put e new"
   put_new        | "c put f new"
