@@ -11,6 +11,7 @@ import ./pager
 import ./power
 import ./records { Change, Key, Records }
 import ./report
+import ./script
 
 // Keeps records on a simulated memory card, where a power cut can scramble a whole group of pages.
 data Options {
@@ -25,6 +26,7 @@ type Command =
   | get(key: Key)                            // print a record's value
   | delete(key: Key)                         // remove a record
   | list                                     // print every record
+  | apply(script: cli.File?)                 // make the changes in a script, or in standard input
   | checkpoint                               // write the journal's pages home, and empty it
 
 data FormatOptions {
@@ -38,14 +40,30 @@ Options is cli.Cli {
 FormatOptions is cli.Cli { journal as "--journal N" }
 
 // What a command asks of a card that already exists.
-type Request = put(Change) | get(Key) | delete(Key) | list | checkpoint
+type Request = put(Change) | get(Key) | delete(Key) | list | apply(List<script.Commit>) | checkpoint
 
 table access_for(request: Request) -> Access {
-  :get(_) or :list                     => :read_only
-  :put(_) or :delete(_) or :checkpoint => :read_write
+  :get(_) or :list                                  => :read_only
+  :put(_) or :delete(_) or :apply(_) or :checkpoint => :read_write
 }
 
 data NoSuchRecord { key: Text }
+data ScriptNotText {}
+
+fn apply(edit stored: Records, commits: [script.Commit]) {
+  for commit in commits {
+    stored.commit(commit.changes) catch failure {
+      io.print_error("neighbors: stopped at line {commit.line}, with all before it committed")
+      fail failure
+    }
+  }
+}
+
+// The whole script is read first, so that a mistake in it changes nothing.
+fn read_script(file: cli.File?) -> List<script.Commit> {
+  text = io.reader_or_stdin(file?.path()).read_all().into_text() else fail ScriptNotText {}
+  script.parse(text)
+}
 
 // Returns what to print.
 fn answer(edit stored: Records, request: Request) -> List<u8> {
@@ -57,6 +75,7 @@ fn answer(edit stored: Records, request: Request) -> List<u8> {
       stored.commit([Change { key, value: none }])
     }
     :list => return report.listing(stored).into_bytes()
+    :apply(commits) => apply(edit stored, commits)
     :checkpoint => stored.checkpoint()
   }
 
@@ -96,6 +115,7 @@ fn run(options: Options) -> List<u8> {
     :get(key) => :get(key)
     :delete(key) => :delete(key)
     :list => :list
+    :apply(file) => :apply(read_script(file))
     :checkpoint => :checkpoint
   }
 
@@ -119,6 +139,8 @@ fn main() -> u8 {
       records.Refusal(e) => stop(:refused, "{e}")
       pager.TooLarge(_) => stop(:refused, "the commit and its bystanders don't fit in the journal")
       geometry.Mistake(e) => stop(:unusable, "{e}")
+      script.Mistake(e) => stop(:unusable, "line {e.line}: {e.problem.message}")
+      ScriptNotText(_) => stop(:unusable, "the script isn't UTF-8")
       layout.Misfit(e) => stop(:unusable, "{e} (see --journal)")
       io.Error(e) => stop(:unusable, "{e}")
       card_file.NotACard(_) => stop(:unusable, "{options.card} isn't a whole card")

@@ -60,6 +60,25 @@ test "what can't be done is explained" with scenarios {
   })
 }
 
+test "a script stops at the first commit that fails, and a mistake in it changes nothing"
+    with scenarios {
+  with_card(() => {
+    write_file("script", "put a 1\nput b 2\nbegin\ndelete a\nput c 3\ncommit\n")
+    expect output_of("c apply script") == ""
+    expect run_command("c apply", input: "put x 1\nbegin")
+      == failure(2, "line 2: `begin` has no `commit`")
+    expect run_command("c apply", input: [0xff]) == failure(2, "the script isn't UTF-8")
+
+    many = List.filled_by(25, n => "put key{n} {"x".repeat(90)}\n").join("")
+    outcome = run_command("c apply", input: "put d 4\nbegin\n{many}commit\nput e 5\n")
+    expect outcome.exit_code == 1
+    expect outcome.stderr
+      == "neighbors: stopped at line 2, with all before it committed\n"
+        + "neighbors: the commit and its bystanders don't fit in the journal\n"
+    expect output_of("c list") == "b 2\nc 3\nd 4\n"
+  })
+}
+
 test "a damaged page is reported, and not printed" with scenarios {
   with_card(() => {
     _ = output_of("c put a hello")
