@@ -1,13 +1,18 @@
 // What the pager puts in one journal entry: pages with their slots, and the totals so far.
 import cursor
-import ./page { Page, Slot }
+import ./page { Page, Slot, WriteCount }
 
 // Counts over the card's whole life.
-pub data Totals { commits: Int = 0, bystander_copies: Int = 0 }
+pub data Totals {
+  commits: Int = 0,
+  // The rounds in which any page was rewritten. A page's own count is out of these.
+  writes: WriteCount = WriteCount {},
+  bystander_copies: Int = 0,
+}
 
 pub data Entry { totals: Totals, pages: Map<Slot, Page> = Map() }
 
-const totals_size = 16
+const totals_size = 32
 const slot_size = 8
 
 // The size of an entry with this many pages, whose contents add up to `contents_size`.
@@ -18,6 +23,7 @@ pub fn encoded_size(page_count: Int, contents_size: Int) -> Int {
 pub fn Entry.encode(self) -> List<u8> {
   var out = List<u8>()
   out.put_le_i64(@totals.commits)
+  @totals.writes.encode_to(edit out)
   out.put_le_i64(@totals.bystander_copies)
   for slot, saved in @pages {
     out.put_le32(u32(slot.group))
@@ -32,6 +38,7 @@ pub fn decode(bytes: [u8]) -> Entry {
   var input = cursor.new(bytes)
   totals = Totals {
     commits: page.decode_count(edit input),
+    writes: page.decode_write_count(edit input),
     bystander_copies: page.decode_count(edit input),
   }
 

@@ -1,5 +1,12 @@
 test "an entry reads back, and its size is as foretold" (pages: List<(u8, u8, u32, List<u8>?)>) {
-  var entry = Entry { totals: Totals { commits: 1, bystander_copies: 2 } }
+  var entry = Entry {
+    totals: Totals {
+      commits: 1,
+      writes: WriteCount { rounds: 2, last_round: 3 },
+      bystander_copies: 4,
+    },
+  }
+
   for (group, index, number, contents) in pages {
     entry.pages[Slot { group, index }] = Page { number, contents }
   }

@@ -13,6 +13,8 @@ pub type Layout {
   pub readonly journal_groups: Int,
   // An empty journal can take a change to this many pages, wherever they are.
   pub readonly sure_pages: Int,
+  // For each home group, and then for the end, how many slots the home groups before it have.
+  first_numbers: List<Int>,
 } where 2 <= journal_groups < geometry.groups.size
 
 pub type Misfit = journal_too_small(groups: Int) | journal_too_large(groups: Int)
@@ -57,7 +59,13 @@ pub fn Layout.new(take geometry: Geometry, wanted_groups: Int?) -> Layout {
   // Swapping two pages is the least that regrouping needs.
   sure_pages = count_sure_pages(geometry, journal_groups)
   if sure_pages < 2 { fail Misfit.journal_too_small(journal_groups) }
-  Layout { geometry, journal_groups, sure_pages }
+
+  var first_numbers: List<Int> = [0]
+  for at, group in geometry.groups[journal_groups..] {
+    first_numbers.push(first_numbers[at] + group.size)
+  }
+
+  Layout { geometry, journal_groups, sure_pages, first_numbers }
 }
 
 pub fn Layout.group_count(self) -> Int { @geometry.groups.size }
@@ -70,5 +78,10 @@ pub fn Layout.is_home(self, group: Int) -> Bool { @journal_groups <= group < @ge
 pub fn Layout.has_slot(self, slot: Slot) -> Bool {
   @is_home(slot.group) and 0 <= slot.index < @group_size(slot.group)
 }
+
+// On a new card, pages are numbered in the order of their slots. This is a group's first.
+pub fn Layout.first_number(self, group: Int) -> Int { @first_numbers[group - @journal_groups] }
+
+pub fn Layout.home_page_count(self) -> Int { @first_number(@group_count()) }
 
 pub fn Layout.page_capacity(self) -> Int { page.capacity(@geometry.page_size) }

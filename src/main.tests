@@ -45,7 +45,7 @@ test "records are put, read, listed and deleted" with scenarios {
 test "what can't be done is explained" with scenarios {
   with_card(() => {
     expect run_command("c put a {"x".repeat(600)}")
-      == failure(1, "on this card, that key's value can have at most 525 bytes")
+      == failure(1, "on this card, that key's value can have at most 445 bytes")
     expect run_command("c put 'a b' 1").exit_code == 2
     expect run_command("c format groups") == failure(2, `"c": it already exists`)
     expect run_command("d put a 1") == failure(2, `"d": no such file or folder`)
@@ -69,7 +69,7 @@ test "a script stops at the first commit that fails, and a mistake in it changes
       == failure(2, "line 2: `begin` has no `commit`")
     expect run_command("c apply", input: [0xff]) == failure(2, "the script isn't UTF-8")
 
-    many = List.filled_by(25, n => "put key{n} {"x".repeat(90)}\n").join("")
+    many = List.filled_by(25, n => "put key{n} {"x".repeat(80)}\n").join("")
     outcome = run_command("c apply", input: "put d 4\nbegin\n{many}commit\nput e 5\n")
     expect outcome.exit_code == 1
     expect outcome.stderr

@@ -6,19 +6,40 @@ import xxh
 // A place on the card: a group, and an index among that group's pages.
 pub data Slot { group: Int, index: Int }
 
+// Counts the journal's rounds in which something was rewritten. Once in each is enough, since a
+// page is written home once for the round however often it changed.
+pub data WriteCount { rounds: Int = 0, last_round: Int = 0 }
+
 // A free page has no contents.
-pub data Page { number: Int, contents: List<u8>? = none }
+pub data Page { number: Int, writes: WriteCount = WriteCount {}, contents: List<u8>? = none }
+
+pub fn WriteCount.including(self, round: Int) -> WriteCount {
+  if round == @last_round { self } else { WriteCount { rounds: @rounds + 1, last_round: round } }
+}
+
+// Filling a free page or freeing one says nothing of future writes, so those start the count again.
+pub fn Page.changed_to(self, take contents: List<u8>?, round: Int) -> Page {
+  is_rewrite = @contents is not none and contents is not none
+  writes = if is_rewrite { @writes.including(round) } else { WriteCount { last_round: round } }
+  Page { number: @number, writes, contents }
+}
 
 const checksum_size = 8
-pub const fields_size = 8
+pub const fields_size = 24
 
 // How many bytes of contents a page holds.
 pub fn capacity(page_size: Int) -> Int { page_size - checksum_size - fields_size }
 
 pub fn Page.contents_size(self) -> Int { @contents?.size else 0 }
 
+pub fn WriteCount.encode_to(self, edit out: List<u8>) {
+  out.put_le_i64(@rounds)
+  out.put_le_i64(@last_round)
+}
+
 pub fn Page.encode_to(self, edit out: List<u8>) {
   out.put_le32(u32(@number))
+  @writes.encode_to(edit out)
   out.put_le32(if @contents is some(contents) { u32(contents.size + 1) } else { 0 })
   if @contents is some(contents) { out.extend(contents) }
 }
@@ -28,8 +49,12 @@ pub fn decode_count(edit input: Cursor) -> Size {
   Size.of(input.le64()) else fail cursor.Error { offset, kind: :too_large }
 }
 
+pub fn decode_write_count(edit input: Cursor) -> WriteCount {
+  WriteCount { rounds: decode_count(edit input), last_round: decode_count(edit input) }
+}
+
 pub fn decode(edit input: Cursor) -> Page {
-  var page = Page { number: input.le32() }
+  var page = Page { number: input.le32(), writes: decode_write_count(edit input) }
   size_plus_one = Int(input.le32())
   if size_plus_one > 0 { page.contents = copy input.bytes(size_plus_one - 1) }
   page

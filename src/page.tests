@@ -1,7 +1,12 @@
 const here = Slot { group: 3, index: 1 }
 
 test "a page reads back from its image" (number: u32, contents: List<u8>?) {
-  page = Page { number, contents: contents.map(bytes => copy bytes.first_items(capacity(128))) }
+  page = Page {
+    number,
+    writes: WriteCount { rounds: 3, last_round: 8 },
+    contents: contents.map(bytes => copy bytes.first_items(capacity(128))),
+  }
+
   image = page.image(here, 128)
   expect image.size == 128 and from_image(image, here) == page
 }

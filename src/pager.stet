@@ -28,38 +28,33 @@ pub Damage is Shown {
 // The commit's pages and their bystanders wouldn't fit even in an empty journal.
 pub data TooLarge {}
 
+// Where a page lives, and its write count, which is none if it's free.
+pub data Place { slot: Slot, writes: Int? }
+
+fn place_of(current: Page, slot: Slot) -> Place {
+  Place { slot, writes: current.contents.map(_ => current.writes.rounds) }
+}
+
 pub type Pager {
   pub readonly layout: Layout,
   pub readonly totals: Totals = Totals {},
-  // Where each page lives, by its number.
-  slots: List<Slot> = [],
+  // By page number.
+  pub readonly places: List<Place> = [],
   journal: Journal,
   // The latest copy of each slot that's in the journal, and the groups of those slots.
   journaled: Map<Slot, Page> = Map(),
   touched: Set<Int> = Set(),
 }
 
-// The slots that pages live in. On a new card, the pages are numbered in this order.
-fn home_slots(layout: Layout) -> List<Slot> {
-  var slots = List<Slot>()
-  for group in layout.journal_groups..layout.group_count() {
-    for index in 0..layout.group_size(group) { slots.push(Slot { group, index }) }
-  }
-
-  slots
-}
-
 // Fills a new card with free pages. Even those have checksums, so that damage can't pass for one.
 pub fn format(layout: Layout) {
-  var number = 0
   for group in layout.journal_groups..layout.group_count() {
     images = List.filled_by(layout.group_size(group), index => {
-      free = Page { number: number + index }
+      free = Page { number: layout.first_number(group) + index }
       Image { index, bytes: free.image(Slot { group, index }, layout.geometry.page_size) }
     })
 
     card.write(group, images)
-    number += images.size
   }
 
   card.sync()
@@ -76,17 +71,17 @@ pub fn open<E>(take layout: Layout, visit: fn(Page) fails E) -> Pager {
     pager.adopt(saved)
   }
 
-  var found = List<Slot?>.filled(home_slots(pager.layout).size, none)
+  var found = List<Place?>.filled(pager.layout.home_page_count(), none)
   for group in pager.layout.journal_groups..pager.layout.group_count() {
     for index, current in pager.read_group(group) {
       slot = Slot { group, index }
       if found.get(current.number) is not some(none) { fail Damage.misnumbered_page(slot) }
-      found[current.number] = slot
+      found[current.number] = place_of(current, slot)
       visit(current)
     }
   }
 
-  pager.slots = found.map(slot => slot else panic("there are as many numbers as slots"))
+  pager.places = found.map(place => place else panic("there are as many numbers as slots"))
   pager
 }
 
@@ -101,10 +96,8 @@ fn Pager.read_group(self, group: Int) -> List<Page> {
   })
 }
 
-pub fn Pager.page_count(self) -> Int { @slots.size }
-
 pub fn Pager.read(self, number: Int) -> Page {
-  slot = @slots[number]
+  slot = @places[number].slot
   if @journaled.get(slot) is some(saved) { return copy saved }
   page.from_image(card.read(slot.group, slot.index, 1), slot) else fail Damage.scrambled_page(slot)
 }
@@ -120,41 +113,52 @@ fn Pager.adopt(edit self, take saved: Entry) {
 
 fn Pager.save(edit self, take saved: Entry) {
   @journal.append(saved.encode())
+  for slot, latest in saved.pages { @places[latest.number] = place_of(latest, slot) }
   @adopt(saved)
 }
 
-// The sizes of the entries that these pages would need, at worst: their own, and one for all the
-// bystanders of the next checkpoint.
-fn Pager.room_needed(self, pages: Map<Slot, Page>) -> List<Int> {
-  new_groups = Set.of(pages.map((slot, _) => slot.group)).difference(@touched)
-  endangered = (@touched.keys() + new_groups.keys()).sum(group => @layout.group_size(group))
-  covered = @journaled.size + pages.count((slot, _) => not @journaled.has(slot))
-  [
-    entry.encoded_size(pages.size, pages.map((_, changed) => changed.contents_size()).sum()),
+// Whether the journal can take an entry for these slots, and after it one with all the bystanders
+// of the next checkpoint, even if they are full.
+fn Pager.has_room(self, slots: [Slot], contents_size: Int) -> Bool {
+  groups = @touched.union(Set.of(slots.map(slot => slot.group)))
+  endangered = groups.keys().sum(group => @layout.group_size(group))
+  covered = @journaled.size + slots.count(slot => not @journaled.has(slot))
+  @journal.has_room([
+    entry.encoded_size(slots.size, contents_size),
     layout.largest_entry_size(@layout.geometry, endangered - covered),
-  ]
+  ])
 }
 
-// Makes sure that the journal can take these pages, and still have room for a checkpoint.
-fn Pager.make_room(edit self, pages: Map<Slot, Page>) {
-  if @journal.has_room(@room_needed(pages)) { return }
+fn Pager.make_room(edit self, slots: [Slot], contents_size: Int) {
+  if @has_room(slots, contents_size) { return }
   @checkpoint()
-  if not @journal.has_room(@room_needed(pages)) { fail TooLarge {} }
+  if not @has_room(slots, contents_size) { fail TooLarge {} }
 }
 
 // Gives these pages new contents, or frees those with none. It's all or nothing, and durable.
 pub fn Pager.commit(edit self, changes: Map<Int, List<u8>?>) {
   require changes.all((_, contents) => (contents?.size else 0) <= @layout.page_capacity())
 
-  var pages = Map<Slot, Page>()
-  for number, contents in changes {
-    current = @read(number)
-    if current.contents != contents { pages[@slots[number]] = Page { ..current, contents } }
+  outdated = changes.keys()
+    .map(number => @read(number))
+    .into_filtered(current => { current.contents != changes[current.number] })
+
+  if outdated.is_empty() { return }
+  slots = outdated.map(current => @places[current.number].slot)
+  @make_room(slots, outdated.sum(current => changes[current.number]?.size else 0))
+
+  // Only now is the round known, since making room may have begun a new one.
+  var saved = Entry { totals: Totals { ..@totals, commits: @totals.commits + 1 } }
+  for at, current in outdated {
+    changed = current.changed_to(changes[current.number], @journal.round)
+    if changed.writes.rounds > current.writes.rounds {
+      saved.totals.writes = saved.totals.writes.including(@journal.round)
+    }
+
+    saved.pages[slots[at]] = changed
   }
 
-  if pages.is_empty() { return }
-  @make_room(pages)
-  @save(Entry { totals: Totals { ..@totals, commits: @totals.commits + 1 }, pages })
+  @save(saved)
 }
 
 // The pages that aren't in the journal, but share a group with one that is.

@@ -62,6 +62,20 @@ test "bystanders survive the scrambling of their group, again and again" {
   expect reopen().totals.bystander_copies == 2
 }
 
+test "a page's write count is the rounds in which it was rewritten, and it lasts" {
+  var pager = with_one_change()
+  pager.put([1, 2, 3], "again")
+  pager.checkpoint()
+  pager.put([1], "and again")
+  pager.commit(Map.of_pairs([(2, none)]))
+  pager.checkpoint()
+  pager.put([4], "only new")
+  for each_pager in [pager, reopen()] {
+    expect each_pager.places[..6].map(place => place.writes) == [0, 2, none, 0, 0, none]
+    expect each_pager.totals.writes.rounds == 2
+  }
+}
+
 test "a commit that changes nothing writes nothing" {
   var pager = with_one_change()
   pager.put([0, 2], "old")

@@ -52,7 +52,7 @@ test "a full card takes a record only in place of another" {
   var records = formatted()
   for key in ["a", "b", "c"] { records.commit([put(key, 4 * piece_size())]) }
   expect records.commit([put("d", 0)]) fails Refusal.card_full
-  records.commit([put("d", 200), delete("b")])
+  records.commit([put("d", 2 * piece_size()), delete("b")])
   expect open(test_layout()).keys() == ["a", "c", "d"] and records.free_page_count() == 2
 }
 
