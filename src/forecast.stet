@@ -1,0 +1,152 @@
+// Predicts bystander copies from write counts, and lets through only the moves that save some.
+import ./page { Slot }
+
+// The write count of each slot's page, by group and then by index. A free page has none.
+pub type Counts = List<List<Size?>>
+
+// How many bystander copies one group would cost over as many rounds again, if each page is
+// rewritten as often as it has been, and independently of the others.
+pub fn group_copies(counts: [Size?], rounds: Size) -> Int {
+  // A page is a bystander in every round that it rests, unless the whole group rests.
+  var pages = 0.0, resting = 0.0, all_rest = 1.0
+  for count in counts {
+    writes = count else continue
+    rests = if writes == 0 { 1.0 } else { 1.0 - F64(writes) / F64(rounds) }
+    pages += 1.0
+    resting += rests
+    all_rest *= rests
+  }
+
+  ((resting - pages * all_rest) * F64(rounds)).round().to_int()
+    else panic("a count is out of range")
+}
+
+pub spec fn card_copies(counts: Counts, rounds: Size) -> Int {
+  // Every list in a running program is within this size, but a proof's lists needn't be.
+  counts.sum(group => if group.size <= Size.max_items() { group_copies(group, rounds) } else { 0 })
+}
+
+// The pages in these two slots trade places.
+pub data Swap { first: Slot, second: Slot }
+
+// Swaps that are committed together.
+pub type Step = List<Swap>
+
+spec fn has_slot(counts: Counts, slot: Slot) -> Bool {
+  0 <= slot.group < counts.size and 0 <= slot.index < counts[slot.group].size
+}
+
+spec fn after_swap(counts: Counts, swap: Swap) -> Counts {
+  Swap { first, second } = swap
+  if not has_slot(counts, first) or not has_slot(counts, second) { return counts }
+  var after = counts
+  after[first.group][first.index] = counts[second.group][second.index]
+  after[second.group][second.index] = counts[first.group][first.index]
+  after
+}
+
+spec fn after_step(counts: Counts, step: [Swap]) -> Counts {
+  last = step.last() else return counts
+  after_swap(after_step(counts, step[..step.size - 1]), last)
+}
+
+spec fn after_steps(counts: Counts, steps: [Step]) -> Counts {
+  last = steps.last() else return counts
+  after_step(after_steps(counts, steps[..steps.size - 1]), last)
+}
+
+// The copies that are predicted once these steps have been taken.
+pub spec fn copies_after(start: Forecast, steps: [Step]) -> Int {
+  card_copies(after_steps(start.counts, steps), start.rounds)
+}
+
+pub type Forecast {
+  pub readonly counts: Counts,
+  pub readonly rounds: Size,
+  // The bystander copies that are predicted for the whole card.
+  pub readonly copies: Int,
+}
+  claim @copies == card_copies(@counts, @rounds)
+
+pub fn Forecast.new(take counts: Counts, rounds: Size) -> Forecast {
+  Forecast { copies: counts.sum(group => group_copies(group, rounds)), counts, rounds }
+}
+
+pub fn Forecast.count_at(self, slot: Slot) -> Size? { @counts[slot.group][slot.index] }
+
+fn Forecast.set(edit self, slot: Slot, count: Size?) {
+  before = group_copies(@counts[slot.group], @rounds)
+  @counts[slot.group][slot.index] = count
+  @copies += group_copies(@counts[slot.group], @rounds) - before
+}
+
+pub fn Forecast.swap(edit self, swap: Swap) {
+  claim @counts == after_swap(old @counts, swap) and @rounds == old @rounds
+
+  (first, second) = (@count_at(swap.first), @count_at(swap.second))
+  @set(swap.first, second)
+  @set(swap.second, first)
+}
+
+fn Forecast.take_step(edit self, step: Step) {
+  claim @counts == after_step(old @counts, step) and @rounds == old @rounds
+
+  for at, swap in step {
+    invariant @counts == after_step(old @counts, step[..at]) and @rounds == old @rounds
+
+    @swap(swap)
+  }
+}
+
+pub fn Forecast.pages_in(self, group: Int) -> Int {
+  @counts[group].count(count => count is not none)
+}
+
+// The most copies that a step can itself cost: each page of its groups either moves or stands by.
+pub fn Forecast.cost_of(self, step: Step) -> Int {
+  claim result >= 0
+
+  groups = Set.of(step.flat_map(swap => [swap.first.group, swap.second.group]))
+  groups.keys().sum(group => @pages_in(group))
+}
+
+pub type Plan {
+  pub readonly steps: List<Step>,
+  pub readonly copies_before: Int,
+  pub readonly copies_after: Int,
+  // The most copies that the steps themselves can cost.
+  pub readonly cost: Int,
+}
+
+// Accepts the proposed steps up to the first that doesn't save more than it costs. Since each pays
+// for itself, a plan that's cut short by a power failure is still a gain.
+pub fn approve(start: Forecast, proposed: [Step]) -> Plan {
+  // Every step lowers the prediction.
+  claim every done in 0..result.steps.size {
+    copies_after(start, result.steps[..done + 1]) < copies_after(start, result.steps[..done])
+  }
+
+  // The plan's numbers are the predictions, and the saving is more than the cost.
+  claim result.copies_before == card_copies(start.counts, start.rounds)
+  claim result.copies_after == copies_after(start, result.steps)
+  claim result.steps.is_empty() or result.copies_after + result.cost < result.copies_before
+
+  var plan = Plan { steps: [], copies_before: start.copies, copies_after: start.copies, cost: 0 }
+  var now = copy start
+  for step in proposed {
+    invariant now.counts == after_steps(start.counts, plan.steps) and now.rounds == start.rounds
+    invariant plan.copies_after == now.copies
+    invariant every done in 0..plan.steps.size {
+      copies_after(start, plan.steps[..done + 1]) < copies_after(start, plan.steps[..done])
+    }
+
+    cost = now.cost_of(step)
+    now.take_step(step)
+    if now.copies + cost >= plan.copies_after { break }
+    plan.steps.push(step)
+    plan.copies_after = now.copies
+    plan.cost += cost
+  }
+
+  plan
+}
