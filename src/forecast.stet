@@ -88,7 +88,7 @@ pub fn Forecast.swap(edit self, swap: Swap) {
   @set(swap.second, first)
 }
 
-fn Forecast.take_step(edit self, step: Step) {
+pub fn Forecast.take_step(edit self, step: Step) {
   claim @counts == after_step(old @counts, step) and @rounds == old @rounds
 
   for at, swap in step {

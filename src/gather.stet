@@ -1,0 +1,137 @@
+// Proposes moves that bring often-written pages together. This is only a search for good moves:
+// `forecast.approve` decides which are made.
+import ./forecast { Forecast, Step, Swap }
+import ./page { Slot }
+
+data HotPage { slot: Slot, writes: Size }
+
+// A step, and the copies that it saves beyond its own cost.
+data Offer { target: Int, step: Step, gain: Int }
+
+// The pages that are written at least twice as often as some neighbor, with the hottest last.
+// Any other page is already among its like, and stays unless a hotter one needs its slot.
+fn misplaced_pages(now: Forecast) -> List<HotPage> {
+  var pages = List<HotPage>()
+  for group, counts in now.counts {
+    coldest = counts.filter_map(count => count).min() else continue
+    for index, count in counts {
+      if count is some(writes) and writes > 0 and writes >= 2 * coldest {
+        pages.push(HotPage { slot: Slot { group, index }, writes })
+      }
+    }
+  }
+
+  pages.sort_by_int(hot => -hot.writes)
+  pages.reverse()
+  pages
+}
+
+fn copies_if(edit now: Forecast, swap: Swap) -> Int {
+  now.swap(swap)
+  copies = now.copies
+  now.swap(swap)
+  copies
+}
+
+// Brings a page into the target group, in place of a free page or of the coldest one.
+fn best_swap(edit now: Forecast, hot: HotPage, target: Int) -> Swap? {
+  counts = now.counts[target]
+  coldest = counts.find_min_by(count => count else hot.writes)
+  var indexes = List<Int>()
+  if coldest is some(index) and counts[index] is some(writes) and writes < hot.writes {
+    indexes.push(index)
+  }
+
+  if counts.find(none) is some(index) { indexes.push(index) }
+  swaps = indexes.map(index => Swap { first: hot.slot, second: Slot { group: target, index } })
+  best = try swaps.map(swap => copies_if(edit now, swap)).find_min_by(copies => copies)
+  swaps[best]
+}
+
+// Tries the candidates in the target one after another, and offers as many as gain the most. One
+// alone may not pay for the move where several do. It leaves `now` as it was.
+fn best_offer(edit now: Forecast, candidates: [HotPage], target: Int, max_swaps: Int) -> Offer {
+  before = now.copies
+  var tried = List<Swap>(), sources = Set<Int>(), cost = now.pages_in(target)
+  var best_size = 0, best_gain = 0
+  for hot in candidates {
+    if tried.size == max_swaps { break }
+    if hot.slot.group == target { continue }
+    swap = best_swap(edit now, hot, target) else break
+    if not sources.has(hot.slot.group) { cost += now.pages_in(hot.slot.group) }
+    sources.add(hot.slot.group)
+    now.swap(swap)
+    tried.push(swap)
+    gain = before - now.copies - cost
+    if gain > best_gain { (best_size, best_gain) = (tried.size, gain) }
+  }
+
+  for swap in reverse tried { now.swap(swap) }
+  tried.truncate(best_size)
+  Offer { target, step: tried, gain: best_gain }
+}
+
+// One pass over the card, in which each group is filled at most once.
+type Pass {
+  waiting: List<HotPage>,
+  // The groups by how many pages they have in use, with the emptiest last.
+  roomy: List<Int>,
+  is_settled: List<Bool>,
+}
+
+fn Pass.new(now: Forecast) -> Pass {
+  var roomy = List.filled_by(now.counts.size, group => group)
+  roomy.retain(group => not now.counts[group].is_empty())
+  roomy.sort_by_int(group => now.pages_in(group))
+  roomy.reverse()
+  Pass { waiting: misplaced_pages(now), roomy, is_settled: List.filled(now.counts.size, false) }
+}
+
+// Returns up to `count` of the hottest pages that are still waiting where they were.
+fn Pass.hottest(edit self, now: Forecast, count: Int) -> List<HotPage> {
+  var found = List<HotPage>()
+  while found.size < count {
+    hot = @waiting.pop() else break
+    if not @is_settled[hot.slot.group] and now.count_at(hot.slot) == hot.writes { found.push(hot) }
+  }
+
+  @waiting.append(found.reversed())
+  found
+}
+
+// The hottest page may gather others in its own group, or with them in the emptiest one.
+fn Pass.targets(edit self, lead: HotPage) -> List<Int> {
+  while @roomy.last() is some(group) and @is_settled[group] { @roomy.pop() }
+  [lead.slot.group, @roomy.last() else panic("the lead's own group isn't settled")]
+}
+
+fn Pass.run(edit self, edit now: Forecast, max_swaps: Int, edit steps: List<Step>) {
+  while @hottest(now, 1) is [lead] {
+    offers = @targets(lead).map(target => {
+      candidates = @hottest(now, now.counts[target].size)
+      best_offer(edit now, candidates, target, max_swaps)
+    })
+
+    // A step has to fit in the journal, so a large group may take several to fill.
+    var offer = copy if offers[1].gain > offers[0].gain { offers[1] } else { offers[0] }
+    while offer.gain > 0 {
+      now.take_step(offer.step)
+      steps.push(offer.step)
+      candidates = @hottest(now, now.counts[offer.target].size)
+      offer = best_offer(edit now, candidates, offer.target, max_swaps)
+    }
+
+    @is_settled[offer.target] = true
+  }
+}
+
+// Returns steps of at most `max_swaps` each. It ends because every step lowers the prediction.
+pub fn propose(take now: Forecast, max_swaps: Int) -> List<Step> {
+  var steps = List<Step>()
+  loop {
+    earlier = steps.size
+    var pass = Pass.new(now)
+    pass.run(edit now, max_swaps, edit steps)
+    if steps.size == earlier { return steps }
+  }
+}

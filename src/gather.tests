@@ -1,0 +1,49 @@
+import ./forecast { Counts }
+
+// Returns the counts after regrouping, with each group's hottest first.
+fn gathered(counts: Counts, rounds: Size, max_swaps: Int = 8) -> Counts {
+  var now = Forecast.new(counts, rounds)
+  for step in propose(now, max_swaps) { now.take_step(step) }
+  now.counts.map(group => group.sorted_by(count => -(count else -1)))
+}
+
+test "hot pages that were scattered end up together, even one swap at a time" {
+  expect gathered([[0, 90, 0], [80, 0, 0], [0, 0, 0], [0, 0, 70]], 100, each(1, 8))
+    == [[90, 80, 70], [0, 0, 0], [0, 0, 0], [0, 0, 0]]
+}
+
+test "an empty or a small group is used if that saves more" {
+  expect gathered([[50, 0, 0], [50, 0, 0], [none, none, none]], 100)
+    == [[0, 0, none], [0, 0, none], [50, 50, none]]
+  expect gathered([[50, 0, 0, 0], [0]], 100) == [[0, 0, 0, 0], [50]]
+}
+
+test "pages stay if they're already together, all alike, or seldom written" {
+  counts: Counts = each(
+    [[50, 40], [0, 0], [none, none]],
+    [[9, 9], [9, 9]],
+    [[1, 0], [1, 0]],
+    [[0, 0], [none, none]],
+    [],
+  )
+
+  expect propose(Forecast.new(counts, 100), 8).is_empty()
+}
+
+type Writes = Int where 0 <= it <= 60
+type MaxSwaps = Int where 1 <= it <= 4
+
+test "every proposed step fits and is approved, and then none is left" (
+  groups: List<List<Writes?>>,
+  max_swaps: MaxSwaps,
+) {
+  var now = Forecast.new(groups.map(group => group.map(count => count.map(n => Size(n)))), 60)
+  steps = propose(now, max_swaps)
+  expect forecast.approve(now, steps).steps == steps
+  for step in steps {
+    expect step.size <= max_swaps
+    now.take_step(step)
+  }
+
+  expect propose(now, max_swaps).is_empty()
+}
