@@ -22,15 +22,21 @@ data Options {
 
 type Command =
   | format(groups: cli.File, FormatOptions)  // make a new card from a description of its groups
-  | put(key: Key, value: cli.AnyText)        // add or replace a record
-  | get(key: Key)                            // print a record's value
-  | delete(key: Key)                         // remove a record
-  | list                                     // print every record
-  | apply(script: cli.File?)                 // make the changes in a script, or in standard input
-  | checkpoint                               // write the journal's pages home, and empty it
+  | put(key: Key, value: cli.AnyText)  // add or replace a record
+  | get(key: Key)  // print a record's value
+  | delete(key: Key)  // remove a record
+  | list  // print every record
+  | apply(script: cli.File?)  // make the changes in a script, or in standard input
+  | checkpoint  // write the journal's pages home, and empty it
+  | regroup(RegroupOptions)  // move often-written pages together, if that saves copying
+  | map  // print each group's write counts
 
 data FormatOptions {
   journal: Int?,  // how many groups the journal gets (by default an eighth, from 6 to 128)
+}
+
+data RegroupOptions {
+  dry_run: Bool,  // only say what it would save
 }
 
 Options is cli.Cli {
@@ -38,13 +44,23 @@ Options is cli.Cli {
 }
 
 FormatOptions is cli.Cli { journal as "--journal N" }
+RegroupOptions is cli.Cli
 
 // What a command asks of a card that already exists.
-type Request = put(Change) | get(Key) | delete(Key) | list | apply(List<script.Commit>) | checkpoint
+type Request =
+  | put(Change)
+  | get(Key)
+  | delete(Key)
+  | list
+  | apply(List<script.Commit>)
+  | checkpoint
+  | plan
+  | regroup
+  | map
 
 table access_for(request: Request) -> Access {
-  :get(_) or :list                                  => :read_only
-  :put(_) or :delete(_) or :apply(_) or :checkpoint => :read_write
+  :get(_) or :list or :plan or :map                             => :read_only
+  :put(_) or :delete(_) or :apply(_) or :checkpoint or :regroup => :read_write
 }
 
 data NoSuchRecord { key: Text }
@@ -77,6 +93,9 @@ fn answer(edit stored: Records, request: Request) -> List<u8> {
     :list => return report.listing(stored).into_bytes()
     :apply(commits) => apply(edit stored, commits)
     :checkpoint => stored.checkpoint()
+    :plan => return report.regrouping(stored.pager.plan_regrouping(), is_dry_run: true).into_bytes()
+    :regroup => return report.regrouping(stored.regroup(), is_dry_run: false).into_bytes()
+    :map => return report.write_counts(stored.pager.forecast()).into_bytes()
   }
 
   []
@@ -117,6 +136,8 @@ fn run(options: Options) -> List<u8> {
     :list => :list
     :apply(file) => :apply(read_script(file))
     :checkpoint => :checkpoint
+    :regroup(chosen) => if chosen.dry_run { :plan } else { :regroup }
+    :map => :map
   }
 
   serve(path, options.cut_power_at, request)

@@ -117,6 +117,41 @@ test "a cut scrambles one whole group of the file, and no record is lost" with s
   })
 }
 
+// Rewrites one record of each of the first three groups, in each of ten rounds.
+fn rewrite_three() {
+  for turn in 0..10 {
+    _ = output_of("c apply", input: "put k0 {turn}\nput k5 {turn}\nput k10 {turn}")
+    _ = output_of("c checkpoint")
+  }
+}
+
+fn scatter_hot_records() {
+  _ = output_of("c apply", input: List.filled_by(32, n => "put k{n} old\n").join(""))
+  _ = output_of("c checkpoint")
+  rewrite_three()
+}
+
+test "regrouping moves hot pages together, and says what that should save" with scenarios {
+  with_card(() => {
+    nothing = "nothing to move: no regrouping was found that saves more copies than it costs\n"
+    expect output_of("c regroup") == nothing
+    scatter_hot_records()
+    expect output_of("c map")
+      .starts_with("group 8: 10 0 0 0\ngroup 9: 0 10 0 0\ngroup 10: 0 0 10 0\n")
+
+    (listed, bytes) = (output_of("c list"), read_file_bytes("c"))
+    saving = " 2 swaps, for at most 12 page copies\n"
+      + "bystander copies if the recorded writes are repeated: 90 before, 10 after\n"
+      + "predicted saving: 68 copies\n"
+    expect output_of("c regroup --dry-run") == "would make" + saving
+      and read_file_bytes("c") == bytes
+    expect output_of("c regroup") == "made" + saving
+    expect output_of("c map")
+      .starts_with("group 8: 10 10 10 0\ngroup 9: 0 0 0 0\ngroup 10: 0 0 0 0\n")
+    expect output_of("c list") == listed and output_of("c regroup") == nothing
+  })
+}
+
 table Concurrent | arguments: Str {
   put            | "c put e new"
   put_new        | "c put f new"

@@ -8,7 +8,7 @@ pub data Slot { group: Int, index: Int }
 
 // Counts the journal's rounds in which something was rewritten. Once in each is enough, since a
 // page is written home once for the round however often it changed.
-pub data WriteCount { rounds: Int = 0, last_round: Int = 0 }
+pub data WriteCount { rounds: Size = 0, last_round: Int = 0 }
 
 // A free page has no contents.
 pub data Page { number: Int, writes: WriteCount = WriteCount {}, contents: List<u8>? = none }

@@ -8,6 +8,8 @@
 // After a `card.Fault` nobody knows what the card holds, so drop the pager and open it again.
 import ./card { Image }
 import ./entry { Entry, Totals }
+import ./forecast { Forecast, Plan, Step }
+import ./gather
 import ./journal { Journal }
 import ./layout { Layout }
 import ./page { Page, Slot }
@@ -29,7 +31,7 @@ pub Damage is Shown {
 pub data TooLarge {}
 
 // Where a page lives, and its write count, which is none if it's free.
-pub data Place { slot: Slot, writes: Int? }
+pub data Place { slot: Slot, writes: Size? }
 
 fn place_of(current: Page, slot: Slot) -> Place {
   Place { slot, writes: current.contents.map(_ => current.writes.rounds) }
@@ -96,8 +98,9 @@ fn Pager.read_group(self, group: Int) -> List<Page> {
   })
 }
 
-pub fn Pager.read(self, number: Int) -> Page {
-  slot = @places[number].slot
+pub fn Pager.read(self, number: Int) -> Page { @read_slot(@places[number].slot) }
+
+fn Pager.read_slot(self, slot: Slot) -> Page {
   if @journaled.get(slot) is some(saved) { return copy saved }
   page.from_image(card.read(slot.group, slot.index, 1), slot) else fail Damage.scrambled_page(slot)
 }
@@ -201,4 +204,41 @@ pub fn Pager.checkpoint(edit self) {
   @journal.restart(Entry { totals: @totals }.encode())
   @journaled.clear()
   @touched.clear()
+}
+
+// The prediction for the pages where they are now.
+pub fn Pager.forecast(self) -> Forecast {
+  var counts = List.filled_by(@layout.group_count(), group => {
+    List<Size?>.filled(if @layout.is_home(group) { @layout.group_size(group) } else { 0 }, none)
+  })
+
+  for place in @places { counts[place.slot.group][place.slot.index] = place.writes }
+  Forecast.new(counts, @totals.writes.rounds)
+}
+
+pub fn Pager.plan_regrouping(self) -> Plan {
+  now = @forecast()
+  forecast.approve(now, gather.propose(now, @layout.sure_pages / 2))
+}
+
+// A move goes through the journal like any other change, so it's as safe as one.
+fn Pager.move_pages(edit self, step: Step) {
+  var pages = Map<Slot, Page>()
+  for swap in step {
+    first = copy pages.get(swap.first) else @read_slot(swap.first)
+    second = copy pages.get(swap.second) else @read_slot(swap.second)
+    pages[swap.first] = second
+    pages[swap.second] = first
+  }
+
+  @make_room(pages.keys(), pages.map((_, moved) => moved.contents_size()).sum())
+  @save(Entry { totals: @totals, pages })
+}
+
+// Moves often-written pages together, if their counts predict a saving. Pages keep their numbers.
+pub fn Pager.regroup(edit self) -> Plan {
+  plan = @plan_regrouping()
+  for step in plan.steps { @move_pages(step) }
+  if not plan.steps.is_empty() { @checkpoint() }
+  plan
 }

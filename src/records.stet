@@ -1,6 +1,7 @@
 // Keeps records, each a key and a value, in the pager's pages. A record has whole pages to itself,
 // and keeps them when it changes, so a page is written only as often as its own record is.
 import cursor
+import ./forecast { Plan }
 import ./layout { Layout }
 import ./pager { Pager }
 
@@ -166,3 +167,5 @@ pub fn Records.commit(edit self, changes: [Change]) {
 }
 
 pub fn Records.checkpoint(edit self) { @pager.checkpoint() }
+
+pub fn Records.regroup(edit self) -> Plan { @pager.regroup() }

@@ -91,7 +91,7 @@ fn changed(take model: Model, changes: [Change]) -> Model {
   model
 }
 
-type Step = commit(List<Change>) | checkpoint
+type Step = commit(List<Change>) | checkpoint | regroup
 
 // Takes a step, in which the power may be cut. If it is, this harms the card and opens it again.
 // Either way, it checks the records against the model, and returns whether there was a cut.
@@ -101,6 +101,10 @@ fn take_step(edit records: Records, edit model: Model, step: Step, harm: Harm, s
     match step {
       :commit(changes) => records.commit(changes)
       :checkpoint => records.checkpoint()
+      :regroup => {
+        plan = records.regroup()
+        expect records.pager.forecast().copies == plan.copies_after
+      }
     }
 
     model = if_done
@@ -149,10 +153,51 @@ test "a cut at any write or sync of a long run loses no committed record" {
   panic("the run never finished")
 }
 
+fn rewrite_often(edit records: Records, edit model: Model, keys: [Text]) {
+  for turn in 0..8 {
+    _ = take_step(edit records, edit model, :commit(keys.map(key => put(key, turn))), :keep_all, 0)
+    records.checkpoint()
+  }
+}
+
+test "a cut at any write or sync of a regrouping changes no record, and predicts no more copies" {
+  shape = each(Shape.even, :uneven)
+  harm = each(Harm.all)
+  for cut_after in 0..1000 {
+    Card.replace_with(shape.layout().geometry)
+    pager.format(shape.layout())
+    var records = open(shape.layout()), model = Model()
+    for key in 0..16 {
+      _ = take_step(edit records, edit model, :commit([put("{key}", 9)]), harm, 0)
+    }
+
+    rewrite_often(edit records, edit model, ["1", "5", "10", "14"])
+    before = records.pager.forecast().copies
+
+    Card.steps_left = cut_after
+    was_cut = take_step(edit records, edit model, :regroup, harm, cut_after)
+    expect records.pager.forecast().copies <= before
+    Card.steps_left = none
+    _ = take_step(edit records, edit model, :checkpoint, harm, 0)
+    if not was_cut {
+      expect records.pager.forecast().copies < before / 2
+      return
+    }
+  }
+
+  panic("the regrouping never finished")
+}
+
 type KeyNumber = Int where 0 <= it < 8
 type ValueSize = Int where 0 <= it <= 190
 type Steps = Int where 0 <= it < 10
-type Action = commit(List<(KeyNumber, ValueSize?)>) | checkpoint
+
+type Action =
+  | commit(List<(KeyNumber, ValueSize?)>)
+  | checkpoint
+  | rewrite_often(KeyNumber, KeyNumber)
+  | regroup
+
 data Attempt { action: Action, cut_after: Steps?, harm: Harm }
 
 test "records match a Map through any changes and cuts" (shape: Shape, attempts: List<Attempt>) {
@@ -169,6 +214,12 @@ test "records match a Map through any changes and cuts" (shape: Shape, attempts:
         Change { key: "{key}", value: size.map(n => List.filled(n, u8.wrap(turn))) }
       }))
       :checkpoint => :checkpoint
+      :regroup => :regroup
+      :rewrite_often(first, second) => {
+        Card.steps_left = none
+        rewrite_often(edit records, edit model, ["{first}", "{second}"])
+        :regroup
+      }
     }
 
     Card.steps_left = attempt.cut_after

@@ -1,5 +1,6 @@
 // The text that commands print.
 import printf
+import ./forecast { Forecast, Plan }
 import ./layout { Layout }
 import ./records { Records }
 
@@ -19,4 +20,28 @@ pub fn listing(stored: Records) -> Text {
   }
 
   text
+}
+
+// One line for each group that's in use, with its pages' write counts and a dot for a free page.
+pub fn write_counts(now: Forecast) -> Text {
+  var text = ""
+  for group, counts in now.counts {
+    if now.pages_in(group) == 0 { continue }
+    cells = counts.map(count => if count is some(writes) { "{writes}" } else { "." })
+    text.add("group {group}: {cells.join(" ")}\n")
+  }
+
+  text
+}
+
+pub fn regrouping(plan: Plan, is_dry_run: Bool) -> Text {
+  if plan.steps.is_empty() {
+    return "nothing to move: no regrouping was found that saves more copies than it costs\n"
+  }
+
+  swaps = plan.steps.sum(step => step.size).with_noun("swap", "swaps")
+  "{if is_dry_run { "would make" } else { "made" }} {swaps}, for at most {plan.cost} page copies\n"
+    + "bystander copies if the recorded writes are repeated: "
+    + "{plan.copies_before} before, {plan.copies_after} after\n"
+    + "predicted saving: {plan.copies_before - plan.copies_after - plan.cost} copies\n"
 }
