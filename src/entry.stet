@@ -8,11 +8,14 @@ pub data Totals {
   // The rounds in which any page was rewritten. A page's own count is out of these.
   writes: WriteCount = WriteCount {},
   bystander_copies: Int = 0,
+  // What the same checkpoints would have copied if no page had ever moved.
+  copies_if_unmoved: Int = 0,
+  moved_pages: Int = 0,
 }
 
 pub data Entry { totals: Totals, pages: Map<Slot, Page> = Map() }
 
-const totals_size = 32
+const totals_size = 48
 const slot_size = 8
 
 // The size of an entry with this many pages, whose contents add up to `contents_size`.
@@ -25,6 +28,8 @@ pub fn Entry.encode(self) -> List<u8> {
   out.put_le_i64(@totals.commits)
   @totals.writes.encode_to(edit out)
   out.put_le_i64(@totals.bystander_copies)
+  out.put_le_i64(@totals.copies_if_unmoved)
+  out.put_le_i64(@totals.moved_pages)
   for slot, saved in @pages {
     out.put_le32(u32(slot.group))
     out.put_le32(u32(slot.index))
@@ -40,6 +45,8 @@ pub fn decode(bytes: [u8]) -> Entry {
     commits: page.decode_count(edit input),
     writes: page.decode_write_count(edit input),
     bystander_copies: page.decode_count(edit input),
+    copies_if_unmoved: page.decode_count(edit input),
+    moved_pages: page.decode_count(edit input),
   }
 
   var entry = Entry { totals }

@@ -4,6 +4,8 @@ test "an entry reads back, and its size is as foretold" (pages: List<(u8, u8, u3
       commits: 1,
       writes: WriteCount { rounds: 2, last_round: 3 },
       bystander_copies: 4,
+      copies_if_unmoved: 5,
+      moved_pages: 6,
     },
   }
 

@@ -82,6 +82,11 @@ pub fn Layout.has_slot(self, slot: Slot) -> Bool {
 // On a new card, pages are numbered in the order of their slots. This is a group's first.
 pub fn Layout.first_number(self, group: Int) -> Int { @first_numbers[group - @journal_groups] }
 
+// The group that a page was in when the card was new.
+pub fn Layout.original_group(self, number: Int) -> Int {
+  @journal_groups + @first_numbers.partition_point(first => first <= number) - 1
+}
+
 pub fn Layout.home_page_count(self) -> Int { @first_number(@group_count()) }
 
 pub fn Layout.page_capacity(self) -> Int { page.capacity(@geometry.page_size) }

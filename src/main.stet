@@ -30,6 +30,7 @@ type Command =
   | checkpoint  // write the journal's pages home, and empty it
   | regroup(RegroupOptions)  // move often-written pages together, if that saves copying
   | map  // print each group's write counts
+  | stats  // print the copying that was done, and what regrouping has saved
 
 data FormatOptions {
   journal: Int?,  // how many groups the journal gets (by default an eighth, from 6 to 128)
@@ -57,9 +58,10 @@ type Request =
   | plan
   | regroup
   | map
+  | stats
 
 table access_for(request: Request) -> Access {
-  :get(_) or :list or :plan or :map                             => :read_only
+  :get(_) or :list or :plan or :map or :stats                   => :read_only
   :put(_) or :delete(_) or :apply(_) or :checkpoint or :regroup => :read_write
 }
 
@@ -96,6 +98,7 @@ fn answer(edit stored: Records, request: Request) -> List<u8> {
     :plan => return report.regrouping(stored.pager.plan_regrouping(), is_dry_run: true).into_bytes()
     :regroup => return report.regrouping(stored.regroup(), is_dry_run: false).into_bytes()
     :map => return report.write_counts(stored.pager.forecast()).into_bytes()
+    :stats => return report.stats(stored).into_bytes()
   }
 
   []
@@ -138,6 +141,7 @@ fn run(options: Options) -> List<u8> {
     :checkpoint => :checkpoint
     :regroup(chosen) => if chosen.dry_run { :plan } else { :regroup }
     :map => :map
+    :stats => :stats
   }
 
   serve(path, options.cut_power_at, request)

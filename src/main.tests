@@ -23,7 +23,7 @@ fn with_card(scene: fn()) {
     files: [("groups", "page-size 128\ngroups 0-63 of 4\n")],
     () => {
       expect output_of("c format groups --journal 8")
-        == "card: 64 pages of 128 bytes in 16 groups\njournal: groups 0-7\nlargest record: 5 pages\n"
+        == "card: 64 pages of 128 bytes in 16 groups\njournal: groups 0-7\nlargest record: 4 pages\n"
       scene()
     },
   )
@@ -45,7 +45,7 @@ test "records are put, read, listed and deleted" with scenarios {
 test "what can't be done is explained" with scenarios {
   with_card(() => {
     expect run_command("c put a {"x".repeat(600)}")
-      == failure(1, "on this card, that key's value can have at most 445 bytes")
+      == failure(1, "on this card, that key's value can have at most 356 bytes")
     expect run_command("c put 'a b' 1").exit_code == 2
     expect run_command("c format groups") == failure(2, `"c": it already exists`)
     expect run_command("d put a 1") == failure(2, `"d": no such file or folder`)
@@ -149,6 +149,30 @@ test "regrouping moves hot pages together, and says what that should save" with 
     expect output_of("c map")
       .starts_with("group 8: 10 10 10 0\ngroup 9: 0 0 0 0\ngroup 10: 0 0 0 0\n")
     expect output_of("c list") == listed and output_of("c regroup") == nothing
+  })
+}
+
+fn stat(name: Str) -> Int {
+  line = output_of("c stats").lines().filter_map(line => line.strip_prefix("{name}: ")?.to_int())
+  line.first() else panic("there's no such line")
+}
+
+test "the saving that's reported is what a card that was never regrouped copies more"
+    with scenarios {
+  with_card(() => {
+    scatter_hot_records()
+    start = read_file_bytes("c") else panic("the card exists")
+    rewrite_three()
+    unmoved = stat("bystander copies")
+    expect stat("copies saved by regrouping") == 0
+
+    write_file("c", start)
+    _ = output_of("c regroup")
+    expect stat("pages moved") == 4 and stat("copies saved by regrouping") == -12
+    rewrite_three()
+    expect stat("bystander copies had no page moved") == unmoved
+    expect stat("copies saved by regrouping") == 68
+    expect stat("bystander copies") + stat("pages moved") == unmoved - 68
   })
 }
 

@@ -37,6 +37,11 @@ fn place_of(current: Page, slot: Slot) -> Place {
   Place { slot, writes: current.contents.map(_ => current.writes.rounds) }
 }
 
+// A free page takes only a few bytes of an entry, so it doesn't count as a copy.
+fn count_in_use(pages: Map<Slot, Page>) -> Int {
+  pages.count((_, saved) => saved.contents is not none)
+}
+
 pub type Pager {
   pub readonly layout: Layout,
   pub readonly totals: Totals = Totals {},
@@ -97,6 +102,8 @@ fn Pager.read_group(self, group: Int) -> List<Page> {
       else fail Damage.scrambled_page(slot)
   })
 }
+
+pub fn Pager.journaled_count(self) -> Int { count_in_use(@journaled) }
 
 pub fn Pager.read(self, number: Int) -> Page { @read_slot(@places[number].slot) }
 
@@ -177,6 +184,22 @@ fn Pager.read_bystanders(self) -> Map<Slot, Page> {
   bystanders
 }
 
+// How many bystanders this round would have if every page were still in its original group.
+fn Pager.copies_if_unmoved(self) -> Int {
+  changed = Set.of(@journaled.filter_map((_, saved) => {
+    if saved.writes.last_round == @journal.round { saved.number } else { none }
+  }))
+
+  var copies = 0
+  for group in Set.of(changed.map(number => @layout.original_group(number))) {
+    for number in @layout.first_number(group)..@layout.first_number(group + 1) {
+      if @places[number].writes is not none and not changed.has(number) { copies += 1 }
+    }
+  }
+
+  copies
+}
+
 // Writes these pages of a group from the journal to their slots.
 fn Pager.write_home(self, group: Int, slots: [Slot]) {
   images = slots.map(slot => {
@@ -194,14 +217,15 @@ pub fn Pager.checkpoint(edit self) {
   outdated = @journaled.keys().group_by(slot => slot.group)
   bystanders = @read_bystanders()
   if not bystanders.is_empty() {
-    // A free bystander takes only a few bytes of the entry, so it doesn't count as a copy.
-    copies = @totals.bystander_copies + bystanders.count((_, saved) => saved.contents is not none)
+    copies = @totals.bystander_copies + count_in_use(bystanders)
     @save(Entry { totals: Totals { ..@totals, bystander_copies: copies }, pages: bystanders })
   }
 
   for group in @touched { @write_home(group, outdated[group]) }
   card.sync()
-  @journal.restart(Entry { totals: @totals }.encode())
+  totals = Totals { ..@totals, copies_if_unmoved: @totals.copies_if_unmoved + @copies_if_unmoved() }
+  @journal.restart(Entry { totals }.encode())
+  @totals = totals
   @journaled.clear()
   @touched.clear()
 }
@@ -232,7 +256,8 @@ fn Pager.move_pages(edit self, step: Step) {
   }
 
   @make_room(pages.keys(), pages.map((_, moved) => moved.contents_size()).sum())
-  @save(Entry { totals: @totals, pages })
+  moved_pages = @totals.moved_pages + count_in_use(pages)
+  @save(Entry { totals: Totals { ..@totals, moved_pages }, pages })
 }
 
 // Moves often-written pages together, if their counts predict a saving. Pages keep their numbers.

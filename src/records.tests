@@ -147,6 +147,11 @@ test "a cut at any write or sync of a long run loses no committed record" {
     }
 
     expect model.size >= 7
+
+    // No page has moved, so the two ways of counting bystanders have to agree, despite the cut.
+    Card.steps_left = none
+    records.checkpoint()
+    expect records.pager.totals.copies_if_unmoved == records.pager.totals.bystander_copies
     if not was_cut { return }
   }
 

@@ -45,3 +45,19 @@ pub fn regrouping(plan: Plan, is_dry_run: Bool) -> Text {
     + "{plan.copies_before} before, {plan.copies_after} after\n"
     + "predicted saving: {plan.copies_before - plan.copies_after - plan.cost} copies\n"
 }
+
+pub fn stats(stored: Records) -> Text {
+  totals = stored.pager.totals
+  free = stored.free_page_count()
+  saved = totals.copies_if_unmoved - totals.bystander_copies - totals.moved_pages
+  shape(stored.pager.layout)
+    + "records: {stored.count()}\n"
+    + "pages in use: {stored.pager.places.size - free}\n"
+    + "pages free: {free}\n"
+    + "pages in the journal: {stored.pager.journaled_count()}\n"
+    + "commits: {totals.commits}\n"
+    + "bystander copies: {totals.bystander_copies}\n"
+    + "bystander copies had no page moved: {totals.copies_if_unmoved}\n"
+    + "pages moved: {totals.moved_pages}\n"
+    + "copies saved by regrouping: {saved}\n"
+}
