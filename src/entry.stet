@@ -13,14 +13,19 @@ pub data Totals {
   moved_pages: Int = 0,
 }
 
-pub data Entry { totals: Totals, pages: Map<Slot, Page> = Map() }
+pub data Entry {
+  totals: Totals,
+  pages: Map<Slot, Page> = Map(),
+  // Whether the pages are bystanders, which means that a checkpoint has begun.
+  has_bystanders: Bool = false,
+}
 
-const totals_size = 48
+const head_size = 49
 const slot_size = 8
 
 // The size of an entry with this many pages, whose contents add up to `contents_size`.
 pub fn encoded_size(page_count: Int, contents_size: Int) -> Int {
-  totals_size + page_count * (slot_size + page.fields_size) + contents_size
+  head_size + page_count * (slot_size + page.fields_size) + contents_size
 }
 
 pub fn Entry.encode(self) -> List<u8> {
@@ -30,6 +35,7 @@ pub fn Entry.encode(self) -> List<u8> {
   out.put_le_i64(@totals.bystander_copies)
   out.put_le_i64(@totals.copies_if_unmoved)
   out.put_le_i64(@totals.moved_pages)
+  out.push(if @has_bystanders { 1 } else { 0 })
   for slot, saved in @pages {
     out.put_le32(u32(slot.group))
     out.put_le32(u32(slot.index))
@@ -49,7 +55,7 @@ pub fn decode(bytes: [u8]) -> Entry {
     moved_pages: page.decode_count(edit input),
   }
 
-  var entry = Entry { totals }
+  var entry = Entry { totals, has_bystanders: input.u8() != 0 }
   while not input.is_at_end() {
     slot = Slot { group: input.le32(), index: input.le32() }
     entry.pages[slot] = page.decode(edit input)

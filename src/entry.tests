@@ -1,5 +1,6 @@
 test "an entry reads back, and its size is as foretold" (pages: List<(u8, u8, u32, List<u8>?)>) {
   var entry = Entry {
+    has_bystanders: each(true, false),
     totals: Totals {
       commits: 1,
       writes: WriteCount { rounds: 2, last_round: 3 },

@@ -51,6 +51,7 @@ pub type Pager {
   // The latest copy of each slot that's in the journal, and the groups of those slots.
   journaled: Map<Slot, Page> = Map(),
   touched: Set<Int> = Set(),
+  is_mid_checkpoint: Bool = false,
 }
 
 // Fills a new card with free pages. Even those have checksums, so that damage can't pass for one.
@@ -115,6 +116,7 @@ fn Pager.read_slot(self, slot: Slot) -> Page {
 // Takes note of an entry that's durable in the journal.
 fn Pager.adopt(edit self, take saved: Entry) {
   @totals = saved.totals
+  @is_mid_checkpoint = saved.has_bystanders
   for (slot, latest) in (take saved.pages).into_list() {
     @touched.add(slot.group)
     @journaled[slot] = latest
@@ -139,8 +141,9 @@ fn Pager.has_room(self, slots: [Slot], contents_size: Int) -> Bool {
   ])
 }
 
+// This also finishes a checkpoint that was cut short, which repairs the group that was scrambled.
 fn Pager.make_room(edit self, slots: [Slot], contents_size: Int) {
-  if @has_room(slots, contents_size) { return }
+  if not @is_mid_checkpoint and @has_room(slots, contents_size) { return }
   @checkpoint()
   if not @has_room(slots, contents_size) { fail TooLarge {} }
 }
@@ -218,7 +221,11 @@ pub fn Pager.checkpoint(edit self) {
   bystanders = @read_bystanders()
   if not bystanders.is_empty() {
     copies = @totals.bystander_copies + count_in_use(bystanders)
-    @save(Entry { totals: Totals { ..@totals, bystander_copies: copies }, pages: bystanders })
+    @save(Entry {
+      totals: Totals { ..@totals, bystander_copies: copies },
+      pages: bystanders,
+      has_bystanders: true,
+    })
   }
 
   for group in @touched { @write_home(group, outdated[group]) }
@@ -228,6 +235,7 @@ pub fn Pager.checkpoint(edit self) {
   @totals = totals
   @journaled.clear()
   @touched.clear()
+  @is_mid_checkpoint = false
 }
 
 // The prediction for the pages where they are now.

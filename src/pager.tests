@@ -62,6 +62,19 @@ test "bystanders survive the scrambling of their group, again and again" {
   expect reopen().totals.bystander_copies == 2
 }
 
+test "a checkpoint that was cut is finished by the next commit, and counted once" {
+  var pager = with_one_change()
+  Card.steps_left = 2
+  expect pager.checkpoint() fails card.Fault.power_cut(8)
+  Card.restart(:scramble_all)
+
+  pager = reopen()
+  pager.put([0], "later")
+  expect page.from_image(card.read(8, 2, 1), Slot { group: 8, index: 2 }) == pager.read(2)
+  pager.checkpoint()
+  expect pager.totals.bystander_copies == 4 and pager.totals.copies_if_unmoved == 4
+}
+
 test "a page's write count is the rounds in which it was rewritten, and it lasts" {
   var pager = with_one_change()
   pager.put([1, 2, 3], "again")

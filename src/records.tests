@@ -230,4 +230,9 @@ test "records match a Map through any changes and cuts" (shape: Shape, attempts:
     Card.steps_left = attempt.cut_after
     _ = take_step(edit records, edit model, step, attempt.harm, turn)
   }
+
+  Card.steps_left = none
+  records.checkpoint()
+  totals = records.pager.totals
+  expect totals.moved_pages > 0 or totals.copies_if_unmoved == totals.bystander_copies
 }
