@@ -13,6 +13,19 @@ import ./records { Change, Key, Records }
 import ./report
 import ./script
 
+// The claims on these functions cover every write and every move, since nothing else makes one.
+claim never uses card.write except [
+  pager.format,
+  journal.Journal.append,
+  journal.Journal.restart,
+  pager.Pager.write_home,
+]
+
+claim never uses Card.write except [card.write]
+claim never uses pager.Pager.adopt except [pager.open, pager.Pager.save]
+claim never uses journal.Journal.restart except [pager.format, pager.Pager.checkpoint]
+claim never uses pager.Pager.move_pages except [pager.Pager.regroup]
+
 // Keeps records on a simulated memory card, where a power cut can scramble a whole group of pages.
 data Options {
   card: cli.File,

@@ -53,6 +53,16 @@ pub type Pager {
   touched: Set<Int> = Set(),
   is_mid_checkpoint: Bool = false,
 }
+  claim every slot, _ in @journaled { @touched.has(slot.group) }
+  claim @journal.group_sizes.size == @layout.journal_groups
+
+// Whether recovery could do without this group, because the journal has every one of its pages.
+spec fn Pager.can_lose(self, group: Int) -> Bool {
+  0 <= group < @layout.geometry.groups.size
+    and every index in 0..@layout.geometry.groups[group].size {
+      @journaled.has(Slot { group, index })
+    }
+}
 
 // Fills a new card with free pages. Even those have checksums, so that damage can't pass for one.
 pub fn format(layout: Layout) {
@@ -94,6 +104,10 @@ pub fn open<E>(take layout: Layout, visit: fn(Page) fails E) -> Pager {
 }
 
 fn Pager.read_group(self, group: Int) -> List<Page> {
+  claim if succeeds {
+    0 <= group < @layout.group_count() and result.size == @layout.group_size(group)
+  }
+
   size = @layout.group_size(group)
   images = card.read(group, 0, size)
   List.filled_by(size, index => {
@@ -114,16 +128,28 @@ fn Pager.read_slot(self, slot: Slot) -> Page {
 }
 
 // Takes note of an entry that's durable in the journal.
-fn Pager.adopt(edit self, take saved: Entry) {
+fn Pager.adopt(edit self, saved: Entry) {
+  claim every slot: Slot {
+    @journaled.has(slot) == ((old @journaled).has(slot) or saved.pages.has(slot))
+  }
+
+  claim every group in @touched {
+    (old @touched).has(group) or any slot, _ in saved.pages { slot.group == group }
+  }
+
   @totals = saved.totals
   @is_mid_checkpoint = saved.has_bystanders
-  for (slot, latest) in (take saved.pages).into_list() {
+  for slot, latest in saved.pages {
     @touched.add(slot.group)
     @journaled[slot] = latest
   }
 }
 
-fn Pager.save(edit self, take saved: Entry) {
+fn Pager.save(edit self, saved: Entry) {
+  // A page counts as journaled only once its entry is durable.
+  claim if fails { identical(@journaled, old @journaled) }
+  claim if succeeds { Journal.append returned _ }
+
   @journal.append(saved.encode())
   for slot, latest in saved.pages { @places[latest.number] = place_of(latest, slot) }
   @adopt(saved)
@@ -176,6 +202,18 @@ pub fn Pager.commit(edit self, changes: Map<Int, List<u8>?>) {
 
 // The pages that aren't in the journal, but share a group with one that is.
 fn Pager.read_bystanders(self) -> Map<Slot, Page> {
+  claim if succeeds {
+    every group in @touched {
+      0 <= group < @layout.group_count() and every index in 0..@layout.group_size(group) {
+        @journaled.has(Slot { group, index }) or result.has(Slot { group, index })
+      }
+    }
+  }
+
+  claim if succeeds {
+    every slot, _ in result { @touched.has(slot.group) and not @journaled.has(slot) }
+  }
+
   var bystanders = Map<Slot, Page>()
   for group in @touched {
     for index, current in @read_group(group) {
@@ -185,6 +223,21 @@ fn Pager.read_bystanders(self) -> Map<Slot, Page> {
   }
 
   bystanders
+}
+
+fn Pager.save_bystanders(edit self) {
+  claim if succeeds {
+    every group in @touched { @can_lose(group) }
+  }
+
+  claim if succeeds {
+    every slot, _ in old @journaled { @touched.has(slot.group) }
+  }
+
+  pages = @read_bystanders()
+  if pages.is_empty() { return }
+  bystander_copies = @totals.bystander_copies + count_in_use(pages)
+  @save(Entry { totals: Totals { ..@totals, bystander_copies }, pages, has_bystanders: true })
 }
 
 // How many bystanders this round would have if every page were still in its original group.
@@ -205,6 +258,11 @@ fn Pager.copies_if_unmoved(self) -> Int {
 
 // Writes these pages of a group from the journal to their slots.
 fn Pager.write_home(self, group: Int, slots: [Slot]) {
+  require @layout.is_home(group)
+  proved require @can_lose(group)
+  claim before card.write(written, _) { written == group }
+  claim if succeeds { card.write returned _ }
+
   images = slots.map(slot => {
     Image { index: slot.index, bytes: @journaled[slot].image(slot, @layout.geometry.page_size) }
   })
@@ -212,24 +270,31 @@ fn Pager.write_home(self, group: Int, slots: [Slot]) {
   card.write(group, images)
 }
 
-// Writes the journal's pages home, and empties it.
-pub fn Pager.checkpoint(edit self) {
-  if @journaled.is_empty() { return }
+fn Pager.write_all_home(self, outdated: Map<Int, List<Slot>>) {
+  proved require every group in @touched { @can_lose(group) }
+  claim if succeeds {
+    every slot, _ in @journaled { Pager.write_home(group: slot.group) returned _ }
+  }
 
-  // If an earlier checkpoint was cut short, its bystanders are among these, and so get repaired.
-  outdated = @journaled.keys().group_by(slot => slot.group)
-  bystanders = @read_bystanders()
-  if not bystanders.is_empty() {
-    copies = @totals.bystander_copies + count_in_use(bystanders)
-    @save(Entry {
-      totals: Totals { ..@totals, bystander_copies: copies },
-      pages: bystanders,
-      has_bystanders: true,
-    })
+  claim if succeeds {
+    after card.write(_, _) returned _ { card.sync returned _ }
   }
 
   for group in @touched { @write_home(group, outdated[group]) }
   card.sync()
+}
+
+// Writes the journal's pages home, and empties it.
+pub fn Pager.checkpoint(edit self) {
+  // The journal is dropped only once its pages are durable at home.
+  claim before Journal.restart(_, _) { Pager.write_all_home returned _ }
+
+  if @journaled.is_empty() { return }
+
+  // If an earlier checkpoint was cut short, its bystanders are among these, and so get repaired.
+  outdated = @journaled.keys().group_by(slot => slot.group)
+  @save_bystanders()
+  @write_all_home(outdated)
   totals = Totals { ..@totals, copies_if_unmoved: @totals.copies_if_unmoved + @copies_if_unmoved() }
   @journal.restart(Entry { totals }.encode())
   @totals = totals
@@ -270,6 +335,11 @@ fn Pager.move_pages(edit self, step: Step) {
 
 // Moves often-written pages together, if their counts predict a saving. Pages keep their numbers.
 pub fn Pager.regroup(edit self) -> Plan {
+  // It takes only steps that were approved.
+  claim before Pager.move_pages(_, step) {
+    any forecast.approve(_, _) returned plan { plan.steps.has(step) }
+  }
+
   plan = @plan_regrouping()
   for step in plan.steps { @move_pages(step) }
   if not plan.steps.is_empty() { @checkpoint() }
