@@ -1,0 +1,90 @@
+#!/usr/bin/env python3
+"""Compares the built program with a dict while its power is cut, and while it's really killed."""
+import os
+import random
+import subprocess
+import time
+
+PROGRAM = os.environ["PROGRAM"]
+rng = random.Random(1)
+
+
+def run(*arguments, script="", codes=(0,)):
+    done = subprocess.run([PROGRAM, "card", *arguments], input=script, capture_output=True, text=True)
+    assert done.returncode in codes, (arguments, done.returncode, done.stderr)
+    return done
+
+
+def records():
+    return dict(line.split(" ", 1) for line in run("list").stdout.splitlines())
+
+
+def random_commits(count):
+    """Each changes a few records, and mostly the same few. None deletes."""
+    def key():
+        return f"k{rng.choice([3, 40, 77, 95]) if rng.random() < 0.85 else rng.randrange(100)}"
+
+    def value():
+        return None if rng.random() < 0.02 else str(rng.random()) * rng.choice([1, 1, 1, 9])
+
+    return [{key(): value() for _ in range(rng.randint(1, 3))} for _ in range(count)]
+
+
+def script_for(commits):
+    def line(key, value):
+        return f"delete {key}\n" if value is None else f"put {key} {value}\n"
+
+    return "".join(
+        "begin\n" + "".join(line(*change) for change in commit.items()) + "commit\n"
+        for commit in commits
+    )
+
+
+def states(model, commits):
+    """Yields the records before the commits, and after each."""
+    yield model
+    for commit in commits:
+        model = {key: value for key, value in {**model, **commit}.items() if value is not None}
+        yield model
+
+
+# After the journal, each stretch of eight pages is two groups that are interleaved.
+with open("groups", "w") as groups:
+    groups.write("page-size 128\ngroups 0-95 of 4\n")
+    for first in [start + odd for start in range(96, 400, 8) for odd in (0, 1)]:
+        groups.write(f"group {first} {first + 2} {first + 4} {first + 6}\n")
+
+run("format", "groups", "--journal", "24")
+model = {f"k{number}": "old" for number in range(100)}
+run("apply", script="".join(f"put {key} old\n" for key in model))
+
+for turn in range(300):
+    commits = random_commits(12)
+    script = script_for(commits)
+    possible = list(states(model, commits))
+    done = run("--cut-power-at", str(rng.randint(1, 40)), "apply", script=script, codes=(0, 3))
+    if done.returncode == 0:
+        expected = possible[-1]
+    else:
+        # The commit that was cut is lost, and every one before it is kept.
+        line = int(done.stderr.split("line ")[1].split(",")[0])
+        expected = possible[script.splitlines()[:line - 1].count("commit")]
+    if turn % 10 == 9:
+        run("--cut-power-at", str(rng.randint(1, 12)), "regroup", codes=(0, 3))
+    model = records()
+    assert model == expected, turn
+
+saved = int(run("stats").stdout.split("copies saved by regrouping: ")[1])
+assert saved > 0, saved
+
+for turn in range(20):
+    commits = random_commits(500)
+    with open("script", "w") as script:
+        script.write(script_for(commits))
+    process = subprocess.Popen([PROGRAM, "card", "apply", "script"])
+    time.sleep(rng.random() * 0.04)
+    process.kill()
+    process.wait()
+    found = records()
+    assert found in states(model, commits), turn
+    model = found

@@ -1,0 +1,28 @@
+#!/bin/sh
+# Runs a card with the most pages that a description may have, which is a file of 2 GiB.
+set -eu
+
+if [ "$(df -Pk . | awk 'NR == 2 { print $4 }')" -lt 3000000 ]; then
+  echo "this needs 3 GB of disk" > "$SKIP_FILE"
+  exit 0
+fi
+
+printf 'page-size 128\ngroups 0-16777215 of 8\n' > groups
+"$PROGRAM" card format groups | grep -q 'largest record: 122 pages'
+
+# A record of the largest size, a hundred thousand small ones, and then forty that change often.
+awk 'BEGIN {
+  printf "put big "; for (n = 0; n < 122 * 87; n++) printf "x"; print ""
+  for (n = 0; n < 100000; n++) {
+    if (n % 200 == 0) print "begin"
+    print "put k" n " old"
+    if (n % 200 == 199) print "commit"
+  }
+  for (n = 0; n < 1000; n++) print "put k" (n % 40) * 2000 " " n
+}' | "$PROGRAM" card apply
+
+"$PROGRAM" card list > before
+test "$(wc -l < before)" -eq 100001
+"$PROGRAM" card regroup | grep -q '^made'
+"$PROGRAM" card list | cmp - before
+rm card
