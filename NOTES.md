@@ -3,6 +3,10 @@
 ## Open questions
 - SPEC.md doesn't say what a description of the groups looks like, or what a record is. Here a group
   is any set of the card's pages, and a record is a key with a value.
+- It doesn't say when to regroup. Here that happens only when `regroup` is run.
+- Should old writes count for less? Here they never fade, so a page that was hot long ago stays hot.
+- Should the rest of a card be readable when one page is damaged by something other than a power
+  cut? Here every command refuses the card, since it can't know which record is missing.
 
 ## Rules that must always hold
 1. A record that was committed is never lost, even if a power cut scrambles the whole group that is
@@ -12,3 +16,30 @@
 4. Pages are regrouped only when the recorded write counts predict fewer bystander copies.
 5. Regrouping never changes a record.
 6. Scrambled bytes are never given out as a record.
+
+## Other rules
+- A card has at most 2^24 pages, since each takes memory. A page has 128 to 65,536 bytes.
+- The journal has an eighth of the groups by default, but from 6 to 128. It has to hold two pages
+  and their bystanders, and leave at least one group for records.
+- `format` never replaces a file. If it fails or its power is cut, it removes the card. If it's
+  killed, the unfinished card is refused by every command, and has to be removed by hand.
+- A key is one word with no control characters, and has to leave room in a page for one byte.
+- A record takes whole pages, each of which spends 38 bytes and a copy of the key.
+- A record may have only the pages that `format` prints as "largest record". The journal can take
+  that many wherever they lie, so a record can always be replaced or deleted.
+- A commit of several records is refused if it and its bystanders don't fit in an empty journal.
+- A commit that was cut short may have happened or not. One that changes nothing isn't counted.
+- Reading never writes. After a cut, the next command that changes the card repairs it.
+- Damage to the journal's last entry looks like a power cut, so that commit is silently dropped.
+- Runs take turns: one that writes waits for all others, and ones that read wait only for a writer.
+- `get` prints the exact value and a newline. `list` sorts by key, and shows a control character or
+  a byte that isn't UTF-8 as U+FFFD.
+- A script is UTF-8. Blank lines and lines that start with # are skipped, and deleting a missing
+  record is allowed. A mistake anywhere in it changes nothing, but a commit that fails leaves the
+  earlier ones made.
+- A page's write count starts again when it's freed, and its first filling isn't counted.
+- The prediction is for as many rounds again, with each page rewritten independently of the others.
+- A page is gathered only if it's written at least twice as often as some page in its group.
+- A free page isn't counted as a bystander copy or as a moved page.
+- `stats` counts copies at checkpoints. Its saving is net of what the moves cost, so it's negative
+  just after a first regrouping.

@@ -39,7 +39,8 @@ pub fn regrouping(plan: Plan, is_dry_run: Bool) -> Text {
     return "nothing to move: no regrouping was found that saves more copies than it costs\n"
   }
 
-  swaps = plan.steps.sum(step => step.size).with_noun("swap", "swaps")
+  count = plan.steps.sum(step => step.size)
+  swaps = if count == 1 { "1 swap" } else { "{count} swaps" }
   "{if is_dry_run { "would make" } else { "made" }} {swaps}, for at most {plan.cost} page copies\n"
     + "bystander copies if the recorded writes are repeated: "
     + "{plan.copies_before} before, {plan.copies_after} after\n"
