@@ -29,7 +29,8 @@
   that many wherever they lie, so a record can always be replaced or deleted.
 - A commit of several records is refused if it and its bystanders don't fit in an empty journal.
 - A commit that was cut short may have happened or not. One that changes nothing isn't counted.
-- Reading never writes. After a cut, the next command that changes the card repairs it.
+- Reading never writes. A scrambled group is repaired by the next checkpoint, and is read from the
+  journal until then.
 - Damage to the journal's last entry looks like a power cut, so that commit is silently dropped.
 - Runs take turns: one that writes waits for all others, and ones that read wait only for a writer.
 - `get` prints the exact value and a newline. `list` sorts by key, and shows a control character or

@@ -66,7 +66,7 @@ group 65 67
 ```
 
 Every run reads and checks the whole card, which takes about 40 ms for 64 MiB, so use `apply` for
-many changes. Memory is about 100 bytes for each page, plus the keys.
+many changes. Memory is about 100 bytes for each page, and 200 for each record.
 
 ## How sure it is
 
@@ -74,8 +74,9 @@ many changes. Memory is about 100 bytes for each page, plus the keys.
 - No journal write goes to a group that holds the current round's entries or its anchor, or to a
   group outside the journal. What it wrote is synced before it reports success, and protected until
   the next round begins.
-- A checkpoint writes a group only when the journal has an entry for every page in it. It empties
-  the journal only after writing each of those groups and syncing.
+- A checkpoint writes a group only when every page in it is on the pager's list of journaled pages.
+  Saving a page adds it there only if its append succeeded, and a finished checkpoint leaves the
+  list empty. The journal is dropped only after each listed group has been written and synced.
 - Apart from `format`, nothing else in the engine writes to the card.
 - Pages move only in approved steps. Each step lowers the predicted bystander copies for the counts
   that the planner was given, and the whole plan lowers them by more than its stated cost.

@@ -149,6 +149,7 @@ fn Pager.save(edit self, saved: Entry) {
   // A page counts as journaled only once its entry is durable.
   claim if fails { identical(@journaled, old @journaled) }
   claim if succeeds { Journal.append returned _ }
+  claim before Journal.append(_, bytes) { bytes == saved.encode() }
 
   @journal.append(saved.encode())
   for slot, latest in saved.pages { @places[latest.number] = place_of(latest, slot) }
@@ -178,10 +179,8 @@ fn Pager.make_room(edit self, slots: [Slot], contents_size: Int) {
 pub fn Pager.commit(edit self, changes: Map<Int, List<u8>?>) {
   require changes.all((_, contents) => (contents?.size else 0) <= @layout.page_capacity())
 
-  outdated = changes.keys()
-    .map(number => @read(number))
-    .into_filtered(current => { current.contents != changes[current.number] })
-
+  var outdated = changes.keys().map(number => @read(number))
+  outdated.retain(current => current.contents != changes[current.number])
   if outdated.is_empty() { return }
   slots = outdated.map(current => @places[current.number].slot)
   @make_room(slots, outdated.sum(current => changes[current.number]?.size else 0))
@@ -288,6 +287,9 @@ fn Pager.write_all_home(self, outdated: Map<Int, List<Slot>>) {
 pub fn Pager.checkpoint(edit self) {
   // The journal is dropped only once its pages are durable at home.
   claim before Journal.restart(_, _) { Pager.write_all_home returned _ }
+
+  // After that, no page counts as journaled.
+  claim if succeeds { @journaled.is_empty() }
 
   if @journaled.is_empty() { return }
 
