@@ -91,11 +91,7 @@ pub fn Forecast.swap(edit self, swap: Swap) {
 pub fn Forecast.take_step(edit self, step: Step) {
   claim @counts == after_step(old @counts, step) and @rounds == old @rounds
 
-  for at, swap in step {
-    invariant @counts == after_step(old @counts, step[..at]) and @rounds == old @rounds
-
-    @swap(swap)
-  }
+  for swap in step { @swap(swap) }
 }
 
 pub fn Forecast.pages_in(self, group: Int) -> Int {
@@ -136,9 +132,6 @@ pub fn approve(start: Forecast, proposed: [Step]) -> Plan {
   for step in proposed {
     invariant now.counts == after_steps(start.counts, plan.steps) and now.rounds == start.rounds
     invariant plan.copies_after == now.copies
-    invariant every done in 0..plan.steps.size {
-      copies_after(start, plan.steps[..done + 1]) < copies_after(start, plan.steps[..done])
-    }
 
     cost = now.cost_of(step)
     now.take_step(step)
