@@ -38,6 +38,8 @@ pub type Journal {
   pub readonly round: Int = 0,
   // The first group after the round's entries.
   pub readonly end: Int = anchor_groups,
+  // Whether that group has the header of an entry that was cut short.
+  has_torn_entry: Bool = false,
 }
   claim anchor_groups <= @end <= @group_sizes.size and @round >= 0
 
@@ -133,6 +135,14 @@ pub fn Journal.append(edit self, entry: [u8]) {
   }
 
   end = @end_of(@end, entry.size) else panic("room was kept for the entry")
+
+  // Otherwise, if this entry were cut short too, its pages could happen to complete the torn one.
+  if @has_torn_entry {
+    card.write(@end, [Image { index: 0, bytes: List.filled(@page_size, u8(0)) }])
+    card.sync()
+    @has_torn_entry = false
+  }
+
   @write_entry(@round, @end, end, entry)
   @end = end
 }
@@ -158,6 +168,7 @@ pub fn Journal.restart(edit self, anchor: [u8]) {
   group = round % anchor_groups
   @write_entry(round, group, group + 1, anchor)
   @round = round
+  @has_torn_entry = false
   @end = anchor_groups
 }
 
@@ -203,6 +214,7 @@ pub fn Journal.recover(edit self) -> List<List<u8>> {
     if @read_entry(group, anchor.round) is not none { fail Damage.entry_lost(end) }
   }
 
+  @has_torn_entry = end < @group_sizes.size and card.read(end, 0, 1).load_le64(8) == anchor.round
   @round = anchor.round
   @end = end
   entries

@@ -58,6 +58,19 @@ test "a lost entry or anchor is reported if a later entry is whole" {
   expect recovered() fails Damage.entry_lost(2)
 }
 
+test "two torn entries can't add up to the first" {
+  var journal = started()
+  journal.append("a" + "x".repeat(104))
+  Card.groups[2][1].fill(0)  // Only its first page arrived.
+  expect journal.recover().size == 1
+
+  Card.steps_left = each(0..4)
+  seed = each(0..30)
+  expect journal.append("b" + "x".repeat(104)) fails _
+  Card.restart(:by_page, seed)
+  expect recovered() == ["anchor"] or recovered() == ["anchor", "b" + "x".repeat(104)]
+}
+
 type Step = append(u8) | append_long(u8) | restart
 data Attempt { step: Step, cut_after: u8?, harm: Harm }
 
