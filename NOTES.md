@@ -31,6 +31,8 @@
 - A commit that was cut short may have happened or not. One that changes nothing isn't counted.
 - Reading never writes. A scrambled group is repaired by the next checkpoint, and is read from the
   journal until then.
+- Only the simulated card scrambles groups. The disk that holds its file is taken to be ordinary, so
+  after a run is killed while writing, or its disk fails, the next writer saves the whole file again.
 - Damage to the journal's last entry looks like a power cut, so that commit is silently dropped.
 - Runs take turns: one that writes waits for all others, and ones that read wait only for a writer.
 - `get` prints the exact value and a newline. `list` sorts by key, and shows a control character or

@@ -1,5 +1,10 @@
 // A simulated card in one file: a label that describes it, and then its pages in physical order.
 // The label stands for what's printed on a real card, so it's written once and never scrambled.
+//
+// The file's own disk is taken to be an ordinary one, but that can fail too. After a failed sync,
+// the system goes on showing bytes that it will never save. So a byte after the label marks the
+// file from each write until its sync, and a writer that finds the mark saves the file's bytes
+// again.
 import io
 import xxh
 import ./card { Card, Image }
@@ -13,6 +18,7 @@ const preamble_size = magic.size + 16
 
 // Pages start at a multiple of this, so that they don't share a block of the disk with the label.
 const alignment = 4096
+const chunk_size = 1 << 20
 
 pub data NotACard {}
 
@@ -21,14 +27,15 @@ data Extent { offset: Int, size: Int }
 
 pub type CardFile {
   pub readonly layout: Layout,
-  path: Path,
   file: io.File,
-  pages_offset: Int,
-  unsynced: List<Extent> = [],
+  mark_offset: Int,
+  is_marked: Bool = false,
 }
 
+fn CardFile.pages_offset(self) -> Int { (@mark_offset + 1).round_up(alignment) }
+
 fn CardFile.full_size(self) -> Int {
-  @pages_offset + @layout.geometry.page_count() * @layout.geometry.page_size
+  @pages_offset() + @layout.geometry.page_count() * @layout.geometry.page_size
 }
 
 // Makes a card of zeros, passes it to `fill`, and removes it again if that fails. The layout has to
@@ -46,8 +53,8 @@ pub fn create<E>(
   header.put_le64(xxh.xxh64(label))
   header.extend(label)
 
-  pages_offset = header.size.round_up(alignment)
-  var created = CardFile { layout, path, file: io.create_new(path, replacing: none), pages_offset }
+  file = io.create_new(path, replacing: none)
+  var created = CardFile { layout, file, mark_offset: header.size }
   {
     created.file.lock()
     io.sync_parent(path)
@@ -78,12 +85,10 @@ pub fn open(path: Path, access: Access) -> CardFile {
     fail NotACard {}
   }
 
-  // A run that was killed may have left writes that aren't durable, and we mustn't build on those.
-  if access is :read_write { file.sync() }
-
-  pages_offset = (preamble_size + label.size).round_up(alignment)
-  opened = CardFile { layout: described, path, file, pages_offset }
+  var opened = CardFile { layout: described, file, mark_offset: preamble_size + label.size }
   if size != opened.full_size() { fail NotACard {} }
+  opened.is_marked = (opened.file.read_exact(opened.mark_offset, 1) else fail NotACard {})[0] != 0
+  if opened.is_marked and access is :read_write { opened.save_again() }
   opened
 }
 
@@ -92,7 +97,7 @@ fn CardFile.extents(self, group: Int, indexes: [Int]) -> List<Extent> {
   size = @layout.geometry.page_size
   var extents = List<Extent>()
   for index in indexes {
-    offset = @pages_offset + @layout.geometry.groups[group][index] * size
+    offset = @pages_offset() + @layout.geometry.groups[group][index] * size
     if edit extents.last() is some(last) and last.offset + last.size == offset {
       last.size += size
     } else {
@@ -103,17 +108,28 @@ fn CardFile.extents(self, group: Int, indexes: [Int]) -> List<Extent> {
   extents
 }
 
-// After a failed sync, the system still shows the bytes that it couldn't save, so the next run
-// would take them for durable. Spoiling them turns this into a power cut, which the engine
-// survives.
-fn CardFile.spoil_unsynced(self) {
-  if @unsynced.is_empty() { return }
-  fresh = io.open_to_write(@path, create: false)  // The old handle refuses all writes by now.
-  for extent in @unsynced {
-    fresh.write_at(extent.offset, List.filled(extent.size, u8(0)))
+fn CardFile.set_mark(edit self, is_marked: Bool) {
+  if is_marked != @is_marked {
+    @file.write_at(@mark_offset, [if is_marked { 1 } else { 0 }])
   }
 
-  fresh.sync()
+  @is_marked = is_marked
+}
+
+fn CardFile.settle(edit self) {
+  @file.sync()
+  @set_mark(false)
+}
+
+// Makes durable whatever an earlier run left behind, whether it was killed or its sync failed.
+fn CardFile.save_again(edit self) {
+  end = @full_size()
+  for offset in @pages_offset()..end by chunk_size {
+    bytes = @file.read_exact(offset, min(chunk_size, end - offset)) else fail NotACard {}
+    @file.write_at(offset, bytes)
+  }
+
+  @settle()
 }
 
 pub CardFile is Card {
@@ -131,10 +147,10 @@ pub CardFile is Card {
   }
 
   fn write(edit self, group: Int, images: [Image]) -> Card.write {
+    @set_mark(true) catch e { return :failed(:broken("{e}")) }
     var bytes = List<u8>(), done = 0
     for image in images { bytes.extend(image.bytes) }
     for extent in @extents(group, images.map(image => image.index)) {
-      @unsynced.push(extent)
       @file.write_at(extent.offset, bytes[done..done + extent.size]) catch e {
         return :failed(:broken("{e}"))
       }
@@ -146,12 +162,7 @@ pub CardFile is Card {
   }
 
   fn sync(edit self) -> Card.sync {
-    @file.sync() catch e {
-      @spoil_unsynced() catch again { return :failed(:broken("{e}, and then {again}")) }
-      return :failed(:broken("{e}"))
-    }
-
-    @unsynced.clear()
+    @settle() catch e { return :failed(:broken("{e}")) }
     :done
   }
 }

@@ -48,3 +48,18 @@ test "a file that was cut short isn't a card" {
   Fs.files["card"].truncate(size)
   expect open("card", :read_write) fails NotACard {}
 }
+
+test "bytes that a failed sync left behind are saved before the next writer builds on them" {
+  create_card()
+  var first = open("card", :read_write)
+  Fs.failing_syncs = 1
+  with Card = take first {
+    card.write(7, [Image { index: 0, bytes: filled(5) }])
+    expect card.sync() fails _
+  }
+
+  _ = open("card", :read_write)
+  Disk.restart(each(0..4))
+  var last = open("card", :read_only)
+  with Card = edit last { expect card.read(7, 0, 1) == filled(5) }
+}

@@ -66,6 +66,12 @@ spec fn Pager.can_lose(self, group: Int) -> Bool {
 
 // Fills a new card with free pages. Even those have checksums, so that damage can't pass for one.
 pub fn format(layout: Layout) {
+  // The journal is wiped too, so that it holds nothing from before and its space is really there.
+  for group in 0..layout.journal_groups {
+    bytes = List.filled(layout.geometry.page_size, u8(0))
+    card.write(group, List.filled_by(layout.group_size(group), index => Image { index, bytes }))
+  }
+
   for group in layout.journal_groups..layout.group_count() {
     images = List.filled_by(layout.group_size(group), index => {
       free = Page { number: layout.first_number(group) + index }

@@ -30,6 +30,11 @@ pub Supply is Card {
     })
 
     outcome = Card.write(group, noise)
-    if outcome is :done { :failed(:power_cut(group)) } else { outcome }
+    if outcome is not :done { return outcome }
+    match Card.sync() {
+      :done => :failed(:power_cut(group))
+      :failed(fault) => :failed(fault)
+      :timed_out | :canceled | :malformed => :canceled
+    }
   }
 }
