@@ -5,6 +5,9 @@
   is any set of the card's pages, and a record is a key with a value.
 - It doesn't say when to regroup. Here that happens only when `regroup` is run.
 - Should old writes count for less? Here they never fade, so a page that was hot long ago stays hot.
+- What should "the copying saved" be measured against? Here it's this card's own checkpoints with no
+  page moved. A card that was never regrouped would make its checkpoints at other moments, and to
+  follow those, each card would have to store the state of a second, imagined journal.
 - Should the rest of a card be readable when one page is damaged by something other than a power
   cut? Here every command refuses the card, since it can't know which record is missing.
 
@@ -44,5 +47,4 @@
 - The prediction is for as many rounds again, with each page rewritten independently of the others.
 - A page is gathered only if it's written at least twice as often as some page in its group.
 - A free page isn't counted as a bystander copy or as a moved page.
-- `stats` counts copies at checkpoints. Its saving is net of what the moves cost, so it's negative
-  just after a first regrouping.
+- `stats` counts a checkpoint that was cut short, in all its figures, once its bystanders are saved.

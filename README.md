@@ -50,7 +50,7 @@ its whole group, and the run stops there.
 | `checkpoint` | Writes the journal's pages home now |
 | `regroup [--dry-run]` | Moves pages, and prints the predicted saving |
 | `map` | Prints the write counts of each group that's in use, with a dot for a free page |
-| `stats` | Prints the copies that were made, and those that would have been had no page moved |
+| `stats` | Prints the copies that were made, and those that the same checkpoints would have made had no page moved |
 
 The exit code is 1 for a missing record or one that doesn't fit, 2 for wrong input or a failing
 file, 3 for a simulated power cut, and 4 for damage that no power cut explains.
@@ -67,6 +67,18 @@ group 65 67
 
 Every run reads and checks the whole card, which takes about 40 ms for 64 MiB, so use `apply` for
 many changes. Memory is about 100 bytes for each page, and 200 for each record.
+
+## What `stats` counts
+
+- *Bystander copies* are the pages in use that checkpoints have journaled as bystanders.
+- *Bystander copies had no page moved* adds up, for each of this card's rounds, the pages in use that
+  no commit changed in that round, but that on the new card shared a group with one that was changed.
+- *Copies saved by regrouping* is the second less the first, and less the pages in use that were
+  moved. So it's negative just after a first regrouping.
+
+The second is exactly what a card that's never regrouped would copy **if it made its checkpoints at
+the same moments**. Left to itself it wouldn't, so the real saving can be more or less. Scattered
+pages fill the journal sooner, which makes more checkpoints, while `regroup` makes some of its own.
 
 ## How sure it is
 

@@ -157,7 +157,16 @@ fn stat(name: Str) -> Int {
   line.first() else panic("there's no such line")
 }
 
-test "the saving that's reported is what a card that was never regrouped copies more"
+test "a checkpoint that's cut short isn't reported as a loss from regrouping" with scenarios {
+  write_number = each(1..=3)
+  with_card(() => {
+    fill_journal()
+    expect run_command("c --cut-power-at {write_number} checkpoint").exit_code == 3
+    expect stat("copies saved by regrouping") == 0
+  })
+}
+
+test "the saving that's reported is what the same checkpoints copy more without regrouping"
     with scenarios {
   with_card(() => {
     scatter_hot_records()

@@ -246,7 +246,7 @@ fn Pager.save_bystanders(edit self) {
 }
 
 // How many bystanders this round would have if every page were still in its original group.
-fn Pager.copies_if_unmoved(self) -> Int {
+fn Pager.bystanders_if_unmoved(self) -> Int {
   changed = Set.of(@journaled.filter_map((_, saved) => {
     if saved.writes.last_round == @journal.round { saved.number } else { none }
   }))
@@ -259,6 +259,12 @@ fn Pager.copies_if_unmoved(self) -> Int {
   }
 
   copies
+}
+
+// What this card's checkpoints would have copied if no page had ever moved. One that was cut short
+// is included if its bystanders were saved, since those are already in `totals.bystander_copies`.
+pub fn Pager.copies_if_unmoved(self) -> Int {
+  @totals.copies_if_unmoved + if @is_mid_checkpoint { @bystanders_if_unmoved() } else { 0 }
 }
 
 // Writes these pages of a group from the journal to their slots.
@@ -303,7 +309,8 @@ pub fn Pager.checkpoint(edit self) {
   outdated = @journaled.keys().group_by(slot => slot.group)
   @save_bystanders()
   @write_all_home(outdated)
-  totals = Totals { ..@totals, copies_if_unmoved: @totals.copies_if_unmoved + @copies_if_unmoved() }
+  copies_if_unmoved = @totals.copies_if_unmoved + @bystanders_if_unmoved()
+  totals = Totals { ..@totals, copies_if_unmoved }
   @journal.restart(Entry { totals }.encode())
   @totals = totals
   @journaled.clear()

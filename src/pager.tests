@@ -1,5 +1,6 @@
 import ./card { Card }
-import ./fake_card { FakeCard }
+import ./fake_card { FakeCard, Harm }
+import ./forecast { Swap }
 import ./geometry
 
 // Groups 0 to 7 are the journal. Pages 0 to 3 live in group 8, 4 to 7 in group 9, and so on.
@@ -120,4 +121,115 @@ test "an entry that makes no sense is reported" {
   outside = Map.of_pairs([(Slot { group: 2, index: 0 }, Page { number: 0 })])
   pager.journal.append(each(Entry { totals: Totals {}, pages: outside }.encode(), copy "?".bytes))
   expect reopen() fails Damage.bad_entry
+}
+
+// The rest of this file checks `copies_if_unmoved` against a twin card whose pages never move.
+
+type PageNumber = Int where 0 <= it < 24
+type CutAfter = Int where 0 <= it < 12
+
+// A size of none frees the page.
+type Sizes = List<(PageNumber, u8?)>
+
+type Action = commit(Sizes) | swap(PageNumber, PageNumber) | regroup | checkpoint
+data Attempt { action: Action, cut_after: CutAfter? = none, harm: Harm = :scramble_all }
+
+fn Pager.act(edit self, action: Action) {
+  match action {
+    :commit(sizes) => @commit(Map.of(sizes, ((number, size)) => {
+      (Int(number), size.map(n => List.filled(Int(n) % 97, n)))
+    }))
+    :swap(a, b) => @move_pages([Swap { first: @places[a].slot, second: @places[b].slot }])
+    :regroup => _ = @regroup()
+    :checkpoint => @checkpoint()
+  }
+}
+
+// Makes the attempts on a new card, and returns the commits and checkpoints that really happened.
+fn history_of(attempts: [Attempt]) -> List<Action> {
+  format(test_layout())
+  var pager = reopen(), history = List<Action>()
+  for turn, attempt in attempts {
+    (round, commits) = (pager.journal.round, pager.totals.commits)
+    Card.steps_left = attempt.cut_after
+    pager.act(attempt.action) catch e {
+      match e {
+        card.Fault(_) => {
+          Card.restart(attempt.harm, turn)
+          pager = reopen()
+        }
+        TooLarge(_) => {}
+        else => panic("only a power cut or a lack of room may stop a step")
+      }
+    }
+
+    if pager.journal.round > round { history.push(:checkpoint) }
+    if pager.totals.commits > commits { history.push(attempt.action) }
+  }
+
+  // A checkpoint has made its copies once its bystanders are saved.
+  if pager.is_mid_checkpoint { history.push(:checkpoint) }
+  history
+}
+
+// The copies that are really made on a new card with the same home groups.
+fn copies_on_twin(history: [Action], journal_groups: Int) -> Int {
+  described = geometry.parse("page-size 128\ngroups 0-{4 * journal_groups + 23} of 4")
+  twin_layout = Layout.new(described, journal_groups)
+  Card.replace_with(described)
+  format(twin_layout)
+  var twin = open(twin_layout, _ => {})
+  for action in history { twin.act(action) }
+  twin.totals.bystander_copies
+}
+
+// With a journal of this many groups, the twin makes a checkpoint only when it's told to.
+const roomy_journal = 24
+
+test "the copies had no page moved are those of a twin with the same checkpoints" (
+  attempts: List<Attempt>,
+) {
+  // Most pages are in use, and some have moved already.
+  start = List.filled_by(20, number => Attempt { action: :commit([(number, 1)]) })
+    + [Attempt { action: :swap(0, 5) }, Attempt { action: :swap(1, 23) }]
+  history = history_of(start + attempts)
+  reported = reopen().copies_if_unmoved()
+  expect reported == copies_on_twin(history, roomy_journal)
+}
+
+fn writing(number: PageNumber, size: Int) -> Action { :commit([(number, u8(size))]) }
+
+// Fills a card, and takes the actions. Returns how many more copies than were reported a twin makes
+// if it's never regrouped, and so has rounds of its own.
+fn unreported_copies(actions: [Action]) -> Int {
+  all = List.filled_by(24, number => writing(number, 0)) + actions + [Action.checkpoint]
+  history = history_of(all.map(action => Attempt { action }))
+  expect reopen().totals.moved_pages > 0
+  reported = reopen().copies_if_unmoved()
+  expect copies_on_twin(history, roomy_journal) == reported
+  copies_on_twin(all.filter(action => action is not :regroup), 8) - reported
+}
+
+test "the copies had no page moved leave out that gathered pages fill the journal more slowly" {
+  // There are three hot pages, which change from time to time.
+  period = each(4, 30, 110)
+  var actions = List<Action>()
+  for turn in 1..=240 {
+    actions.push(writing(turn % 3 * 8 + turn / 61, turn))
+    if turn % period == 0 { actions.push(:regroup) }
+  }
+
+  expect unreported_copies(actions) > 0
+}
+
+test "the copies had no page moved include a checkpoint that only a regrouping called for" {
+  var actions = List<Action>()
+  for turn in 1..=10 {
+    actions.append([writing(0, turn), writing(4, turn), :checkpoint])
+  }
+
+  actions.append([writing(0, 11), :regroup, writing(0, 12)])
+
+  // The twin copies page 0's three neighbors once for both of those commits.
+  expect unreported_copies(actions) == -3
 }

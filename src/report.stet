@@ -50,7 +50,8 @@ pub fn regrouping(plan: Plan, is_dry_run: Bool) -> Text {
 pub fn stats(stored: Records) -> Text {
   totals = stored.pager.totals
   free = stored.free_page_count()
-  saved = totals.copies_if_unmoved - totals.bystander_copies - totals.moved_pages
+  if_unmoved = stored.pager.copies_if_unmoved()
+  saved = if_unmoved - totals.bystander_copies - totals.moved_pages
   shape(stored.pager.layout)
     + "records: {stored.count()}\n"
     + "pages in use: {stored.pager.places.size - free}\n"
@@ -58,7 +59,7 @@ pub fn stats(stored: Records) -> Text {
     + "pages in the journal: {stored.pager.journaled_count()}\n"
     + "commits: {totals.commits}\n"
     + "bystander copies: {totals.bystander_copies}\n"
-    + "bystander copies had no page moved: {totals.copies_if_unmoved}\n"
+    + "bystander copies had no page moved: {if_unmoved}\n"
     + "pages moved: {totals.moved_pages}\n"
     + "copies saved by regrouping: {saved}\n"
 }
