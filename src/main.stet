@@ -2,6 +2,7 @@
 import cli
 import io
 import system
+import ./backlog
 import ./card { Card }
 import ./card_file { Access }
 import ./geometry
@@ -22,7 +23,8 @@ claim never uses card.write except [
 ]
 
 claim never uses Card.write except [card.write]
-claim never uses pager.Pager.adopt except [pager.open, pager.Pager.save]
+claim never uses backlog.Backlog.add except [pager.recover, pager.Pager.save]
+claim never uses journal.Journal.append except [pager.Pager.save]
 claim never uses journal.Journal.restart except [pager.format, pager.Pager.checkpoint]
 claim never uses pager.Pager.move_pages except [pager.Pager.regroup]
 

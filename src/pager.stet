@@ -6,6 +6,7 @@
 // prefers a page's copy there to whatever is in its slot.
 //
 // After a `card.Fault` nobody knows what the card holds, so drop the pager and open it again.
+import ./backlog { Backlog }
 import ./card { Image }
 import ./entry { Entry, Totals }
 import ./forecast { Forecast, Plan, Step }
@@ -44,23 +45,20 @@ fn count_in_use(pages: Map<Slot, Page>) -> Int {
 
 pub type Pager {
   pub readonly layout: Layout,
-  pub readonly totals: Totals = Totals {},
+  pub readonly totals: Totals,
   // By page number.
   pub readonly places: List<Place> = [],
   journal: Journal,
-  // The latest copy of each slot that's in the journal, and the groups of those slots.
-  journaled: Map<Slot, Page> = Map(),
-  touched: Set<Int> = Set(),
-  is_mid_checkpoint: Bool = false,
+  backlog: Backlog,
+  is_mid_checkpoint: Bool,
 }
-  claim every slot, _ in @journaled { @touched.has(slot.group) }
   claim @journal.group_sizes.size == @layout.journal_groups
 
 // Whether recovery could do without this group, because the journal has every one of its pages.
 spec fn Pager.can_lose(self, group: Int) -> Bool {
   0 <= group < @layout.geometry.groups.size
     and every index in 0..@layout.geometry.groups[group].size {
-      @journaled.has(Slot { group, index })
+      @backlog.pages.has(Slot { group, index })
     }
 }
 
@@ -86,15 +84,24 @@ pub fn format(layout: Layout) {
   empty.restart(Entry { totals: Totals {} }.encode())
 }
 
-// Reads the whole card, and passes each page to `visit`.
-pub fn open<E>(take layout: Layout, visit: fn(Page) fails E) -> Pager {
-  var pager = Pager { journal: Journal.new(layout.geometry, layout.journal_groups), layout }
-  for bytes in pager.journal.recover() {
+// Reads the journal. The pager that this returns doesn't know its pages' places yet.
+fn recover(take layout: Layout) -> Pager {
+  var recovered = Journal.new(layout.geometry, layout.journal_groups)
+  var waiting = Backlog.new(), totals = Totals {}, is_mid_checkpoint = false
+  for bytes in recovered.recover() {
     saved = entry.decode(bytes) catch _ { fail Damage.bad_entry }
-    if not saved.pages.all((slot, _) => pager.layout.has_slot(slot)) { fail Damage.bad_entry }
-    pager.adopt(saved)
+    if not saved.pages.all((slot, _) => layout.has_slot(slot)) { fail Damage.bad_entry }
+    waiting.add(saved.pages)
+    totals = saved.totals
+    is_mid_checkpoint = saved.has_bystanders
   }
 
+  Pager { layout, totals, journal: recovered, backlog: waiting, is_mid_checkpoint }
+}
+
+// Reads the whole card, and passes each page to `visit`.
+pub fn open<E>(take layout: Layout, visit: fn(Page) fails E) -> Pager {
+  var pager = recover(layout)
   var found = List<Place?>.filled(pager.layout.home_page_count(), none)
   for group in pager.layout.journal_groups..pager.layout.group_count() {
     for index, current in pager.read_group(group) {
@@ -118,56 +125,40 @@ fn Pager.read_group(self, group: Int) -> List<Page> {
   images = card.read(group, 0, size)
   List.filled_by(size, index => {
     slot = Slot { group, index }
-    if @journaled.get(slot) is some(saved) { return copy saved }
+    if @backlog.pages.get(slot) is some(saved) { return copy saved }
     page.from_image(images.chunk(index, @layout.geometry.page_size), slot)
       else fail Damage.scrambled_page(slot)
   })
 }
 
-pub fn Pager.journaled_count(self) -> Int { count_in_use(@journaled) }
+pub fn Pager.journaled_count(self) -> Int { count_in_use(@backlog.pages) }
 
 pub fn Pager.read(self, number: Int) -> Page { @read_slot(@places[number].slot) }
 
 fn Pager.read_slot(self, slot: Slot) -> Page {
-  if @journaled.get(slot) is some(saved) { return copy saved }
+  if @backlog.pages.get(slot) is some(saved) { return copy saved }
   page.from_image(card.read(slot.group, slot.index, 1), slot) else fail Damage.scrambled_page(slot)
-}
-
-// Takes note of an entry that's durable in the journal.
-fn Pager.adopt(edit self, saved: Entry) {
-  claim every slot: Slot {
-    @journaled.has(slot) == ((old @journaled).has(slot) or saved.pages.has(slot))
-  }
-
-  claim every group in @touched {
-    (old @touched).has(group) or any slot, _ in saved.pages { slot.group == group }
-  }
-
-  @totals = saved.totals
-  @is_mid_checkpoint = saved.has_bystanders
-  for slot, latest in saved.pages {
-    @touched.add(slot.group)
-    @journaled[slot] = latest
-  }
 }
 
 fn Pager.save(edit self, saved: Entry) {
   // A page counts as journaled only once its entry is durable.
-  claim if fails { identical(@journaled, old @journaled) }
+  claim if fails { identical(@backlog.pages, old @backlog.pages) }
   claim if succeeds { Journal.append returned _ }
   claim before Journal.append(_, bytes) { bytes == saved.encode() }
 
   @journal.append(saved.encode())
   for slot, latest in saved.pages { @places[latest.number] = place_of(latest, slot) }
-  @adopt(saved)
+  @backlog.add(saved.pages)
+  @totals = saved.totals
+  @is_mid_checkpoint = saved.has_bystanders
 }
 
 // Whether the journal can take an entry for these slots, and after it one with all the bystanders
 // of the next checkpoint, even if they are full.
 fn Pager.has_room(self, slots: [Slot], contents_size: Int) -> Bool {
-  groups = @touched.union(Set.of(slots.map(slot => slot.group)))
+  groups = @backlog.groups.union(Set.of(slots.map(slot => slot.group)))
   endangered = groups.keys().sum(group => @layout.group_size(group))
-  covered = @journaled.size + slots.count(slot => not @journaled.has(slot))
+  covered = @backlog.pages.size + slots.count(slot => not @backlog.pages.has(slot))
   @journal.has_room([
     entry.encoded_size(slots.size, contents_size),
     layout.largest_entry_size(@layout.geometry, endangered - covered),
@@ -208,22 +199,24 @@ pub fn Pager.commit(edit self, changes: Map<Int, List<u8>?>) {
 // The pages that aren't in the journal, but share a group with one that is.
 fn Pager.read_bystanders(self) -> Map<Slot, Page> {
   claim if succeeds {
-    every group in @touched {
+    every group in @backlog.groups {
       0 <= group < @layout.group_count() and every index in 0..@layout.group_size(group) {
-        @journaled.has(Slot { group, index }) or result.has(Slot { group, index })
+        @backlog.pages.has(Slot { group, index }) or result.has(Slot { group, index })
       }
     }
   }
 
   claim if succeeds {
-    every slot, _ in result { @touched.has(slot.group) and not @journaled.has(slot) }
+    every slot, _ in result {
+      @backlog.groups.has(slot.group) and not @backlog.pages.has(slot)
+    }
   }
 
   var bystanders = Map<Slot, Page>()
-  for group in @touched {
+  for group in @backlog.groups {
     for index, current in @read_group(group) {
       slot = Slot { group, index }
-      if not @journaled.has(slot) { bystanders[slot] = current }
+      if not @backlog.pages.has(slot) { bystanders[slot] = current }
     }
   }
 
@@ -232,11 +225,11 @@ fn Pager.read_bystanders(self) -> Map<Slot, Page> {
 
 fn Pager.save_bystanders(edit self) {
   claim if succeeds {
-    every group in @touched { @can_lose(group) }
+    every group in @backlog.groups { @can_lose(group) }
   }
 
   claim if succeeds {
-    every slot, _ in old @journaled { @touched.has(slot.group) }
+    every slot, _ in old @backlog.pages { @backlog.groups.has(slot.group) }
   }
 
   pages = @read_bystanders()
@@ -247,7 +240,7 @@ fn Pager.save_bystanders(edit self) {
 
 // How many bystanders this round would have if every page were still in its original group.
 fn Pager.bystanders_if_unmoved(self) -> Int {
-  changed = Set.of(@journaled.filter_map((_, saved) => {
+  changed = Set.of(@backlog.pages.filter_map((_, saved) => {
     if saved.writes.last_round == @journal.round { saved.number } else { none }
   }))
 
@@ -275,23 +268,23 @@ fn Pager.write_home(self, group: Int, slots: [Slot]) {
   claim if succeeds { card.write returned _ }
 
   images = slots.map(slot => {
-    Image { index: slot.index, bytes: @journaled[slot].image(slot, @layout.geometry.page_size) }
+    Image { index: slot.index, bytes: @backlog.pages[slot].image(slot, @layout.geometry.page_size) }
   })
 
   card.write(group, images)
 }
 
 fn Pager.write_all_home(self, outdated: Map<Int, List<Slot>>) {
-  proved require every group in @touched { @can_lose(group) }
+  proved require every group in @backlog.groups { @can_lose(group) }
   claim if succeeds {
-    every slot, _ in @journaled { Pager.write_home(group: slot.group) returned _ }
+    every slot, _ in @backlog.pages { Pager.write_home(group: slot.group) returned _ }
   }
 
   claim if succeeds {
     after card.write(_, _) returned _ { card.sync returned _ }
   }
 
-  for group in @touched { @write_home(group, outdated[group]) }
+  for group in @backlog.groups { @write_home(group, outdated[group]) }
   card.sync()
 }
 
@@ -301,20 +294,19 @@ pub fn Pager.checkpoint(edit self) {
   claim before Journal.restart(_, _) { Pager.write_all_home returned _ }
 
   // After that, no page counts as journaled.
-  claim if succeeds { @journaled.is_empty() }
+  claim if succeeds { @backlog.pages.is_empty() }
 
-  if @journaled.is_empty() { return }
+  if @backlog.pages.is_empty() { return }
 
   // If an earlier checkpoint was cut short, its bystanders are among these, and so get repaired.
-  outdated = @journaled.keys().group_by(slot => slot.group)
+  outdated = @backlog.pages.keys().group_by(slot => slot.group)
   @save_bystanders()
   @write_all_home(outdated)
   copies_if_unmoved = @totals.copies_if_unmoved + @bystanders_if_unmoved()
   totals = Totals { ..@totals, copies_if_unmoved }
   @journal.restart(Entry { totals }.encode())
   @totals = totals
-  @journaled.clear()
-  @touched.clear()
+  @backlog = Backlog.new()
   @is_mid_checkpoint = false
 }
 
