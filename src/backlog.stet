@@ -1,4 +1,6 @@
 // The pages that wait in the journal for a checkpoint to write them home.
+part proofs/backlog
+
 import ./layout { Layout }
 import ./page { Page, Slot }
 
@@ -30,9 +32,60 @@ pub fn Backlog.add(edit self, saved: Map<Slot, Page>) {
   }
 }
 
+// Whether every one of this group's pages is here.
+pub spec fn Backlog.covers(self, layout: Layout, group: Int) -> Bool {
+  layout.is_home(group)
+    and every index in 0..layout.group_size(group) { @pages.has(Slot { group, index }) }
+}
+
+pub spec fn Backlog.has_no_bystanders(self, layout: Layout) -> Bool {
+  every group in @groups { @covers(layout, group) }
+}
+
+spec fn size_of(layout: Layout, group: Int) -> Int {
+  layout.geometry.groups.get(group)?.size else 0
+}
+
+pub spec fn Backlog.bystander_count(self, layout: Layout) -> Int {
+  @groups.keys().sum(group => size_of(layout, group)) - @pages.size
+}
+
+// Whether this has the slots of an earlier backlog and these others, and no more.
+pub spec fn Backlog.extends(self, earlier: Backlog, slots: [Slot]) -> Bool {
+  every slot: Slot {
+    @pages.has(slot) == (earlier.pages.has(slot) or slots.has(slot))
+  }
+}
+
 // How many bystanders a checkpoint would have if these slots were added.
 pub fn Backlog.bystanders_with(self, layout: Layout, slots: [Slot]) -> Int {
+  proved require slots.all_distinct(slot => slot)
+  claim every later: Backlog {
+    if later.extends(self, slots) { later.bystander_count(layout) <= result }
+  }
+
   groups = @groups.union(Set.of(slots.map(slot => slot.group)))
   endangered = groups.keys().sum(group => layout.group_size(group))
+  prove endangered == groups.keys().sum(group => size_of(layout, group))
+  prove every slot in slots { groups.has(slot.group) }
+  prove every later: Backlog {
+    if later.extends(self, slots) {
+      later.bystander_count(layout)
+        <= endangered - @pages.size - slots.count(slot => not @pages.has(slot))
+    }
+  } by {
+    prove every group in later.groups { groups.has(group) }
+    fewer_groups_are_smaller(layout, later.groups.keys(), groups.keys())
+    pigeonhole(
+      @pages.keys() + slots.filter(slot => not @pages.has(slot)),
+      slot => slot,
+      later.pages.keys(),
+    )
+  }
+
   endangered - @pages.size - slots.count(slot => not @pages.has(slot))
+}
+
+pub spec fn Backlog.is_bystander(self, layout: Layout, slot: Slot) -> Bool {
+  layout.has_slot(slot) and @groups.has(slot.group) and not @pages.has(slot)
 }

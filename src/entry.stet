@@ -28,7 +28,27 @@ pub fn encoded_size(page_count: Int, contents_size: Int) -> Int {
   head_size + page_count * (slot_size + page.fields_size) + contents_size
 }
 
+pub spec fn contents_size_of(pages: Map<Slot, Page>) -> Int {
+  pages.entry_list().sum(saved => saved.value.contents_size())
+}
+
+pub spec fn size_for(page_count: Int, contents_size: Int) -> Int {
+  head_size + page_count * (slot_size + page.fields_size) + contents_size
+}
+
+pub spec fn Entry.size(self) -> Int { size_for(@pages.size, contents_size_of(@pages)) }
+
+// The size of an entry that holds this many full pages.
+pub spec fn full_size(page_count: Int, page_size: Int) -> Int { head_size + page_count * page_size }
+
+pub proof fn full_is_largest(pages: Map<Slot, Page>, page_size: Size) {
+  require every _, saved in pages { saved.contents_size() <= page.capacity(page_size) }
+  claim size_for(pages.size, contents_size_of(pages)) <= full_size(pages.size, page_size)
+}
+
 pub fn Entry.encode(self) -> List<u8> {
+  claim result.size == @size()
+
   var out = List<u8>()
   out.put_le_i64(@totals.commits)
   @totals.writes.encode_to(edit out)
@@ -36,7 +56,15 @@ pub fn Entry.encode(self) -> List<u8> {
   out.put_le_i64(@totals.copies_if_unmoved)
   out.put_le_i64(@totals.moved_pages)
   out.push(if @has_bystanders { 1 } else { 0 })
+  spec var done = 0
   for slot, saved in @pages {
+    invariant 0 <= done <= @pages.size and _rest.entry_list() == @pages.entry_list()[done..]
+    invariant out.size
+      == head_size
+        + done * (slot_size + page.fields_size)
+        + @pages.entry_list()[..done].sum(each => each.value.contents_size())
+
+    spec done += 1
     out.put_le32(u32(slot.group))
     out.put_le32(u32(slot.index))
     saved.encode_to(edit out)

@@ -15,6 +15,7 @@ pub type Geometry {
   // The positions on the card of each group's pages. Groups are in the order of the description.
   pub readonly groups: List<List<Int>>,
 }
+  claim every group in @groups { group.size > 0 }
 
 pub type Mistake =
   | unknown_line(line: Int)
@@ -54,6 +55,8 @@ fn parse_run(word: Str) -> Run? {
 
 // Reads a run of pages, and marks them in `is_grouped` so that no other group can have them.
 fn reserve_pages(word: Str, line: Int, edit is_grouped: List<Bool>) -> List<Int> {
+  claim if succeeds { result.size > 0 }
+
   run = parse_run(word) else fail Mistake.bad_pages(line)
   is_grouped.grow_to(run.end, false)
   var positions = List<Int>()
@@ -70,6 +73,8 @@ fn reserve_pages(word: Str, line: Int, edit is_grouped: List<Bool>) -> List<Int>
 pub fn parse(description: Str) -> Geometry {
   var page_size: PageSize? = none, groups = List<List<Int>>(), is_grouped = List<Bool>()
   for index, text in description.lines() {
+    invariant every group in groups { group.size > 0 }
+
     line = index + 1
     words = text.cut('#').0.words().list()
     match words {

@@ -9,6 +9,8 @@
 //
 // Each group begins with a header. In an entry's first group, that has its checksum, its round and
 // its size. In the others it's zero, so that an entry's own bytes can never pass for a header.
+part proofs/journal
+
 import xxh
 import ./card { Image }
 import ./geometry { Geometry, PageSize }
@@ -42,6 +44,7 @@ pub type Journal {
   has_torn_entry: Bool = false,
 }
   claim anchor_groups <= @end <= @group_sizes.size and @round >= 0
+  claim every size in @group_sizes { size > 0 }
 
 // Whether `recover` would have to read this group.
 pub spec fn Journal.needs(self, group: Int) -> Bool { group == @round % 2 or 2 <= group < @end }
@@ -57,12 +60,39 @@ pub fn Journal.new(geometry: Geometry, group_count: Int) -> Journal {
 // How many of an entry's bytes a group holds.
 fn Journal.capacity(self, group: Int) -> Int { @group_sizes[group] * @page_size - header_size }
 
+// The same, for each group.
+pub spec fn Journal.capacities(self) -> [Int] {
+  @group_sizes.map(size => size * @page_size - header_size)
+}
+
+// Where an entry ends if it starts at group `start`. That's past the last group if it doesn't fit.
+pub spec fn end_in(capacities: [Int], start: Int, size: Int) -> Int {
+  decreases max(capacities.size - start, 0)
+  claim min(start, capacities.size) < result <= capacities.size + 1
+
+  if not (0 <= start < capacities.size) { return capacities.size + 1 }
+  if size <= capacities[start] { return start + 1 }
+  end_in(capacities, start + 1, size - capacities[start])
+}
+
+// Where the round would end with another entry of this size.
+pub spec fn Journal.end_with(self, size: Int) -> Int { end_in(@capacities(), @end, size) }
+
+pub spec fn Journal.can_take(self, size: Int) -> Bool { @end_with(size) <= @group_sizes.size }
+
+pub spec fn Journal.can_take_both(self, first: Int, second: Int) -> Bool {
+  end_in(@capacities(), @end_with(first), second) <= @group_sizes.size
+}
+
 // Where an entry would end if it started at group `start`, or none if it wouldn't fit.
 fn Journal.end_of(self, start: Int, size: Int) -> Int? {
   claim if result is some(end) { start < end <= @group_sizes.size }
+  claim (result else @group_sizes.size + 1) == end_in(@capacities(), start, size)
 
   var left = size
   for group in start..@group_sizes.size {
+    invariant end_in(@capacities(), group, left) == end_in(@capacities(), start, size)
+
     left -= @capacity(group)
     if left <= 0 { return group + 1 }
   }
@@ -72,8 +102,19 @@ fn Journal.end_of(self, start: Int, size: Int) -> Int? {
 
 // Whether entries of these sizes could be appended now, one after another.
 pub fn Journal.has_room(self, sizes: [Int]) -> Bool {
+  claim if sizes is [only] { result == @can_take(only) }
+  claim if sizes is [first, second] { result == @can_take_both(first, second) }
+
   var end = @end
-  for size in sizes { end = @end_of(end, size) else return false }
+  for done, size in sizes {
+    invariant if done == 0 { end == @end }
+    invariant if done == 1 { end == @end_with(sizes[0]) }
+    invariant if done == 2 { @can_take_both(sizes[0], sizes[1]) }
+    invariant end <= @group_sizes.size
+
+    end = @end_of(end, size) else return false
+  }
+
   true
 }
 
@@ -114,8 +155,19 @@ fn Journal.write_entry(self, round: Int, start: Int, end: Int, entry: [u8]) {
   card.sync()
 }
 
-// Adds an entry durably. The caller has to know that there's room for it.
+// It's proved that this is never called.
+fn out_of_room() -> never {
+  proved require false
+
+  panic("room was kept for the entry")
+}
+
+// Adds an entry durably.
 pub fn Journal.append(edit self, entry: [u8]) {
+  proved require @can_take(entry.size)
+  claim @end == if succeeds { (old self).end_with(entry.size) } else { old @end }
+  claim @capacities() == (old self).capacities()
+
   // It writes only in the journal, and never in a group that's still needed.
   claim before card.write(group, _) {
     0 <= group < old @group_sizes.size and not (old self).needs(group)
@@ -134,7 +186,7 @@ pub fn Journal.append(edit self, entry: [u8]) {
     after card.write(_, _) returned _ { card.sync returned _ }
   }
 
-  end = @end_of(@end, entry.size) else panic("room was kept for the entry")
+  end = @end_of(@end, entry.size) else out_of_room()
 
   // Otherwise, if this entry were cut short too, its pages could happen to complete the torn one.
   if @has_torn_entry {

@@ -2,7 +2,7 @@
 import ./entry
 import ./geometry { Geometry }
 import ./journal { Journal }
-import ./page { Slot }
+import ./page { Page, Slot }
 
 // Two anchors, and enough for two pages and their bystanders if the groups are all one size.
 const smallest_default_journal = 6
@@ -30,7 +30,9 @@ pub Misfit is Shown {
 }
 
 // The size of an entry that holds this many full pages.
-pub fn largest_entry_size(geometry: Geometry, page_count: Int) -> Int {
+fn largest_entry_size(geometry: Geometry, page_count: Int) -> Int {
+  claim result == entry.full_size(page_count, geometry.page_size)
+
   entry.encoded_size(page_count, page_count * page.capacity(geometry.page_size))
 }
 
@@ -79,6 +81,11 @@ pub fn Layout.has_slot(self, slot: Slot) -> Bool {
   @is_home(slot.group) and 0 <= slot.index < @group_size(slot.group)
 }
 
+// Whether this page could be written to this slot.
+pub fn Layout.can_hold(self, slot: Slot, held: Page) -> Bool {
+  @has_slot(slot) and held.contents_size() <= @page_capacity()
+}
+
 // On a new card, pages are numbered in the order of their slots. This is a group's first.
 pub fn Layout.first_number(self, group: Int) -> Int { @first_numbers[group - @journal_groups] }
 
@@ -90,3 +97,7 @@ pub fn Layout.original_group(self, number: Int) -> Int {
 pub fn Layout.home_page_count(self) -> Int { @first_number(@group_count()) }
 
 pub fn Layout.page_capacity(self) -> Int { page.capacity(@geometry.page_size) }
+
+pub fn Layout.full_entry_size(self, page_count: Int) -> Int {
+  largest_entry_size(@geometry, page_count)
+}

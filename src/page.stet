@@ -38,6 +38,8 @@ pub fn WriteCount.encode_to(self, edit out: List<u8>) {
 }
 
 pub fn Page.encode_to(self, edit out: List<u8>) {
+  claim out.size == old out.size + fields_size + @contents_size()
+
   out.put_le32(u32(@number))
   @writes.encode_to(edit out)
   out.put_le32(if @contents is some(contents) { u32(contents.size + 1) } else { 0 })
@@ -78,6 +80,8 @@ pub fn Page.image(self, slot: Slot, page_size: Int) -> List<u8> {
 
 // Returns none if the bytes are scrambled.
 pub fn from_image(image: [u8], slot: Slot) -> Page? {
+  claim if result is some(found) { found.contents_size() <= capacity(image.size) }
+
   stored = try image.le64(0)
   body = image[checksum_size..]
   if stored != checksum(body, slot) { return none }

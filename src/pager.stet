@@ -6,6 +6,8 @@
 // prefers a page's copy there to whatever is in its slot.
 //
 // After a `card.Fault` nobody knows what the card holds, so drop the pager and open it again.
+part proofs/pager
+
 import ./backlog { Backlog }
 import ./card { Image }
 import ./entry { Entry, Totals }
@@ -53,14 +55,16 @@ pub type Pager {
   is_mid_checkpoint: Bool,
 }
   claim @journal.group_sizes.size == @layout.journal_groups
+  claim every slot, saved in @backlog.pages { @layout.can_hold(slot, saved) }
+  // The journal always has room for the next checkpoint's bystanders, even if they are full.
+  claim @backlog.has_no_bystanders(@layout) or @journal.can_take(reserve_for(@backlog, @layout))
+
+spec fn reserve_for(waiting: Backlog, layout: Layout) -> Int {
+  entry.full_size(waiting.bystander_count(layout), layout.geometry.page_size)
+}
 
 // Whether recovery could do without this group, because the journal has every one of its pages.
-spec fn Pager.can_lose(self, group: Int) -> Bool {
-  0 <= group < @layout.geometry.groups.size
-    and every index in 0..@layout.geometry.groups[group].size {
-      @backlog.pages.has(Slot { group, index })
-    }
-}
+spec fn Pager.can_lose(self, group: Int) -> Bool { @backlog.covers(@layout, group) }
 
 // Fills a new card with free pages. Even those have checksums, so that damage can't pass for one.
 pub fn format(layout: Layout) {
@@ -90,11 +94,18 @@ fn recover(take layout: Layout) -> Pager {
   var waiting = Backlog.new(), totals = Totals {}, is_mid_checkpoint = false
   for bytes in recovered.recover() {
     saved = entry.decode(bytes) catch _ { fail Damage.bad_entry }
-    if not saved.pages.all((slot, _) => layout.has_slot(slot)) { fail Damage.bad_entry }
+    if not saved.pages.all((slot, held) => layout.can_hold(slot, held)) { fail Damage.bad_entry }
     waiting.add(saved.pages)
     totals = saved.totals
     is_mid_checkpoint = saved.has_bystanders
   }
+
+  // Each entry that this module wrote left room for its bystanders.
+  bystanders = waiting.bystanders_with(layout, [])
+  reserve = layout.full_entry_size(bystanders)
+  if bystanders > 0 and not recovered.has_room([reserve]) { fail Damage.bad_entry }
+  prove waiting.extends(waiting, [])
+  proof backlog.none_counted_means_none(waiting, layout)
 
   Pager { layout, totals, journal: recovered, backlog: waiting, is_mid_checkpoint }
 }
@@ -121,6 +132,10 @@ fn Pager.read_group(self, group: Int) -> List<Page> {
     0 <= group < @layout.group_count() and result.size == @layout.group_size(group)
   }
 
+  claim if succeeds {
+    every found in result { found.contents_size() <= @layout.page_capacity() }
+  }
+
   size = @layout.group_size(group)
   images = card.read(group, 0, size)
   List.filled_by(size, index => {
@@ -136,19 +151,45 @@ pub fn Pager.journaled_count(self) -> Int { count_in_use(@backlog.pages) }
 pub fn Pager.read(self, number: Int) -> Page { @read_slot(@places[number].slot) }
 
 fn Pager.read_slot(self, slot: Slot) -> Page {
+  require @layout.has_slot(slot)
+  claim if succeeds { @layout.can_hold(slot, result) }
+
   if @backlog.pages.get(slot) is some(saved) { return copy saved }
-  page.from_image(card.read(slot.group, slot.index, 1), slot) else fail Damage.scrambled_page(slot)
+  images = card.read(slot.group, slot.index, 1)
+  page.from_image(images.chunk(0, @layout.geometry.page_size), slot)
+    else fail Damage.scrambled_page(slot)
+}
+
+// Whether the journal can take an entry of this size for these slots, and then their bystanders.
+spec fn Pager.can_save(self, slots: [Slot], size: Int) -> Bool {
+  opaque
+  @journal.can_take(size) and every later: Backlog {
+    if later.extends(@backlog, slots) {
+      later.has_no_bystanders(@layout) or @journal.can_take_both(size, reserve_for(later, @layout))
+    }
+  }
 }
 
 fn Pager.save(edit self, saved: Entry) {
+  proved require every slot, held in saved.pages { @layout.can_hold(slot, held) }
+  proved require @can_save(saved.pages.keys(), saved.size())
+
   // A page counts as journaled only once its entry is durable.
   claim if fails { identical(@backlog.pages, old @backlog.pages) }
   claim if succeeds { Journal.append returned _ }
+  claim if succeeds {
+    every slot: Slot {
+      @backlog.pages.get(slot) == (saved.pages.get(slot) else (old @backlog.pages).get(slot))
+    }
+  }
+
+  claim if succeeds { @backlog.extends(old @backlog, saved.pages.keys()) }
   claim before Journal.append(_, bytes) { bytes == saved.encode() }
 
   @journal.append(saved.encode())
   for slot, latest in saved.pages { @places[latest.number] = place_of(latest, slot) }
   @backlog.add(saved.pages)
+  prove @backlog.extends(old @backlog, saved.pages.keys())
   @totals = saved.totals
   @is_mid_checkpoint = saved.has_bystanders
 }
@@ -156,65 +197,128 @@ fn Pager.save(edit self, saved: Entry) {
 // Whether the journal can take an entry for these slots, and after it one with all the bystanders
 // of the next checkpoint, even if they are full.
 fn Pager.has_room(self, slots: [Slot], contents_size: Int) -> Bool {
-  groups = @backlog.groups.union(Set.of(slots.map(slot => slot.group)))
-  endangered = groups.keys().sum(group => @layout.group_size(group))
-  covered = @backlog.pages.size + slots.count(slot => not @backlog.pages.has(slot))
-  @journal.has_room([
-    entry.encoded_size(slots.size, contents_size),
-    layout.largest_entry_size(@layout.geometry, endangered - covered),
-  ])
+  proved require slots.all_distinct(slot => slot)
+  claim if result { @can_save(slots, entry.size_for(slots.size, contents_size)) }
+
+  size = entry.encoded_size(slots.size, contents_size)
+  reserve = @layout.full_entry_size(@backlog.bystanders_with(@layout, slots))
+  prove every later: Backlog {
+    if later.extends(@backlog, slots) and @journal.can_take_both(size, reserve) {
+      @journal.can_take_both(size, reserve_for(later, @layout))
+    }
+  } by {
+    journal.smaller_entries_fit(@journal, size, reserve_for(later, @layout), size, reserve)
+  }
+
+  @journal.has_room([size, reserve])
 }
 
 // This also finishes a checkpoint that was cut short, which repairs the group that was scrambled.
 fn Pager.make_room(edit self, slots: [Slot], contents_size: Int) {
+  proved require slots.all_distinct(slot => slot)
+  claim if succeeds { @can_save(slots, entry.size_for(slots.size, contents_size)) }
+
   if not @is_mid_checkpoint and @has_room(slots, contents_size) { return }
   @checkpoint()
   if not @has_room(slots, contents_size) { fail TooLarge {} }
 }
 
-// Gives these pages new contents, or frees those with none. It's all or nothing, and durable.
-pub fn Pager.commit(edit self, changes: Map<Int, List<u8>?>) {
+// A page as it is now, and the contents that a commit gives it.
+data Rewrite { current: Page, contents: List<u8>? }
+
+// Leaves out the pages that already have those contents.
+fn Pager.read_outdated(self, changes: Map<Int, List<u8>?>) -> Map<Slot, Rewrite> {
   require changes.all((_, contents) => (contents?.size else 0) <= @layout.page_capacity())
+  claim if succeeds {
+    every slot, rewrite in result {
+      @layout.has_slot(slot) and (rewrite.contents?.size else 0) <= @layout.page_capacity()
+    }
+  }
 
-  var outdated = changes.keys().map(number => @read(number))
-  outdated.retain(current => current.contents != changes[current.number])
-  if outdated.is_empty() { return }
-  slots = outdated.map(current => @places[current.number].slot)
-  @make_room(slots, outdated.sum(current => changes[current.number]?.size else 0))
+  var outdated = Map<Slot, Rewrite>()
+  for number, contents in changes {
+    current = @read(number)
+    if current.contents != contents {
+      outdated[@places[number].slot] = Rewrite { current, contents }
+    }
+  }
 
-  // Only now is the round known, since making room may have begun a new one.
+  outdated
+}
+
+fn Pager.entry_for(self, outdated: Map<Slot, Rewrite>) -> Entry {
+  claim result.pages.keys() == outdated.keys()
+  claim every slot, changed in result.pages {
+    outdated.get(slot) is some(rewrite)
+      and changed.number == rewrite.current.number
+      and changed.contents == rewrite.contents
+  }
+
+  claim entry.contents_size_of(result.pages)
+    == outdated.entry_list().sum(each => each.value.contents?.size else 0)
+
   var saved = Entry { totals: Totals { ..@totals, commits: @totals.commits + 1 } }
-  for at, current in outdated {
-    changed = current.changed_to(changes[current.number], @journal.round)
-    if changed.writes.rounds > current.writes.rounds {
+  for slot, rewrite in outdated {
+    spec done = outdated.entry_list()[..saved.pages.size]
+
+    invariant saved.pages.size <= outdated.size
+      and _rest.entry_list() == outdated.entry_list()[saved.pages.size..]
+    invariant saved.pages.keys() == outdated.keys()[..saved.pages.size]
+    invariant entry.contents_size_of(saved.pages)
+      == done.sum(each => each.value.contents?.size else 0)
+
+    changed = rewrite.current.changed_to(rewrite.contents, @journal.round)
+    if changed.writes.rounds > rewrite.current.writes.rounds {
       saved.totals.writes = saved.totals.writes.including(@journal.round)
     }
 
-    saved.pages[slots[at]] = changed
+    saved.pages[slot] = changed
   }
 
-  @save(saved)
+  saved
+}
+
+// Gives these pages new contents, or frees those with none. It's all or nothing, and durable.
+pub fn Pager.commit(edit self, changes: Map<Int, List<u8>?>) {
+  outdated = @read_outdated(changes)
+  if outdated.is_empty() { return }
+  @make_room(outdated.keys(), outdated.map((_, rewrite) => rewrite.contents?.size else 0).sum())
+
+  // Only now is the round known, since making room may have begun a new one.
+  @save(@entry_for(outdated))
 }
 
 // The pages that aren't in the journal, but share a group with one that is.
 fn Pager.read_bystanders(self) -> Map<Slot, Page> {
   claim if succeeds {
-    every group in @backlog.groups {
-      0 <= group < @layout.group_count() and every index in 0..@layout.group_size(group) {
-        @backlog.pages.has(Slot { group, index }) or result.has(Slot { group, index })
-      }
+    every slot: Slot {
+      if @backlog.is_bystander(@layout, slot) { result.has(slot) }
     }
   }
 
   claim if succeeds {
-    every slot, _ in result {
-      @backlog.groups.has(slot.group) and not @backlog.pages.has(slot)
+    every slot, found in result {
+      @backlog.is_bystander(@layout, slot) and @layout.can_hold(slot, found)
     }
   }
 
   var bystanders = Map<Slot, Page>()
   for group in @backlog.groups {
+    invariant every slot: Slot {
+      if @backlog.is_bystander(@layout, slot) and not _rest.has(slot.group) { bystanders.has(slot) }
+    }
+
+    spec earlier = bystanders
     for index, current in @read_group(group) {
+      invariant every slot: Slot {
+        if earlier.has(slot)
+            or (@backlog.is_bystander(@layout, slot)
+              and slot.group == group
+              and slot.index < index) {
+          bystanders.has(slot)
+        }
+      }
+
       slot = Slot { group, index }
       if not @backlog.pages.has(slot) { bystanders[slot] = current }
     }
@@ -234,6 +338,7 @@ fn Pager.save_bystanders(edit self) {
 
   pages = @read_bystanders()
   if pages.is_empty() { return }
+  proof bystanders_fit(self, pages)
   bystander_copies = @totals.bystander_copies + count_in_use(pages)
   @save(Entry { totals: Totals { ..@totals, bystander_copies }, pages, has_bystanders: true })
 }

@@ -123,6 +123,20 @@ test "an entry that makes no sense is reported" {
   expect reopen() fails Damage.bad_entry
 }
 
+test "an entry that a checkpoint couldn't follow is reported" {
+  var pager = with_one_change()
+  too_long = Page { number: 0, contents: List.filled(pager.layout.page_capacity() + 1, u8(0)) }
+  if each(true, false) {
+    pages = Map.of_pairs([(Slot { group: 8, index: 0 }, too_long)])
+    pager.journal.append(Entry { totals: Totals {}, pages }.encode())
+  } else {
+    // These leave no room for the bystanders.
+    for _ in 3..8 { pager.journal.append(Entry { totals: Totals {} }.encode()) }
+  }
+
+  expect reopen() fails Damage.bad_entry
+}
+
 // The rest of this file checks `copies_if_unmoved` against a twin card whose pages never move.
 
 type PageNumber = Int where 0 <= it < 24
