@@ -91,6 +91,20 @@ test "a damaged page is reported, and not printed" with scenarios {
   })
 }
 
+// The first version made this card. Pages have moved, and a cut has left group 10 scrambled.
+const first_card: [u8] = embed "golden/first.card"
+
+test "a card that the first version wrote keeps its records" with scenarios {
+  with_card(() => {
+    write_file("c", first_card)
+    expect output_of("c map") == "group 8: 6 6\ngroup 9: 0 .\ngroup 10: 0 0\n"
+    expect (stat("commits"), stat("bystander copies"), stat("pages moved")) == (18, 12, 2)
+    listed = "a 6\nb old\nc 6\nlong {"x".repeat(150)}\n"
+    expect output_of("c list") == listed
+    expect output_of("c checkpoint") == "" and output_of("c list") == listed
+  })
+}
+
 // Leaves records at home in two groups, and a journal so full that the next commit empties it.
 fn fill_journal() {
   for key in ["a", "b", "c", "d", "e"] { _ = output_of("c put {key} old") }
