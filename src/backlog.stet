@@ -1,6 +1,7 @@
 // The pages that wait in the journal for a checkpoint to write them home.
 part proofs/backlog
 
+import ./card { Snapshot }
 import ./layout { Layout }
 import ./page { Page, Slot }
 
@@ -30,6 +31,11 @@ pub fn Backlog.add(edit self, saved: Map<Slot, Page>) {
     @groups.add(slot.group)
     @pages[slot] = latest
   }
+}
+
+// The page in a slot: its copy in the journal, or else what's at home, unless that's scrambled.
+pub spec fn Backlog.page_in(self, snapshot: Snapshot, slot: Slot) -> Page? {
+  @pages.get(slot) else page.from_image(snapshot.pages(slot.group, slot.index, 1), slot)
 }
 
 // Whether every one of this group's pages is here.

@@ -18,6 +18,8 @@ const no_answer = Fault.broken("the card didn't answer")
 
 // Returns `count` of the group's pages, joined together.
 pub fn read(group: Int, first: Int, count: Int) -> List<u8> {
+  claim if succeeds { Card.read(group, first, count) returned :done(result) }
+
   match take Card.read(group, first, count) {
     :done(bytes) => bytes
     :failed(fault) => fail fault
@@ -26,7 +28,7 @@ pub fn read(group: Int, first: Int, count: Int) -> List<u8> {
 }
 
 pub fn write(group: Int, images: [Image]) {
-  claim before Card.write(written, _) { written == group }
+  claim before Card.write(written, sent) { written == group and sent == images }
   claim if succeeds { Card.write returned :done }
 
   match Card.write(group, images) {
@@ -43,5 +45,23 @@ pub fn sync() {
     :done => {}
     :failed(fault) => fail fault
     :timed_out | :canceled | :malformed => fail no_answer
+  }
+}
+
+// All that a card holds at one moment, as the bytes of each group. Only claims use it.
+pub data Snapshot { page_size: Size, groups: List<List<u8>> }
+
+pub spec fn Snapshot.group(self, group: Int) -> List<u8> { @groups.get(group) else [] }
+
+pub spec fn Snapshot.pages(self, group: Int, first: Int, count: Int) -> List<u8> {
+  (start, end) = (first * @page_size, first * @page_size + count * @page_size)
+  if 0 <= start <= end <= @group(group).size { @group(group)[start..end] } else { [] }
+}
+
+// Whether each of a function's reads gave what this snapshot has there. That's true of the card as
+// it was when the function began, so long as the function doesn't read after it writes.
+pub spec fn held(snapshot: Snapshot, page_size: Int) -> Bool {
+  snapshot.page_size == page_size and every read(group, first, count) returned bytes {
+    bytes == snapshot.pages(group, first, count)
   }
 }

@@ -9,7 +9,7 @@
 part proofs/pager
 
 import ./backlog { Backlog }
-import ./card { Image }
+import ./card { Image, Snapshot }
 import ./entry { Entry, Totals }
 import ./forecast { Forecast, Plan, Step }
 import ./gather
@@ -63,8 +63,28 @@ spec fn reserve_for(waiting: Backlog, layout: Layout) -> Int {
   entry.full_size(waiting.bystander_count(layout), layout.geometry.page_size)
 }
 
+spec fn Pager.page_in(self, snapshot: Snapshot, slot: Slot) -> Page? {
+  @backlog.page_in(snapshot, slot)
+}
+
+spec fn Pager.has_read(self, snapshot: Snapshot) -> Bool {
+  card.held(snapshot, @layout.geometry.page_size)
+}
+
 // Whether recovery could do without this group, because the journal has every one of its pages.
 spec fn Pager.can_lose(self, group: Int) -> Bool { @backlog.covers(@layout, group) }
+
+// Every page is read the same, whatever is in the groups that can be lost.
+pub proof fn lost_groups_are_not_missed(
+  pager: Pager,
+  before: Snapshot,
+  after: Snapshot,
+  slot: Slot,
+) {
+  require pager.layout.has_slot(slot), before.page_size == after.page_size
+  require pager.can_lose(slot.group) or after.group(slot.group) == before.group(slot.group)
+  claim pager.page_in(after, slot) == pager.page_in(before, slot)
+}
 
 // Fills a new card with free pages. Even those have checksums, so that damage can't pass for one.
 pub fn format(layout: Layout) {
@@ -136,6 +156,12 @@ fn Pager.read_group(self, group: Int) -> List<Page> {
     every found in result { found.contents_size() <= @layout.page_capacity() }
   }
 
+  claim every snapshot: Snapshot {
+    if succeeds and @has_read(snapshot) {
+      every index, found in result { @page_in(snapshot, Slot { group, index }) == found }
+    }
+  }
+
   size = @layout.group_size(group)
   images = card.read(group, 0, size)
   List.filled_by(size, index => {
@@ -153,6 +179,13 @@ pub fn Pager.read(self, number: Int) -> Page { @read_slot(@places[number].slot) 
 fn Pager.read_slot(self, slot: Slot) -> Page {
   require @layout.has_slot(slot)
   claim if succeeds { @layout.can_hold(slot, result) }
+  claim every snapshot: Snapshot {
+    if succeeds and @has_read(snapshot) { @page_in(snapshot, slot) == result }
+  }
+
+  claim every snapshot: Snapshot {
+    if fails Damage and @has_read(snapshot) { @page_in(snapshot, slot) is none }
+  }
 
   if @backlog.pages.get(slot) is some(saved) { return copy saved }
   images = card.read(slot.group, slot.index, 1)
@@ -302,6 +335,12 @@ fn Pager.read_bystanders(self) -> Map<Slot, Page> {
     }
   }
 
+  claim every snapshot: Snapshot {
+    if succeeds and @has_read(snapshot) {
+      every slot, found in result { @page_in(snapshot, slot) == found }
+    }
+  }
+
   var bystanders = Map<Slot, Page>()
   for group in @backlog.groups {
     invariant every slot: Slot {
@@ -332,8 +371,15 @@ fn Pager.save_bystanders(edit self) {
     every group in @backlog.groups { @can_lose(group) }
   }
 
-  claim if succeeds {
-    every slot, _ in old @backlog.pages { @backlog.groups.has(slot.group) }
+  claim every slot, saved in old @backlog.pages { @backlog.pages.get(slot) == saved }
+
+  // Each bystander is saved as it was.
+  claim every snapshot: Snapshot {
+    if @has_read(snapshot) {
+      every slot: Slot {
+        @page_in(snapshot, slot) == (old self).page_in(snapshot, slot)
+      }
+    }
   }
 
   pages = @read_bystanders()
