@@ -65,3 +65,24 @@ pub spec fn held(snapshot: Snapshot, page_size: Int) -> Bool {
     bytes == snapshot.pages(group, first, count)
   }
 }
+
+pub spec fn was_written(group: Int, index: Int) -> Bool {
+  any write(written, images) returned _ {
+    written == group and any image in images { image.index == index }
+  }
+}
+
+// Whether a page is as a function's writes leave it, once they are synced.
+pub spec fn left(before: Snapshot, after: Snapshot, group: Int, index: Int) -> Bool {
+  bytes = after.pages(group, index, 1)
+  if was_written(group, index) {
+    any write(written, images) returned _ {
+      written == group and any image in images { image.index == index and image.bytes == bytes }
+    }
+  } else {
+    bytes == before.pages(group, index, 1)
+  }
+}
+
+// Whether a write to this group has begun, so that a power cut could leave anything in it.
+pub spec fn was_endangered(group: Int) -> Bool { write(group) called }

@@ -173,6 +173,10 @@ pub fn Journal.append(edit self, entry: [u8]) {
     0 <= group < old @group_sizes.size and not (old self).needs(group)
   }
 
+  claim every group: Int {
+    if group >= old @group_sizes.size { not card.was_endangered(group) }
+  }
+
   // What it wrote is needed from now on, along with all that was needed before.
   claim if succeeds {
     every card.write(group, _) returned _ { @needs(group) }
@@ -204,6 +208,10 @@ pub fn Journal.restart(edit self, anchor: [u8]) {
   require anchor.size <= max_anchor_size
   claim before card.write(group, _) {
     0 <= group < old @group_sizes.size and not (old self).needs(group)
+  }
+
+  claim every group: Int {
+    if group >= old @group_sizes.size { not card.was_endangered(group) }
   }
 
   claim if succeeds {

@@ -366,12 +366,22 @@ fn Pager.read_bystanders(self) -> Map<Slot, Page> {
   bystanders
 }
 
+// Whether no write to a home group has begun.
+spec fn stays_in_journal(layout: Layout) -> Bool {
+  every group: Int {
+    if layout.is_home(group) { not card.was_endangered(group) }
+  }
+}
+
 fn Pager.save_bystanders(edit self) {
   claim if succeeds {
     every group in @backlog.groups { @can_lose(group) }
   }
 
   claim every slot, saved in old @backlog.pages { @backlog.pages.get(slot) == saved }
+
+  claim stays_in_journal(@layout)
+  claim identical(@layout, old @layout)
 
   // Each bystander is saved as it was.
   claim every snapshot: Snapshot {
@@ -411,48 +421,133 @@ pub fn Pager.copies_if_unmoved(self) -> Int {
   @totals.copies_if_unmoved + if @is_mid_checkpoint { @bystanders_if_unmoved() } else { 0 }
 }
 
+// Whether each of these images is for one of these slots, and has the journal's copy of it.
+spec fn are_latest(waiting: Backlog, slots: [Slot], group: Int, images: [Image]) -> Bool {
+  every image in images {
+    slot = Slot { group, index: image.index }
+    slots.has(slot) and waiting.pages.get(slot) is some(saved) and saved.is_in(image.bytes, slot)
+  }
+}
+
 // Writes these pages of a group from the journal to their slots.
 fn Pager.write_home(self, group: Int, slots: [Slot]) {
   require @layout.is_home(group)
   proved require @can_lose(group)
-  claim before card.write(written, _) { written == group }
-  claim if succeeds { card.write returned _ }
+  proved require every slot in slots { slot.group == group }
+  claim before card.write(written, images) {
+    written == group and are_latest(@backlog, slots, group, images)
+  }
+
+  claim if succeeds {
+    every slot in slots { card.was_written(group, slot.index) }
+  }
 
   images = slots.map(slot => {
     Image { index: slot.index, bytes: @backlog.pages[slot].image(slot, @layout.geometry.page_size) }
   })
 
+  prove every at, slot in slots { images[at].index == slot.index }
   card.write(group, images)
 }
 
-fn Pager.write_all_home(self, outdated: Map<Int, List<Slot>>) {
+fn Pager.write_all_home(self, outdated: [Slot]) {
   proved require every group in @backlog.groups { @can_lose(group) }
+  proved require every slot in outdated { @backlog.pages.has(slot) }
+  claim before card.write(group, images) {
+    @can_lose(group) and are_latest(@backlog, outdated, group, images)
+  }
+
+  claim every card.write(group, images) returned _ { are_latest(@backlog, outdated, group, images) }
+  claim every group: Int { @can_lose(group) or not card.was_endangered(group) }
   claim if succeeds {
-    every slot, _ in @backlog.pages { Pager.write_home(group: slot.group) returned _ }
+    every slot in outdated { card.was_written(slot.group, slot.index) }
   }
 
   claim if succeeds {
     after card.write(_, _) returned _ { card.sync returned _ }
   }
 
-  for group in @backlog.groups { @write_home(group, outdated[group]) }
+  by_group = outdated.group_by(slot => slot.group)
+  for group, slots in by_group {
+    invariant every slot in outdated {
+      _rest.has(slot.group) or card.was_written(slot.group, slot.index)
+    }
+
+    @write_home(group, slots)
+  }
+
   card.sync()
+}
+
+// Whether the writes so far leave each slot's home with the page that this pager had there.
+spec fn Pager.pages_are_home(self) -> Bool {
+  every before: Snapshot {
+    every after: Snapshot {
+      every slot: Slot {
+        if @layout.has_slot(slot) and card.left(before, after, slot.group, slot.index) {
+          page.from_image(after.pages(slot.group, slot.index, 1), slot) == @page_in(before, slot)
+        }
+      }
+    }
+  }
+}
+
+// Whether `later` has this pager's pages, whatever is now in the groups that were written.
+spec fn Pager.pages_survive_cut(self, later: Pager) -> Bool {
+  every before: Snapshot {
+    every slot: Slot {
+      if @layout.has_slot(slot) and @has_read(before) {
+        later.page_in(before, slot) == @page_in(before, slot)
+          and (later.can_lose(slot.group) or not card.was_endangered(slot.group))
+      }
+    }
+  }
 }
 
 // Writes the journal's pages home, and empties it.
 pub fn Pager.checkpoint(edit self) {
-  // The journal is dropped only once its pages are durable at home.
-  claim before Journal.restart(_, _) { Pager.write_all_home returned _ }
+  // It writes nothing home but the latest contents of changed slots.
+  claim before card.write(group, images) {
+    if (old @layout).is_home(group) {
+      are_latest(old @backlog, (old @backlog.pages).keys(), group, images)
+    }
+  }
 
-  // After that, no page counts as journaled.
+  // The journal is dropped only once every changed slot is durable at home.
+  claim before Journal.restart(_, _) {
+    every slot, _ in old @backlog.pages { card.was_written(slot.group, slot.index) }
+      and after card.write(_, _) returned _ { card.sync returned _ }
+  }
+
+  // By then, every page can be read from its home just as it was read before.
+  claim before Journal.restart(_, _) { (old self).pages_are_home() }
+
+  // If it's cut short, no page changes, even if every group that it wrote is scrambled.
+  claim if fails { (old self).pages_survive_cut(self) }
+
+  // Once it's done, no page counts as journaled.
   claim if succeeds { @backlog.pages.is_empty() }
 
   if @backlog.pages.is_empty() { return }
 
   // If an earlier checkpoint was cut short, its bystanders are among these, and so get repaired.
-  outdated = @backlog.pages.keys().group_by(slot => slot.group)
+  outdated = @backlog.pages.keys()
   @save_bystanders()
   @write_all_home(outdated)
+  prove every card.write(group, images) returned _ {
+    if @layout.is_home(group) {
+      are_latest(old @backlog, (old @backlog.pages).keys(), group, images)
+    }
+  }
+
+  prove every slot, _ in old @backlog.pages { card.was_written(slot.group, slot.index) }
+  prove every slot, saved in old @backlog.pages {
+    every image: List<u8> {
+      if saved.is_in(image, slot) { page.from_image(image, slot) == saved }
+    }
+  }
+
+  prove (old self).pages_are_home()
   copies_if_unmoved = @totals.copies_if_unmoved + @bystanders_if_unmoved()
   totals = Totals { ..@totals, copies_if_unmoved }
   @journal.restart(Entry { totals }.encode())
