@@ -53,9 +53,13 @@ pub data Snapshot { page_size: Size, groups: List<List<u8>> }
 
 pub spec fn Snapshot.group(self, group: Int) -> List<u8> { @groups.get(group) else [] }
 
+pub spec fn Snapshot.bytes(self, group: Int, offset: Int, size: Int) -> List<u8> {
+  all = @group(group)
+  if 0 <= offset <= offset + size <= all.size { all[offset..offset + size] } else { [] }
+}
+
 pub spec fn Snapshot.pages(self, group: Int, first: Int, count: Int) -> List<u8> {
-  (start, end) = (first * @page_size, first * @page_size + count * @page_size)
-  if 0 <= start <= end <= @group(group).size { @group(group)[start..end] } else { [] }
+  @bytes(group, first * @page_size, count * @page_size)
 }
 
 // Whether each of a function's reads gave what this snapshot has there. That's true of the card as

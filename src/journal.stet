@@ -12,7 +12,7 @@
 part proofs/journal
 
 import xxh
-import ./card { Image }
+import ./card { Image, Snapshot }
 import ./geometry { Geometry, PageSize }
 
 const anchor_groups = 2
@@ -37,13 +37,13 @@ pub type Journal {
   page_size: PageSize,
   // How many pages each of the journal's groups has.
   pub readonly group_sizes: List<Int>,
-  pub readonly round: Int = 0,
+  pub readonly round: Size = 0,
   // The first group after the round's entries.
   pub readonly end: Int = anchor_groups,
   // Whether that group has the header of an entry that was cut short.
   has_torn_entry: Bool = false,
 }
-  claim anchor_groups <= @end <= @group_sizes.size and @round >= 0
+  claim anchor_groups <= @end <= @group_sizes.size
   claim every size in @group_sizes { size > 0 }
 
 // Whether `recover` would have to read this group.
@@ -121,6 +121,83 @@ pub fn Journal.has_room(self, sizes: [Int]) -> Bool {
 // It depends on the round and the place, so that an entry doesn't count anywhere else.
 fn checksum(entry: [u8], round: u64, start: Int) -> u64 {
   xxh.xxh64(entry, seed: xxh.xxh64(round.le_bytes(), seed: u64(start)))
+}
+
+// The bytes of an entry of this size that starts at group `start`, without the groups' headers.
+spec fn bytes_at(snapshot: Snapshot, capacities: [Int], start: Int, size: Int) -> List<u8> {
+  decreases max(capacities.size - start, 0)
+
+  capacity = capacities.get(start) else return []
+  piece = snapshot.bytes(start, header_size, min(size, capacity))
+  if size <= capacity { return piece }
+  piece + bytes_at(snapshot, capacities, start + 1, size - capacity)
+}
+
+// Whether the card has this entry whole, starting at this group.
+spec fn has_entry(
+  snapshot: Snapshot,
+  capacities: [Int],
+  round: Size,
+  start: Int,
+  entry: [u8],
+) -> Bool {
+  opaque
+  header = snapshot.bytes(start, 0, header_size)
+  0 <= start <= Size.max_items()
+    and entry.size <= Size.max_items()
+    and end_in(capacities, start, entry.size) <= capacities.size
+    and header.size == header_size
+    and header.load_le64(0) == checksum(entry, u64(round), start)
+    and header.load_le64(8) == round
+    and header.load_le64(16) == entry.size
+    and bytes_at(snapshot, capacities, start, entry.size) == entry
+}
+
+spec fn has_anchor(snapshot: Snapshot, capacities: [Int], round: Size, anchor: [u8]) -> Bool {
+  anchor.size <= max_anchor_size and has_entry(snapshot, capacities, round, round % 2, anchor)
+}
+
+// The first group after a round's entries, of which the first is its anchor.
+spec fn end_of_round(capacities: [Int], entries: [List<u8>]) -> Int {
+  claim if capacities.size >= 2 { result >= 2 }
+
+  if entries.size <= 1 { return 2 }
+  end_in(
+    capacities,
+    end_of_round(capacities, entries[..entries.size - 1]),
+    entries[entries.size - 1].size,
+  )
+}
+
+spec fn has_round(snapshot: Snapshot, capacities: [Int], round: Size, entries: [List<u8>]) -> Bool {
+  last = entries.last() else return false
+  if entries.size == 1 { return has_anchor(snapshot, capacities, round, last) }
+  earlier = entries[..entries.size - 1]
+  has_round(snapshot, capacities, round, earlier)
+    and has_entry(snapshot, capacities, round, end_of_round(capacities, earlier), last)
+}
+
+// Whether this journal's round is on the card, and is made of these entries.
+pub spec fn Journal.is_on(self, snapshot: Snapshot, entries: [List<u8>]) -> Bool {
+  has_round(snapshot, @capacities(), @round, entries)
+    and end_of_round(@capacities(), entries) == @end
+}
+
+// A round stays on the card, whatever happens to the groups that it doesn't need.
+pub proof fn needed_groups_are_enough(
+  journal: Journal,
+  entries: [List<u8>],
+  before: Snapshot,
+  after: Snapshot,
+) {
+  require journal.is_on(before, entries)
+  require every group: Int {
+    if journal.needs(group) { after.group(group) == before.group(group) }
+  }
+
+  claim journal.is_on(after, entries)
+
+  round_is_kept(before, after, journal.capacities(), journal.round, entries)
 }
 
 // Writes an entry in the groups `start..end`, each of them once, and waits until it's durable.
@@ -232,7 +309,38 @@ pub fn Journal.restart(edit self, anchor: [u8]) {
   @end = anchor_groups
 }
 
-data Found { round: Int, end: Int, entry: List<u8> }
+data Found { round: Size, end: Int, entry: List<u8> }
+
+fn Journal.read_bytes(self, start: Int, end: Int, size: Size) -> List<u8> {
+  proved require 0 <= start < end <= @group_sizes.size and end == end_in(@capacities(), start, size)
+  claim every snapshot: Snapshot {
+    if succeeds and card.held(snapshot, @page_size) {
+      result.size == size and result == bytes_at(snapshot, @capacities(), start, size)
+    }
+  }
+
+  var entry = List<u8>()
+  for group in start..end {
+    invariant entry.size <= size
+    invariant every snapshot: Snapshot {
+      if card.held(snapshot, @page_size) {
+        whole = bytes_at(snapshot, @capacities(), start, size)
+        if group == end {
+          entry.size == size and entry == whole
+        } else {
+          end == end_in(@capacities(), group, size - entry.size)
+            and entry + bytes_at(snapshot, @capacities(), group, size - entry.size) == whole
+        }
+      }
+    }
+
+    entry.extend(
+      card.read(group, 0, @group_sizes[group])[header_size..].first_items(size - entry.size)
+    )
+  }
+
+  entry
+}
 
 // Returns the entry that starts at this group, if it's whole and its round is `min_round` or later.
 fn Journal.read_entry(self, start: Int, min_round: Int) -> Found? {
@@ -240,42 +348,139 @@ fn Journal.read_entry(self, start: Int, min_round: Int) -> Found? {
     start < found.end <= @group_sizes.size and found.round >= min_round
   }
 
+  claim every snapshot: Snapshot {
+    if succeeds and card.held(snapshot, @page_size) and result is some(found) {
+      has_entry(snapshot, @capacities(), found.round, start, found.entry)
+        and found.end == end_in(@capacities(), start, found.entry.size)
+    }
+  }
+
+  claim every snapshot: Snapshot {
+    if succeeds and card.held(snapshot, @page_size) {
+      every round: Size {
+        every entry: List<u8> {
+          if round >= min_round and has_entry(snapshot, @capacities(), round, start, entry) {
+            result is some(found) and found.round == round
+          }
+        }
+      }
+    }
+  }
+
   header = card.read(start, 0, 1)
   round = try Size.of(header.load_le64(8))
   size = try Size.of(header.load_le64(16))
   if round < min_round { return none }
   end = try @end_of(start, size)
-  var entry = List<u8>()
-  for group in start..end {
-    entry.extend(card.read(group, 0, @group_sizes[group])[header_size..])
-  }
-
-  entry.truncate(size)
+  entry = @read_bytes(start, end, size)
   if checksum(entry, u64(round), start) != header.load_le64(0) { return none }
   Found { round, end, entry }
+}
+
+fn Journal.read_anchor(self, group: Int) -> Found? {
+  found = try @read_entry(group, 1)
+  if found.round % anchor_groups == group and found.entry.size <= max_anchor_size {
+    found
+  } else {
+    none
+  }
+}
+
+fn Journal.read_latest_anchor(self) -> Found {
+  claim every snapshot: Snapshot {
+    if succeeds and card.held(snapshot, @page_size) {
+      has_anchor(snapshot, @capacities(), result.round, result.entry)
+    }
+  }
+
+  claim every snapshot: Snapshot {
+    every round: Size {
+      every anchor: List<u8> {
+        if card.held(snapshot, @page_size)
+            and round >= 1
+            and has_anchor(snapshot, @capacities(), round, anchor) {
+          fails card.Fault or (succeeds and result.round >= round)
+        }
+      }
+    }
+  }
+
+  match (@read_anchor(0), @read_anchor(1)) {
+    (some(even), some(odd)) => if even.round > odd.round { even } else { odd }
+    (some(only), none) | (none, some(only)) => only
+    (none, none) => fail Damage.no_anchor
+  }
+}
+
+// Whether the card has no later round than this one, and no more of this one.
+pub spec fn Journal.is_latest(self, snapshot: Snapshot) -> Bool {
+  every entry: List<u8> {
+    not has_entry(snapshot, @capacities(), @round, @end, entry) and every round: Size {
+      round <= @round or not has_anchor(snapshot, @capacities(), round, entry)
+    }
+  }
 }
 
 // Reads the latest round from the card, and returns its entries in order, with the anchor first.
 pub fn Journal.recover(edit self) -> List<List<u8>> {
   claim card.write never called
+  claim @capacities() == (old self).capacities()
+  claim every snapshot: Snapshot {
+    if succeeds and card.held(snapshot, @page_size) {
+      @is_on(snapshot, result) and @is_latest(snapshot)
+    }
+  }
 
-  anchors = [0, 1].filter_map(group => @read_entry(group, 1))
-  anchor = anchors.max_by(found => found.round) else fail Damage.no_anchor
-  var entries: List<List<u8>> = [anchor.entry], end = anchor_groups
+  Found { round, entry: anchor, .. } = @read_latest_anchor()
+  var entries: List<List<u8>> = [anchor], end = anchor_groups
   while end < @group_sizes.size {
-    found = @read_entry(end, anchor.round) else break
-    if found.round != anchor.round { break }
+    invariant entries.size > 0
+    invariant every snapshot: Snapshot {
+      if card.held(snapshot, @page_size) {
+        has_round(snapshot, @capacities(), round, entries)
+          and end == end_of_round(@capacities(), entries)
+      }
+    }
+
+    found = @read_entry(end, round) else break
+    if found.round != round { break }
     entries.push(found.entry)
     end = found.end
   }
 
   // A power cut can only spoil the last entry, so a whole one after the gap means other damage.
   for group in end..@group_sizes.size {
-    if @read_entry(group, anchor.round) is not none { fail Damage.entry_lost(end) }
+    invariant every snapshot: Snapshot {
+      if group > end and card.held(snapshot, @page_size) {
+        every entry: List<u8> { not has_entry(snapshot, @capacities(), round, end, entry) }
+      }
+    }
+
+    if @read_entry(group, round) is not none { fail Damage.entry_lost(end) }
   }
 
-  @has_torn_entry = end < @group_sizes.size and card.read(end, 0, 1).load_le64(8) == anchor.round
-  @round = anchor.round
+  @has_torn_entry = end < @group_sizes.size and card.read(end, 0, 1).load_le64(8) == round
+  @round = round
   @end = end
   entries
+}
+
+// Recovery finds every entry of a round that's on the card, unless a later round has begun.
+pub proof fn recovery_misses_nothing(
+  written: Journal,
+  entries: [List<u8>],
+  snapshot: Snapshot,
+  recovered: Journal,
+  found: [List<u8>],
+) {
+  require written.is_on(snapshot, entries), recovered.capacities() == written.capacities()
+  require recovered.is_on(snapshot, found), recovered.is_latest(snapshot)
+  claim recovered.round >= written.round
+  claim if recovered.round == written.round { entries.is_prefix_of(found) }
+  claim if written.is_latest(snapshot) { recovered.round == written.round and found == entries }
+
+  latest_has_the_rest(written, entries, snapshot, recovered, found)
+  if written.is_latest(snapshot) {
+    latest_has_the_rest(recovered, found, snapshot, written, entries)
+  }
 }

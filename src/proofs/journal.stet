@@ -44,3 +44,127 @@ pub proof fn smaller_entries_fit(
     most_second,
   )
 }
+
+spec fn agree_on(before: Snapshot, after: Snapshot, start: Int, end: Int) -> Bool {
+  every group in start..end { after.group(group) == before.group(group) }
+}
+
+proof fn bytes_are_kept(
+  before: Snapshot,
+  after: Snapshot,
+  capacities: [Int],
+  start: Int,
+  size: Int,
+) {
+  require agree_on(before, after, start, end_in(capacities, start, size))
+  decreases max(capacities.size - start, 0)
+  claim bytes_at(after, capacities, start, size) == bytes_at(before, capacities, start, size)
+
+  if capacities.get(start) is some(capacity) and size > capacity {
+    bytes_are_kept(before, after, capacities, start + 1, size - capacity)
+  }
+}
+
+proof fn entry_is_kept(
+  before: Snapshot,
+  after: Snapshot,
+  capacities: [Int],
+  round: Size,
+  start: Int,
+  entry: [u8],
+) {
+  require has_entry(before, capacities, round, start, entry)
+  require agree_on(before, after, start, end_in(capacities, start, entry.size))
+  claim has_entry(after, capacities, round, start, entry)
+
+  bytes_are_kept(before, after, capacities, start, entry.size)
+  prove after.group(start) == before.group(start)
+}
+
+proof fn round_is_kept(
+  before: Snapshot,
+  after: Snapshot,
+  capacities: [Int],
+  round: Size,
+  entries: [List<u8>],
+) {
+  require capacities.size >= 2, every capacity in capacities { capacity >= max_anchor_size }
+  require has_round(before, capacities, round, entries)
+  require after.group(round % 2) == before.group(round % 2)
+  require agree_on(before, after, 2, end_of_round(capacities, entries))
+  decreases entries.size
+  claim has_round(after, capacities, round, entries)
+
+  if entries.size == 1 {
+    entry_is_kept(before, after, capacities, round, round % 2, entries[0])
+  } else {
+    earlier = entries[..entries.size - 1]
+    start = end_of_round(capacities, earlier)
+    prove start < capacities.size
+    round_is_kept(before, after, capacities, round, earlier)
+    entry_is_kept(before, after, capacities, round, start, entries[entries.size - 1])
+  }
+}
+
+proof fn round_has_each_entry(
+  snapshot: Snapshot,
+  capacities: [Int],
+  round: Size,
+  entries: [List<u8>],
+  at: Int,
+) {
+  require has_round(snapshot, capacities, round, entries), 0 <= at < entries.size
+  decreases entries.size
+  claim if at == 0 {
+    has_anchor(snapshot, capacities, round, entries[0])
+  } else {
+    has_entry(snapshot, capacities, round, end_of_round(capacities, entries[..at]), entries[at])
+  }
+
+  if at < entries.size - 1 {
+    round_has_each_entry(snapshot, capacities, round, entries[..entries.size - 1], at)
+  }
+}
+
+proof fn rounds_agree(
+  snapshot: Snapshot,
+  capacities: [Int],
+  round: Size,
+  a: [List<u8>],
+  b: [List<u8>],
+  count: Int,
+) {
+  require has_round(snapshot, capacities, round, a), has_round(snapshot, capacities, round, b)
+  require 0 <= count <= min(a.size, b.size)
+  decreases count
+  claim a[..count] == b[..count]
+
+  if count > 0 {
+    rounds_agree(snapshot, capacities, round, a, b, count - 1)
+    round_has_each_entry(snapshot, capacities, round, a, count - 1)
+    round_has_each_entry(snapshot, capacities, round, b, count - 1)
+    prove a[count - 1] == b[count - 1]
+  }
+}
+
+proof fn latest_has_the_rest(
+  other: Journal,
+  entries: [List<u8>],
+  snapshot: Snapshot,
+  latest: Journal,
+  found: [List<u8>],
+) {
+  require other.is_on(snapshot, entries), latest.capacities() == other.capacities()
+  require latest.is_on(snapshot, found), latest.is_latest(snapshot)
+  claim latest.round >= other.round
+  claim if latest.round == other.round { entries.is_prefix_of(found) }
+
+  capacities = latest.capacities()
+  round_has_each_entry(snapshot, capacities, other.round, entries, 0)
+  if latest.round == other.round {
+    rounds_agree(snapshot, capacities, other.round, entries, found, min(entries.size, found.size))
+    if found.size < entries.size {
+      round_has_each_entry(snapshot, capacities, other.round, entries, found.size)
+    }
+  }
+}
