@@ -90,3 +90,14 @@ pub spec fn left(before: Snapshot, after: Snapshot, group: Int, index: Int) -> B
 
 // Whether a write to this group has begun, so that a power cut could leave anything in it.
 pub spec fn was_endangered(group: Int) -> Bool { write(group) called }
+
+pub spec fn Snapshot.shows(self, group: Int, images: [Image]) -> Bool {
+  every image in images { @pages(group, image.index, 1) == image.bytes }
+}
+
+// Whether this snapshot has a function's last write to each group, as the card does after a sync.
+pub spec fn took_writes(snapshot: Snapshot, page_size: Int) -> Bool {
+  snapshot.page_size == page_size and after write(group, images) returned _ {
+    snapshot.shows(group, images) or write(group) called
+  }
+}

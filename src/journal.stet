@@ -142,14 +142,8 @@ spec fn has_entry(
   entry: [u8],
 ) -> Bool {
   opaque
-  header = snapshot.bytes(start, 0, header_size)
-  0 <= start <= Size.max_items()
-    and entry.size <= Size.max_items()
+  is_header(snapshot.bytes(start, 0, header_size), round, start, entry)
     and end_in(capacities, start, entry.size) <= capacities.size
-    and header.size == header_size
-    and header.load_le64(0) == checksum(entry, u64(round), start)
-    and header.load_le64(8) == round
-    and header.load_le64(16) == entry.size
     and bytes_at(snapshot, capacities, start, entry.size) == entry
 }
 
@@ -200,36 +194,114 @@ pub proof fn needed_groups_are_enough(
   round_is_kept(before, after, journal.capacities(), journal.round, entries)
 }
 
+// Divides these bytes among a group's first pages.
+fn images_of(take bytes: List<u8>, page_size: PageSize) -> List<Image> {
+  require bytes.size > 0
+  claim every snapshot: Snapshot {
+    every group: Int {
+      if snapshot.page_size == page_size and snapshot.shows(group, result) {
+        snapshot.group(group).starts_with(bytes)
+      }
+    }
+  }
+
+  page_count = bytes.size.ceil_div(page_size)
+  bytes.grow_to(page_count * page_size, 0)
+  images =
+    List.filled_by(page_count, index => Image { index, bytes: copy bytes.chunk(index, page_size) })
+  prove every snapshot: Snapshot {
+    every group: Int {
+      if snapshot.page_size == page_size and snapshot.shows(group, images) {
+        snapshot.group(group).starts_with(bytes)
+      }
+    }
+  } by {
+    prove every index in 0..page_count { snapshot.pages(group, index, 1) == images[index].bytes }
+    pages_join_up(snapshot, group, bytes, page_count)
+  }
+
+  images
+}
+
+spec fn is_header(header: [u8], round: Size, start: Int, entry: [u8]) -> Bool {
+  0 <= start <= Size.max_items()
+    and entry.size <= Size.max_items()
+    and header.size == header_size
+    and header.load_le64(0) == checksum(entry, u64(round), start)
+    and header.load_le64(8) == round
+    and header.load_le64(16) == entry.size
+}
+
+fn header_for(round: Size, start: Int, entry: [u8]) -> List<u8> {
+  claim result.size == header_size
+  claim if start <= Size.max_items() { is_header(result, round, start, entry) }
+
+  var header = List<u8>()
+  header.put_le64(checksum(entry, u64(round), start))
+  header.put_le64(u64(round))
+  header.put_le64(u64(entry.size))
+  header
+}
+
 // Writes an entry in the groups `start..end`, each of them once, and waits until it's durable.
-fn Journal.write_entry(self, round: Int, start: Int, end: Int, entry: [u8]) {
+fn Journal.write_entry(self, round: Size, start: Int, end: Int, entry: [u8]) {
+  proved require 0 <= start < end <= @group_sizes.size
+    and end == end_in(@capacities(), start, entry.size)
   claim before card.write(group, _) { start <= group < end }
   claim if succeeds {
     after card.write(_, _) returned _ { card.sync returned _ }
   }
 
+  claim every snapshot: Snapshot {
+    if succeeds and card.took_writes(snapshot, @page_size) {
+      has_entry(snapshot, @capacities(), round, start, entry)
+    }
+  }
+
   var rest = entry
   for group in start..end {
-    var bytes = List<u8>()
-    if group == start {
-      bytes.put_le64(checksum(entry, u64(round), start))
-      bytes.put_le64(u64(round))
-      bytes.put_le64(u64(entry.size))
+    invariant every card.write(written, _) returned _ { written < group }
+    invariant group == end or end == end_in(@capacities(), group, rest.size)
+    invariant rest.size <= entry.size and rest == entry[entry.size - rest.size..]
+    invariant every snapshot: Snapshot {
+      if card.took_writes(snapshot, @page_size) {
+        whole = bytes_at(snapshot, @capacities(), start, entry.size)
+        (group == start or is_header(snapshot.bytes(start, 0, header_size), round, start, entry))
+          and if group == end {
+            whole == entry
+          } else {
+            whole
+              == entry[..entry.size - rest.size]
+                + bytes_at(snapshot, @capacities(), group, rest.size)
+          }
+      }
     }
 
-    bytes.grow_to(header_size, 0)
+    header = if group == start {
+      header_for(round, start, entry)
+    } else {
+      List.filled(header_size, u8(0))
+    }
+
     piece = rest.first_items(@capacity(group))
     rest = rest[piece.size..]
-    bytes.extend(piece)
-    page_count = bytes.size.ceil_div(@page_size)
-    bytes.grow_to(page_count * @page_size, 0)
-    images = List.filled_by(page_count, index => {
-      Image { index, bytes: copy bytes.chunk(index, @page_size) }
-    })
-
-    card.write(group, images)
+    @write_group(group, header, piece)
   }
 
   card.sync()
+}
+
+fn Journal.write_group(self, group: Int, header: [u8], piece: [u8]) {
+  require header.size == header_size
+  claim every other: Int { other == group or not card.was_endangered(other) }
+  claim every snapshot: Snapshot {
+    if succeeds and card.took_writes(snapshot, @page_size) {
+      snapshot.bytes(group, 0, header_size) == header
+        and snapshot.bytes(group, header_size, piece.size) == piece
+    }
+  }
+
+  card.write(group, images_of(header + piece, @page_size))
 }
 
 // It's proved that this is never called.
@@ -267,6 +339,16 @@ pub fn Journal.append(edit self, entry: [u8]) {
     after card.write(_, _) returned _ { card.sync returned _ }
   }
 
+  // The entry is on the card, just after the round's others.
+  claim @round == old @round
+  claim every snapshot: Snapshot {
+    if succeeds and card.took_writes(snapshot, @page_size) {
+      every entries: List<List<u8>> {
+        if (old self).is_on(snapshot, entries) { @is_on(snapshot, entries + [entry]) }
+      }
+    }
+  }
+
   end = @end_of(@end, entry.size) else out_of_room()
 
   // Otherwise, if this entry were cut short too, its pages could happen to complete the torn one.
@@ -299,6 +381,12 @@ pub fn Journal.restart(edit self, anchor: [u8]) {
   claim if fails { identical(self, old self) }
   claim if succeeds {
     after card.write(_, _) returned _ { card.sync returned _ }
+  }
+
+  claim if succeeds { @round == old @round + 1 and @end == 2 }
+  claim @capacities() == (old self).capacities()
+  claim every snapshot: Snapshot {
+    if succeeds and card.took_writes(snapshot, @page_size) { @is_on(snapshot, [anchor]) }
   }
 
   round = @round + 1

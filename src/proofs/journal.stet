@@ -168,3 +168,21 @@ proof fn latest_has_the_rest(
     }
   }
 }
+
+proof fn pages_join_up(snapshot: Snapshot, group: Int, bytes: [u8], count: Int) {
+  spec size = snapshot.page_size
+
+  require size > 0, count >= 0, count * size <= bytes.size
+  require every index in 0..count {
+    snapshot.pages(group, index, 1) == bytes[index * size..index * size + size]
+  }
+
+  decreases count
+
+  claim snapshot.group(group).starts_with(bytes[..count * size])
+
+  if count > 0 {
+    pages_join_up(snapshot, group, bytes, count - 1)
+    prove snapshot.pages(group, count - 1, 1) == bytes[(count - 1) * size..count * size]
+  }
+}
