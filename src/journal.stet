@@ -49,6 +49,12 @@ pub type Journal {
 // Whether `recover` would have to read this group.
 pub spec fn Journal.needs(self, group: Int) -> Bool { group == @round % 2 or 2 <= group < @end }
 
+pub spec fn Journal.is_for(self, geometry: Geometry) -> Bool {
+  @page_size == geometry.page_size
+    and @group_sizes.size <= geometry.groups.size
+    and @group_sizes == geometry.groups[..@group_sizes.size].map(group => group.size)
+}
+
 // A journal that hasn't been read from the card or started on it yet.
 pub fn Journal.new(geometry: Geometry, group_count: Int) -> Journal {
   require anchor_groups <= group_count <= geometry.groups.size
@@ -175,6 +181,11 @@ spec fn has_round(snapshot: Snapshot, capacities: [Int], round: Size, entries: [
 pub spec fn Journal.is_on(self, snapshot: Snapshot, entries: [List<u8>]) -> Bool {
   has_round(snapshot, @capacities(), @round, entries)
     and end_of_round(@capacities(), entries) == @end
+}
+
+// Whether the card has this entry just after the journal's end.
+pub spec fn Journal.is_followed_by(self, snapshot: Snapshot, entry: [u8]) -> Bool {
+  has_entry(snapshot, @capacities(), @round, @end, entry)
 }
 
 // A round stays on the card, whatever happens to the groups that it doesn't need.
@@ -343,9 +354,7 @@ pub fn Journal.append(edit self, entry: [u8]) {
   claim @round == old @round
   claim every snapshot: Snapshot {
     if succeeds and card.took_writes(snapshot, @page_size) {
-      every entries: List<List<u8>> {
-        if (old self).is_on(snapshot, entries) { @is_on(snapshot, entries + [entry]) }
-      }
+      (old self).is_followed_by(snapshot, entry)
     }
   }
 
@@ -503,7 +512,7 @@ fn Journal.read_latest_anchor(self) -> Found {
 // Whether the card has no later round than this one, and no more of this one.
 pub spec fn Journal.is_latest(self, snapshot: Snapshot) -> Bool {
   every entry: List<u8> {
-    not has_entry(snapshot, @capacities(), @round, @end, entry) and every round: Size {
+    not @is_followed_by(snapshot, entry) and every round: Size {
       round <= @round or not has_anchor(snapshot, @capacities(), round, entry)
     }
   }

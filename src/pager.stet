@@ -6,7 +6,7 @@
 // prefers a page's copy there to whatever is in its slot.
 //
 // After a `card.Fault` nobody knows what the card holds, so drop the pager and open it again.
-part proofs/pager
+part durability, proofs/pager
 
 import ./backlog { Backlog }
 import ./card { Image, Snapshot }
@@ -55,35 +55,13 @@ pub type Pager {
   is_mid_checkpoint: Bool,
 }
   claim @journal.group_sizes.size == @layout.journal_groups
+  claim @journal.is_for(@layout.geometry)
   claim every slot, saved in @backlog.pages { @layout.can_hold(slot, saved) }
   // The journal always has room for the next checkpoint's bystanders, even if they are full.
   claim @backlog.has_no_bystanders(@layout) or @journal.can_take(reserve_for(@backlog, @layout))
 
 spec fn reserve_for(waiting: Backlog, layout: Layout) -> Int {
   entry.full_size(waiting.bystander_count(layout), layout.geometry.page_size)
-}
-
-spec fn Pager.page_in(self, snapshot: Snapshot, slot: Slot) -> Page? {
-  @backlog.page_in(snapshot, slot)
-}
-
-spec fn Pager.has_read(self, snapshot: Snapshot) -> Bool {
-  card.held(snapshot, @layout.geometry.page_size)
-}
-
-// Whether recovery could do without this group, because the journal has every one of its pages.
-spec fn Pager.can_lose(self, group: Int) -> Bool { @backlog.covers(@layout, group) }
-
-// Every page is read the same, whatever is in the groups that can be lost.
-pub proof fn lost_groups_are_not_missed(
-  pager: Pager,
-  before: Snapshot,
-  after: Snapshot,
-  slot: Slot,
-) {
-  require pager.layout.has_slot(slot), before.page_size == after.page_size
-  require pager.can_lose(slot.group) or after.group(slot.group) == before.group(slot.group)
-  claim pager.page_in(after, slot) == pager.page_in(before, slot)
 }
 
 // Fills a new card with free pages. Even those have checksums, so that damage can't pass for one.
@@ -110,9 +88,25 @@ pub fn format(layout: Layout) {
 
 // Reads the journal. The pager that this returns doesn't know its pages' places yet.
 fn recover(take layout: Layout) -> Pager {
+  claim if succeeds { identical(result.layout, layout) }
+  claim every snapshot: Snapshot {
+    if succeeds and result.has_read(snapshot) { result.takes_over(snapshot) }
+  }
+
   var recovered = Journal.new(layout.geometry, layout.journal_groups)
   var waiting = Backlog.new(), totals = Totals {}, is_mid_checkpoint = false
-  for bytes in recovered.recover() {
+  entries = recovered.recover()
+  for done, bytes in entries {
+    invariant every round: Round {
+      if round.encoded == entries and round.is_encoded() {
+        every slot: Slot {
+          waiting.pages.get(slot) == latest_in(round.entries[..done], slot)
+        }
+      }
+    }
+
+    invariant every slot, held in waiting.pages { layout.can_hold(slot, held) }
+
     saved = entry.decode(bytes) catch _ { fail Damage.bad_entry }
     if not saved.pages.all((slot, held) => layout.can_hold(slot, held)) { fail Damage.bad_entry }
     waiting.add(saved.pages)
@@ -127,7 +121,14 @@ fn recover(take layout: Layout) -> Pager {
   prove waiting.extends(waiting, [])
   proof backlog.none_counted_means_none(waiting, layout)
 
-  Pager { layout, totals, journal: recovered, backlog: waiting, is_mid_checkpoint }
+  pager = Pager { layout, totals, journal: recovered, backlog: waiting, is_mid_checkpoint }
+  prove every snapshot: Snapshot {
+    if pager.has_read(snapshot) { pager.takes_over(snapshot) }
+  } by {
+    replaying_takes_over(pager, snapshot, entries)
+  }
+
+  pager
 }
 
 // Reads the whole card, and passes each page to `visit`.
@@ -219,12 +220,23 @@ fn Pager.save(edit self, saved: Entry) {
   claim if succeeds { @backlog.extends(old @backlog, saved.pages.keys()) }
   claim before Journal.append(_, bytes) { bytes == saved.encode() }
 
-  @journal.append(saved.encode())
+  claim stays_in_journal(@layout)
+  claim every snapshot: Snapshot {
+    if succeeds and @has_written(snapshot) and (old self).is_on(snapshot) { @is_on(snapshot) }
+  }
+
+  encoded = saved.encode()
+  @journal.append(encoded)
   for slot, latest in saved.pages { @places[latest.number] = place_of(latest, slot) }
   @backlog.add(saved.pages)
   prove @backlog.extends(old @backlog, saved.pages.keys())
   @totals = saved.totals
   @is_mid_checkpoint = saved.has_bystanders
+  prove every snapshot: Snapshot {
+    if @has_written(snapshot) and (old self).is_on(snapshot) { @is_on(snapshot) }
+  } by {
+    saving_stays_on(old self, self, snapshot, saved, encoded)
+  }
 }
 
 // Whether the journal can take an entry for these slots, and after it one with all the bystanders
@@ -366,13 +378,6 @@ fn Pager.read_bystanders(self) -> Map<Slot, Page> {
   bystanders
 }
 
-// Whether no write to a home group has begun.
-spec fn stays_in_journal(layout: Layout) -> Bool {
-  every group: Int {
-    if layout.is_home(group) { not card.was_endangered(group) }
-  }
-}
-
 fn Pager.save_bystanders(edit self) {
   claim if succeeds {
     every group in @backlog.groups { @can_lose(group) }
@@ -382,6 +387,10 @@ fn Pager.save_bystanders(edit self) {
 
   claim stays_in_journal(@layout)
   claim identical(@layout, old @layout)
+
+  claim every snapshot: Snapshot {
+    if succeeds and @has_written(snapshot) and (old self).is_on(snapshot) { @is_on(snapshot) }
+  }
 
   // Each bystander is saved as it was.
   claim every snapshot: Snapshot {
@@ -479,31 +488,6 @@ fn Pager.write_all_home(self, outdated: [Slot]) {
   card.sync()
 }
 
-// Whether the writes so far leave each slot's home with the page that this pager had there.
-spec fn Pager.pages_are_home(self) -> Bool {
-  every before: Snapshot {
-    every after: Snapshot {
-      every slot: Slot {
-        if @layout.has_slot(slot) and card.left(before, after, slot.group, slot.index) {
-          page.from_image(after.pages(slot.group, slot.index, 1), slot) == @page_in(before, slot)
-        }
-      }
-    }
-  }
-}
-
-// Whether `later` has this pager's pages, whatever is now in the groups that were written.
-spec fn Pager.pages_survive_cut(self, later: Pager) -> Bool {
-  every before: Snapshot {
-    every slot: Slot {
-      if @layout.has_slot(slot) and @has_read(before) {
-        later.page_in(before, slot) == @page_in(before, slot)
-          and (later.can_lose(slot.group) or not card.was_endangered(slot.group))
-      }
-    }
-  }
-}
-
 // Writes the journal's pages home, and empties it.
 pub fn Pager.checkpoint(edit self) {
   // It writes nothing home but the latest contents of changed slots.
@@ -548,12 +532,28 @@ pub fn Pager.checkpoint(edit self) {
   }
 
   prove (old self).pages_are_home()
+  @drop_journal()
+}
+
+fn Pager.drop_journal(edit self) {
+  claim if succeeds { @backlog.pages.is_empty() } else { identical(self, old self) }
+  claim stays_in_journal(@layout)
+  claim every snapshot: Snapshot {
+    if succeeds and @has_written(snapshot) { @is_on(snapshot) }
+  }
+
   copies_if_unmoved = @totals.copies_if_unmoved + @bystanders_if_unmoved()
-  totals = Totals { ..@totals, copies_if_unmoved }
-  @journal.restart(Entry { totals }.encode())
-  @totals = totals
+  anchor = Entry { totals: Totals { ..@totals, copies_if_unmoved } }
+  encoded = anchor.encode()
+  @journal.restart(encoded)
+  @totals = anchor.totals
   @backlog = Backlog.new()
   @is_mid_checkpoint = false
+  prove every snapshot: Snapshot {
+    if @has_written(snapshot) { @is_on(snapshot) }
+  } by {
+    empty_is_on(self, snapshot, anchor, encoded)
+  }
 }
 
 // The prediction for the pages where they are now.

@@ -36,3 +36,63 @@ proof fn bystanders_fit(pager: Pager, found: Map<Slot, Page>) {
     prove every group in later.groups { pager.backlog.groups.has(group) }
   }
 }
+
+proof fn replaying_takes_over(pager: Pager, snapshot: Snapshot, found: [List<u8>]) {
+  require pager.journal.is_on(snapshot, found), pager.journal.is_latest(snapshot)
+  require every round: Round {
+    if round.encoded == found and round.is_encoded() { round.adds_up_to(pager.backlog) }
+  }
+
+  claim pager.takes_over(snapshot)
+
+  prove every earlier: Pager {
+    every round: Round {
+      if identical(earlier.layout, pager.layout)
+          and earlier.journal.is_on(snapshot, round.encoded)
+          and earlier.journal.is_latest(snapshot) {
+        round.encoded == found
+      }
+    }
+  } by {
+    journal.recovery_misses_nothing(earlier.journal, round.encoded, snapshot, pager.journal, found)
+  }
+}
+
+proof fn saving_stays_on(
+  earlier: Pager,
+  later: Pager,
+  snapshot: Snapshot,
+  saved: Entry,
+  bytes: List<u8>,
+) {
+  require earlier.is_on(snapshot),
+    saved.is_in(bytes),
+    earlier.journal.is_followed_by(snapshot, bytes)
+  require later.journal.capacities() == earlier.journal.capacities()
+  require later.journal.round == earlier.journal.round
+  require later.journal.end == earlier.journal.end_with(bytes.size)
+  require every slot: Slot {
+    later.backlog.pages.get(slot) == (saved.pages.get(slot) else earlier.backlog.pages.get(slot))
+  }
+
+  claim later.is_on(snapshot)
+
+  prove every round: Round {
+    if earlier.journal.is_on(snapshot, round.encoded) and round.adds_up_to(earlier.backlog) {
+      later.is_on(snapshot)
+    }
+  } by {
+    longer = Round { entries: round.entries + [saved], encoded: round.encoded + [bytes] }
+    prove later.journal.is_on(snapshot, longer.encoded)
+    prove longer.adds_up_to(later.backlog)
+  }
+}
+
+proof fn empty_is_on(pager: Pager, snapshot: Snapshot, anchor: Entry, bytes: List<u8>) {
+  require pager.backlog.pages.is_empty(), anchor.pages.is_empty(), anchor.is_in(bytes)
+  require pager.journal.is_on(snapshot, [bytes])
+  claim pager.is_on(snapshot)
+
+  round = Round { entries: [anchor], encoded: [bytes] }
+  prove pager.journal.is_on(snapshot, round.encoded) and round.adds_up_to(pager.backlog)
+}
