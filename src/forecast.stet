@@ -32,6 +32,33 @@ pub data Swap { first: Slot, second: Slot }
 // Swaps that are committed together.
 pub type Step = List<Swap>
 
+spec fn Swap.partner_of(self, slot: Slot) -> Slot {
+  if slot == @first { @second } else if slot == @second { @first } else { slot }
+}
+
+// Where the page comes from that these swaps leave in a slot.
+pub spec fn source_of(step: [Swap], slot: Slot) -> Slot {
+  last = step.last() else return slot
+  source_of(step[..step.size - 1], last.partner_of(slot))
+}
+
+// Where these swaps take the page that's in a slot.
+pub spec fn target_of(step: [Swap], slot: Slot) -> Slot {
+  last = step.last() else return slot
+  last.partner_of(target_of(step[..step.size - 1], slot))
+}
+
+pub proof fn swaps_lose_no_slot(step: [Swap], slot: Slot) {
+  decreases step.size
+  claim source_of(step, target_of(step, slot)) == slot
+  claim target_of(step, source_of(step, slot)) == slot
+
+  if step.last() is some(last) {
+    swaps_lose_no_slot(step[..step.size - 1], slot)
+    swaps_lose_no_slot(step[..step.size - 1], last.partner_of(slot))
+  }
+}
+
 spec fn has_slot(counts: Counts, slot: Slot) -> Bool {
   0 <= slot.group < counts.size and 0 <= slot.index < counts[slot.group].size
 }

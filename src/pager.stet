@@ -11,11 +11,12 @@ part durability, proofs/pager
 import ./backlog { Backlog }
 import ./card { Image, Snapshot }
 import ./entry { Entry, Totals }
-import ./forecast { Forecast, Plan, Step }
+import ./forecast { Forecast, Plan, Step, Swap, source_of }
 import ./gather
 import ./journal { Journal }
 import ./layout { Layout }
 import ./page { Page, Slot }
+import ./placement { Place, are_apart, are_placed, is_at, keeps_every_page, place_of }
 
 // A card that no power cut could have left.
 pub type Damage = scrambled_page(Slot) | misnumbered_page(Slot) | bad_entry
@@ -33,13 +34,6 @@ pub Damage is Shown {
 // The commit's pages and their bystanders wouldn't fit even in an empty journal.
 pub data TooLarge {}
 
-// Where a page lives, and its write count, which is none if it's free.
-pub data Place { slot: Slot, writes: Size? }
-
-fn place_of(current: Page, slot: Slot) -> Place {
-  Place { slot, writes: current.contents.map(_ => current.writes.rounds) }
-}
-
 // A free page takes only a few bytes of an entry, so it doesn't count as a copy.
 fn count_in_use(pages: Map<Slot, Page>) -> Int {
   pages.count((_, saved) => saved.contents is not none)
@@ -56,6 +50,8 @@ pub type Pager {
 }
   claim @journal.group_sizes.size == @layout.journal_groups
   claim @journal.is_for(@layout.geometry)
+  claim are_apart(@places)
+  claim every place in @places { @layout.has_slot(place.slot) }
   claim every slot, saved in @backlog.pages { @layout.can_hold(slot, saved) }
   // The journal always has room for the next checkpoint's bystanders, even if they are full.
   claim @backlog.has_no_bystanders(@layout) or @journal.can_take(reserve_for(@backlog, @layout))
@@ -133,10 +129,66 @@ fn recover(take layout: Layout) -> Pager {
 
 // Reads the whole card, and passes each page to `visit`.
 pub fn open<E>(take layout: Layout, visit: fn(Page) fails E) -> Pager {
+  claim card.write never called
+  claim every snapshot: Snapshot {
+    if succeeds and result.has_read(snapshot) {
+      result.takes_over(snapshot) and result.records(snapshot, result.places)
+    }
+  }
+
   var pager = recover(layout)
-  var found = List<Place?>.filled(pager.layout.home_page_count(), none)
-  for group in pager.layout.journal_groups..pager.layout.group_count() {
-    for index, current in pager.read_group(group) {
+  spec recovered = pager
+  pager.places = pager.read_places(visit)
+  prove every snapshot: Snapshot { pager.is_on(snapshot) == recovered.is_on(snapshot) }
+  pager
+}
+
+// Whether the card has the page with this number at this place, with that write count.
+spec fn Pager.records_one(self, snapshot: Snapshot, number: Int, place: Place) -> Bool {
+  @page_in(snapshot, place.slot) is some(found)
+    and found.number == number
+    and place_of(found, place.slot) == place
+}
+
+spec fn Pager.records(self, snapshot: Snapshot, places: [Place]) -> Bool {
+  every number, place in places { @records_one(snapshot, number, place) }
+}
+
+// Whether the places that have been found are in different slots, all of them before `next`.
+spec fn are_before(found: [Place?], layout: Layout, group: Int, index: Int) -> Bool {
+  every number, known in found {
+    if known is some(place) {
+      layout.has_slot(place.slot)
+        and (place.slot.group < group or (place.slot.group == group and place.slot.index < index))
+        and every other in 0..found.size { other == number or found[other]?.slot != place.slot }
+    }
+  }
+}
+
+spec fn Pager.records_each(self, found: [Place?]) -> Bool {
+  every snapshot: Snapshot {
+    every number, known in found {
+      if @has_read(snapshot) and known is some(place) { @records_one(snapshot, number, place) }
+    }
+  }
+}
+
+fn Pager.read_places<E>(self, visit: fn(Page) fails E) -> List<Place> {
+  claim if succeeds {
+    are_apart(result) and every place in result { @layout.has_slot(place.slot) }
+  }
+
+  claim every snapshot: Snapshot {
+    if succeeds and @has_read(snapshot) { @records(snapshot, result) }
+  }
+
+  var found = List<Place?>.filled(@layout.home_page_count(), none)
+  for group in @layout.journal_groups..@layout.group_count() {
+    invariant are_before(found, @layout, group, 0) and @records_each(found)
+
+    for index, current in @read_group(group) {
+      invariant are_before(found, @layout, group, index) and @records_each(found)
+
       slot = Slot { group, index }
       if found.get(current.number) is not some(none) { fail Damage.misnumbered_page(slot) }
       found[current.number] = place_of(current, slot)
@@ -144,8 +196,7 @@ pub fn open<E>(take layout: Layout, visit: fn(Page) fails E) -> Pager {
     }
   }
 
-  pager.places = found.map(place => place else panic("there are as many numbers as slots"))
-  pager
+  found.map(place => place else panic("there are as many numbers as slots"))
 }
 
 fn Pager.read_group(self, group: Int) -> List<Page> {
@@ -175,7 +226,11 @@ fn Pager.read_group(self, group: Int) -> List<Page> {
 
 pub fn Pager.journaled_count(self) -> Int { count_in_use(@backlog.pages) }
 
-pub fn Pager.read(self, number: Int) -> Page { @read_slot(@places[number].slot) }
+pub fn Pager.read(self, number: Int) -> Page {
+  claim if succeeds { result.number == number }
+
+  @read_placed(@places[number].slot)
+}
 
 fn Pager.read_slot(self, slot: Slot) -> Page {
   require @layout.has_slot(slot)
@@ -194,6 +249,21 @@ fn Pager.read_slot(self, slot: Slot) -> Page {
     else fail Damage.scrambled_page(slot)
 }
 
+// Reads a slot, and checks that it has the page that's remembered there.
+fn Pager.read_placed(self, slot: Slot) -> Page {
+  claim if succeeds {
+    @layout.can_hold(slot, result) and is_at(@places, result, slot)
+  }
+
+  claim every snapshot: Snapshot {
+    if succeeds and @has_read(snapshot) { @page_in(snapshot, slot) == result }
+  }
+
+  found = @read_slot(slot)
+  if not is_at(@places, found, slot) { fail Damage.misnumbered_page(slot) }
+  found
+}
+
 // Whether the journal can take an entry of this size for these slots, and then their bystanders.
 spec fn Pager.can_save(self, slots: [Slot], size: Int) -> Bool {
   opaque
@@ -207,6 +277,12 @@ spec fn Pager.can_save(self, slots: [Slot], size: Int) -> Bool {
 fn Pager.save(edit self, saved: Entry) {
   proved require every slot, held in saved.pages { @layout.can_hold(slot, held) }
   proved require @can_save(saved.pages.keys(), saved.size())
+  proved require keeps_every_page(@places, saved.pages)
+  claim if succeeds {
+    are_placed(old @places, saved.pages, @places)
+  } else {
+    @places == old @places
+  }
 
   // A page counts as journaled only once its entry is durable.
   claim if fails { identical(@backlog.pages, old @backlog.pages) }
@@ -227,7 +303,7 @@ fn Pager.save(edit self, saved: Entry) {
 
   encoded = saved.encode()
   @journal.append(encoded)
-  for slot, latest in saved.pages { @places[latest.number] = place_of(latest, slot) }
+  placement.update(edit @places, saved.pages)
   @backlog.add(saved.pages)
   prove @backlog.extends(old @backlog, saved.pages.keys())
   @totals = saved.totals
@@ -262,6 +338,7 @@ fn Pager.has_room(self, slots: [Slot], contents_size: Int) -> Bool {
 fn Pager.make_room(edit self, slots: [Slot], contents_size: Int) {
   proved require slots.all_distinct(slot => slot)
   claim if succeeds { @can_save(slots, entry.size_for(slots.size, contents_size)) }
+  claim @places == old @places
 
   if not @is_mid_checkpoint and @has_room(slots, contents_size) { return }
   @checkpoint()
@@ -276,7 +353,9 @@ fn Pager.read_outdated(self, changes: Map<Int, List<u8>?>) -> Map<Slot, Rewrite>
   require changes.all((_, contents) => (contents?.size else 0) <= @layout.page_capacity())
   claim if succeeds {
     every slot, rewrite in result {
-      @layout.has_slot(slot) and (rewrite.contents?.size else 0) <= @layout.page_capacity()
+      is_at(@places, rewrite.current, slot)
+        and @layout.has_slot(slot)
+        and (rewrite.contents?.size else 0) <= @layout.page_capacity()
     }
   }
 
@@ -330,7 +409,9 @@ pub fn Pager.commit(edit self, changes: Map<Int, List<u8>?>) {
   @make_room(outdated.keys(), outdated.map((_, rewrite) => rewrite.contents?.size else 0).sum())
 
   // Only now is the round known, since making room may have begun a new one.
-  @save(@entry_for(outdated))
+  saved = @entry_for(outdated)
+  proof placement.staying_keeps_every_page(@places, saved.pages)
+  @save(saved)
 }
 
 // The pages that aren't in the journal, but share a group with one that is.
@@ -343,7 +424,9 @@ fn Pager.read_bystanders(self) -> Map<Slot, Page> {
 
   claim if succeeds {
     every slot, found in result {
-      @backlog.is_bystander(@layout, slot) and @layout.can_hold(slot, found)
+      @backlog.is_bystander(@layout, slot)
+        and @layout.can_hold(slot, found)
+        and is_at(@places, found, slot)
     }
   }
 
@@ -371,7 +454,9 @@ fn Pager.read_bystanders(self) -> Map<Slot, Page> {
       }
 
       slot = Slot { group, index }
-      if not @backlog.pages.has(slot) { bystanders[slot] = current }
+      if @backlog.pages.has(slot) { continue }
+      if not is_at(@places, current, slot) { fail Damage.misnumbered_page(slot) }
+      bystanders[slot] = current
     }
   }
 
@@ -386,7 +471,7 @@ fn Pager.save_bystanders(edit self) {
   claim every slot, saved in old @backlog.pages { @backlog.pages.get(slot) == saved }
 
   claim stays_in_journal(@layout)
-  claim identical(@layout, old @layout)
+  claim identical(@layout, old @layout) and @places == old @places
 
   claim every snapshot: Snapshot {
     if succeeds and @has_written(snapshot) and (old self).is_on(snapshot) { @is_on(snapshot) }
@@ -404,6 +489,7 @@ fn Pager.save_bystanders(edit self) {
   pages = @read_bystanders()
   if pages.is_empty() { return }
   proof bystanders_fit(self, pages)
+  proof placement.staying_keeps_every_page(@places, pages)
   bystander_copies = @totals.bystander_copies + count_in_use(pages)
   @save(Entry { totals: Totals { ..@totals, bystander_copies }, pages, has_bystanders: true })
 }
@@ -511,6 +597,7 @@ pub fn Pager.checkpoint(edit self) {
 
   // Once it's done, no page counts as journaled.
   claim if succeeds { @backlog.pages.is_empty() }
+  claim @places == old @places
 
   if @backlog.pages.is_empty() { return }
 
@@ -571,16 +658,45 @@ pub fn Pager.plan_regrouping(self) -> Plan {
   forecast.approve(now, gather.propose(now, @layout.sure_pages / 2))
 }
 
-// A move goes through the journal like any other change, so it's as safe as one.
-fn Pager.move_pages(edit self, step: Step) {
+// Returns the page that these swaps leave in each of their slots.
+fn Pager.read_swapped(self, step: Step) -> Map<Slot, Page> {
+  claim if succeeds { @are_swapped(step, result) }
+
   var pages = Map<Slot, Page>()
-  for swap in step {
-    first = copy pages.get(swap.first) else @read_slot(swap.first)
-    second = copy pages.get(swap.second) else @read_slot(swap.second)
+  for done, swap in step {
+    invariant @are_swapped(step[..done], pages)
+
+    first = copy pages.get(swap.first) else @read_placed(swap.first)
+    second = copy pages.get(swap.second) else @read_placed(swap.second)
     pages[swap.first] = second
     pages[swap.second] = first
   }
 
+  pages
+}
+
+spec fn Pager.are_swapped(self, step: [Swap], pages: Map<Slot, Page>) -> Bool {
+  every slot, moved in pages {
+    @layout.can_hold(slot, moved) and is_at(@places, moved, source_of(step, slot))
+  }
+    and every slot: Slot { pages.has(slot) or source_of(step, slot) == slot }
+    and every snapshot: Snapshot {
+      if @has_read(snapshot) {
+        every slot, moved in pages { @page_in(snapshot, source_of(step, slot)) == moved }
+      }
+    }
+}
+
+// A move goes through the journal like any other change, so it's as safe as one.
+fn Pager.move_pages(edit self, step: Step) {
+  claim if succeeds {
+    placement.are_moved(old @places, step, @places)
+  } else {
+    @places == old @places
+  }
+
+  pages = @read_swapped(step)
+  proof placement.swapping_keeps_every_page(@places, step, pages)
   @make_room(pages.keys(), pages.map((_, moved) => moved.contents_size()).sum())
   moved_pages = @totals.moved_pages + count_in_use(pages)
   @save(Entry { totals: Totals { ..@totals, moved_pages }, pages })

@@ -114,6 +114,8 @@ test "damage that no power cut explains is reported" {
   slot = Slot { group: 8, index: 2 }
   Card.groups[8][2] = Page { number: each(0, 24) }.image(slot, 128)
   expect reopen() fails Damage.misnumbered_page(slot)
+  expect pager.read(2) fails Damage.misnumbered_page(slot)
+  expect pager.checkpoint() fails Damage.misnumbered_page(slot)
 }
 
 test "an entry that makes no sense is reported" {
