@@ -59,7 +59,7 @@ pub proof fn swaps_lose_no_slot(step: [Swap], slot: Slot) {
   }
 }
 
-spec fn has_slot(counts: Counts, slot: Slot) -> Bool {
+pub spec fn has_slot(counts: Counts, slot: Slot) -> Bool {
   0 <= slot.group < counts.size and 0 <= slot.index < counts[slot.group].size
 }
 
@@ -72,12 +72,31 @@ spec fn after_swap(counts: Counts, swap: Swap) -> Counts {
   after
 }
 
-spec fn after_step(counts: Counts, step: [Swap]) -> Counts {
+pub spec fn after_step(counts: Counts, step: [Swap]) -> Counts {
   last = step.last() else return counts
   after_swap(after_step(counts, step[..step.size - 1]), last)
 }
 
-spec fn after_steps(counts: Counts, steps: [Step]) -> Counts {
+pub spec fn count_in(counts: Counts, slot: Slot) -> Size? {
+  if has_slot(counts, slot) { counts[slot.group][slot.index] } else { none }
+}
+
+// The prediction moves each count just where the swaps take its page.
+pub proof fn counts_follow_pages(counts: Counts, step: [Swap]) {
+  require every swap in step {
+    has_slot(counts, swap.first) and has_slot(counts, swap.second)
+  }
+
+  decreases step.size
+  claim every slot: Slot {
+    has_slot(after_step(counts, step), slot) == has_slot(counts, slot)
+      and count_in(after_step(counts, step), slot) == count_in(counts, source_of(step, slot))
+  }
+
+  if step.size > 0 { counts_follow_pages(counts, step[..step.size - 1]) }
+}
+
+pub spec fn after_steps(counts: Counts, steps: [Step]) -> Counts {
   last = steps.last() else return counts
   after_step(after_steps(counts, steps[..steps.size - 1]), last)
 }

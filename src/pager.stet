@@ -11,7 +11,7 @@ part durability, proofs/pager
 import ./backlog { Backlog }
 import ./card { Image, Snapshot }
 import ./entry { Entry, Totals }
-import ./forecast { Forecast, Plan, Step, Swap, source_of }
+import ./forecast { Counts, Forecast, Plan, Step, Swap, source_of }
 import ./gather
 import ./journal { Journal }
 import ./layout { Layout }
@@ -643,24 +643,45 @@ fn Pager.drop_journal(edit self) {
   }
 }
 
+// Whether these are the recorded write counts of the card's slots.
+spec fn Pager.has_counts(self, counts: Counts) -> Bool {
+  opaque
+  placement.are_counted(@places, counts)
+    and every slot: Slot { forecast.has_slot(counts, slot) == @layout.has_slot(slot) }
+}
+
 // The prediction for the pages where they are now.
 pub fn Pager.forecast(self) -> Forecast {
+  claim @has_counts(result.counts) and result.rounds == @totals.writes.rounds
+
   var counts = List.filled_by(@layout.group_count(), group => {
     List<Size?>.filled(if @layout.is_home(group) { @layout.group_size(group) } else { 0 }, none)
   })
 
-  for place in @places { counts[place.slot.group][place.slot.index] = place.writes }
+  for done, place in @places {
+    invariant placement.are_counted(@places[..done], counts)
+    invariant every slot: Slot { forecast.has_slot(counts, slot) == @layout.has_slot(slot) }
+
+    counts[place.slot.group][place.slot.index] = place.writes
+  }
+
   Forecast.new(counts, @totals.writes.rounds)
 }
 
-pub fn Pager.plan_regrouping(self) -> Plan {
-  now = @forecast()
-  forecast.approve(now, gather.propose(now, @layout.sure_pages / 2))
+fn Pager.plan_for(self, start: Forecast) -> Plan {
+  forecast.approve(start, gather.propose(start, @layout.sure_pages / 2))
 }
+
+pub fn Pager.plan_regrouping(self) -> Plan { @plan_for(@forecast()) }
 
 // Returns the page that these swaps leave in each of their slots.
 fn Pager.read_swapped(self, step: Step) -> Map<Slot, Page> {
   claim if succeeds { @are_swapped(step, result) }
+  claim if succeeds {
+    every swap in step {
+      @layout.has_slot(swap.first) and @layout.has_slot(swap.second)
+    }
+  }
 
   var pages = Map<Slot, Page>()
   for done, swap in step {
@@ -695,6 +716,14 @@ fn Pager.move_pages(edit self, step: Step) {
     @places == old @places
   }
 
+  claim if succeeds {
+    every swap in step {
+      @layout.has_slot(swap.first) and @layout.has_slot(swap.second)
+    }
+  }
+
+  claim identical(@layout, old @layout)
+
   pages = @read_swapped(step)
   proof placement.swapping_keeps_every_page(@places, step, pages)
   @make_room(pages.keys(), pages.map((_, moved) => moved.contents_size()).sum())
@@ -704,13 +733,41 @@ fn Pager.move_pages(edit self, step: Step) {
 
 // Moves often-written pages together, if their counts predict a saving. Pages keep their numbers.
 pub fn Pager.regroup(edit self) -> Plan {
-  // It takes only steps that were approved.
-  claim before Pager.move_pages(_, step) {
-    any forecast.approve(_, _) returned plan { plan.steps.has(step) }
+  // The plan is approved for the card's recorded write counts.
+  claim before forecast.approve(start, _) {
+    (old self).has_counts(start.counts) and start.rounds == old @totals.writes.rounds
   }
 
-  plan = @plan_regrouping()
-  for step in plan.steps { @move_pages(step) }
+  // It takes that plan's steps in order, and none after one has failed.
+  claim before Pager.move_pages(_, step) {
+    last forecast.approve returned plan
+      and plan.steps.get(Pager.move_pages.calls.size) == step
+      and Pager.move_pages never failed
+  }
+
+  // It reports that plan, and leaves the counts where the plan's prediction has them.
+  claim if succeeds {
+    any forecast.approve(start, _) returned plan {
+      plan == result and @has_counts(forecast.after_steps(start.counts, plan.steps))
+    }
+  }
+
+  start = @forecast()
+  plan = @plan_for(start)
+  for done, step in plan.steps {
+    invariant Pager.move_pages.calls.size == done
+    invariant @has_counts(forecast.after_steps(start.counts, plan.steps[..done]))
+
+    spec earlier = self
+    @move_pages(step)
+    proof counts_follow_move(
+      earlier,
+      forecast.after_steps(start.counts, plan.steps[..done]),
+      step,
+      self,
+    )
+  }
+
   if not plan.steps.is_empty() { @checkpoint() }
   plan
 }

@@ -1,5 +1,7 @@
 // What the pager remembers of every page, in a list by page number.
-import ./forecast { Swap, source_of, target_of }
+part proofs/placement
+
+import ./forecast { Counts, Swap, count_in, source_of, target_of }
 import ./page { Page, Slot }
 
 // Where a page lives, and its write count, which is none if it's free.
@@ -71,29 +73,9 @@ pub spec fn are_moved(before: [Place], step: [Swap], after: [Place]) -> Bool {
   }
 }
 
-pub proof fn staying_keeps_every_page(places: List<Place>, pages: Map<Slot, Page>) {
-  require are_apart(places), every slot, saved in pages { places.get(saved.number)?.slot == slot }
-  claim keeps_every_page(places, pages)
-}
-
-pub proof fn swapping_keeps_every_page(places: List<Place>, step: [Swap], pages: Map<Slot, Page>) {
-  require are_apart(places),
-    every slot, saved in pages { is_at(places, saved, source_of(step, slot)) }
-  require every slot: Slot { pages.has(slot) or source_of(step, slot) == slot }
-  claim every number, place in places {
-    target = target_of(step, place.slot)
-    if pages.has(place.slot) { pages.get(target)?.number == number } else { target == place.slot }
-  }
-
-  claim keeps_every_page(places, pages)
-  claim every after: List<Place> {
-    if are_placed(places, pages, after) { are_moved(places, step, after) }
-  }
-
-  prove every slot: Slot {
-    source_of(step, target_of(step, slot)) == slot
-      and target_of(step, source_of(step, slot)) == slot
-  } by {
-    forecast.swaps_lose_no_slot(step, slot)
+// Whether these are the pages' write counts, with every other slot free.
+pub spec fn are_counted(places: [Place], counts: Counts) -> Bool {
+  every place in places { count_in(counts, place.slot) == place.writes } and every slot: Slot {
+    count_in(counts, slot) is none or any place in places { place.slot == slot }
   }
 }
