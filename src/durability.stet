@@ -80,15 +80,74 @@ spec fn stays_in_journal(layout: Layout) -> Bool {
   }
 }
 
+// A slot, with the card as it was before a call and as it is afterward.
+spec data Probe { slot: Slot, before: Snapshot, after: Snapshot }
+
+// Whether the call's writes really take that slot from the one to the other.
+spec fn Probe.is_real(self, layout: Layout) -> Bool {
+  layout.has_slot(@slot) and card.left(@before, @after, @slot.group, @slot.index)
+}
+
 // Whether the writes so far leave each slot's home with the page that this pager had there.
 spec fn Pager.pages_are_home(self) -> Bool {
-  every before: Snapshot {
-    every after: Snapshot {
-      every slot: Slot {
-        if @layout.has_slot(slot) and card.left(before, after, slot.group, slot.index) {
-          page.from_image(after.pages(slot.group, slot.index, 1), slot) == @page_in(before, slot)
+  every probe: Probe {
+    Probe { slot, before, after } = probe
+    if probe.is_real(@layout) {
+      page.from_image(after.pages(slot.group, slot.index, 1), slot) == @page_in(before, slot)
+    }
+  }
+}
+
+// Whether `later` has this pager's page in every slot.
+spec fn Pager.pages_are_kept(self, later: Pager) -> Bool {
+  every probe: Probe {
+    Probe { slot, before, after } = probe
+    if probe.is_real(@layout) { later.page_in(after, slot) == @page_in(before, slot) }
+  }
+}
+
+// Whether `later` has this pager's pages, but for the new ones in these slots.
+spec fn Pager.pages_are_replaced(self, pages: Map<Slot, Page>, later: Pager) -> Bool {
+  every probe: Probe {
+    Probe { slot, before, after } = probe
+    if probe.is_real(@layout) {
+      later.page_in(after, slot) == (pages.get(slot) else @page_in(before, slot))
+    }
+  }
+}
+
+// Whether `later` has this pager's pages, each where these swaps take it.
+spec fn Pager.pages_are_moved(self, step: Step, later: Pager) -> Bool {
+  every probe: Probe {
+    Probe { slot, before, after } = probe
+    if probe.is_real(@layout) and @has_read(before) {
+      later.page_in(after, slot) == @page_in(before, source_of(step, slot))
+    }
+  }
+}
+
+// Whether `later` has this pager's pages in the same slots, with these changes and no others.
+spec fn Pager.pages_are_changed(self, changes: Map<Int, List<u8>?>, later: Pager) -> Bool {
+  every probe: Probe {
+    Probe { slot, before, after } = probe
+    every number, place in @places {
+      if place.slot == slot and probe.is_real(@layout) and @has_read(before) {
+        now = later.page_in(after, slot)
+        if changes.get(number) is some(contents) {
+          now is some(changed) and changed.number == number and changed.contents == contents
+        } else {
+          now == @page_in(before, slot)
         }
       }
+    }
+  }
+}
+
+// Whether `later` has journaled only pages that this pager already had.
+spec fn Pager.has_nothing_new(self, later: Pager) -> Bool {
+  every before: Snapshot {
+    if @has_read(before) {
+      every slot, saved in later.backlog.pages { @page_in(before, slot) == saved }
     }
   }
 }

@@ -339,6 +339,8 @@ fn Pager.make_room(edit self, slots: [Slot], contents_size: Int) {
   proved require slots.all_distinct(slot => slot)
   claim if succeeds { @can_save(slots, entry.size_for(slots.size, contents_size)) }
   claim @places == old @places
+  claim if succeeds { (old self).pages_are_kept(self) }
+  claim (old self).has_nothing_new(self)
 
   if not @is_mid_checkpoint and @has_room(slots, contents_size) { return }
   @checkpoint()
@@ -347,6 +349,23 @@ fn Pager.make_room(edit self, slots: [Slot], contents_size: Int) {
 
 // A page as it is now, and the contents that a commit gives it.
 data Rewrite { current: Page, contents: List<u8>? }
+
+// Whether this page is among the outdated ones, or else has these contents already.
+spec fn Pager.is_listed_or_has(
+  self,
+  outdated: Map<Slot, Rewrite>,
+  number: Int,
+  contents: List<u8>?,
+) -> Bool {
+  @places.get(number) is some(place)
+    and (outdated.get(place.slot)?.current.number == number or every snapshot: Snapshot {
+      if @has_read(snapshot) {
+        @page_in(snapshot, place.slot) is some(found)
+          and found.number == number
+          and found.contents == contents
+      }
+    })
+}
 
 // Leaves out the pages that already have those contents.
 fn Pager.read_outdated(self, changes: Map<Int, List<u8>?>) -> Map<Slot, Rewrite> {
@@ -359,8 +378,22 @@ fn Pager.read_outdated(self, changes: Map<Int, List<u8>?>) -> Map<Slot, Rewrite>
     }
   }
 
+  claim if succeeds {
+    every _, rewrite in result {
+      changes.get(rewrite.current.number) == some(rewrite.contents)
+    }
+  }
+
+  claim if succeeds {
+    every number, contents in changes { @is_listed_or_has(result, number, contents) }
+  }
+
   var outdated = Map<Slot, Rewrite>()
   for number, contents in changes {
+    invariant every done, wanted in changes {
+      _rest.has(done) or @is_listed_or_has(outdated, done, wanted)
+    }
+
     current = @read(number)
     if current.contents != contents {
       outdated[@places[number].slot] = Rewrite { current, contents }
@@ -404,6 +437,10 @@ fn Pager.entry_for(self, outdated: Map<Slot, Rewrite>) -> Entry {
 
 // Gives these pages new contents, or frees those with none. It's all or nothing, and durable.
 pub fn Pager.commit(edit self, changes: Map<Int, List<u8>?>) {
+  claim if succeeds { (old self).pages_are_changed(changes, self) }
+  claim if fails { (old self).has_nothing_new(self) }
+  claim every number, place in old @places { @places.get(number)?.slot == place.slot }
+
   outdated = @read_outdated(changes)
   if outdated.is_empty() { return }
   @make_room(outdated.keys(), outdated.map((_, rewrite) => rewrite.contents?.size else 0).sum())
@@ -412,6 +449,7 @@ pub fn Pager.commit(edit self, changes: Map<Int, List<u8>?>) {
   saved = @entry_for(outdated)
   proof placement.staying_keeps_every_page(@places, saved.pages)
   @save(saved)
+  prove (old self).pages_are_replaced(saved.pages, self)
 }
 
 // The pages that aren't in the journal, but share a group with one that is.
@@ -597,6 +635,7 @@ pub fn Pager.checkpoint(edit self) {
 
   // Once it's done, no page counts as journaled.
   claim if succeeds { @backlog.pages.is_empty() }
+  claim if succeeds { (old self).pages_are_kept(self) }
   claim @places == old @places
 
   if @backlog.pages.is_empty() { return }
@@ -724,11 +763,16 @@ fn Pager.move_pages(edit self, step: Step) {
 
   claim identical(@layout, old @layout)
 
+  claim if succeeds { (old self).pages_are_moved(step, self) }
+  claim if fails { (old self).has_nothing_new(self) }
+
   pages = @read_swapped(step)
   proof placement.swapping_keeps_every_page(@places, step, pages)
   @make_room(pages.keys(), pages.map((_, moved) => moved.contents_size()).sum())
   moved_pages = @totals.moved_pages + count_in_use(pages)
-  @save(Entry { totals: Totals { ..@totals, moved_pages }, pages })
+  saved = Entry { totals: Totals { ..@totals, moved_pages }, pages }
+  @save(saved)
+  prove (old self).pages_are_replaced(saved.pages, self)
 }
 
 // Moves often-written pages together, if their counts predict a saving. Pages keep their numbers.
