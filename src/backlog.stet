@@ -70,9 +70,21 @@ pub fn Backlog.bystanders_with(self, layout: Layout, slots: [Slot]) -> Int {
     if later.extends(self, slots) { later.bystander_count(layout) <= result }
   }
 
+  claim if @pages.is_empty() and every slot in slots { layout.has_slot(slot) } {
+    result <= slots.size * (layout.largest_group - 1)
+  }
+
   groups = @groups.union(Set.of(slots.map(slot => slot.group)))
   endangered = groups.keys().sum(group => layout.group_size(group))
   prove endangered == groups.keys().sum(group => size_of(layout, group))
+  prove if @pages.is_empty() and every slot in slots { layout.has_slot(slot) } {
+    endangered <= slots.size * layout.largest_group
+  } by {
+    prove @groups.is_empty()
+    prove every group in groups { size_of(layout, group) <= layout.largest_group }
+    prove endangered <= groups.size * layout.largest_group
+  }
+
   prove every slot in slots { groups.has(slot.group) }
   prove every later: Backlog {
     if later.extends(self, slots) {

@@ -63,6 +63,9 @@ pub fn Journal.new(geometry: Geometry, group_count: Int) -> Journal {
   Journal { page_size: geometry.page_size, group_sizes }
 }
 
+// Whether the round has only its anchor.
+pub fn Journal.is_empty(self) -> Bool { @end == anchor_groups }
+
 // How many of an entry's bytes a group holds.
 fn Journal.capacity(self, group: Int) -> Int { @group_sizes[group] * @page_size - header_size }
 

@@ -11,11 +11,30 @@ const largest_default_journal = 128
 pub type Layout {
   pub readonly geometry: Geometry,
   pub readonly journal_groups: Int,
+  // The most pages that a home group has.
+  pub readonly largest_group: Int,
   // An empty journal can take a change to this many pages, wherever they are.
   pub readonly sure_pages: Int,
   // For each home group, and then for the end, how many slots the home groups before it have.
   first_numbers: List<Int>,
 } where 2 <= journal_groups < geometry.groups.size
+  claim @largest_group >= 1
+  claim every group in @journal_groups..@geometry.groups.size {
+    @geometry.groups[group].size <= @largest_group
+  }
+  claim every empty: Journal {
+    if empty.is_empty() and empty.is_for(@geometry) and empty.group_sizes.size == @journal_groups {
+      takes_any(empty, @sure_pages, @largest_group, @geometry.page_size)
+    }
+  }
+
+// Whether a journal can take this many full pages, each with a whole group of full bystanders.
+pub spec fn takes_any(empty: Journal, count: Int, largest_group: Int, page_size: Int) -> Bool {
+  empty.can_take_both(
+    entry.full_size(count, page_size),
+    entry.full_size(count * (largest_group - 1), page_size),
+  )
+}
 
 pub type Misfit = journal_too_small(groups: Int) | journal_too_large(groups: Int)
 
@@ -36,13 +55,14 @@ fn largest_entry_size(geometry: Geometry, page_count: Int) -> Int {
   entry.encoded_size(page_count, page_count * page.capacity(geometry.page_size))
 }
 
-fn count_sure_pages(geometry: Geometry, journal_groups: Int) -> Int {
-  empty = Journal.new(geometry, journal_groups)
-  largest_group = geometry.groups[journal_groups..].map(group => group.size).max() else 1
+fn count_sure_pages(geometry: Geometry, empty: Journal, largest_group: Int) -> Int {
+  claim result == 0 or takes_any(empty, result, largest_group, geometry.page_size)
 
   // At worst, each page is in a group of its own, of the largest size.
   var fits = 0, too_many = empty.group_sizes.sum()
   while too_many - fits > 1 {
+    invariant fits == 0 or takes_any(empty, fits, largest_group, geometry.page_size)
+
     count = (fits + too_many) / 2
     sizes = [count, count * (largest_group - 1)].map(pages => largest_entry_size(geometry, pages))
     if empty.has_room(sizes) { fits = count } else { too_many = count }
@@ -58,8 +78,10 @@ pub fn Layout.new(take geometry: Geometry, wanted_groups: Int?) -> Layout {
   if journal_groups >= geometry.groups.size { fail Misfit.journal_too_large(journal_groups) }
   if journal_groups < 2 { fail Misfit.journal_too_small(journal_groups) }
 
+  largest_group = geometry.groups[journal_groups..].map(group => group.size).max() else 1
+  sure_pages = count_sure_pages(geometry, Journal.new(geometry, journal_groups), largest_group)
+
   // Swapping two pages is the least that regrouping needs.
-  sure_pages = count_sure_pages(geometry, journal_groups)
   if sure_pages < 2 { fail Misfit.journal_too_small(journal_groups) }
 
   var first_numbers: List<Int> = [0]
@@ -67,7 +89,7 @@ pub fn Layout.new(take geometry: Geometry, wanted_groups: Int?) -> Layout {
     first_numbers.push(first_numbers[at] + group.size)
   }
 
-  Layout { geometry, journal_groups, sure_pages, first_numbers }
+  Layout { geometry, journal_groups, largest_group, sure_pages, first_numbers }
 }
 
 pub fn Layout.group_count(self) -> Int { @geometry.groups.size }

@@ -315,14 +315,29 @@ fn Pager.save(edit self, saved: Entry) {
   }
 }
 
+// Whether there's nothing for a checkpoint to do.
+fn Pager.is_settled(self) -> Bool { @backlog.pages.is_empty() and @journal.is_empty() }
+
+spec fn Pager.is_sure_to_fit(self, slots: [Slot], contents_size: Int) -> Bool {
+  slots.size <= @layout.sure_pages
+    and contents_size <= slots.size * @layout.page_capacity()
+    and every slot in slots { @layout.has_slot(slot) }
+}
+
 // Whether the journal can take an entry for these slots, and after it one with all the bystanders
 // of the next checkpoint, even if they are full.
 fn Pager.has_room(self, slots: [Slot], contents_size: Int) -> Bool {
   proved require slots.all_distinct(slot => slot)
   claim if result { @can_save(slots, entry.size_for(slots.size, contents_size)) }
+  claim if @is_settled() and @is_sure_to_fit(slots, contents_size) { result }
 
   size = entry.encoded_size(slots.size, contents_size)
-  reserve = @layout.full_entry_size(@backlog.bystanders_with(@layout, slots))
+  bystanders = @backlog.bystanders_with(@layout, slots)
+  reserve = @layout.full_entry_size(bystanders)
+  proof if @is_settled() and @is_sure_to_fit(slots, contents_size) {
+    sure_pages_fit(self, slots.size, contents_size, bystanders)
+  }
+
   prove every later: Backlog {
     if later.extends(@backlog, slots) and @journal.can_take_both(size, reserve) {
       @journal.can_take_both(size, reserve_for(later, @layout))
@@ -341,6 +356,7 @@ fn Pager.make_room(edit self, slots: [Slot], contents_size: Int) {
   claim @places == old @places
   claim if succeeds { (old self).pages_are_kept(self) }
   claim (old self).has_nothing_new(self)
+  claim if (old self).is_sure_to_fit(slots, contents_size) { never fails TooLarge }
 
   if not @is_mid_checkpoint and @has_room(slots, contents_size) { return }
   @checkpoint()
@@ -387,6 +403,8 @@ fn Pager.read_outdated(self, changes: Map<Int, List<u8>?>) -> Map<Slot, Rewrite>
   claim if succeeds {
     every number, contents in changes { @is_listed_or_has(result, number, contents) }
   }
+
+  claim if succeeds { result.size <= changes.size }
 
   var outdated = Map<Slot, Rewrite>()
   for number, contents in changes {
@@ -440,6 +458,9 @@ pub fn Pager.commit(edit self, changes: Map<Int, List<u8>?>) {
   claim if succeeds { (old self).pages_are_changed(changes, self) }
   claim if fails { (old self).has_nothing_new(self) }
   claim every number, place in old @places { @places.get(number)?.slot == place.slot }
+
+  // So a record, which has no more pages than this, can always be replaced or deleted.
+  claim if changes.size <= old @layout.sure_pages { never fails TooLarge }
 
   outdated = @read_outdated(changes)
   if outdated.is_empty() { return }
@@ -634,11 +655,11 @@ pub fn Pager.checkpoint(edit self) {
   claim if fails { (old self).pages_survive_cut(self) }
 
   // Once it's done, no page counts as journaled.
-  claim if succeeds { @backlog.pages.is_empty() }
+  claim if succeeds { @backlog.pages.is_empty() and @journal.is_empty() }
   claim if succeeds { (old self).pages_are_kept(self) }
   claim @places == old @places
 
-  if @backlog.pages.is_empty() { return }
+  if @is_settled() { return }
 
   // If an earlier checkpoint was cut short, its bystanders are among these, and so get repaired.
   outdated = @backlog.pages.keys()
@@ -662,7 +683,7 @@ pub fn Pager.checkpoint(edit self) {
 }
 
 fn Pager.drop_journal(edit self) {
-  claim if succeeds { @backlog.pages.is_empty() } else { identical(self, old self) }
+  claim if succeeds { @is_settled() } else { identical(self, old self) }
   claim stays_in_journal(@layout)
   claim every snapshot: Snapshot {
     if succeeds and @has_written(snapshot) { @is_on(snapshot) }

@@ -109,3 +109,26 @@ proof fn counts_follow_move(earlier: Pager, counts: Counts, step: [Swap], later:
   forecast.counts_follow_pages(counts, step)
   placement.moved_pages_are_counted(earlier.places, counts, step, later.places)
 }
+
+proof fn sure_pages_fit(pager: Pager, count: Int, contents_size: Int, bystanders: Int) {
+  spec page_size = pager.layout.geometry.page_size
+
+  require pager.journal.is_empty(), 0 <= count <= pager.layout.sure_pages
+  require contents_size <= count * pager.layout.page_capacity()
+  require bystanders <= count * (pager.layout.largest_group - 1)
+
+  claim pager.journal.can_take_both(
+    entry.size_for(count, contents_size),
+    entry.full_size(bystanders, page_size),
+  )
+
+  most_bystanders = pager.layout.sure_pages * (pager.layout.largest_group - 1)
+  prove bystanders <= most_bystanders
+  journal.smaller_entries_fit(
+    pager.journal,
+    entry.size_for(count, contents_size),
+    entry.full_size(bystanders, page_size),
+    entry.full_size(pager.layout.sure_pages, page_size),
+    entry.full_size(most_bystanders, page_size),
+  )
+}
