@@ -162,6 +162,8 @@ pub CardFile is Card {
   }
 
   fn sync(edit self) -> Card.sync {
+    claim if result is :done { io.File.sync returned _ }
+
     @settle() catch e { return :failed(:broken("{e}")) }
     :done
   }

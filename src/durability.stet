@@ -126,19 +126,35 @@ spec fn Pager.pages_are_moved(self, step: Step, later: Pager) -> Bool {
   }
 }
 
-// Whether `later` has this pager's pages in the same slots, with these changes and no others.
+spec fn is_page(found: Page?, number: Int, contents: List<u8>?) -> Bool {
+  found is some(held) and held.number == number and held.contents == contents
+}
+
+// Whether the probe's slot has its page's new contents, if it has any, and is otherwise as it was.
+spec fn Pager.page_is_changed(
+  self,
+  changes: Map<Int, List<u8>?>,
+  later: Pager,
+  probe: Probe,
+) -> Bool {
+  opaque
+  now = later.page_in(probe.after, probe.slot)
+  every number, place in @places {
+    if place.slot == probe.slot {
+      if changes.get(number) is some(contents) {
+        is_page(now, number, contents)
+      } else {
+        now == @page_in(probe.before, probe.slot)
+      }
+    }
+  }
+}
+
+// Whether `later` has this pager's pages, with these changes and no others.
 spec fn Pager.pages_are_changed(self, changes: Map<Int, List<u8>?>, later: Pager) -> Bool {
   every probe: Probe {
-    Probe { slot, before, after } = probe
-    every number, place in @places {
-      if place.slot == slot and probe.is_real(@layout) and @has_read(before) {
-        now = later.page_in(after, slot)
-        if changes.get(number) is some(contents) {
-          now is some(changed) and changed.number == number and changed.contents == contents
-        } else {
-          now == @page_in(before, slot)
-        }
-      }
+    if probe.is_real(@layout) and @has_read(probe.before) {
+      @page_is_changed(changes, later, probe)
     }
   }
 }

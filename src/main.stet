@@ -100,6 +100,8 @@ fn read_script(file: cli.File?) -> List<script.Commit> {
 
 // Returns what to print.
 fn answer(edit stored: Records, request: Request) -> List<u8> {
+  claim if access_for(request) is :read_only { card.write never called }
+
   match request {
     :put(change) => stored.commit([change])
     :get(key) => return concat([stored.get(key) else fail NoSuchRecord { key }, "\n"])

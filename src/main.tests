@@ -224,3 +224,19 @@ test "if the machine itself fails, a command happens completely or not at all" w
     check_all_or_nothing(command, reads: ["c list"])
   })
 }
+
+test "if the machine itself fails during a regrouping, no record changes" with scenarios {
+  set_time_limit(120s)
+  with_card(() => {
+    scatter_hot_records()
+    check_all_or_nothing("c regroup", reads: ["c list", "c map"])
+  })
+}
+
+test "a format whose power is cut leaves no card" with scenarios {
+  write_number = each(1, 9, 17)
+  with_card(() => {
+    expect run_command("d --cut-power-at {write_number} format groups").exit_code == 3
+    expect read_file_bytes("d") is none
+  })
+}

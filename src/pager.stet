@@ -286,7 +286,11 @@ fn Pager.save(edit self, saved: Entry) {
 
   // A page counts as journaled only once its entry is durable.
   claim if fails { identical(@backlog.pages, old @backlog.pages) }
-  claim if succeeds { Journal.append returned _ }
+  claim if succeeds { Journal.append returned _ and card.sync returned _ }
+  claim if succeeds {
+    after card.write(_, _) returned _ { card.sync returned _ }
+  }
+
   claim if succeeds {
     every slot: Slot {
       @backlog.pages.get(slot) == (saved.pages.get(slot) else (old @backlog.pages).get(slot))
@@ -356,6 +360,10 @@ fn Pager.make_room(edit self, slots: [Slot], contents_size: Int) {
   claim @places == old @places
   claim if succeeds { (old self).pages_are_kept(self) }
   claim (old self).has_nothing_new(self)
+  claim if succeeds {
+    after card.write(_, _) returned _ { card.sync returned _ }
+  }
+
   claim if (old self).is_sure_to_fit(slots, contents_size) { never fails TooLarge }
 
   if not @is_mid_checkpoint and @has_room(slots, contents_size) { return }
@@ -369,18 +377,13 @@ data Rewrite { current: Page, contents: List<u8>? }
 // Whether this page is among the outdated ones, or else has these contents already.
 spec fn Pager.is_listed_or_has(
   self,
+  snapshot: Snapshot,
   outdated: Map<Slot, Rewrite>,
   number: Int,
   contents: List<u8>?,
 ) -> Bool {
   @places.get(number) is some(place)
-    and (outdated.get(place.slot)?.current.number == number or every snapshot: Snapshot {
-      if @has_read(snapshot) {
-        @page_in(snapshot, place.slot) is some(found)
-          and found.number == number
-          and found.contents == contents
-      }
-    })
+    and (outdated.has(place.slot) or is_page(@page_in(snapshot, place.slot), number, contents))
 }
 
 // Leaves out the pages that already have those contents.
@@ -401,15 +404,23 @@ fn Pager.read_outdated(self, changes: Map<Int, List<u8>?>) -> Map<Slot, Rewrite>
   }
 
   claim if succeeds {
-    every number, contents in changes { @is_listed_or_has(result, number, contents) }
+    every snapshot: Snapshot {
+      if @has_read(snapshot) {
+        every number, contents in changes { @is_listed_or_has(snapshot, result, number, contents) }
+      }
+    }
   }
 
   claim if succeeds { result.size <= changes.size }
 
   var outdated = Map<Slot, Rewrite>()
   for number, contents in changes {
-    invariant every done, wanted in changes {
-      _rest.has(done) or @is_listed_or_has(outdated, done, wanted)
+    invariant every snapshot: Snapshot {
+      if @has_read(snapshot) {
+        every done, wanted in changes {
+          _rest.has(done) or @is_listed_or_has(snapshot, outdated, done, wanted)
+        }
+      }
     }
 
     current = @read(number)
@@ -459,6 +470,10 @@ pub fn Pager.commit(edit self, changes: Map<Int, List<u8>?>) {
   claim if fails { (old self).has_nothing_new(self) }
   claim every number, place in old @places { @places.get(number)?.slot == place.slot }
 
+  claim if succeeds {
+    after card.write(_, _) returned _ { card.sync returned _ }
+  }
+
   // So a record, which has no more pages than this, can always be replaced or deleted.
   claim if changes.size <= old @layout.sure_pages { never fails TooLarge }
 
@@ -471,6 +486,13 @@ pub fn Pager.commit(edit self, changes: Map<Int, List<u8>?>) {
   proof placement.staying_keeps_every_page(@places, saved.pages)
   @save(saved)
   prove (old self).pages_are_replaced(saved.pages, self)
+  prove every probe: Probe {
+    if probe.is_real(old @layout) and (old self).has_read(probe.before) {
+      (old self).page_is_changed(changes, self, probe)
+    }
+  } by {
+    rewrites_make_the_changes(old self, changes, outdated, saved.pages, self, probe)
+  }
 }
 
 // The pages that aren't in the journal, but share a group with one that is.
@@ -656,6 +678,10 @@ pub fn Pager.checkpoint(edit self) {
 
   // Once it's done, no page counts as journaled.
   claim if succeeds { @backlog.pages.is_empty() and @journal.is_empty() }
+  claim if succeeds {
+    after card.write(_, _) returned _ { card.sync returned _ }
+  }
+
   claim if succeeds { (old self).pages_are_kept(self) }
   claim @places == old @places
 

@@ -91,6 +91,11 @@ fn changed(take model: Model, changes: [Change]) -> Model {
   model
 }
 
+// Each page has 128 bytes, and spends 38 of them and a copy of the key.
+fn pages_for(model: Model) -> Int {
+  model.map((key, value) => max(value.size.ceil_div(128 - 38 - key.size), 1)).sum()
+}
+
 type Step = commit(List<Change>) | checkpoint | regroup
 
 // Takes a step, in which the power may be cut. If it is, this harms the card and opens it again.
@@ -118,12 +123,14 @@ fn take_step(edit records: Records, edit model: Model, step: Step, harm: Harm, s
         model = records.contents()
         return true
       }
-      Refusal(:card_full) | pager.TooLarge(_) => {}
+      Refusal(:card_full) => expect pages_for(if_done) > records.pager.places.size
+      pager.TooLarge(_) => expect step is :commit(changes) and changes.size > 1
       else => panic("only a power cut or a lack of room may stop a step")
     }
   }
 
   expect records.contents() == model and open(records.pager.layout).contents() == model
+  expect records.free_page_count() == records.pager.places.size - pages_for(model)
   false
 }
 
@@ -235,4 +242,57 @@ test "records match a Map through any changes and cuts" (shape: Shape, attempts:
   records.checkpoint()
   totals = records.pager.totals
   expect totals.moved_pages > 0 or totals.copies_if_unmoved == totals.bystander_copies
+}
+
+type GroupSize = Int where 1 <= it <= 6
+type PageCount = Int where 0 <= it <= 8
+
+// Gives a record full pages, or deletes it if there are none.
+data Filling { key: KeyNumber, pages: PageCount, cut_after: Steps?, harm: Harm, regroups: Bool }
+
+test "the largest records can be replaced through cuts, whatever the groups' sizes" (
+  journal_sizes: [GroupSize; 8],
+  home_sizes: [GroupSize; 8],
+  fillings: List<Filling>,
+) {
+  var description = "page-size 128", first = 0
+  for size in journal_sizes[..] + home_sizes[..] {
+    description.add("\ngroup {first}-{first + size - 1}")
+    first += size
+  }
+
+  chosen = Layout.new(geometry.parse(description), 8) catch :journal_too_small(_) { return }
+  Card.replace_with(chosen.geometry)
+  pager.format(chosen)
+  var records = open(chosen), model = Model()
+  for turn, filling in fillings {
+    size = min(filling.pages, chosen.sure_pages) * piece_size()
+    value: List<u8>? = if size == 0 { none } else { List.filled(size, u8.wrap(turn)) }
+    Card.steps_left = filling.cut_after
+    step = Step.commit([Change { key: "{filling.key}", value }])
+    _ = take_step(edit records, edit model, step, filling.harm, turn)
+    if filling.regroups {
+      _ = take_step(edit records, edit model, :regroup, filling.harm, turn)
+    }
+  }
+}
+
+test "a change to any one byte of the card is reported, or else alters no record" {
+  var records = formatted()
+  records.commit([put("a", 200), put("b", 9), put("c", 9)])
+  records.checkpoint()
+  records.commit([put("b", 5)])
+  before_last = records.contents()
+  records.commit([put("c", 5)])
+  latest = records.contents()
+
+  group = each(0..11)
+  for at in 0..4 * 128 {
+    Card.groups[group][at / 128][at % 128] ^= 4
+    found: Model? = open(test_layout()).contents() catch _ { none }
+
+    // Damage to the last entry, which is in group 3, looks like a power cut.
+    expect found is none or found == latest or (group == 3 and found == before_last)
+    Card.groups[group][at / 128][at % 128] ^= 4
+  }
 }

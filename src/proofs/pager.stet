@@ -132,3 +132,33 @@ proof fn sure_pages_fit(pager: Pager, count: Int, contents_size: Int, bystanders
     entry.full_size(most_bystanders, page_size),
   )
 }
+
+proof fn rewrites_make_the_changes(
+  earlier: Pager,
+  changes: Map<Int, List<u8>?>,
+  outdated: Map<Slot, Rewrite>,
+  pages: Map<Slot, Page>,
+  later: Pager,
+  probe: Probe,
+) {
+  require pages.keys() == outdated.keys()
+  require every slot, changed in pages {
+    outdated.get(slot) is some(rewrite)
+      and is_page(changed, rewrite.current.number, rewrite.contents)
+  }
+
+  require every slot, rewrite in outdated {
+    is_at(earlier.places, rewrite.current, slot)
+      and changes.get(rewrite.current.number) == some(rewrite.contents)
+  }
+
+  require every number, contents in changes {
+    earlier.is_listed_or_has(probe.before, outdated, number, contents)
+  }
+
+  require later.page_in(probe.after, probe.slot)
+    == (pages.get(probe.slot) else earlier.page_in(probe.before, probe.slot))
+  claim earlier.page_is_changed(changes, later, probe)
+
+  prove pages.has(probe.slot) == outdated.has(probe.slot)
+}
