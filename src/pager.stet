@@ -6,7 +6,7 @@
 // prefers a page's copy there to whatever is in its slot.
 //
 // After a `card.Fault` nobody knows what the card holds, so drop the pager and open it again.
-part durability, proofs/pager
+part committing, checkpointing, regrouping, durability, proofs/pager
 
 import ./backlog { Backlog }
 import ./card { Image, Snapshot }
@@ -262,603 +262,4 @@ fn Pager.read_placed(self, slot: Slot) -> Page {
   found = @read_slot(slot)
   if not is_at(@places, found, slot) { fail Damage.misnumbered_page(slot) }
   found
-}
-
-// Whether the journal can take an entry of this size for these slots, and then their bystanders.
-spec fn Pager.can_save(self, slots: [Slot], size: Int) -> Bool {
-  opaque
-  @journal.can_take(size) and every later: Backlog {
-    if later.extends(@backlog, slots) {
-      later.has_no_bystanders(@layout) or @journal.can_take_both(size, reserve_for(later, @layout))
-    }
-  }
-}
-
-fn Pager.save(edit self, saved: Entry) {
-  proved require every slot, held in saved.pages { @layout.can_hold(slot, held) }
-  proved require @can_save(saved.pages.keys(), saved.size())
-  proved require keeps_every_page(@places, saved.pages)
-  claim if succeeds {
-    are_placed(old @places, saved.pages, @places)
-  } else {
-    @places == old @places
-  }
-
-  // A page counts as journaled only once its entry is durable.
-  claim if fails { identical(@backlog.pages, old @backlog.pages) }
-  claim if succeeds { Journal.append returned _ and card.sync returned _ }
-  claim if succeeds {
-    after card.write(_, _) returned _ { card.sync returned _ }
-  }
-
-  claim if succeeds {
-    every slot: Slot {
-      @backlog.pages.get(slot) == (saved.pages.get(slot) else (old @backlog.pages).get(slot))
-    }
-  }
-
-  claim if succeeds { @backlog.extends(old @backlog, saved.pages.keys()) }
-  claim before Journal.append(_, bytes) { bytes == saved.encode() }
-
-  claim stays_in_journal(@layout)
-  claim every snapshot: Snapshot {
-    if succeeds and @has_written(snapshot) and (old self).is_on(snapshot) { @is_on(snapshot) }
-  }
-
-  encoded = saved.encode()
-  @journal.append(encoded)
-  placement.update(edit @places, saved.pages)
-  @backlog.add(saved.pages)
-  prove @backlog.extends(old @backlog, saved.pages.keys())
-  @totals = saved.totals
-  @is_mid_checkpoint = saved.has_bystanders
-  prove every snapshot: Snapshot {
-    if @has_written(snapshot) and (old self).is_on(snapshot) { @is_on(snapshot) }
-  } by {
-    saving_stays_on(old self, self, snapshot, saved, encoded)
-  }
-}
-
-// Whether there's nothing for a checkpoint to do.
-fn Pager.is_settled(self) -> Bool { @backlog.pages.is_empty() and @journal.is_empty() }
-
-spec fn Pager.is_sure_to_fit(self, slots: [Slot], contents_size: Int) -> Bool {
-  slots.size <= @layout.sure_pages
-    and contents_size <= slots.size * @layout.page_capacity()
-    and every slot in slots { @layout.has_slot(slot) }
-}
-
-// Whether the journal can take an entry for these slots, and after it one with all the bystanders
-// of the next checkpoint, even if they are full.
-fn Pager.has_room(self, slots: [Slot], contents_size: Int) -> Bool {
-  proved require slots.all_distinct(slot => slot)
-  claim if result { @can_save(slots, entry.size_for(slots.size, contents_size)) }
-  claim if @is_settled() and @is_sure_to_fit(slots, contents_size) { result }
-
-  size = entry.encoded_size(slots.size, contents_size)
-  bystanders = @backlog.bystanders_with(@layout, slots)
-  reserve = @layout.full_entry_size(bystanders)
-  proof if @is_settled() and @is_sure_to_fit(slots, contents_size) {
-    sure_pages_fit(self, slots.size, contents_size, bystanders)
-  }
-
-  prove every later: Backlog {
-    if later.extends(@backlog, slots) and @journal.can_take_both(size, reserve) {
-      @journal.can_take_both(size, reserve_for(later, @layout))
-    }
-  } by {
-    journal.smaller_entries_fit(@journal, size, reserve_for(later, @layout), size, reserve)
-  }
-
-  @journal.has_room([size, reserve])
-}
-
-// This also finishes a checkpoint that was cut short, which repairs the group that was scrambled.
-fn Pager.make_room(edit self, slots: [Slot], contents_size: Int) {
-  proved require slots.all_distinct(slot => slot)
-  claim if succeeds { @can_save(slots, entry.size_for(slots.size, contents_size)) }
-  claim @places == old @places
-  claim if succeeds { (old self).pages_are_kept(self) }
-  claim (old self).has_nothing_new(self)
-  claim if succeeds {
-    after card.write(_, _) returned _ { card.sync returned _ }
-  }
-
-  claim if (old self).is_sure_to_fit(slots, contents_size) { never fails TooLarge }
-
-  if not @is_mid_checkpoint and @has_room(slots, contents_size) { return }
-  @checkpoint()
-  if not @has_room(slots, contents_size) { fail TooLarge {} }
-}
-
-// A page as it is now, and the contents that a commit gives it.
-data Rewrite { current: Page, contents: List<u8>? }
-
-// Whether this page is among the outdated ones, or else has these contents already.
-spec fn Pager.is_listed_or_has(
-  self,
-  snapshot: Snapshot,
-  outdated: Map<Slot, Rewrite>,
-  number: Int,
-  contents: List<u8>?,
-) -> Bool {
-  @places.get(number) is some(place)
-    and (outdated.has(place.slot) or is_page(@page_in(snapshot, place.slot), number, contents))
-}
-
-// Leaves out the pages that already have those contents.
-fn Pager.read_outdated(self, changes: Map<Int, List<u8>?>) -> Map<Slot, Rewrite> {
-  require changes.all((_, contents) => (contents?.size else 0) <= @layout.page_capacity())
-  claim if succeeds {
-    every slot, rewrite in result {
-      is_at(@places, rewrite.current, slot)
-        and @layout.has_slot(slot)
-        and (rewrite.contents?.size else 0) <= @layout.page_capacity()
-    }
-  }
-
-  claim if succeeds {
-    every _, rewrite in result {
-      changes.get(rewrite.current.number) == some(rewrite.contents)
-    }
-  }
-
-  claim if succeeds {
-    every snapshot: Snapshot {
-      if @has_read(snapshot) {
-        every number, contents in changes { @is_listed_or_has(snapshot, result, number, contents) }
-      }
-    }
-  }
-
-  claim if succeeds { result.size <= changes.size }
-
-  var outdated = Map<Slot, Rewrite>()
-  for number, contents in changes {
-    invariant every snapshot: Snapshot {
-      if @has_read(snapshot) {
-        every done, wanted in changes {
-          _rest.has(done) or @is_listed_or_has(snapshot, outdated, done, wanted)
-        }
-      }
-    }
-
-    current = @read(number)
-    if current.contents != contents {
-      outdated[@places[number].slot] = Rewrite { current, contents }
-    }
-  }
-
-  outdated
-}
-
-fn Pager.entry_for(self, outdated: Map<Slot, Rewrite>) -> Entry {
-  claim result.pages.keys() == outdated.keys()
-  claim every slot, changed in result.pages {
-    outdated.get(slot) is some(rewrite)
-      and changed.number == rewrite.current.number
-      and changed.contents == rewrite.contents
-  }
-
-  claim entry.contents_size_of(result.pages)
-    == outdated.entry_list().sum(each => each.value.contents?.size else 0)
-
-  var saved = Entry { totals: Totals { ..@totals, commits: @totals.commits + 1 } }
-  for slot, rewrite in outdated {
-    spec done = outdated.entry_list()[..saved.pages.size]
-
-    invariant saved.pages.size <= outdated.size
-      and _rest.entry_list() == outdated.entry_list()[saved.pages.size..]
-    invariant saved.pages.keys() == outdated.keys()[..saved.pages.size]
-    invariant entry.contents_size_of(saved.pages)
-      == done.sum(each => each.value.contents?.size else 0)
-
-    changed = rewrite.current.changed_to(rewrite.contents, @journal.round)
-    if changed.writes.rounds > rewrite.current.writes.rounds {
-      saved.totals.writes = saved.totals.writes.including(@journal.round)
-    }
-
-    saved.pages[slot] = changed
-  }
-
-  saved
-}
-
-// Gives these pages new contents, or frees those with none. It's all or nothing, and durable.
-pub fn Pager.commit(edit self, changes: Map<Int, List<u8>?>) {
-  claim if succeeds { (old self).pages_are_changed(changes, self) }
-  claim if fails { (old self).has_nothing_new(self) }
-  claim every number, place in old @places { @places.get(number)?.slot == place.slot }
-
-  claim if succeeds {
-    after card.write(_, _) returned _ { card.sync returned _ }
-  }
-
-  // So a record, which has no more pages than this, can always be replaced or deleted.
-  claim if changes.size <= old @layout.sure_pages { never fails TooLarge }
-
-  outdated = @read_outdated(changes)
-  if outdated.is_empty() { return }
-  @make_room(outdated.keys(), outdated.map((_, rewrite) => rewrite.contents?.size else 0).sum())
-
-  // Only now is the round known, since making room may have begun a new one.
-  saved = @entry_for(outdated)
-  proof placement.staying_keeps_every_page(@places, saved.pages)
-  @save(saved)
-  prove (old self).pages_are_replaced(saved.pages, self)
-  prove every probe: Probe {
-    if probe.is_real(old @layout) and (old self).has_read(probe.before) {
-      (old self).page_is_changed(changes, self, probe)
-    }
-  } by {
-    rewrites_make_the_changes(old self, changes, outdated, saved.pages, self, probe)
-  }
-}
-
-// The pages that aren't in the journal, but share a group with one that is.
-fn Pager.read_bystanders(self) -> Map<Slot, Page> {
-  claim if succeeds {
-    every slot: Slot {
-      if @backlog.is_bystander(@layout, slot) { result.has(slot) }
-    }
-  }
-
-  claim if succeeds {
-    every slot, found in result {
-      @backlog.is_bystander(@layout, slot)
-        and @layout.can_hold(slot, found)
-        and is_at(@places, found, slot)
-    }
-  }
-
-  claim every snapshot: Snapshot {
-    if succeeds and @has_read(snapshot) {
-      every slot, found in result { @page_in(snapshot, slot) == found }
-    }
-  }
-
-  var bystanders = Map<Slot, Page>()
-  for group in @backlog.groups {
-    invariant every slot: Slot {
-      if @backlog.is_bystander(@layout, slot) and not _rest.has(slot.group) { bystanders.has(slot) }
-    }
-
-    spec earlier = bystanders
-    for index, current in @read_group(group) {
-      invariant every slot: Slot {
-        if earlier.has(slot)
-            or (@backlog.is_bystander(@layout, slot)
-              and slot.group == group
-              and slot.index < index) {
-          bystanders.has(slot)
-        }
-      }
-
-      slot = Slot { group, index }
-      if @backlog.pages.has(slot) { continue }
-      if not is_at(@places, current, slot) { fail Damage.misnumbered_page(slot) }
-      bystanders[slot] = current
-    }
-  }
-
-  bystanders
-}
-
-fn Pager.save_bystanders(edit self) {
-  claim if succeeds {
-    every group in @backlog.groups { @can_lose(group) }
-  }
-
-  claim every slot, saved in old @backlog.pages { @backlog.pages.get(slot) == saved }
-
-  claim stays_in_journal(@layout)
-  claim identical(@layout, old @layout) and @places == old @places
-
-  claim every snapshot: Snapshot {
-    if succeeds and @has_written(snapshot) and (old self).is_on(snapshot) { @is_on(snapshot) }
-  }
-
-  // Each bystander is saved as it was.
-  claim every snapshot: Snapshot {
-    if @has_read(snapshot) {
-      every slot: Slot {
-        @page_in(snapshot, slot) == (old self).page_in(snapshot, slot)
-      }
-    }
-  }
-
-  pages = @read_bystanders()
-  if pages.is_empty() { return }
-  proof bystanders_fit(self, pages)
-  proof placement.staying_keeps_every_page(@places, pages)
-  bystander_copies = @totals.bystander_copies + count_in_use(pages)
-  @save(Entry { totals: Totals { ..@totals, bystander_copies }, pages, has_bystanders: true })
-}
-
-// How many bystanders this round would have if every page were still in its original group.
-fn Pager.bystanders_if_unmoved(self) -> Int {
-  changed = Set.of(@backlog.pages.filter_map((_, saved) => {
-    if saved.writes.last_round == @journal.round { saved.number } else { none }
-  }))
-
-  var copies = 0
-  for group in Set.of(changed.map(number => @layout.original_group(number))) {
-    for number in @layout.first_number(group)..@layout.first_number(group + 1) {
-      if @places[number].writes is not none and not changed.has(number) { copies += 1 }
-    }
-  }
-
-  copies
-}
-
-// What this card's checkpoints would have copied if no page had ever moved. One that was cut short
-// is included if its bystanders were saved, since those are already in `totals.bystander_copies`.
-pub fn Pager.copies_if_unmoved(self) -> Int {
-  @totals.copies_if_unmoved + if @is_mid_checkpoint { @bystanders_if_unmoved() } else { 0 }
-}
-
-// Whether each of these images is for one of these slots, and has the journal's copy of it.
-spec fn are_latest(waiting: Backlog, slots: [Slot], group: Int, images: [Image]) -> Bool {
-  every image in images {
-    slot = Slot { group, index: image.index }
-    slots.has(slot) and waiting.pages.get(slot) is some(saved) and saved.is_in(image.bytes, slot)
-  }
-}
-
-// Writes these pages of a group from the journal to their slots.
-fn Pager.write_home(self, group: Int, slots: [Slot]) {
-  require @layout.is_home(group)
-  proved require @can_lose(group)
-  proved require every slot in slots { slot.group == group }
-  claim before card.write(written, images) {
-    written == group and are_latest(@backlog, slots, group, images)
-  }
-
-  claim if succeeds {
-    every slot in slots { card.was_written(group, slot.index) }
-  }
-
-  images = slots.map(slot => {
-    Image { index: slot.index, bytes: @backlog.pages[slot].image(slot, @layout.geometry.page_size) }
-  })
-
-  prove every at, slot in slots { images[at].index == slot.index }
-  card.write(group, images)
-}
-
-fn Pager.write_all_home(self, outdated: [Slot]) {
-  proved require every group in @backlog.groups { @can_lose(group) }
-  proved require every slot in outdated { @backlog.pages.has(slot) }
-  claim before card.write(group, images) {
-    @can_lose(group) and are_latest(@backlog, outdated, group, images)
-  }
-
-  claim every card.write(group, images) returned _ { are_latest(@backlog, outdated, group, images) }
-  claim every group: Int { @can_lose(group) or not card.was_endangered(group) }
-  claim if succeeds {
-    every slot in outdated { card.was_written(slot.group, slot.index) }
-  }
-
-  claim if succeeds {
-    after card.write(_, _) returned _ { card.sync returned _ }
-  }
-
-  by_group = outdated.group_by(slot => slot.group)
-  for group, slots in by_group {
-    invariant every slot in outdated {
-      _rest.has(slot.group) or card.was_written(slot.group, slot.index)
-    }
-
-    @write_home(group, slots)
-  }
-
-  card.sync()
-}
-
-// Writes the journal's pages home, and empties it.
-pub fn Pager.checkpoint(edit self) {
-  // It writes nothing home but the latest contents of changed slots.
-  claim before card.write(group, images) {
-    if (old @layout).is_home(group) {
-      are_latest(old @backlog, (old @backlog.pages).keys(), group, images)
-    }
-  }
-
-  // The journal is dropped only once every changed slot is durable at home.
-  claim before Journal.restart(_, _) {
-    every slot, _ in old @backlog.pages { card.was_written(slot.group, slot.index) }
-      and after card.write(_, _) returned _ { card.sync returned _ }
-  }
-
-  // By then, every page can be read from its home just as it was read before.
-  claim before Journal.restart(_, _) { (old self).pages_are_home() }
-
-  // If it's cut short, no page changes, even if every group that it wrote is scrambled.
-  claim if fails { (old self).pages_survive_cut(self) }
-
-  // Once it's done, no page counts as journaled.
-  claim if succeeds { @backlog.pages.is_empty() and @journal.is_empty() }
-  claim if succeeds {
-    after card.write(_, _) returned _ { card.sync returned _ }
-  }
-
-  claim if succeeds { (old self).pages_are_kept(self) }
-  claim @places == old @places
-
-  if @is_settled() { return }
-
-  // If an earlier checkpoint was cut short, its bystanders are among these, and so get repaired.
-  outdated = @backlog.pages.keys()
-  @save_bystanders()
-  @write_all_home(outdated)
-  prove every card.write(group, images) returned _ {
-    if @layout.is_home(group) {
-      are_latest(old @backlog, (old @backlog.pages).keys(), group, images)
-    }
-  }
-
-  prove every slot, _ in old @backlog.pages { card.was_written(slot.group, slot.index) }
-  prove every slot, saved in old @backlog.pages {
-    every image: List<u8> {
-      if saved.is_in(image, slot) { page.from_image(image, slot) == saved }
-    }
-  }
-
-  prove (old self).pages_are_home()
-  @drop_journal()
-}
-
-fn Pager.drop_journal(edit self) {
-  claim if succeeds { @is_settled() } else { identical(self, old self) }
-  claim stays_in_journal(@layout)
-  claim every snapshot: Snapshot {
-    if succeeds and @has_written(snapshot) { @is_on(snapshot) }
-  }
-
-  copies_if_unmoved = @totals.copies_if_unmoved + @bystanders_if_unmoved()
-  anchor = Entry { totals: Totals { ..@totals, copies_if_unmoved } }
-  encoded = anchor.encode()
-  @journal.restart(encoded)
-  @totals = anchor.totals
-  @backlog = Backlog.new()
-  @is_mid_checkpoint = false
-  prove every snapshot: Snapshot {
-    if @has_written(snapshot) { @is_on(snapshot) }
-  } by {
-    empty_is_on(self, snapshot, anchor, encoded)
-  }
-}
-
-// Whether these are the recorded write counts of the card's slots.
-spec fn Pager.has_counts(self, counts: Counts) -> Bool {
-  opaque
-  placement.are_counted(@places, counts)
-    and every slot: Slot { forecast.has_slot(counts, slot) == @layout.has_slot(slot) }
-}
-
-// The prediction for the pages where they are now.
-pub fn Pager.forecast(self) -> Forecast {
-  claim @has_counts(result.counts) and result.rounds == @totals.writes.rounds
-
-  var counts = List.filled_by(@layout.group_count(), group => {
-    List<Size?>.filled(if @layout.is_home(group) { @layout.group_size(group) } else { 0 }, none)
-  })
-
-  for done, place in @places {
-    invariant placement.are_counted(@places[..done], counts)
-    invariant every slot: Slot { forecast.has_slot(counts, slot) == @layout.has_slot(slot) }
-
-    counts[place.slot.group][place.slot.index] = place.writes
-  }
-
-  Forecast.new(counts, @totals.writes.rounds)
-}
-
-fn Pager.plan_for(self, start: Forecast) -> Plan {
-  forecast.approve(start, gather.propose(start, @layout.sure_pages / 2))
-}
-
-pub fn Pager.plan_regrouping(self) -> Plan { @plan_for(@forecast()) }
-
-// Returns the page that these swaps leave in each of their slots.
-fn Pager.read_swapped(self, step: Step) -> Map<Slot, Page> {
-  claim if succeeds { @are_swapped(step, result) }
-  claim if succeeds {
-    every swap in step {
-      @layout.has_slot(swap.first) and @layout.has_slot(swap.second)
-    }
-  }
-
-  var pages = Map<Slot, Page>()
-  for done, swap in step {
-    invariant @are_swapped(step[..done], pages)
-
-    first = copy pages.get(swap.first) else @read_placed(swap.first)
-    second = copy pages.get(swap.second) else @read_placed(swap.second)
-    pages[swap.first] = second
-    pages[swap.second] = first
-  }
-
-  pages
-}
-
-spec fn Pager.are_swapped(self, step: [Swap], pages: Map<Slot, Page>) -> Bool {
-  every slot, moved in pages {
-    @layout.can_hold(slot, moved) and is_at(@places, moved, source_of(step, slot))
-  }
-    and every slot: Slot { pages.has(slot) or source_of(step, slot) == slot }
-    and every snapshot: Snapshot {
-      if @has_read(snapshot) {
-        every slot, moved in pages { @page_in(snapshot, source_of(step, slot)) == moved }
-      }
-    }
-}
-
-// A move goes through the journal like any other change, so it's as safe as one.
-fn Pager.move_pages(edit self, step: Step) {
-  claim if succeeds {
-    placement.are_moved(old @places, step, @places)
-  } else {
-    @places == old @places
-  }
-
-  claim if succeeds {
-    every swap in step {
-      @layout.has_slot(swap.first) and @layout.has_slot(swap.second)
-    }
-  }
-
-  claim identical(@layout, old @layout)
-
-  claim if succeeds { (old self).pages_are_moved(step, self) }
-  claim if fails { (old self).has_nothing_new(self) }
-
-  pages = @read_swapped(step)
-  proof placement.swapping_keeps_every_page(@places, step, pages)
-  @make_room(pages.keys(), pages.map((_, moved) => moved.contents_size()).sum())
-  moved_pages = @totals.moved_pages + count_in_use(pages)
-  saved = Entry { totals: Totals { ..@totals, moved_pages }, pages }
-  @save(saved)
-  prove (old self).pages_are_replaced(saved.pages, self)
-}
-
-// Moves often-written pages together, if their counts predict a saving. Pages keep their numbers.
-pub fn Pager.regroup(edit self) -> Plan {
-  // The plan is approved for the card's recorded write counts.
-  claim before forecast.approve(start, _) {
-    (old self).has_counts(start.counts) and start.rounds == old @totals.writes.rounds
-  }
-
-  // It takes that plan's steps in order, and none after one has failed.
-  claim before Pager.move_pages(_, step) {
-    last forecast.approve returned plan
-      and plan.steps.get(Pager.move_pages.calls.size) == step
-      and Pager.move_pages never failed
-  }
-
-  // It reports that plan, and leaves the counts where the plan's prediction has them.
-  claim if succeeds {
-    any forecast.approve(start, _) returned plan {
-      plan == result and @has_counts(forecast.after_steps(start.counts, plan.steps))
-    }
-  }
-
-  start = @forecast()
-  plan = @plan_for(start)
-  for done, step in plan.steps {
-    invariant Pager.move_pages.calls.size == done
-    invariant @has_counts(forecast.after_steps(start.counts, plan.steps[..done]))
-
-    spec earlier = self
-    @move_pages(step)
-    proof counts_follow_move(
-      earlier,
-      forecast.after_steps(start.counts, plan.steps[..done]),
-      step,
-      self,
-    )
-  }
-
-  if not plan.steps.is_empty() { @checkpoint() }
-  plan
 }
