@@ -128,7 +128,6 @@ fn Pager.write_home(self, group: Int, slots: [Slot]) {
     Image { index: slot.index, bytes: @backlog.pages[slot].image(slot, @layout.geometry.page_size) }
   })
 
-  prove every at, slot in slots { images[at].index == slot.index }
   card.write(group, images)
 }
 

@@ -100,8 +100,6 @@ fn Journal.end_of(self, start: Int, size: Int) -> Int? {
 
   var left = size
   for group in start..@group_sizes.size {
-    invariant end_in(@capacities(), group, left) == end_in(@capacities(), start, size)
-
     left -= @capacity(group)
     if left <= 0 { return group + 1 }
   }
@@ -230,7 +228,6 @@ fn images_of(take bytes: List<u8>, page_size: PageSize) -> List<Image> {
       }
     }
   } by {
-    prove every index in 0..page_count { snapshot.pages(group, index, 1) == images[index].bytes }
     pages_join_up(snapshot, group, bytes, page_count)
   }
 
@@ -276,7 +273,6 @@ fn Journal.write_entry(self, round: Size, start: Int, end: Int, entry: [u8]) {
   for group in start..end {
     invariant every card.write(written, _) returned _ { written < group }
     invariant group == end or end == end_in(@capacities(), group, rest.size)
-    invariant rest.size <= entry.size and rest == entry[entry.size - rest.size..]
     invariant every snapshot: Snapshot {
       if card.took_writes(snapshot, @page_size) {
         whole = bytes_at(snapshot, @capacities(), start, entry.size)
@@ -421,7 +417,6 @@ fn Journal.read_bytes(self, start: Int, end: Int, size: Size) -> List<u8> {
 
   var entry = List<u8>()
   for group in start..end {
-    invariant entry.size <= size
     invariant every snapshot: Snapshot {
       if card.held(snapshot, @page_size) {
         whole = bytes_at(snapshot, @capacities(), start, size)

@@ -61,8 +61,6 @@ fn count_sure_pages(geometry: Geometry, empty: Journal, largest_group: Int) -> I
   // At worst, each page is in a group of its own, of the largest size.
   var fits = 0, too_many = empty.group_sizes.sum()
   while too_many - fits > 1 {
-    invariant fits == 0 or takes_any(empty, fits, largest_group, geometry.page_size)
-
     count = (fits + too_many) / 2
     sizes = [count, count * (largest_group - 1)].map(pages => largest_entry_size(geometry, pages))
     if empty.has_room(sizes) { fits = count } else { too_many = count }

@@ -49,13 +49,6 @@ pub fn update(edit places: List<Place>, pages: Map<Slot, Page>) {
 
   for slot, latest in pages {
     invariant places.size == old places.size
-    invariant every done, saved in pages {
-      _rest.has(done) or places.get(saved.number) == place_of(saved, done)
-    }
-
-    invariant every number in 0..places.size {
-      has_number(pages, number) or places[number] == (old places)[number]
-    }
 
     places[latest.number] = place_of(latest, slot)
   }

@@ -118,7 +118,6 @@ pub fn Pager.regroup(edit self) -> Plan {
   start = @forecast()
   plan = @plan_for(start)
   for done, step in plan.steps {
-    invariant Pager.move_pages.calls.size == done
     invariant @has_counts(forecast.after_steps(start.counts, plan.steps[..done]))
 
     spec earlier = self

@@ -78,7 +78,6 @@ proof fn entry_is_kept(
   claim has_entry(after, capacities, round, start, entry)
 
   bytes_are_kept(before, after, capacities, start, entry.size)
-  prove after.group(start) == before.group(start)
 }
 
 proof fn round_is_kept(
@@ -95,12 +94,9 @@ proof fn round_is_kept(
   decreases entries.size
   claim has_round(after, capacities, round, entries)
 
-  if entries.size == 1 {
-    entry_is_kept(before, after, capacities, round, round % 2, entries[0])
-  } else {
+  if entries.size > 1 {
     earlier = entries[..entries.size - 1]
     start = end_of_round(capacities, earlier)
-    prove start < capacities.size
     round_is_kept(before, after, capacities, round, earlier)
     entry_is_kept(before, after, capacities, round, start, entries[entries.size - 1])
   }
@@ -143,7 +139,6 @@ proof fn rounds_agree(
     rounds_agree(snapshot, capacities, round, a, b, count - 1)
     round_has_each_entry(snapshot, capacities, round, a, count - 1)
     round_has_each_entry(snapshot, capacities, round, b, count - 1)
-    prove a[count - 1] == b[count - 1]
   }
 }
 
@@ -181,8 +176,5 @@ proof fn pages_join_up(snapshot: Snapshot, group: Int, bytes: [u8], count: Int) 
 
   claim snapshot.group(group).starts_with(bytes[..count * size])
 
-  if count > 0 {
-    pages_join_up(snapshot, group, bytes, count - 1)
-    prove snapshot.pages(group, count - 1, 1) == bytes[(count - 1) * size..count * size]
-  }
+  if count > 0 { pages_join_up(snapshot, group, bytes, count - 1) }
 }

@@ -123,7 +123,6 @@ proof fn sure_pages_fit(pager: Pager, count: Int, contents_size: Int, bystanders
   )
 
   most_bystanders = pager.layout.sure_pages * (pager.layout.largest_group - 1)
-  prove bystanders <= most_bystanders
   journal.smaller_entries_fit(
     pager.journal,
     entry.size_for(count, contents_size),

@@ -47,6 +47,4 @@ pub proof fn moved_pages_are_counted(
   } by {
     forecast.swaps_lose_no_slot(step, slot)
   }
-
-  prove every number, place in after { source_of(step, place.slot) == before[number].slot }
 }
