@@ -269,6 +269,11 @@ fn Journal.write_entry(self, round: Size, start: Int, end: Int, entry: [u8]) {
     }
   }
 
+  // So that an entry's own bytes can never pass for a header, its later groups begin with zeros.
+  claim before Journal.write_group(_, group, header, _) {
+    group == start or every byte in header { byte == 0 }
+  }
+
   var rest = entry
   for group in start..end {
     invariant every card.write(written, _) returned _ { written < group }
