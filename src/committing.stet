@@ -211,7 +211,7 @@ pub fn Pager.commit(edit self, changes: Map<Int, List<u8>?>) {
     after card.write(_, _) returned _ { card.sync returned _ }
   }
 
-  // So a record, which has no more pages than this, can always be replaced or deleted.
+  // A record has no more pages than this, so the journal can always take a change to one.
   claim if changes.size <= old @layout.sure_pages { never fails TooLarge }
 
   outdated = @read_outdated(changes)

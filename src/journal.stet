@@ -9,7 +9,7 @@
 //
 // Each group begins with a header. In an entry's first group, that has its checksum, its round and
 // its size. In the others it's zero, so that an entry's own bytes can never pass for a header.
-part proofs/journal
+part journal_on_card, proofs/journal
 
 import xxh
 import ./card { Image, Snapshot }
@@ -46,7 +46,7 @@ pub type Journal {
   claim anchor_groups <= @end <= @group_sizes.size
   claim every size in @group_sizes { size > 0 }
 
-// Whether `recover` would have to read this group.
+// Whether `recover` depends on this group, as `needed_groups_are_enough` proves.
 pub spec fn Journal.needs(self, group: Int) -> Bool { group == @round % 2 or 2 <= group < @end }
 
 pub spec fn Journal.is_for(self, geometry: Geometry) -> Bool {
@@ -130,82 +130,6 @@ fn checksum(entry: [u8], round: u64, start: Int) -> u64 {
   xxh.xxh64(entry, seed: xxh.xxh64(round.le_bytes(), seed: u64(start)))
 }
 
-// The bytes of an entry of this size that starts at group `start`, without the groups' headers.
-spec fn bytes_at(snapshot: Snapshot, capacities: [Int], start: Int, size: Int) -> List<u8> {
-  decreases max(capacities.size - start, 0)
-
-  capacity = capacities.get(start) else return []
-  piece = snapshot.bytes(start, header_size, min(size, capacity))
-  if size <= capacity { return piece }
-  piece + bytes_at(snapshot, capacities, start + 1, size - capacity)
-}
-
-// Whether the card has this entry whole, starting at this group.
-spec fn has_entry(
-  snapshot: Snapshot,
-  capacities: [Int],
-  round: Size,
-  start: Int,
-  entry: [u8],
-) -> Bool {
-  opaque
-  is_header(snapshot.bytes(start, 0, header_size), round, start, entry)
-    and end_in(capacities, start, entry.size) <= capacities.size
-    and bytes_at(snapshot, capacities, start, entry.size) == entry
-}
-
-spec fn has_anchor(snapshot: Snapshot, capacities: [Int], round: Size, anchor: [u8]) -> Bool {
-  anchor.size <= max_anchor_size and has_entry(snapshot, capacities, round, round % 2, anchor)
-}
-
-// The first group after a round's entries, of which the first is its anchor.
-spec fn end_of_round(capacities: [Int], entries: [List<u8>]) -> Int {
-  claim if capacities.size >= 2 { result >= 2 }
-
-  if entries.size <= 1 { return 2 }
-  end_in(
-    capacities,
-    end_of_round(capacities, entries[..entries.size - 1]),
-    entries[entries.size - 1].size,
-  )
-}
-
-spec fn has_round(snapshot: Snapshot, capacities: [Int], round: Size, entries: [List<u8>]) -> Bool {
-  last = entries.last() else return false
-  if entries.size == 1 { return has_anchor(snapshot, capacities, round, last) }
-  earlier = entries[..entries.size - 1]
-  has_round(snapshot, capacities, round, earlier)
-    and has_entry(snapshot, capacities, round, end_of_round(capacities, earlier), last)
-}
-
-// Whether this journal's round is on the card, and is made of these entries.
-pub spec fn Journal.is_on(self, snapshot: Snapshot, entries: [List<u8>]) -> Bool {
-  has_round(snapshot, @capacities(), @round, entries)
-    and end_of_round(@capacities(), entries) == @end
-}
-
-// Whether the card has this entry just after the journal's end.
-pub spec fn Journal.is_followed_by(self, snapshot: Snapshot, entry: [u8]) -> Bool {
-  has_entry(snapshot, @capacities(), @round, @end, entry)
-}
-
-// A round stays on the card, whatever happens to the groups that it doesn't need.
-pub proof fn needed_groups_are_enough(
-  journal: Journal,
-  entries: [List<u8>],
-  before: Snapshot,
-  after: Snapshot,
-) {
-  require journal.is_on(before, entries)
-  require every group: Int {
-    if journal.needs(group) { after.group(group) == before.group(group) }
-  }
-
-  claim journal.is_on(after, entries)
-
-  round_is_kept(before, after, journal.capacities(), journal.round, entries)
-}
-
 // Divides these bytes among a group's first pages.
 fn images_of(take bytes: List<u8>, page_size: PageSize) -> List<Image> {
   require bytes.size > 0
@@ -232,15 +156,6 @@ fn images_of(take bytes: List<u8>, page_size: PageSize) -> List<Image> {
   }
 
   images
-}
-
-spec fn is_header(header: [u8], round: Size, start: Int, entry: [u8]) -> Bool {
-  0 <= start <= Size.max_items()
-    and entry.size <= Size.max_items()
-    and header.size == header_size
-    and header.load_le64(0) == checksum(entry, u64(round), start)
-    and header.load_le64(8) == round
-    and header.load_le64(16) == entry.size
 }
 
 fn header_for(round: Size, start: Int, entry: [u8]) -> List<u8> {
@@ -434,9 +349,8 @@ fn Journal.read_bytes(self, start: Int, end: Int, size: Size) -> List<u8> {
       }
     }
 
-    entry.extend(
-      card.read(group, 0, @group_sizes[group])[header_size..].first_items(size - entry.size)
-    )
+    bytes = card.read(group, 0, @group_sizes[group])
+    entry.extend(bytes[header_size..].first_items(size - entry.size))
   }
 
   entry
@@ -512,15 +426,6 @@ fn Journal.read_latest_anchor(self) -> Found {
   }
 }
 
-// Whether the card has no later round than this one, and no more of this one.
-pub spec fn Journal.is_latest(self, snapshot: Snapshot) -> Bool {
-  every entry: List<u8> {
-    not @is_followed_by(snapshot, entry) and every round: Size {
-      round <= @round or not has_anchor(snapshot, @capacities(), round, entry)
-    }
-  }
-}
-
 // Reads the latest round from the card, and returns its entries in order, with the anchor first.
 pub fn Journal.recover(edit self) -> List<List<u8>> {
   claim card.write never called
@@ -563,24 +468,4 @@ pub fn Journal.recover(edit self) -> List<List<u8>> {
   @round = round
   @end = end
   entries
-}
-
-// Recovery finds every entry of a round that's on the card, unless a later round has begun.
-pub proof fn recovery_misses_nothing(
-  written: Journal,
-  entries: [List<u8>],
-  snapshot: Snapshot,
-  recovered: Journal,
-  found: [List<u8>],
-) {
-  require written.is_on(snapshot, entries), recovered.capacities() == written.capacities()
-  require recovered.is_on(snapshot, found), recovered.is_latest(snapshot)
-  claim recovered.round >= written.round
-  claim if recovered.round == written.round { entries.is_prefix_of(found) }
-  claim if written.is_latest(snapshot) { recovered.round == written.round and found == entries }
-
-  latest_has_the_rest(written, entries, snapshot, recovered, found)
-  if written.is_latest(snapshot) {
-    latest_has_the_rest(recovered, found, snapshot, written, entries)
-  }
 }
