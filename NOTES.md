@@ -19,6 +19,7 @@
 4. Pages are regrouped only when the recorded write counts predict fewer bystander copies.
 5. Regrouping never changes a record.
 6. Scrambled bytes are never given out as a record.
+7. The journal always has room for a checkpoint, so a card can always be written again.
 
 ## Other rules
 - A card has at most 2^24 pages, since each takes memory. A page has 128 to 65,536 bytes.
@@ -37,6 +38,7 @@
 - Only the simulated card scrambles groups. The disk that holds its file is taken to be ordinary, so
   after a run is killed while writing, or its disk fails, the next writer saves the whole file again.
 - Damage to the journal's last entry looks like a power cut, so that commit is silently dropped.
+- A journal with no room for its bystanders, or with a page too long for its slot, counts as damage.
 - Runs take turns: one that writes waits for all others, and ones that read wait only for a writer.
 - `get` prints the exact value and a newline. `list` sorts by key, and shows a control character or
   a byte that isn't UTF-8 as U+FFFD.

@@ -82,29 +82,57 @@ pages fill the journal sooner, which makes more checkpoints, while `regroup` mak
 
 ## How sure it is
 
-**Proved**
-- No journal write goes to a group that holds the current round's entries or its anchor, or to a
-  group outside the journal. What it wrote is synced before it reports success, and protected until
-  the next round begins.
-- A checkpoint writes a group only when every page in it is on the pager's list of journaled pages.
-  Saving a page adds it there only if its append succeeded, and a finished checkpoint leaves the
-  list empty. The journal is dropped only after each listed group has been written and synced.
-- Apart from `format`, nothing else in the engine writes to the card.
-- Pages move only in approved steps. Each step lowers the predicted bystander copies for the counts
-  that the planner was given, and the whole plan lowers them by more than its stated cost.
+The proofs are about pages, and about one operation at a time. They take it that the card reads back
+what was written and synced, and that a power cut harms only groups written since the last sync.
 
-**Checked on every call:** that a checkpoint's writes stay out of the journal's groups, and the
-checksum of each page and entry that's read.
+**Proved: no page is lost**
+- No journal write goes to a group that holds the current round's entries or its anchor, or to a
+  group outside the journal. Once it reports success, the entry is synced, and whole where recovery
+  looks for it. It stays so whatever happens to the groups that the round doesn't need.
+- If the card opens, recovery has found every whole entry of the latest round, in order, and gives
+  the same pages as the run that wrote just those entries. Pages and entries read back exactly.
+- A journaled page is read the same whatever its home group holds.
+- A checkpoint saves each bystander as it was, and writes a group only when the journal has all its
+  pages. So if it's cut short, no page changes, even if every home group that it wrote is scrambled.
+- The journal is dropped only after every changed page is home with its latest contents, and synced.
+- A commit that succeeds is synced, has given its pages their new contents, and has changed no
+  other. After one that fails, none of its changes counts as journaled, though recovery may find its
+  entry whole.
+- Apart from `format`, nothing else in the engine writes to the card, and a command that only reads
+  never does.
+
+**Proved: the journal has room**
+- It always has room for the next checkpoint's bystanders, and every entry that's appended fits.
+- A commit that names no more pages than the largest record has is never refused as too large.
+
+**Proved: regrouping**
+- Pages move only by a plan that was approved for the write counts that the pager remembers. It reads
+  those from the pages when the card is opened, and takes them from each page that it saves.
+- Each step of the plan lowers the predicted bystander copies, and the whole plan lowers them by more
+  than its stated cost.
+- The steps are taken in order, and none after one has failed. Each makes just its swaps, and keeps
+  every page with its number, count and contents. In the end the counts are where the plan had them.
+
+**Checked as it runs**
+- The checksum of each page and entry that's read.
+- On opening, that the journal has room for its bystanders and that each page is there once.
+- After that, that a page which is read has the number and the count that are remembered for it.
 
 **Only tested**
-- That the right bytes are written and that recovery finds them, and so that no committed record is
-  lost or half changed. The tests compare the engine with a plain map, cutting the power at every
-  write and sync of a long run and of a regrouping, and at random in generated runs.
-- The same when the real machine is killed, loses power or has a failing disk, and when two commands
-  run at once.
-- The prediction's formula, the counts that feed it, a plan's cost, that moves follow the plan, and
-  that the search finds good ones.
-- The savings that `stats` reports, and the reading of descriptions and scripts.
+- That those steps add up over a whole run of commands and cuts, starting from `format`, and that a
+  card always opens after a cut, and isn't refused as damaged. That also rests on scrambled bytes
+  failing a 64-bit checksum.
+- How records are split among pages and found again, and so that no committed *record* is lost or
+  half changed. The tests compare the engine with a plain map, cutting the power at every write and
+  sync of a long run and of a regrouping, and at random in generated runs on generated groups.
+- That the card's file acts as a card, even when the real machine is killed, loses power or has a
+  failing disk, or two commands run at once, and that a card from the first version still reads.
+- That a write count goes up when it should, the prediction's formula, a plan's cost, and that the
+  search finds good steps which fit in the journal.
+- The figures of `stats`, against a twin card with the same checkpoints, through moves and cuts.
+- The reading of descriptions and scripts.
 
-To read the code, start at src/pager.stet. Below it are journal.stet and card.stet, above it is
-records.stet, and regrouping is in forecast.stet and gather.stet.
+To read the code, start at src/pager.stet and its parts: committing.stet, checkpointing.stet and
+regrouping.stet. Below it are journal.stet and card.stet, above it is records.stet, and plans come
+from forecast.stet and gather.stet. The claims' terms are in card.stet, journal_on_card.stet and
+durability.stet, and their lemmas in src/proofs/. `stet doc FILE --code` leaves the proofs out.
