@@ -193,6 +193,9 @@ fn Journal.write_entry(self, round: Size, start: Int, end: Int, entry: [u8]) {
   for group in start..end {
     invariant every card.write(written, _) returned _ { written < group }
     invariant group == end or end == end_in(@capacities(), group, rest.size)
+
+    // What's left to write is always the end of the entry.
+    invariant rest.size <= entry.size and rest == entry[entry.size - rest.size..]
     invariant every snapshot: Snapshot {
       if card.took_writes(snapshot, @page_size) {
         whole = bytes_at(snapshot, @capacities(), start, entry.size)
