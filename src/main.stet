@@ -26,6 +26,13 @@ claim never uses Card.write except [card.write]
 claim never uses backlog.Backlog.add except [pager.recover, pager.Pager.save]
 claim never uses journal.Journal.append except [pager.Pager.save]
 claim never uses journal.Journal.restart except [pager.format, pager.Pager.checkpoint]
+
+claim never uses pager.Pager.save except [
+  pager.Pager.commit,
+  pager.Pager.save_bystanders,
+  pager.Pager.move_pages,
+]
+
 claim never uses pager.Pager.write_home except [pager.Pager.checkpoint]
 claim never uses pager.Pager.move_pages except [pager.Pager.regroup]
 
