@@ -122,6 +122,7 @@ what was written and synced, and that a power cut harms only groups written sinc
 - That those steps add up over a whole run of commands and cuts, starting from `format`, and that a
   card always opens after a cut, and isn't refused as damaged. That also rests on scrambled bytes
   failing a 64-bit checksum.
+- That commits, checkpoints and moves succeed on a sound card, and neither fail nor panic.
 - How records are split among pages and found again, and so that no committed *record* is lost or
   half changed. The tests compare the engine with a plain map, cutting the power at every write and
   sync of a long run and of a regrouping, and at random in generated runs on generated groups.

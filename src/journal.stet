@@ -226,6 +226,7 @@ fn Journal.write_entry(self, round: Size, start: Int, end: Int, entry: [u8]) {
 
 fn Journal.write_group(self, group: Int, header: [u8], piece: [u8]) {
   require header.size == header_size
+  claim every card.write(written, _) returned _ { written == group }
   claim every other: Int { other == group or not card.was_endangered(other) }
   claim every snapshot: Snapshot {
     if succeeds and card.took_writes(snapshot, @page_size) {
