@@ -91,6 +91,38 @@ test "a damaged page is reported, and not printed" with scenarios {
   })
 }
 
+// Makes the commits, cuts the power once a checkpoint has written them home, and then damages the
+// entry in this group of the journal. The records fill one group, so there are no bystanders.
+fn lose_entry_after_cut(commits: Str, group: Int) {
+  _ = output_of("c apply", input: "put a old\nput b old\nput c old\nput d old")
+  _ = output_of("c checkpoint")
+  _ = output_of("c apply", input: commits)
+  expect run_command("c --cut-power-at 2 checkpoint")
+    == failure(3, "the power was cut, and group 1 is scrambled")
+
+  var bytes = read_file_bytes("c") else panic("the card exists")
+  bytes[4096 + group * 4 * 128] ^= 1
+  write_file("c", bytes)
+}
+
+const renew_all = "begin\nput a new\nput b new\nput c new\nput d new\ncommit"
+
+test "a commit that's at home, but gone from the journal, isn't listed half made" with scenarios {
+  with_card(() => {
+    lose_entry_after_cut("put a earlier\n{renew_all}", 3)
+    expect run_command("c list")
+      == failure(4, "the card is damaged: a page in group 8 is newer than the journal")
+  })
+}
+
+test "write counts that the journal has lost track of are reported as damage" with scenarios {
+  with_card(() => {
+    lose_entry_after_cut(renew_all, 2)
+    expect run_command("c {each("map", "regroup")}")
+      == failure(4, "the card is damaged: a page in group 8 is newer than the journal")
+  })
+}
+
 // The first version made this card. Pages have moved, and a cut has left group 10 scrambled.
 const first_card: [u8] = embed "golden/first.card"
 
