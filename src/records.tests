@@ -165,11 +165,13 @@ test "a cut at any write or sync of a long run loses no committed record" {
   panic("the run never finished")
 }
 
-fn rewrite_often(edit records: Records, edit model: Model, keys: [Text]) {
+fn frequent_rewrites(keys: [Text]) -> List<Step> {
+  var steps = List<Step>()
   for turn in 0..8 {
-    _ = take_step(edit records, edit model, :commit(keys.map(key => put(key, turn))), :keep_all, 0)
-    records.checkpoint()
+    steps.append([:commit(keys.map(key => put(key, turn))), :checkpoint])
   }
+
+  steps
 }
 
 test "a cut at any write or sync of a regrouping changes no record, and predicts no more copies" {
@@ -183,7 +185,10 @@ test "a cut at any write or sync of a regrouping changes no record, and predicts
       _ = take_step(edit records, edit model, :commit([put("{key}", 9)]), harm, 0)
     }
 
-    rewrite_often(edit records, edit model, ["1", "5", "10", "14"])
+    for step in frequent_rewrites(["1", "5", "10", "14"]) {
+      _ = take_step(edit records, edit model, step, harm, 0)
+    }
+
     before = records.pager.forecast().copies
 
     Card.steps_left = cut_after
@@ -212,36 +217,75 @@ type Action =
 
 data Attempt { action: Action, cut_after: Steps?, harm: Harm }
 
-test "records match a Map through any changes and cuts" (shape: Shape, attempts: List<Attempt>) {
+// The steps that lead up to an action, with no cut, and then the action's own.
+fn Action.steps(self, turn: Int) -> (List<Step>, Step) {
+  match self {
+    :commit(sizes) => (
+      [],
+      :commit(sizes.map(((key, size)) => {
+        Change { key: "{key}", value: size.map(n => List.filled(n, u8.wrap(turn))) }
+      })),
+    )
+    :checkpoint => ([], :checkpoint)
+    :regroup => ([], :regroup)
+    :rewrite_often(first, second) => (frequent_rewrites(["{first}", "{second}"]), :regroup)
+  }
+}
+
+// Makes the attempts on a new card of eight records, and passes the records to `visit` after every
+// step.
+fn make_attempts(shape: Shape, attempts: [Attempt], visit: fn(Records)) -> Records {
   Card.replace_with(shape.layout().geometry)
   pager.format(shape.layout())
   var records = open(shape.layout()), model = Model()
   for key in 0..8 {
     _ = take_step(edit records, edit model, :commit([put("{key}", 9)]), :keep_all, 0)
+    visit(records)
   }
 
   for turn, attempt in attempts {
-    step: Step = match attempt.action {
-      :commit(sizes) => :commit(sizes.map(((key, size)) => {
-        Change { key: "{key}", value: size.map(n => List.filled(n, u8.wrap(turn))) }
-      }))
-      :checkpoint => :checkpoint
-      :regroup => :regroup
-      :rewrite_often(first, second) => {
-        Card.steps_left = none
-        rewrite_often(edit records, edit model, ["{first}", "{second}"])
-        :regroup
-      }
+    (earlier, last) = attempt.action.steps(turn)
+    for at, step in earlier + [last] {
+      Card.steps_left = if at == earlier.size { attempt.cut_after } else { none }
+      _ = take_step(edit records, edit model, step, attempt.harm, turn)
+      visit(records)
     }
-
-    Card.steps_left = attempt.cut_after
-    _ = take_step(edit records, edit model, step, attempt.harm, turn)
   }
 
   Card.steps_left = none
+  records
+}
+
+test "records match a Map through any changes and cuts" (shape: Shape, attempts: List<Attempt>) {
+  var records = make_attempts(shape, attempts, _ => {})
   records.checkpoint()
   totals = records.pager.totals
   expect totals.moved_pages > 0 or totals.copies_if_unmoved == totals.bystander_copies
+}
+
+test "whatever part of the journal is damaged, a card that opens is as it was after some commit" (
+  shape: Shape,
+  attempts: List<Attempt>,
+  cut_after: Steps,
+  harm: Harm,
+) {
+  // A checkpoint that's cut short leaves the homes with part of what the journal has.
+  ending = Attempt { action: :checkpoint, cut_after, harm }
+  var states: List<Model> = [Model()]
+  _ = make_attempts(shape, attempts + [ending], records => states.push(records.contents()))
+
+  sound = copy Card.groups
+  for first in 0..shape.journal_groups {
+    Card.groups = sound
+    for last in first..shape.journal_groups {
+      Card.groups[last][0][0] ^= 1
+      found = open(shape.layout()) catch _ { continue }
+      expect states.has(found.contents())
+      expect every place in found.pager.places {
+        (place.writes else 0) <= found.pager.totals.writes.rounds
+      }
+    }
+  }
 }
 
 type GroupSize = Int where 1 <= it <= 6
