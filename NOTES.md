@@ -37,8 +37,10 @@
   journal until then.
 - Only the simulated card scrambles groups. The disk that holds its file is taken to be ordinary, so
   after a run is killed while writing, or its disk fails, the next writer saves the whole file again.
-- Damage to the journal's last entry looks like a power cut, so that commit is silently dropped.
+- Damage that takes in the journal's last entries looks like a power cut, so those commits are
+  silently dropped, each of them whole.
 - A journal with no room for its bystanders, or with a page too long for its slot, counts as damage.
+  So does a page at home that's newer than what's left of the journal.
 - Runs take turns: one that writes waits for all others, and ones that read wait only for a writer.
 - `get` prints the exact value and a newline. `list` sorts by key, and shows a control character or
   a byte that isn't UTF-8 as U+FFFD.

@@ -115,7 +115,8 @@ what was written and synced, and that a power cut harms only groups written sinc
 
 **Checked as it runs**
 - The checksum of each page and entry that's read.
-- On opening, that the journal has room for its bystanders and that each page is there once.
+- On opening, that the journal has room for its bystanders, and that each page is there once and is
+  no newer than the journal.
 - After that, that a page which is read has the number and the count that are remembered for it.
 
 **Only tested**
@@ -126,6 +127,7 @@ what was written and synced, and that a power cut harms only groups written sinc
 - How records are split among pages and found again, and so that no committed *record* is lost or
   half changed. The tests compare the engine with a plain map, cutting the power at every write and
   sync of a long run and of a regrouping, and at random in generated runs on generated groups.
+- That a card with a damaged journal is either refused, or is as it was after some earlier commit.
 - That the card's file acts as a card, even when the real machine is killed, loses power or has a
   failing disk, or two commands run at once, and that a card from the first version still reads.
 - That a write count goes up when it should, the prediction's formula, a plan's cost, and that the

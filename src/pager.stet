@@ -19,13 +19,14 @@ import ./page { Page, Slot }
 import ./placement { Place, are_apart, are_placed, is_at, keeps_every_page, place_of }
 
 // A card that no power cut could have left.
-pub type Damage = scrambled_page(Slot) | misnumbered_page(Slot) | bad_entry
+pub type Damage = scrambled_page(Slot) | misnumbered_page(Slot) | ahead_of_journal(Slot) | bad_entry
 
 pub Damage is Shown {
   fn text(self) -> LogLine {
     match self {
       :scrambled_page(slot) => "a page in group {slot.group} is scrambled"
       :misnumbered_page(slot) => "a page in group {slot.group} has the wrong number"
+      :ahead_of_journal(slot) => "a page in group {slot.group} is newer than the journal"
       :bad_entry => "a journal entry makes no sense"
     }
   }
@@ -173,6 +174,13 @@ spec fn Pager.records_each(self, found: [Place?]) -> Bool {
   }
 }
 
+// A change stays in the journal until its round is over. So if only a page's home has a change from
+// this round or a later one, the journal has lost entries, and replaying the rest could undo part
+// of a commit.
+fn Pager.is_ahead_of_journal(self, found: Page, slot: Slot) -> Bool {
+  found.writes.last_round >= @journal.round and not @backlog.pages.has(slot)
+}
+
 fn Pager.read_places<E>(self, visit: fn(Page) fails E) -> List<Place> {
   claim if succeeds {
     are_apart(result) and every place in result { @layout.has_slot(place.slot) }
@@ -191,6 +199,7 @@ fn Pager.read_places<E>(self, visit: fn(Page) fails E) -> List<Place> {
 
       slot = Slot { group, index }
       if found.get(current.number) is not some(none) { fail Damage.misnumbered_page(slot) }
+      if @is_ahead_of_journal(current, slot) { fail Damage.ahead_of_journal(slot) }
       found[current.number] = place_of(current, slot)
       visit(current)
     }
