@@ -198,6 +198,17 @@ test "regrouping moves hot pages together, and says what that should save" with 
   })
 }
 
+test "a new record isn't taken to be hot because it has a deleted one's page" with scenarios {
+  changes = "delete k0\ndelete k5\ndelete k10\nput a 1\nput b 1\nput c 1"
+  script = each(changes, "begin\n{changes}\ncommit")
+  with_card(() => {
+    scatter_hot_records()
+    _ = output_of("c apply", input: script)
+    expect output_of("c map").starts_with("group 8: 0 0 0 0\ngroup 9: 0 0 0 0\ngroup 10: 0 0 0 0\n")
+    expect output_of("c regroup").starts_with("nothing to move")
+  })
+}
+
 fn stat(name: Str) -> Int {
   line = output_of("c stats").lines().filter_map(line => line.strip_prefix("{name}: ")?.to_int())
   line.first() else panic("there's no such line")
