@@ -288,6 +288,48 @@ test "whatever part of the journal is damaged, a card that opens is as it was af
   }
 }
 
+data Counted { contents: List<u8>?, writes: Size? }
+
+// Each page in use, by its record's key and its position in that record.
+fn Records.counted_pages(self) -> Map<(Text, Int), Counted> {
+  var pages = Map<(Text, Int), Counted>()
+  for key, numbers in @index {
+    for position, number in numbers {
+      pages[(key, position)] = Counted {
+        contents: @pager.read(number).contents,
+        writes: @pager.places[number].writes,
+      }
+    }
+  }
+
+  pages
+}
+
+test "a page's write count goes up only when its own record rewrites it" (
+  shape: Shape,
+  attempts: List<Attempt>,
+) {
+  var earlier = Map<(Text, Int), Counted>(), was_all_home = true
+  _ = make_attempts(shape, attempts, records => {
+    pages = records.counted_pages()
+    for piece, now in pages {
+      if earlier.get(piece) is some(Counted { contents, writes: some(writes) }) {
+        if contents == now.contents {
+          expect now.writes == writes
+        } else {
+          // It may have been counted in this round already.
+          expect now.writes == writes + 1 or (now.writes == writes and not was_all_home)
+        }
+      } else {
+        expect now.writes == 0
+      }
+    }
+
+    earlier = pages
+    was_all_home = records.pager.journaled_count() == 0
+  })
+}
+
 type GroupSize = Int where 1 <= it <= 6
 type PageCount = Int where 0 <= it <= 8
 
