@@ -47,7 +47,8 @@
 - A script is UTF-8. Blank lines and lines that start with # are skipped, and deleting a missing
   record is allowed. A mistake anywhere in it changes nothing, but a commit that fails leaves the
   earlier ones made.
-- A page's write count starts again when it's freed, and its first filling isn't counted.
+- A page's write count starts again when it's freed or passes to another record, and its first
+  filling isn't counted.
 - The prediction is for as many rounds again, with each page rewritten independently of the others.
 - A page is gathered only if it's written at least twice as often as some page in its group.
 - A free page isn't counted as a bystander copy or as a moved page.

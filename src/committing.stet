@@ -169,7 +169,7 @@ fn Pager.read_outdated(self, changes: Map<Int, List<u8>?>) -> Map<Slot, Rewrite>
   outdated
 }
 
-fn Pager.entry_for(self, outdated: Map<Slot, Rewrite>) -> Entry {
+fn Pager.entry_for(self, outdated: Map<Slot, Rewrite>, handed_over: Set<Int>) -> Entry {
   claim result.pages.keys() == outdated.keys()
   claim every slot, changed in result.pages {
     outdated.get(slot) is some(rewrite)
@@ -190,7 +190,8 @@ fn Pager.entry_for(self, outdated: Map<Slot, Rewrite>) -> Entry {
     invariant entry.contents_size_of(saved.pages)
       == done.sum(each => each.value.contents?.size else 0)
 
-    changed = rewrite.current.changed_to(rewrite.contents, @journal.round)
+    is_handed_over = handed_over.has(rewrite.current.number)
+    changed = rewrite.current.changed_to(rewrite.contents, @journal.round, is_handed_over)
     if changed.writes.rounds > rewrite.current.writes.rounds {
       saved.totals.writes = saved.totals.writes.including(@journal.round)
     }
@@ -202,7 +203,8 @@ fn Pager.entry_for(self, outdated: Map<Slot, Rewrite>) -> Entry {
 }
 
 // Gives these pages new contents, or frees those with none. It's all or nothing, and durable.
-pub fn Pager.commit(edit self, changes: Map<Int, List<u8>?>) {
+// The pages in `handed_over` have lost their old use, so their write counts start again.
+pub fn Pager.commit(edit self, changes: Map<Int, List<u8>?>, handed_over: Set<Int> = Set()) {
   claim if succeeds { (old self).pages_are_changed(changes, self) }
   claim if fails { (old self).has_nothing_new(self) }
   claim every number, place in old @places { @places.get(number)?.slot == place.slot }
@@ -219,7 +221,7 @@ pub fn Pager.commit(edit self, changes: Map<Int, List<u8>?>) {
   @make_room(outdated.keys(), outdated.map((_, rewrite) => rewrite.contents?.size else 0).sum())
 
   // Only now is the round known, since making room may have begun a new one.
-  saved = @entry_for(outdated)
+  saved = @entry_for(outdated, handed_over)
   proof placement.staying_keeps_every_page(@places, saved.pages)
   @save(saved)
   prove (old self).pages_are_replaced(saved.pages, self)

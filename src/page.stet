@@ -17,9 +17,10 @@ pub fn WriteCount.including(self, round: Int) -> WriteCount {
   if round == @last_round { self } else { WriteCount { rounds: @rounds + 1, last_round: round } }
 }
 
-// Filling a free page or freeing one says nothing of future writes, so those start the count again.
-pub fn Page.changed_to(self, take contents: List<u8>?, round: Int) -> Page {
-  is_rewrite = @contents is not none and contents is not none
+// Filling a free page, freeing one or handing it over to another use says nothing of future writes,
+// so those start the count again.
+pub fn Page.changed_to(self, take contents: List<u8>?, round: Int, is_handed_over: Bool) -> Page {
+  is_rewrite = @contents is not none and contents is not none and not is_handed_over
   writes = if is_rewrite { @writes.including(round) } else { WriteCount { last_round: round } }
   Page { number: @number, writes, contents }
 }

@@ -137,6 +137,7 @@ pub fn Records.commit(edit self, changes: [Change]) {
     kept[key] = numbers
   }
 
+  handed_over = Set.of(released)
   var pages = Map<Int, List<u8>?>(), still_free = @free.size
   for (key, pieces) in wanted.into_list() {
     edit numbers = kept[key]
@@ -154,7 +155,7 @@ pub fn Records.commit(edit self, changes: [Change]) {
   }
 
   for number in released { pages[number] = none }
-  @pager.commit(pages)
+  @pager.commit(pages, handed_over)
 
   @free.truncate(still_free)
   for number in released {
