@@ -133,7 +133,7 @@ what was written and synced, and that a power cut harms only groups written sinc
 - That a write count goes up when it should, the prediction's formula, a plan's cost, and that the
   search finds good steps which fit in the journal.
 - The figures of `stats`, against a twin card with the same checkpoints, through moves and cuts.
-- The reading of descriptions and scripts.
+- The reading of descriptions and scripts, and that changing a large card stays quick.
 
 To read the code, start at src/pager.stet and its parts: committing.stet, checkpointing.stet and
 regrouping.stet. Below it are journal.stet and card.stet, above it is records.stet, and plans come

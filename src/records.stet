@@ -61,9 +61,11 @@ pub type Records {
   pub readonly pager: Pager,
   // The numbers of each record's pages, in order.
   index: Map<Text, List<Int>>,
-  // The numbers of the free pages, with the lowest last.
-  free: List<Int>,
+  // The numbers of the free pages. The lowest is used first.
+  free: Heap<Int>,
 }
+
+fn is_lower(first: Int, second: Int) -> Bool { first < second }
 
 pub fn open(take layout: Layout) -> Records {
   var pieces = Map<Text, List<(Int, Int)>>(), free = List<Int>()
@@ -83,8 +85,7 @@ pub fn open(take layout: Layout) -> Records {
     index[key] = in_order.map(((_, number)) => number)
   }
 
-  free.sort_by_int(number => -number)
-  Records { pager: opened, index, free }
+  Records { pager: opened, index, free: Heap.of(free, is_lower) }
 }
 
 pub fn Records.keys(self) -> List<Text> { @index.keys().sorted() }
@@ -118,6 +119,16 @@ fn split(layout: Layout, key: Str, value: [u8]) -> List<List<u8>> {
   })
 }
 
+// Returns the lowest free pages, in order.
+fn Records.take_free(edit self, count: Int) -> List<Int> {
+  if count > @free.size { fail Refusal.card_full }
+  List.filled_by(count, _ => @free.pop(is_lower) else panic("there are enough"))
+}
+
+fn Records.add_free(edit self, numbers: [Int]) {
+  for number in numbers { @free.push(number, is_lower) }
+}
+
 // Makes all of the changes or none. Where several have the same key, the last one counts.
 pub fn Records.commit(edit self, changes: [Change]) {
   var wanted = Map<Text, List<List<u8>>>()
@@ -137,31 +148,22 @@ pub fn Records.commit(edit self, changes: [Change]) {
     kept[key] = numbers
   }
 
-  handed_over = Set.of(released)
-  var pages = Map<Int, List<u8>?>(), still_free = @free.size
+  growth = wanted.map((key, pieces) => pieces.size - kept[key].size).sum()
+  taken = @take_free(max(growth - released.size, 0))
+  var pages = Map<Int, List<u8>?>(), spare = taken.reversed() + released
   for (key, pieces) in wanted.into_list() {
     edit numbers = kept[key]
-    while numbers.size < pieces.size {
-      if released.pop() is some(number) {
-        numbers.push(number)
-      } else {
-        if still_free == 0 { fail Refusal.card_full }
-        still_free -= 1
-        numbers.push(@free[still_free])
-      }
-    }
-
+    while numbers.size < pieces.size { numbers.push(spare.pop() else panic("enough were taken")) }
     for position, piece in pieces { pages[numbers[position]] = piece }
   }
 
-  for number in released { pages[number] = none }
-  @pager.commit(pages, handed_over)
-
-  @free.truncate(still_free)
-  for number in released {
-    @free.insert(@free.partition_point(other => other > number), number)
+  for number in spare { pages[number] = none }
+  @pager.commit(pages, handed_over: Set.of(released)) catch failure {
+    @add_free(taken)
+    fail failure
   }
 
+  @add_free(spare)
   for (key, numbers) in kept.into_list() {
     if numbers.is_empty() { @index.swap_remove(key) } else { @index[key] = numbers }
   }

@@ -48,6 +48,18 @@ test "a refused commit changes nothing" {
   expect records.count() == 0 and records.free_page_count() == 12
 }
 
+test "a commit that the journal refuses leaves its pages free for the next" {
+  layout = Shape.even.layout()
+  Card.replace_with(layout.geometry)
+  pager.format(layout)
+  var records = open(layout)
+  filling = ["a", "b", "c", "d", "e", "f"].map(key => put(key, 4 * piece_size()))
+  expect records.commit(filling) fails pager.TooLarge {}
+  expect records.free_page_count() == 24
+  for change in filling { records.commit([change]) }
+  expect records.index["a"] == [0, 1, 2, 3] and records.free_page_count() == 0
+}
+
 test "a full card takes a record only in place of another" {
   var records = formatted()
   for key in ["a", "b", "c"] { records.commit([put(key, 4 * piece_size())]) }
