@@ -71,6 +71,8 @@ pub type Access = read_only | read_write
 
 // Waits its turn: a card has either one writer or any number of readers.
 pub fn open(path: Path, access: Access) -> CardFile {
+  claim if access is :read_only { io.File.write_at never called }
+
   file = if access is :read_write { io.open_to_write(path, create: false) } else { io.open(path) }
   file.lock(shared: access is :read_only)
   size = file.size()

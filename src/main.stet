@@ -130,6 +130,11 @@ fn answer(edit stored: Records, request: Request) -> List<u8> {
 }
 
 fn serve(path: Path, cut_at: power.WriteNumber?, request: Request) -> List<u8> {
+  // Opening the card doesn't write either, whether through the engine or straight to its file.
+  claim if access_for(request) is :read_only {
+    card.write never called and io.File.write_at never called
+  }
+
   var file = card_file.open(path, access_for(request))
   described = copy file.layout
   with Card = edit file, Card = power.Supply.new(described.geometry, cut_at) {
