@@ -1,6 +1,10 @@
 # Notes
 
 ## Open questions
+- Should the prediction know which pages are written together? Here it takes each to be independent,
+  so `regroup` can split up records of several pages, and predict a saving while it adds copies. For
+  three 7-page records in groups of 8, rewritten in turn, it predicted 295 fewer, and the same writes
+  then took 240 where they had taken 60. It could keep a record's pages together, or count by group.
 - SPEC.md doesn't say what a description of the groups looks like, or what a record is. Here a group
   is any set of the card's pages, and a record is a key with a value.
 - It doesn't say when to regroup. Here that happens only when `regroup` is run.
@@ -49,7 +53,7 @@
   earlier ones made.
 - A page's write count starts again when it's freed or passes to another record, and its first
   filling isn't counted.
-- The prediction is for as many rounds again, with each page rewritten independently of the others.
+- The prediction is for as many rounds again.
 - A page is gathered only if it's written at least twice as often as some page in its group.
 - A free page isn't counted as a bystander copy or as a moved page.
 - `stats` counts a checkpoint that was cut short, in all its figures, once its bystanders are saved.

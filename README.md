@@ -68,6 +68,9 @@ group 65 67
 Every run reads and checks the whole card, which takes about 40 ms for 64 MiB, so use `apply` for
 many changes. Memory is about 100 bytes for each page, and 200 for each record.
 
+**`regroup` can add copies if records take several pages.** It predicts as if each page were
+rewritten independently, so it may split up pages that change together. `stats` then shows a loss.
+
 ## What `stats` counts
 
 - *Bystander copies* are the pages in use that checkpoints have journaled as bystanders.

@@ -242,6 +242,34 @@ test "the saving that's reported is what the same checkpoints copy more without 
   })
 }
 
+// Rewrites the records 0, 1 and 2, one in each of thirty rounds, and returns the bystander copies.
+fn copies_for_long_records_in_turn() -> Int {
+  before = stat("bystander copies")
+  for turn in 0..30 {
+    _ = output_of("c put {turn % 3} {"{turn % 10}".repeat(250)}")
+    _ = output_of("c checkpoint")
+  }
+
+  stat("bystander copies") - before
+}
+
+// This shows a limit of the prediction, which is an open question in NOTES.md.
+test "regrouping can split pages that are written together, and `stats` then shows the loss"
+    with scenarios {
+  // Three records of three pages take turns, and each shares a group with one that never changes.
+  with_card(() => {
+    for key in 0..3 {
+      _ = output_of("c apply", input: "put {key} {"x".repeat(250)}\nput k{key} old")
+    }
+
+    _ = output_of("c checkpoint")
+    expect copies_for_long_records_in_turn() == 30
+    expect output_of("c regroup").ends_with("162 before, 39 after\npredicted saving: 98 copies\n")
+    expect copies_for_long_records_in_turn() == 40
+    expect stat("copies saved by regrouping") == -27
+  })
+}
+
 table Concurrent | arguments: Str {
   put            | "c put e new"
   put_new        | "c put f new"
