@@ -66,7 +66,8 @@ group 65 67
 ```
 
 Every run reads and checks the whole card, which takes about 40 ms for 64 MiB, so use `apply` for
-many changes. Memory is about 100 bytes for each page, and 200 for each record.
+many changes. Memory is about 100 bytes for each page, and 200 for each record. On top of that, a
+checkpoint can take twice the journal's size, and `apply` and `list` hold their whole text.
 
 **`regroup` can add copies if records take several pages.** It predicts as if each page were
 rewritten independently, so it may split up pages that change together. `stats` then shows a loss.
@@ -101,8 +102,9 @@ what was written and synced, and that a power cut harms only groups written sinc
 - A commit that succeeds is synced, has given its pages their new contents, and has changed no
   other. After one that fails, none of its changes counts as journaled, though recovery may find its
   entry whole.
-- Apart from `format`, nothing else in the engine writes to the card, and a command that only reads
-  never does.
+- Apart from `format`, nothing else in the engine writes to the card. A command that only reads never
+  writes to it or to its file. (After a kill or a disk failure, a writer first saves the file's bytes
+  again as they are. These proofs don't cover that.)
 
 **Proved: the journal has room**
 - It always has room for the next checkpoint's bystanders, and every entry that's appended fits.
@@ -112,7 +114,7 @@ what was written and synced, and that a power cut harms only groups written sinc
 - Pages move only by a plan that was approved for the write counts that the pager remembers. It reads
   those from the pages when the card is opened, and takes them from each page that it saves.
 - Each step of the plan lowers the predicted bystander copies, and the whole plan lowers them by more
-  than its stated cost.
+  than its stated cost. That says nothing of the copies that are really made afterward.
 - The steps are taken in order, and none after one has failed. Each makes just its swaps, and keeps
   every page with its number, count and contents. In the end the counts are where the plan had them.
 
