@@ -8,9 +8,9 @@
 - Should a commit outlast damage that isn't a power cut? Here damage to the end of the journal looks
   like a cut, so those commits are dropped without a word, each of them whole. With small groups, one
   bad 4 KiB block can take eight. To notice that, every commit would need a second write and sync.
-- Will the card's file ever be kept on a real cheap card? Here its disk is taken to be ordinary. After
-  a run is killed while writing, or its disk fails, the next writer saves the whole file again, in
-  place and with no journal. A cut during that could lose records if the disk scrambled groups too.
+- Will the card's file ever be kept on a real cheap card? Here its disk is taken to be ordinary.
+  After a run is killed while writing, or its disk fails, the next writer saves the whole file again,
+  in place and with no journal. A cut during that could lose records if the disk scrambled groups.
 - SPEC.md doesn't say what a description of the groups looks like, or what a record is. Here a group
   is any set of the card's pages, and a record is a key with a value.
 - It doesn't say when to regroup. Here that happens only when `regroup` is run.
