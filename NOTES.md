@@ -5,24 +5,6 @@
   so `regroup` can split up records of several pages, and predict a saving while it adds copies. For
   three 7-page records in groups of 8, rewritten in turn, it predicted 295 fewer, and the same writes
   then took 240 where they had taken 60. It could keep a record's pages together, or count by group.
-- Should a commit outlast damage that isn't a power cut? Here damage to the end of the journal looks
-  like a cut, so those commits are dropped without a word, each of them whole. With small groups, one
-  bad 4 KiB block can take eight. To notice that, every commit would need a second write and sync.
-- Will the card's file ever be kept on a real cheap card? Here its disk is taken to be ordinary.
-  After a run is killed while writing, or its disk fails, the next writer saves the whole file again,
-  in place and with no journal. A cut during that could lose records if the disk scrambled groups.
-- SPEC.md doesn't say what a description of the groups looks like, or what a record is. Here a group
-  is any set of the card's pages, and a record is a key with a value.
-- It doesn't say when to regroup. Here that happens only when `regroup` is run.
-- Should old writes count for less? Here they never fade, so a page that was hot long ago stays hot.
-- Should a page be hot if its record is often deleted and replaced by another? Here its count starts
-  again each time, so it's never gathered, though its neighbors are copied just as often.
-- What should "the copying saved" be measured against? Here it's this card's own checkpoints with no
-  page moved. A card that was never regrouped would make its checkpoints at other moments, and to
-  follow those, each card would have to store the state of a second, imagined journal.
-- Should the rest of a card be readable when one page is damaged by something other than a power
-  cut? Here every command refuses the card, since it can't know which record is missing. That's so
-  even if the page was free, and no command salvages the rest.
 
 ## Rules that must always hold
 1. A record that was committed is never lost, even if a power cut scrambles the whole group that is
@@ -53,6 +35,8 @@
   journal until then.
 - A journal with no room for its bystanders, or with a page too long for its slot, counts as damage.
   So does a page at home that's newer than what's left of the journal.
+- A damaged card is refused whole by every command, even if only a free page is bad. Nothing salvages
+  the rest.
 - Runs take turns: one that writes waits for all others, and ones that read wait only for a writer.
 - `get` prints the exact value and a newline. `list` sorts by key, and shows a control character or
   a byte that isn't UTF-8 as U+FFFD.
@@ -62,8 +46,10 @@
 - In a script, `put KEY` alone stores an empty value, and the last line needs no newline. So a script
   that was cut short is noticed only between `begin` and `commit`.
 - A key or a value that's spelled like an option, such as `-h`, has to come after `--`.
-- A page's write count starts again when it's freed or passes to another record, and its first
-  filling isn't counted.
+- A page's write count starts again when it's freed or passes to another record, however often that
+  happens, and its first filling isn't counted.
+- Write counts never fade, so a page that was hot long ago stays hot.
+- Pages move only when `regroup` is run.
 - The prediction is for as many rounds again.
 - A page is gathered only if it's written at least twice as often as some page in its group.
 - A free page isn't counted as a bystander copy or as a moved page.

@@ -2,7 +2,7 @@
 
 A storage engine for cheap memory cards, on which a power cut during one write can scramble every
 page in the same physical group. It keeps records, each a key and a value, on a simulated card in
-one file.
+one file. That file has to be kept on an ordinary disk, and not on such a card.
 
 - A commit goes to a journal, where every entry starts in a group of its own, so that writing a
   later entry can't destroy an earlier one.
@@ -53,7 +53,8 @@ its whole group, and the run stops there.
 | `stats` | Prints the copies that were made, and those that the same checkpoints would have made had no page moved |
 
 The exit code is 1 for a missing record or one that doesn't fit, 2 for wrong input or a failing
-file, 3 for a simulated power cut, and 4 for damage that no power cut explains.
+file, 3 for a simulated power cut, and 4 for damage that no power cut explains. But damage at the
+journal's end looks like a power cut, so it can drop the latest commits, each whole, without a word.
 
 A description puts each page in exactly one group. Groups may differ in size, and are numbered from
 0 in the order given.
