@@ -1,3 +1,5 @@
+import random
+import xxh
 import ./forecast { Counts }
 
 // Returns the counts after regrouping, with each group's hottest first.
@@ -46,4 +48,22 @@ test "every proposed step fits and is approved, and then none is left" (
   }
 
   expect propose(now, max_swaps).is_empty()
+}
+
+// The checksum is of the plans that were made before the prediction knew of records.
+test "the plans for one-page records stay exactly as they were" {
+  var rng = random.new(1), plans = ""
+  for _ in 0..300 {
+    rounds = Size(2 + rng.below(30))
+    counts = List.filled_by(2 + rng.below(8), _ => List.filled_by(1 + rng.below(8), _ => {
+      rng.choice<Size?>([none, 0, 0, rounds / 2, Size(rng.below(rounds + 1))]) else none
+    }))
+
+    start = Forecast.new(counts, rounds)
+    plan = forecast.approve(start, propose(start, 1 + rng.below(4)))
+    plans.add("{plan.steps} {plan.copies_before} {plan.copies_after} {plan.cost}\n")
+  }
+
+  expect plans.count("Swap") == 1065
+  expect xxh.xxh64(plans) == 2496022425389044414
 }
