@@ -242,6 +242,41 @@ test "the saving that's reported is what the same checkpoints copy more without 
   })
 }
 
+// A script's line that fills a record with the last digit of `turn`.
+fn put_digits(key: Str, turn: Int, size: Int) -> Text { "put {key} {"{turn % 10}".repeat(size)}\n" }
+
+test "long records that take turns, each in a group of its own, aren't moved" with scenarios {
+  with_card(() => {
+    expect output_of("d format groups --journal 6")
+      == "card: 64 pages of 128 bytes in 16 groups\njournal: groups 0-5\nlargest record: 3 pages\n"
+
+    keys = ["a", "b", "c"]
+    var script = keys.map(key => "put {key} {"x".repeat(180)}\nput k{key} old\n").join("")
+    for turn in 0..27 { script.add(put_digits(keys[turn / 3 % 3], turn + 1, 180)) }
+    expect output_of("d apply", input: script) == ""
+    expect output_of("d map") == "group 6: 3 3 3 0\ngroup 7: 3 3 3 0\ngroup 8: 3 3 3 0\n"
+    expect output_of("d {each("regroup", "regroup --dry-run")}")
+      == "nothing to move: no regrouping was found that saves more copies than it costs\n"
+  })
+}
+
+test "a busy long record leaves its idle neighbors, and one that fills its group stays"
+    with scenarios {
+  with_card(() => {
+    var script = "put a {"x".repeat(90)}\nput ka old\nput kb old\nput b {"x".repeat(268)}\n"
+    for turn in 0..30 { script.add(put_digits("a", turn, 90)) }
+    for turn in 0..10 { script.add(put_digits("b", turn, 268)) }
+    expect output_of("c apply", input: script) == ""
+    expect output_of("c map") == "group 8: 6 6 0 0\ngroup 9: 3 3 3 3\n"
+
+    saving = " 2 swaps, for at most 4 page copies\n"
+      + "bystander copies if the recorded writes are repeated: 12 before, 0 after\n"
+      + "predicted saving: 8 copies\n"
+    expect output_of("c regroup --dry-run") == "would make" + saving
+    expect output_of("c regroup") == "made" + saving
+  })
+}
+
 // Rewrites the records 0, 1 and 2, one in each of thirty rounds, and returns the bystander copies.
 fn copies_for_long_records_in_turn() -> Int {
   before = stat("bystander copies")

@@ -1,3 +1,4 @@
+import random
 import ./card { Card }
 import ./fake_card { FakeCard, Harm }
 import ./geometry
@@ -73,6 +74,48 @@ test "pages that aren't a whole record are reported" {
   stray = each(Piece { key: "a", position: 1, bytes: [] }.encode(), copy "?".bytes)
   records.pager.commit(Map.of_pairs([(0, some(stray))]))
   expect open(test_layout()) fails Damage {}
+}
+
+// Rewrites every page of these records in one round, and returns its bystander copies.
+fn Records.rewrite(edit self, keys: [Text]) -> Int {
+  before = @pager.totals.bystander_copies
+  @commit(keys.map(key => {
+    value = @get(key) else panic("the record exists")
+    Change { key, value: value.map(byte => byte +% 1) }
+  }))
+
+  @checkpoint()
+  @pager.totals.bystander_copies - before
+}
+
+// Fills a new card with records of these many pages, whose keys are 0, 1 and so on.
+fn filled(layout: Layout, lengths: [Int]) -> Records {
+  Card.replace_with(layout.geometry)
+  pager.format(layout)
+  var records = open(layout)
+  for key, pages in lengths { records.commit([put("{key}", 80 * pages)]) }
+  records.checkpoint()
+  records
+}
+
+test "long records are gathered, and really save about what's predicted" {
+  (visitors, percent_saved) = each((4, 50), (18, 80))
+  layout = Layout.new(geometry.parse("page-size 128\ngroups 0-1023 of 8"), 32)
+  var records = filled(layout, List.filled(150, 4)), rng = random.new(1)
+  var regulars = List.filled_by(20, n => "{7 * n}")
+  rounds = List.filled_by(60, _ => {
+    rng.shuffle(edit regulars)
+    copy regulars[..visitors]
+  })
+
+  var if_left = 0, if_moved = 0
+  for keys in rounds { if_left += records.rewrite(keys) }
+  plan = records.regroup()
+  for keys in rounds { if_moved += records.rewrite(keys) }
+
+  saving = if_left - if_moved - plan.cost
+  expect 100 * saving >= percent_saved * if_left
+  expect (plan.copies_before - plan.copies_after - plan.cost - saving).abs() <= saving / 10
 }
 
 // The rest of this file compares the engine with a plain Map, while the power is cut.
