@@ -1,6 +1,7 @@
 import random
 import ./card { Card }
 import ./fake_card { FakeCard, Harm }
+import ./forecast
 import ./geometry
 
 // Twelve pages for records.
@@ -383,6 +384,80 @@ test "a page's write count goes up only when its own record rewrites it" (
     earlier = pages
     was_all_home = records.pager.journaled_count() == 0
   })
+}
+
+// The key and the write count of each page in use, by group, as the pages themselves have them.
+fn Records.counts_by_group(self) -> Map<Int, List<(Text, Int)>> {
+  var groups = Map<Int, List<(Text, Int)>>()
+  for number, place in @pager.places {
+    found = @pager.read(number)
+    contents = found.contents else continue
+    groups.get_or_insert(place.slot.group, [])
+      .push((decode_piece(contents).key, found.writes.rounds))
+  }
+
+  groups
+}
+
+// README.md's rule for a group's copies, as an exact numerator and denominator.
+fn copies_by_rule(pages: [(Text, Int)], rounds: Int) -> (Int, Int) {
+  if rounds == 0 { return (0, 1) }
+  var unwritten = 1, whole = 1
+  for _, of_record in pages.group_by(((key, _)) => key) {
+    unwritten *= rounds - (of_record.map(((_, count)) => count).max() else 0)
+    whole *= rounds
+  }
+
+  (pages.sum(((_, count)) => rounds * (whole - unwritten) - count * whole), whole)
+}
+
+test "each group's prediction follows the rule, through any changes, moves and cuts" (
+  shape: Shape,
+  attempts: List<Attempt>,
+) {
+  // Two long records are rewritten first, which generated attempts seldom do.
+  start = [0, 1, 0, 1, 0]
+    .flat_map(key => [Action.commit([(key, 190 - 60 * key)]), :checkpoint])
+    .map(action => Attempt { action, cut_after: none, harm: :keep_all })
+  _ = make_attempts(shape, start + attempts, records => {
+    now = records.pager.forecast()
+    for group, pages in records.counts_by_group() {
+      (exact, whole) = copies_by_rule(pages, records.pager.totals.writes.rounds)
+      predicted = forecast.group_copies(now.counts[group], now.rounds)
+      expect 2 * (predicted * whole - exact).abs() <= whole
+    }
+  })
+}
+
+type Length = Int where 1 <= it <= 4
+
+// Rewrites the first of these records in each of 16 rounds, and the others in every combination.
+fn Records.rewrite_independently(edit self, keys: [Text]) -> Int {
+  var copies = 0
+  for round in 0..16 {
+    var chosen = copy keys[..1]
+    for bit, key in keys[1..] {
+      if ((round >> bit) & 1) == 1 { chosen.push(key) }
+    }
+
+    copies += @rewrite(chosen)
+  }
+
+  copies
+}
+
+test "if records change independently, the copies before and after are just as predicted" (
+  lengths: [Length; 8],
+  busy: [KeyNumber; 4],
+) {
+  layout = Layout.new(geometry.parse("page-size 128\ngroups 0-119 of 4"), 20)
+  var records = filled(layout, lengths)
+  keys = Set.of(busy.map(key => "{key}")).keys()
+  before = records.rewrite_independently(keys)
+  plan = records.regroup()
+  after = records.rewrite_independently(keys)
+  expect (before, after) == (plan.copies_before, plan.copies_after)
+  expect after + plan.cost <= before
 }
 
 type GroupSize = Int where 1 <= it <= 6
