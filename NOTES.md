@@ -1,20 +1,20 @@
 # Notes
 
 ## Open questions
-- Should the prediction know which pages are written together? Here it takes each to be independent,
-  so `regroup` can split up records of several pages, and predict a saving while it adds copies. For
-  three 7-page records in groups of 8, rewritten in turn, it predicted 295 fewer, and the same writes
-  then took 240 where they had taken 60. It could keep a record's pages together, or count by group.
+None.
 
 ## Rules that must always hold
 1. A record that was committed is never lost, even if a power cut scrambles the whole group that is
    being written.
 2. A commit happens completely or not at all.
 3. No journal write shares a group with journal data that is still needed.
-4. Pages are regrouped only when the recorded write counts predict fewer bystander copies.
-5. Regrouping never changes a record.
+4. Pages are regrouped only when the recorded write counts predict fewer bystander copies, by
+   README.md's rule that the pages of one record are written together.
+5. Regrouping never changes or loses a record, wherever the power is cut.
 6. Scrambled bytes are never given out as a record.
 7. The journal always has room for a checkpoint, so a card can always be written again.
+8. A group that holds just one record's pages, all with the same count, is predicted to cost no
+   copies.
 
 ## Other rules
 - A card has at most 2^24 pages, since each takes memory. A page has 128 to 65,536 bytes.
@@ -50,7 +50,7 @@
   happens, and its first filling isn't counted.
 - Write counts never fade, so a page that was hot long ago stays hot.
 - Pages move only when `regroup` is run.
-- The prediction is for as many rounds again.
+- A group's prediction is worked out in floating point, so an exact half may be rounded either way.
 - A page is gathered only if it's written at least twice as often as some page in its group.
 - A free page isn't counted as a bystander copy or as a moved page.
 - `stats` counts a checkpoint that was cut short, in all its figures, once its bystanders are saved.

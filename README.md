@@ -70,8 +70,20 @@ Every run reads and checks the whole card, which takes about 40 ms for 64 MiB, s
 many changes. Memory is about 100 bytes for each page, and 200 for each record. On top of that, a
 checkpoint can take twice the journal's size, and `apply` and `list` hold their whole text.
 
-**`regroup` can add copies if records take several pages.** It predicts as if each page were
-rewritten independently, so it may split up pages that change together. `stats` then shows a loss.
+## What `regroup` predicts
+
+The counts can't say which pages changed together, so it uses one rule: **the pages of one record
+are written together.** A record writes a group in as many rounds as the highest count among its
+pages there, and different records are taken to be independent. So in R rounds, as many as were
+recorded, a group is written in
+
+    W = R × (1 − the product, over its records, of (1 − that highest count / R))
+
+of them. Its predicted copies are the sum, over its pages in use, of W less the page's own count,
+rounded to the nearest whole number.
+
+Different records that always change together, or a record whose pages take turns, can still mislead
+the prediction. `regroup` can then add copies, and `stats` shows a loss.
 
 ## What `stats` counts
 
@@ -114,6 +126,7 @@ what was written and synced, and that a power cut harms only groups written sinc
 **Proved: regrouping**
 - Pages move only by a plan that was approved for the write counts that the pager remembers. It reads
   those from the pages when the card is opened, and takes them from each page that it saves.
+  Telling it which pages are one record is only tested.
 - Each step of the plan lowers the predicted bystander copies, and the whole plan lowers them by more
   than its stated cost. That says nothing of the copies that are really made afterward.
 - The steps are taken in order, and none after one has failed. Each makes just its swaps, and keeps
@@ -136,8 +149,10 @@ what was written and synced, and that a power cut harms only groups written sinc
 - That a card with a damaged journal is either refused, or is as it was after some earlier commit.
 - That the card's file acts as a card, even when the real machine is killed, loses power or has a
   failing disk, or two commands run at once, and that a card from the first version still reads.
-- That a write count goes up when it should, the prediction's formula, a plan's cost, and that the
-  search finds good steps which fit in the journal.
+- That a write count goes up when it should, a plan's cost, and that the search finds good steps
+  which fit in the journal.
+- The prediction: against its rule in exact fractions, against the copies that independent records
+  really cause, and that it's zero for a group with just one record's pages, all with one count.
 - The figures of `stats`, against a twin card with the same checkpoints, through moves and cuts.
 - The reading of descriptions and scripts, and that changing a large card stays quick.
 

@@ -1,22 +1,41 @@
 // Predicts bystander copies from write counts, and lets through only the moves that save some.
 import ./page { Slot }
 
-// The write count of each slot's page, by group and then by index. A free page has none.
-pub type Counts = List<List<Size?>>
+// The number that a record's pages share. A page that's a whole record has none, which spares most
+// predictions the work of matching pages up.
+pub type Owner = u32?
+
+pub data Count { writes: Size, owner: Owner = none }
+
+// The count of each slot's page, by group and then by index. A free page has none.
+pub type Counts = List<List<Count?>>
+
+// The share of the rounds in which something isn't written.
+fn rest_rate(writes: Size, rounds: Size) -> F64 {
+  if writes == 0 { 1.0 } else { 1.0 - F64(writes) / F64(rounds) }
+}
 
 // How many bystander copies one group would cost over as many rounds again, if each page is
-// rewritten as often as it has been, and independently of the others.
-pub fn group_copies(counts: [Size?], rounds: Size) -> Int {
+// rewritten as often as it has been. The pages of one record are taken to be written together, and
+// different records independently.
+pub fn group_copies(counts: [Count?], rounds: Size) -> Int {
   // A page is a bystander in every round that it rests, unless the whole group rests.
-  var pages = 0.0, resting = 0.0, all_rest = 1.0
+  var pages = 0.0, resting = 0.0, all_rest = 1.0, highest_by_record = Map<u32, Size>()
   for count in counts {
-    writes = count else continue
-    rests = if writes == 0 { 1.0 } else { 1.0 - F64(writes) / F64(rounds) }
+    Count { writes, owner } = count else continue
+    rests = rest_rate(writes, rounds)
     pages += 1.0
     resting += rests
-    all_rest *= rests
+    if owner is some(record) and writes > 0 {
+      edit highest = highest_by_record.get_or_insert(record, 0)
+      highest = max(highest, writes)
+    } else {
+      all_rest *= rests
+    }
   }
 
+  // A record writes the group as often as its busiest page there is written.
+  for _, highest in highest_by_record { all_rest *= rest_rate(highest, rounds) }
   ((resting - pages * all_rest) * F64(rounds)).round().to_int()
     else panic("a count is out of range")
 }
@@ -77,7 +96,7 @@ pub spec fn after_step(counts: Counts, step: [Swap]) -> Counts {
   after_swap(after_step(counts, step[..step.size - 1]), last)
 }
 
-pub spec fn count_in(counts: Counts, slot: Slot) -> Size? {
+pub spec fn count_in(counts: Counts, slot: Slot) -> Count? {
   if has_slot(counts, slot) { counts[slot.group][slot.index] } else { none }
 }
 
@@ -118,9 +137,9 @@ pub fn Forecast.new(take counts: Counts, rounds: Size) -> Forecast {
   Forecast { copies: counts.sum(group => group_copies(group, rounds)), counts, rounds }
 }
 
-pub fn Forecast.count_at(self, slot: Slot) -> Size? { @counts[slot.group][slot.index] }
+pub fn Forecast.count_at(self, slot: Slot) -> Count? { @counts[slot.group][slot.index] }
 
-fn Forecast.set(edit self, slot: Slot, count: Size?) {
+fn Forecast.set(edit self, slot: Slot, count: Count?) {
   before = group_copies(@counts[slot.group], @rounds)
   @counts[slot.group][slot.index] = count
   @copies += group_copies(@counts[slot.group], @rounds) - before

@@ -13,9 +13,9 @@ data Offer { target: Int, step: Step, gain: Int }
 fn misplaced_pages(now: Forecast) -> List<HotPage> {
   var pages = List<HotPage>()
   for group, counts in now.counts {
-    coldest = counts.filter_map(count => count).min() else continue
+    coldest = counts.filter_map(count => count?.writes).min() else continue
     for index, count in counts {
-      if count is some(writes) and writes > 0 and writes >= 2 * coldest {
+      if count?.writes is some(writes) and writes > 0 and writes >= 2 * coldest {
         pages.push(HotPage { slot: Slot { group, index }, writes })
       }
     }
@@ -36,9 +36,9 @@ fn copies_if(edit now: Forecast, swap: Swap) -> Int {
 // Brings a page into the target group, in place of a free page or of the coldest one.
 fn best_swap(edit now: Forecast, hot: HotPage, target: Int) -> Swap? {
   counts = now.counts[target]
-  coldest = counts.find_min_by(count => count else hot.writes)
+  coldest = counts.find_min_by(count => count?.writes else hot.writes)
   var indexes = List<Int>()
-  if coldest is some(index) and counts[index] is some(writes) and writes < hot.writes {
+  if coldest is some(index) and counts[index]?.writes is some(writes) and writes < hot.writes {
     indexes.push(index)
   }
 
@@ -92,7 +92,9 @@ fn Pass.hottest(edit self, now: Forecast, count: Int) -> List<HotPage> {
   var found = List<HotPage>()
   while found.size < count {
     hot = @waiting.pop() else break
-    if not @is_settled[hot.slot.group] and now.count_at(hot.slot) == hot.writes { found.push(hot) }
+    if not @is_settled[hot.slot.group] and now.count_at(hot.slot)?.writes == hot.writes {
+      found.push(hot)
+    }
   }
 
   @waiting.append(found.reversed())

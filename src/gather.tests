@@ -1,12 +1,14 @@
 import random
 import xxh
-import ./forecast { Counts }
+import ./sample_counts { forecast_of_singles }
+
+type Counts = List<List<Size?>>
 
 // Returns the counts after regrouping, with each group's hottest first.
 fn gathered(counts: Counts, rounds: Size, max_swaps: Int = 8) -> Counts {
-  var now = Forecast.new(counts, rounds)
+  var now = forecast_of_singles(counts, rounds)
   for step in propose(now, max_swaps) { now.take_step(step) }
-  now.counts.map(group => group.sorted_by(count => -(count else -1)))
+  now.counts.map(group => group.map(count => count?.writes).sorted_by(count => -(count else -1)))
 }
 
 test "hot pages that were scattered end up together, even one swap at a time" {
@@ -29,7 +31,7 @@ test "pages stay if they're already together, all alike, or seldom written" {
     [],
   )
 
-  expect propose(Forecast.new(counts, 100), 8).is_empty()
+  expect propose(forecast_of_singles(counts, 100), 8).is_empty()
 }
 
 type Writes = Int where 0 <= it <= 60
@@ -39,7 +41,8 @@ test "every proposed step fits and is approved, and then none is left" (
   groups: List<List<Writes?>>,
   max_swaps: MaxSwaps,
 ) {
-  var now = Forecast.new(groups.map(group => group.map(count => count.map(n => Size(n)))), 60)
+  var now =
+    forecast_of_singles(groups.map(group => group.map(count => count.map(n => Size(n)))), 60)
   steps = propose(now, max_swaps)
   expect forecast.approve(now, steps).steps == steps
   for step in steps {
@@ -59,7 +62,7 @@ test "the plans for one-page records stay exactly as they were" {
       rng.choice<Size?>([none, 0, 0, rounds / 2, Size(rng.below(rounds + 1))]) else none
     }))
 
-    start = Forecast.new(counts, rounds)
+    start = forecast_of_singles(counts, rounds)
     plan = forecast.approve(start, propose(start, 1 + rng.below(4)))
     plans.add("{plan.steps} {plan.copies_before} {plan.copies_after} {plan.cost}\n")
   }

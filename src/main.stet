@@ -120,9 +120,9 @@ fn answer(edit stored: Records, request: Request) -> List<u8> {
     :list => return report.listing(stored).into_bytes()
     :apply(commits) => apply(edit stored, commits)
     :checkpoint => stored.checkpoint()
-    :plan => return report.regrouping(stored.pager.plan_regrouping(), is_dry_run: true).into_bytes()
+    :plan => return report.regrouping(stored.plan_regrouping(), is_dry_run: true).into_bytes()
     :regroup => return report.regrouping(stored.regroup(), is_dry_run: false).into_bytes()
-    :map => return report.write_counts(stored.pager.forecast()).into_bytes()
+    :map => return report.write_counts(stored.forecast()).into_bytes()
     :stats => return report.stats(stored).into_bytes()
   }
 

@@ -277,20 +277,24 @@ test "a busy long record leaves its idle neighbors, and one that fills its group
   })
 }
 
-// Rewrites the records 0, 1 and 2, one in each of thirty rounds, and returns the bystander copies.
-fn copies_for_long_records_in_turn() -> Int {
+// Runs a script in each of thirty rounds, and returns the bystander copies.
+fn copies_in_turn(script_for: fn(Int) -> Text) -> Int {
   before = stat("bystander copies")
   for turn in 0..30 {
-    _ = output_of("c put {turn % 3} {"{turn % 10}".repeat(250)}")
+    _ = output_of("c apply", input: script_for(turn))
     _ = output_of("c checkpoint")
   }
 
   stat("bystander copies") - before
 }
 
-// This shows a limit of the prediction, which is an open question in NOTES.md.
-test "regrouping can split pages that are written together, and `stats` then shows the loss"
-    with scenarios {
+fn one_long_record(turn: Int) -> Text { put_digits("{turn % 3}", turn, 250) }
+
+fn three_records(turn: Int) -> Text {
+  List.filled_by(3, n => put_digits("k{turn % 3 * 4 + n}", turn, 1)).join("")
+}
+
+test "regrouping doesn't split pages that are written together" with scenarios {
   // Three records of three pages take turns, and each shares a group with one that never changes.
   with_card(() => {
     for key in 0..3 {
@@ -298,9 +302,23 @@ test "regrouping can split pages that are written together, and `stats` then sho
     }
 
     _ = output_of("c checkpoint")
-    expect copies_for_long_records_in_turn() == 30
+    expect copies_in_turn(one_long_record) == 30
+    expect output_of("c regroup").starts_with("nothing to move")
+    expect copies_in_turn(one_long_record) == 30
+    expect stat("copies saved by regrouping") == 0
+  })
+}
+
+// This shows a limit of the prediction, which README.md gives.
+test "records that always change together can mislead `regroup`, and `stats` shows the loss"
+    with scenarios {
+  // Three sets of three records take turns, and each shares a group with one that never changes.
+  with_card(() => {
+    _ = output_of("c apply", input: List.filled_by(12, n => "put k{n} old\n").join(""))
+    _ = output_of("c checkpoint")
+    expect copies_in_turn(three_records) == 30
     expect output_of("c regroup").ends_with("162 before, 39 after\npredicted saving: 98 copies\n")
-    expect copies_for_long_records_in_turn() == 40
+    expect copies_in_turn(three_records) == 40
     expect stat("copies saved by regrouping") == -27
   })
 }

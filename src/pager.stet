@@ -11,7 +11,7 @@ part committing, checkpointing, regrouping, durability, proofs/pager
 import ./backlog { Backlog }
 import ./card { Image, Snapshot }
 import ./entry { Entry, Totals }
-import ./forecast { Counts, Forecast, Plan, Step, Swap, source_of }
+import ./forecast { Count, Counts, Forecast, Owner, Plan, Step, Swap, source_of }
 import ./gather
 import ./journal { Journal }
 import ./layout { Layout }

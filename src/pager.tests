@@ -156,7 +156,7 @@ fn Pager.act(edit self, action: Action) {
       (Int(number), size.map(n => List.filled(Int(n) % 97, n)))
     }))
     :swap(a, b) => @move_pages([Swap { first: @places[a].slot, second: @places[b].slot }])
-    :regroup => _ = @regroup()
+    :regroup => _ = @regroup(List.filled(@places.size, none))
     :checkpoint => @checkpoint()
   }
 }

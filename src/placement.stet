@@ -1,7 +1,7 @@
 // What the pager remembers of every page, in a list by page number.
 part proofs/placement
 
-import ./forecast { Counts, Swap, count_in, source_of, target_of }
+import ./forecast { Count, Counts, Owner, Swap, count_in, source_of, target_of }
 import ./page { Page, Slot }
 
 // Where a page lives, and its write count, which is none if it's free.
@@ -10,6 +10,8 @@ pub data Place { slot: Slot, writes: Size? }
 pub fn place_of(current: Page, slot: Slot) -> Place {
   Place { slot, writes: current.contents.map(_ => current.writes.rounds) }
 }
+
+pub fn Place.count(self, owner: Owner) -> Count? { @writes.map(writes => Count { writes, owner }) }
 
 // Whether no two pages share a slot.
 pub spec fn are_apart(places: [Place]) -> Bool {
@@ -66,9 +68,13 @@ pub spec fn are_moved(before: [Place], step: [Swap], after: [Place]) -> Bool {
   }
 }
 
-// Whether these are the pages' write counts, with every other slot free.
-pub spec fn are_counted(places: [Place], counts: Counts) -> Bool {
-  every place in places { count_in(counts, place.slot) == place.writes } and every slot: Slot {
-    count_in(counts, slot) is none or any place in places { place.slot == slot }
-  }
+// Whether these are the pages' write counts and records, with every other slot free.
+pub spec fn are_counted(places: [Place], owners: [Owner], counts: Counts) -> Bool {
+  places.size <= owners.size
+    and every number, place in places {
+      count_in(counts, place.slot) == place.count(owners[number])
+    }
+    and every slot: Slot {
+      count_in(counts, slot) is none or any place in places { place.slot == slot }
+    }
 }

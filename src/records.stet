@@ -1,7 +1,7 @@
 // Keeps records, each a key and a value, in the pager's pages. A record has whole pages to itself,
 // and keeps them when it changes, so a page is written only as often as its own record is.
 import cursor
-import ./forecast { Plan }
+import ./forecast { Forecast, Owner, Plan }
 import ./layout { Layout }
 import ./pager { Pager }
 
@@ -171,4 +171,19 @@ pub fn Records.commit(edit self, changes: [Change]) {
 
 pub fn Records.checkpoint(edit self) { @pager.checkpoint() }
 
-pub fn Records.regroup(edit self) -> Plan { @pager.regroup() }
+// By page number. A record of several pages goes by the number of its first.
+fn Records.owners(self) -> List<Owner> {
+  var owners = List<Owner>.filled(@pager.places.size, none)
+  for _, numbers in @index {
+    if numbers.size == 1 { continue }
+    for number in numbers { owners[number] = u32(numbers[0]) }
+  }
+
+  owners
+}
+
+pub fn Records.forecast(self) -> Forecast { @pager.forecast(@owners()) }
+
+pub fn Records.plan_regrouping(self) -> Plan { @pager.plan_regrouping(@owners()) }
+
+pub fn Records.regroup(edit self) -> Plan { @pager.regroup(@owners()) }

@@ -164,7 +164,7 @@ fn take_step(edit records: Records, edit model: Model, step: Step, harm: Harm, s
       :checkpoint => records.checkpoint()
       :regroup => {
         plan = records.regroup()
-        expect records.pager.forecast().copies == plan.copies_after
+        expect records.forecast().copies == plan.copies_after
       }
     }
 
@@ -245,15 +245,15 @@ test "a cut at any write or sync of a regrouping changes no record, and predicts
       _ = take_step(edit records, edit model, step, harm, 0)
     }
 
-    before = records.pager.forecast().copies
+    before = records.forecast().copies
 
     Card.steps_left = cut_after
     was_cut = take_step(edit records, edit model, :regroup, harm, cut_after)
-    expect records.pager.forecast().copies <= before
+    expect records.forecast().copies <= before
     Card.steps_left = none
     _ = take_step(edit records, edit model, :checkpoint, harm, 0)
     if not was_cut {
-      expect records.pager.forecast().copies < before / 2
+      expect records.forecast().copies < before / 2
       return
     }
   }
@@ -420,7 +420,7 @@ test "each group's prediction follows the rule, through any changes, moves and c
     .flat_map(key => [Action.commit([(key, 190 - 60 * key)]), :checkpoint])
     .map(action => Attempt { action, cut_after: none, harm: :keep_all })
   _ = make_attempts(shape, start + attempts, records => {
-    now = records.pager.forecast()
+    now = records.forecast()
     for group, pages in records.counts_by_group() {
       (exact, whole) = copies_by_rule(pages, records.pager.totals.writes.rounds)
       predicted = forecast.group_copies(now.counts[group], now.rounds)

@@ -2,25 +2,27 @@
 part of pager
 
 // Whether these are the recorded write counts of the card's slots.
-spec fn Pager.has_counts(self, counts: Counts) -> Bool {
+spec fn Pager.has_counts(self, owners: [Owner], counts: Counts) -> Bool {
   opaque
-  placement.are_counted(@places, counts)
+  placement.are_counted(@places, owners, counts)
     and every slot: Slot { forecast.has_slot(counts, slot) == @layout.has_slot(slot) }
 }
 
-// The prediction for the pages where they are now.
-pub fn Pager.forecast(self) -> Forecast {
-  claim @has_counts(result.counts) and result.rounds == @totals.writes.rounds
+// The prediction for the pages where they are now. The pager knows nothing of records, so `owners`
+// says which pages belong together, by page number.
+pub fn Pager.forecast(self, owners: [Owner]) -> Forecast {
+  require owners.size == @places.size
+  claim @has_counts(owners, result.counts) and result.rounds == @totals.writes.rounds
 
   var counts = List.filled_by(@layout.group_count(), group => {
-    List<Size?>.filled(if @layout.is_home(group) { @layout.group_size(group) } else { 0 }, none)
+    List<Count?>.filled(if @layout.is_home(group) { @layout.group_size(group) } else { 0 }, none)
   })
 
   for done, place in @places {
-    invariant placement.are_counted(@places[..done], counts)
+    invariant placement.are_counted(@places[..done], owners, counts)
     invariant every slot: Slot { forecast.has_slot(counts, slot) == @layout.has_slot(slot) }
 
-    counts[place.slot.group][place.slot.index] = place.writes
+    counts[place.slot.group][place.slot.index] = place.count(owners[done])
   }
 
   Forecast.new(counts, @totals.writes.rounds)
@@ -30,7 +32,7 @@ fn Pager.plan_for(self, start: Forecast) -> Plan {
   forecast.approve(start, gather.propose(start, @layout.sure_pages / 2))
 }
 
-pub fn Pager.plan_regrouping(self) -> Plan { @plan_for(@forecast()) }
+pub fn Pager.plan_regrouping(self, owners: [Owner]) -> Plan { @plan_for(@forecast(owners)) }
 
 // Returns the page that these swaps leave in each of their slots.
 fn Pager.read_swapped(self, step: Step) -> Map<Slot, Page> {
@@ -95,10 +97,10 @@ fn Pager.move_pages(edit self, step: Step) {
 }
 
 // Moves often-written pages together, if their counts predict a saving. Pages keep their numbers.
-pub fn Pager.regroup(edit self) -> Plan {
+pub fn Pager.regroup(edit self, owners: [Owner]) -> Plan {
   // The plan is approved for the card's recorded write counts.
   claim before forecast.approve(start, _) {
-    (old self).has_counts(start.counts) and start.rounds == old @totals.writes.rounds
+    (old self).has_counts(owners, start.counts) and start.rounds == old @totals.writes.rounds
   }
 
   // It takes that plan's steps in order, and none after one has failed.
@@ -111,19 +113,20 @@ pub fn Pager.regroup(edit self) -> Plan {
   // It reports that plan, and leaves the counts where the plan's prediction has them.
   claim if succeeds {
     any forecast.approve(start, _) returned plan {
-      plan == result and @has_counts(forecast.after_steps(start.counts, plan.steps))
+      plan == result and @has_counts(owners, forecast.after_steps(start.counts, plan.steps))
     }
   }
 
-  start = @forecast()
+  start = @forecast(owners)
   plan = @plan_for(start)
   for done, step in plan.steps {
-    invariant @has_counts(forecast.after_steps(start.counts, plan.steps[..done]))
+    invariant @has_counts(owners, forecast.after_steps(start.counts, plan.steps[..done]))
 
     spec earlier = self
     @move_pages(step)
     proof counts_follow_move(
       earlier,
+      owners,
       forecast.after_steps(start.counts, plan.steps[..done]),
       step,
       self,

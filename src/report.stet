@@ -27,7 +27,7 @@ pub fn write_counts(now: Forecast) -> Text {
   var text = ""
   for group, counts in now.counts {
     if now.pages_in(group) == 0 { continue }
-    cells = counts.map(count => if count is some(writes) { "{writes}" } else { "." })
+    cells = counts.map(count => if count?.writes is some(writes) { "{writes}" } else { "." })
     text.add("group {group}: {cells.join(" ")}\n")
   }
 

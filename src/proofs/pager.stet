@@ -97,17 +97,23 @@ proof fn empty_is_on(pager: Pager, snapshot: Snapshot, anchor: Entry, bytes: Lis
   prove pager.journal.is_on(snapshot, round.encoded) and round.adds_up_to(pager.backlog)
 }
 
-proof fn counts_follow_move(earlier: Pager, counts: Counts, step: [Swap], later: Pager) {
-  require earlier.has_counts(counts), identical(later.layout, earlier.layout)
+proof fn counts_follow_move(
+  earlier: Pager,
+  owners: [Owner],
+  counts: Counts,
+  step: [Swap],
+  later: Pager,
+) {
+  require earlier.has_counts(owners, counts), identical(later.layout, earlier.layout)
   require placement.are_moved(earlier.places, step, later.places)
   require every swap in step {
     later.layout.has_slot(swap.first) and later.layout.has_slot(swap.second)
   }
 
-  claim later.has_counts(forecast.after_step(counts, step))
+  claim later.has_counts(owners, forecast.after_step(counts, step))
 
   forecast.counts_follow_pages(counts, step)
-  placement.moved_pages_are_counted(earlier.places, counts, step, later.places)
+  placement.moved_pages_are_counted(earlier.places, owners, counts, step, later.places)
 }
 
 proof fn sure_pages_fit(pager: Pager, count: Int, contents_size: Int, bystanders: Int) {

@@ -30,16 +30,17 @@ pub proof fn swapping_keeps_every_page(places: List<Place>, step: [Swap], pages:
 
 pub proof fn moved_pages_are_counted(
   before: List<Place>,
+  owners: [Owner],
   counts: Counts,
   step: [Swap],
   after: List<Place>,
 ) {
-  require are_counted(before, counts), are_moved(before, step, after)
+  require are_counted(before, owners, counts), are_moved(before, step, after)
   require every slot: Slot {
     count_in(forecast.after_step(counts, step), slot) == count_in(counts, source_of(step, slot))
   }
 
-  claim are_counted(after, forecast.after_step(counts, step))
+  claim are_counted(after, owners, forecast.after_step(counts, step))
 
   prove every slot: Slot {
     source_of(step, target_of(step, slot)) == slot
