@@ -1,12 +1,30 @@
 // Proposes moves that bring often-written pages together. This is only a search for good moves:
 // `forecast.approve` decides which are made.
-import ./forecast { Forecast, Step, Swap }
+import ./forecast { Count, Forecast, Owner, Step, Swap }
 import ./page { Slot }
 
-data HotPage { slot: Slot, writes: Size }
+data HotPage { slot: Slot, writes: Size, owner: Owner }
 
 // A step, and the copies that it saves beyond its own cost.
 data Offer { target: Int, step: Step, gain: Int }
+
+// A group is written about as often until all of a record's busy pages have left it. So each page
+// comes right after the hotter ones of its record, unless the first is written twice as often.
+fn with_records_together(hottest_first: [HotPage]) -> List<HotPage> {
+  var leads = Map<u32, Int>(), turns = List<(Int, HotPage)>()
+  for at, hot in hottest_first {
+    if hot.owner is some(record) {
+      edit lead = leads.get_or_insert(record, at)
+      if hottest_first[lead].writes >= 2 * hot.writes { lead = at }
+      turns.push((lead, hot))
+    } else {
+      turns.push((at, hot))
+    }
+  }
+
+  turns.sort_by_int(((turn, _)) => turn)
+  turns.map(((_, hot)) => hot)
+}
 
 // The pages that are written at least twice as often as some neighbor, with the hottest last.
 // Any other page is already among its like, and stays unless a hotter one needs its slot.
@@ -15,15 +33,14 @@ fn misplaced_pages(now: Forecast) -> List<HotPage> {
   for group, counts in now.counts {
     coldest = counts.filter_map(count => count?.writes).min() else continue
     for index, count in counts {
-      if count?.writes is some(writes) and writes > 0 and writes >= 2 * coldest {
-        pages.push(HotPage { slot: Slot { group, index }, writes })
+      if count is some(Count { writes, owner }) and writes > 0 and writes >= 2 * coldest {
+        pages.push(HotPage { slot: Slot { group, index }, writes, owner })
       }
     }
   }
 
   pages.sort_by_int(hot => -hot.writes)
-  pages.reverse()
-  pages
+  with_records_together(pages).reversed()
 }
 
 fn copies_if(edit now: Forecast, swap: Swap) -> Int {

@@ -1,6 +1,6 @@
 import random
 import xxh
-import ./sample_counts { forecast_of_singles }
+import ./sample_counts { forecast_of_singles, long, singles }
 
 type Counts = List<List<Size?>>
 
@@ -32,6 +32,24 @@ test "pages stay if they're already together, all alike, or seldom written" {
   )
 
   expect propose(forecast_of_singles(counts, 100), 8).is_empty()
+}
+
+// Returns the write counts after regrouping, for the groups that aren't empty.
+fn gathered_records(take now: Forecast, max_swaps: Int) -> List<List<Size>> {
+  for step in propose(now, max_swaps) { now.take_step(step) }
+  groups = now.counts.map(group => group.filter_map(count => count?.writes).sorted())
+  groups.filter(group => not group.is_empty())
+}
+
+test "a record's busy pages move together, even if their counts differ a little" {
+  (idle, empty) = (singles([0, 0]), singles([none, none, none, none]))
+  counts = [long(1, [30, 28]) + idle, long(2, [29, 27]) + idle, empty, empty]
+  expect gathered_records(Forecast.new(counts, 100), 8) == [[0, 0], [0, 0], [28, 30], [27, 29]]
+}
+
+test "a record's seldom written pages stay behind" {
+  counts = [long(1, [90, 1, 1, 0]), long(2, [80, 1, 1, 0]), singles([none, none])]
+  expect gathered_records(Forecast.new(counts, 100), 8) == [[0, 1, 1], [0, 1, 1], [80, 90]]
 }
 
 type Writes = Int where 0 <= it <= 60
