@@ -52,5 +52,7 @@ None.
 - Pages move only when `regroup` is run.
 - A group's prediction is worked out in floating point, so an exact half may be rounded either way.
 - A page is gathered only if it's written at least twice as often as some page in its group.
+- Pages move in steps, each of which is one entry in the journal and has to pay for itself. So a long
+  record may stay where it is if the journal can't take its whole move at once.
 - A free page isn't counted as a bystander copy or as a moved page.
 - `stats` counts a checkpoint that was cut short, in all its figures, once its bystanders are saved.

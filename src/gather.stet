@@ -65,22 +65,35 @@ fn best_swap(edit now: Forecast, hot: HotPage, target: Int) -> Swap? {
   swaps[best]
 }
 
+// How many of these pages, from the first, belong to one record.
+fn first_record_size(pages: [HotPage]) -> Int {
+  owner = pages.first()?.owner else return min(pages.size, 1)
+  pages.find_where(hot => hot.owner != owner) else pages.size
+}
+
 // Tries the candidates in the target one after another, and offers as many as gain the most. One
 // alone may not pay for the move where several do. It leaves `now` as it was.
-fn best_offer(edit now: Forecast, candidates: [HotPage], target: Int, max_swaps: Int) -> Offer {
+fn best_offer(
+  edit now: Forecast,
+  candidates: [HotPage],
+  target: Int,
+  max_swaps: Int,
+  fits: fn(Step) -> Bool,
+) -> Offer {
   before = now.copies
   var tried = List<Swap>(), sources = Set<Int>(), cost = now.pages_in(target)
   var best_size = 0, best_gain = 0
-  for hot in candidates {
-    if tried.size == max_swaps { break }
-    if hot.slot.group == target { continue }
+  outside = candidates.filter(hot => hot.slot.group != target)
+  for hot in outside.first_items(max(max_swaps, first_record_size(outside))) {
     swap = best_swap(edit now, hot, target) else break
     if not sources.has(hot.slot.group) { cost += now.pages_in(hot.slot.group) }
     sources.add(hot.slot.group)
     now.swap(swap)
     tried.push(swap)
     gain = before - now.copies - cost
-    if gain > best_gain { (best_size, best_gain) = (tried.size, gain) }
+    if gain > best_gain and (tried.size <= max_swaps or fits(tried)) {
+      (best_size, best_gain) = (tried.size, gain)
+    }
   }
 
   for swap in reverse tried { now.swap(swap) }
@@ -124,11 +137,17 @@ fn Pass.targets(edit self, lead: HotPage) -> List<Int> {
   [lead.slot.group, @roomy.last() else panic("the lead's own group isn't settled")]
 }
 
-fn Pass.run(edit self, edit now: Forecast, max_swaps: Int, edit steps: List<Step>) {
+fn Pass.run(
+  edit self,
+  edit now: Forecast,
+  max_swaps: Int,
+  fits: fn(Step) -> Bool,
+  edit steps: List<Step>,
+) {
   while @hottest(now, 1) is [lead] {
     offers = @targets(lead).map(target => {
       candidates = @hottest(now, now.counts[target].size)
-      best_offer(edit now, candidates, target, max_swaps)
+      best_offer(edit now, candidates, target, max_swaps, fits)
     })
 
     // A step has to fit in the journal, so a large group may take several to fill.
@@ -137,20 +156,21 @@ fn Pass.run(edit self, edit now: Forecast, max_swaps: Int, edit steps: List<Step
       now.take_step(offer.step)
       steps.push(offer.step)
       candidates = @hottest(now, now.counts[offer.target].size)
-      offer = best_offer(edit now, candidates, offer.target, max_swaps)
+      offer = best_offer(edit now, candidates, offer.target, max_swaps, fits)
     }
 
     @is_settled[offer.target] = true
   }
 }
 
-// Returns steps of at most `max_swaps` each. It ends because every step lowers the prediction.
-pub fn propose(take now: Forecast, max_swaps: Int) -> List<Step> {
+// Returns steps of at most `max_swaps` each. Moving only part of a record seldom pays, so a step
+// for one record may have more, if it `fits`. This ends because every step lowers the prediction.
+pub fn propose(take now: Forecast, max_swaps: Int, fits: fn(Step) -> Bool) -> List<Step> {
   var steps = List<Step>()
   loop {
     earlier = steps.size
     var pass = Pass.new(now)
-    pass.run(edit now, max_swaps, edit steps)
+    pass.run(edit now, max_swaps, fits, edit steps)
     if steps.size == earlier { return steps }
   }
 }

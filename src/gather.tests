@@ -7,7 +7,7 @@ type Counts = List<List<Size?>>
 // Returns the counts after regrouping, with each group's hottest first.
 fn gathered(counts: Counts, rounds: Size, max_swaps: Int = 8) -> Counts {
   var now = forecast_of_singles(counts, rounds)
-  for step in propose(now, max_swaps) { now.take_step(step) }
+  for step in propose(now, max_swaps, _ => true) { now.take_step(step) }
   now.counts.map(group => group.map(count => count?.writes).sorted_by(count => -(count else -1)))
 }
 
@@ -31,12 +31,12 @@ test "pages stay if they're already together, all alike, or seldom written" {
     [],
   )
 
-  expect propose(forecast_of_singles(counts, 100), 8).is_empty()
+  expect propose(forecast_of_singles(counts, 100), 8, _ => true).is_empty()
 }
 
 // Returns the write counts after regrouping, for the groups that aren't empty.
 fn gathered_records(take now: Forecast, max_swaps: Int) -> List<List<Size>> {
-  for step in propose(now, max_swaps) { now.take_step(step) }
+  for step in propose(now, max_swaps, _ => true) { now.take_step(step) }
   groups = now.counts.map(group => group.filter_map(count => count?.writes).sorted())
   groups.filter(group => not group.is_empty())
 }
@@ -52,6 +52,12 @@ test "a record's seldom written pages stay behind" {
   expect gathered_records(Forecast.new(counts, 100), 8) == [[0, 1, 1], [0, 1, 1], [80, 90]]
 }
 
+test "a record with more pages than a step is sure to take moves whole, if that fits" {
+  now = Forecast.new([long(1, [50, 50, 50]) + singles([0]), singles([none, none, none])], 100)
+  expect propose(now, 1, step => step.size <= 3).map(step => step.size) == [3]
+  expect propose(now, 1, step => step.size <= 2).is_empty()
+}
+
 type Writes = Int where 0 <= it <= 60
 type MaxSwaps = Int where 1 <= it <= 4
 
@@ -61,14 +67,31 @@ test "every proposed step fits and is approved, and then none is left" (
 ) {
   var now =
     forecast_of_singles(groups.map(group => group.map(count => count.map(n => Size(n)))), 60)
-  steps = propose(now, max_swaps)
+  steps = propose(now, max_swaps, _ => true)
   expect forecast.approve(now, steps).steps == steps
   for step in steps {
     expect step.size <= max_swaps
     now.take_step(step)
   }
 
-  expect propose(now, max_swaps).is_empty()
+  expect propose(now, max_swaps, _ => true).is_empty()
+}
+
+type RecordNumber = u32 where it < 3
+
+test "a step is longer than the limit only if it fits, and it's approved too" (
+  groups: List<List<(Writes, RecordNumber?)?>>,
+  max_swaps: MaxSwaps,
+  max_that_fit: MaxSwaps,
+) {
+  counts = groups.map(group => group.map(page => {
+    page.map(((writes, owner)) => Count { writes, owner })
+  }))
+
+  now = Forecast.new(counts, 60)
+  steps = propose(now, max_swaps, step => step.size <= max_that_fit)
+  expect forecast.approve(now, steps).steps == steps
+  expect every step in steps { step.size <= max(max_swaps, max_that_fit) }
 }
 
 // The checksum is of the plans that were made before the prediction knew of records.
@@ -81,7 +104,7 @@ test "the plans for one-page records stay exactly as they were" {
     }))
 
     start = forecast_of_singles(counts, rounds)
-    plan = forecast.approve(start, propose(start, 1 + rng.below(4)))
+    plan = forecast.approve(start, propose(start, 1 + rng.below(4), _ => true))
     plans.add("{plan.steps} {plan.copies_before} {plan.copies_after} {plan.cost}\n")
   }
 

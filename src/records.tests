@@ -463,6 +463,16 @@ test "if records change independently, the copies before and after are just as p
 type GroupSize = Int where 1 <= it <= 6
 type PageCount = Int where 0 <= it <= 8
 
+fn layout_of(journal_sizes: [GroupSize; 8], home_sizes: [GroupSize; 8]) -> Layout {
+  var description = "page-size 128", first = 0
+  for size in journal_sizes[..] + home_sizes[..] {
+    description.add("\ngroup {first}-{first + size - 1}")
+    first += size
+  }
+
+  Layout.new(geometry.parse(description), 8)
+}
+
 // Gives a record full pages, or deletes it if there are none.
 data Filling { key: KeyNumber, pages: PageCount, cut_after: Steps?, harm: Harm, regroups: Bool }
 
@@ -471,13 +481,7 @@ test "the largest records can be replaced through cuts, whatever the groups' siz
   home_sizes: [GroupSize; 8],
   fillings: List<Filling>,
 ) {
-  var description = "page-size 128", first = 0
-  for size in journal_sizes[..] + home_sizes[..] {
-    description.add("\ngroup {first}-{first + size - 1}")
-    first += size
-  }
-
-  chosen = Layout.new(geometry.parse(description), 8) catch :journal_too_small(_) { return }
+  chosen = layout_of(journal_sizes, home_sizes) catch :journal_too_small(_) { return }
   Card.replace_with(chosen.geometry)
   pager.format(chosen)
   var records = open(chosen), model = Model()
@@ -491,6 +495,55 @@ test "the largest records can be replaced through cuts, whatever the groups' siz
       _ = take_step(edit records, edit model, :regroup, filling.harm, turn)
     }
   }
+}
+
+fn full_record(key: Str, pages: Int, turn: Int) -> Step {
+  :commit([Change { key, value: List.filled(pages * piece_size(), u8(turn)) }])
+}
+
+// Puts a record of the largest size between idle ones, and rewrites it in each of twelve rounds.
+fn with_largest_record_busy(layout: Layout, idle_before: Int) -> (Records, Model) {
+  var steps = List.filled_by(idle_before, key => full_record("{key}", 1, 0))
+  steps.append([full_record("a", layout.sure_pages, 0), full_record("z", 1, 0)])
+  for turn in 1..=12 {
+    steps.append([:checkpoint, full_record("a", layout.sure_pages, turn)])
+  }
+
+  var records = filled(layout, []), model = Model()
+  for step in steps { _ = take_step(edit records, edit model, step, :keep_all, 0) }
+  (records, model)
+}
+
+test "a busy record of the largest size is gathered, and survives a cut at any write or sync" {
+  harm = each(Harm.all)
+  layout = Layout.new(geometry.parse("page-size 128\ngroups 0-79 of 8"), 8)
+  for cut_after in 0..1000 {
+    var (records, model) = with_largest_record_busy(layout, 2)
+    before = records.forecast().copies
+    expect before > 0
+    Card.steps_left = cut_after
+    was_cut = take_step(edit records, edit model, :regroup, harm, cut_after)
+    expect records.forecast().copies == 0 or (was_cut and records.forecast().copies == before)
+    if not was_cut { return }
+  }
+
+  panic("the regrouping never finished")
+}
+
+test "a record stays if the journal can't take its whole move" {
+  layout = layout_of([1, 1, 2, 1, 4, 1, 2, 3], [5, 2, 3, 1, 1, 1, 1, 1])
+  var (records, _) = with_largest_record_busy(layout, 4)
+  expect records.regroup().steps.all(step => step.size <= layout.sure_pages / 2)
+}
+
+test "moving the largest record never overfills the journal, whatever the groups' sizes" (
+  journal_sizes: [GroupSize; 8],
+  home_sizes: [GroupSize; 8],
+  idle_before: PageCount,
+) {
+  chosen = layout_of(journal_sizes, home_sizes) catch :journal_too_small(_) { return }
+  var (records, model) = with_largest_record_busy(chosen, idle_before)
+  _ = take_step(edit records, edit model, :regroup, :keep_all, 0)
 }
 
 test "a change to any one byte of the card is reported, or else alters no record" {

@@ -28,8 +28,17 @@ pub fn Pager.forecast(self, owners: [Owner]) -> Forecast {
   Forecast.new(counts, @totals.writes.rounds)
 }
 
+// Whether an empty journal can take this step and its bystanders, even if all of them are full.
+fn fits_journal(layout: Layout, step: Step) -> Bool {
+  slots = Set.of(step.flat_map(swap => [swap.first, swap.second])).keys()
+  bystanders = Backlog.new().bystanders_with(layout, slots)
+  sizes = [layout.full_entry_size(slots.size), layout.full_entry_size(bystanders)]
+  Journal.new(layout.geometry, layout.journal_groups).has_room(sizes)
+}
+
 fn Pager.plan_for(self, start: Forecast) -> Plan {
-  forecast.approve(start, gather.propose(start, @layout.sure_pages / 2))
+  proposed = gather.propose(start, @layout.sure_pages / 2, step => fits_journal(@layout, step))
+  forecast.approve(start, proposed)
 }
 
 pub fn Pager.plan_regrouping(self, owners: [Owner]) -> Plan { @plan_for(@forecast(owners)) }
