@@ -1,7 +1,12 @@
 # Notes
 
 ## Open questions
-None.
+- The ticket says that damage to the journal's first two groups alone drops no commit. There's one
+  case where `check` can't tell that it was alone: a power cut spoiled the first commit after a
+  checkpoint, and the latest anchor is damaged before another commit is made. The card then looks
+  just like one whose checkpoint stopped halfway, and whose first entry is damaged. Trusting its
+  homes could mix two commits, so rule 10 wins, and the pages that changed in the round before count
+  as unreadable. Is that right? Telling the two apart would take a change to the card's format.
 
 ## Rules that must always hold
 1. A record that was committed is never lost, even if a power cut scrambles the whole group that is
@@ -15,13 +20,22 @@ None.
 7. The journal always has room for a checkpoint, so a card can always be written again.
 8. A group that holds just one record's pages, all with the same count, is predicted to cost no
    copies.
+9. `check` and `copy` never change the old card.
+10. A copied record is never cut short or mixed from two versions. All of them are exactly as they
+    were after one and the same commit.
+11. A copy that succeeds is durable and has every whole record. For a sound card, that's every record.
+12. `check` exits with 4 just when `list` would.
 
 ## Other rules
 - A card has at most 2^24 pages, since each takes memory. A page has 128 to 65,536 bytes.
 - The journal has an eighth of the groups by default, but from 6 to 128. It has to hold two pages
   and their bystanders, and leave at least one group for records.
-- `format` never replaces a file. If it fails or its power is cut, it removes the card. If it's
-  killed, the unfinished card is refused by every command, and has to be removed by hand.
+- `format` and `copy` never replace a file. If one fails or its power is cut, it removes the new
+  card. If it's killed, the unfinished card counts as damaged or isn't a whole card, and has to be
+  removed by hand.
+- A copy whose report can't be printed has failed too, and is removed.
+- With GROUPS and no `--journal`, a copy's journal has the default size, and not the old card's.
+- `copy` gives up its turn at the old card once it has read it, before it makes the new one.
 - A key is one word with no control characters, and has to leave room in a page for one byte.
 - A record takes whole pages, each of which spends 38 bytes and a copy of the key.
 - A record may have only the pages that `format` prints as "largest record". The journal can take
@@ -35,8 +49,14 @@ None.
   journal until then.
 - A journal with no room for its bystanders, or with a page too long for its slot, counts as damage.
   So does a page at home that's newer than what's left of the journal.
-- A damaged card is refused whole by every command, even if only a free page is bad. Nothing salvages
-  the rest.
+- A damaged card is refused whole by every command but `check` and `copy --rescue`, even if only a
+  free page is bad.
+- If a dropped move left a page in two slots, that counts as a page that's newer than the journal.
+  One copy is kept, the journal's or else the first, and the other is unreadable.
+- If none of the journal's commits can be read, a rescue goes back to the start of the latest round
+  that an anchor, an entry or a page at home is from.
+- A page that passes its checksum, but has an impossible number or no part of a record, is unreadable.
+- `--bad-group` works with every command that only reads CARD, including `regroup --dry-run`.
 - Runs take turns: one that writes waits for all others, and ones that read wait only for a writer.
 - `get` prints the exact value and a newline. `list` sorts by key, and shows a control character or
   a byte that isn't UTF-8 as U+FFFD.
