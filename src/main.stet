@@ -13,6 +13,7 @@ import ./power
 import ./records { Change, Key, Records }
 import ./report
 import ./script
+import ./wear
 
 // The claims on these functions cover every write and every move, since nothing else makes one.
 claim never uses card.write except [
@@ -40,8 +41,11 @@ claim never uses pager.Pager.move_pages except [pager.Pager.regroup]
 data Options {
   card: cli.File,
   cut_power_at: power.WriteNumber?,  // scramble the whole group of this run's Nth write, and stop
+  bad_groups: List<Int>,             // read group G of CARD as scrambled, without changing it
   command: Command,
 }
+  where bad_groups.is_empty() or not command.writes_to_card(),
+    "--bad-group can't be used with a command that writes to CARD"
 
 type Command =
   | format(groups: cli.File, FormatOptions)  // make a new card from a description of its groups
@@ -64,7 +68,10 @@ data RegroupOptions {
 }
 
 Options is cli.Cli {
-  card as "CARD", cut_power_at as "--cut-power-at N", command as "COMMAND"
+  card as "CARD",
+  cut_power_at as "--cut-power-at N",
+  bad_groups as "--bad-group G",
+  command as "COMMAND"
 }
 
 FormatOptions is cli.Cli { journal as "--journal N" }
@@ -86,6 +93,14 @@ type Request =
 table access_for(request: Request) -> Access {
   :get(_) or :list or :plan or :map or :stats                   => :read_only
   :put(_) or :delete(_) or :apply(_) or :checkpoint or :regroup => :read_write
+}
+
+fn Command.writes_to_card(self) -> Bool {
+  match self {
+    :get(_) | :list | :map | :stats => false
+    :regroup(chosen) => not chosen.dry_run
+    :format(_, _) | :put(_, _) | :delete(_) | :apply(_) | :checkpoint => true
+  }
 }
 
 data NoSuchRecord { key: Text }
@@ -129,7 +144,7 @@ fn answer(edit stored: Records, request: Request) -> List<u8> {
   []
 }
 
-fn serve(path: Path, cut_at: power.WriteNumber?, request: Request) -> List<u8> {
+fn serve(path: Path, cut_at: power.WriteNumber?, bad_groups: [Int], request: Request) -> List<u8> {
   // Opening the card doesn't write either, whether through the engine or straight to its file.
   claim if access_for(request) is :read_only {
     card.write never called and io.File.write_at never called
@@ -137,7 +152,8 @@ fn serve(path: Path, cut_at: power.WriteNumber?, request: Request) -> List<u8> {
 
   var file = card_file.open(path, access_for(request))
   described = copy file.layout
-  with Card = edit file, Card = power.Supply.new(described.geometry, cut_at) {
+  worn = wear.Worn.new(described.geometry, bad_groups)
+  with Card = edit file, Card = worn, Card = power.Supply.new(described.geometry, cut_at) {
     var stored = records.open(described)
     answer(edit stored, request)
   }
@@ -174,7 +190,7 @@ fn run(options: Options) -> List<u8> {
     :stats => :stats
   }
 
-  serve(path, options.cut_power_at, request)
+  serve(path, options.cut_power_at, options.bad_groups, request)
 }
 
 table Exit  | code: u8 {
@@ -197,6 +213,7 @@ fn main() -> u8 {
       script.Mistake(e) => stop(:unusable, "line {e.line}: {e.problem.message}")
       ScriptNotText(_) => stop(:unusable, "the script isn't UTF-8")
       layout.Misfit(e) => stop(:unusable, "{e} (see --journal)")
+      wear.NoSuchGroup(e) => stop(:unusable, "the card has no group {e.group}")
       io.Error(e) => stop(:unusable, "{e}")
       card_file.NotACard(_) => stop(:unusable, "{options.card} isn't a whole card")
       card.Fault(:broken(reason)) => stop(:unusable, "{system.unquoted_line(reason)}")

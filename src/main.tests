@@ -91,6 +91,38 @@ test "a damaged page is reported, and not printed" with scenarios {
   })
 }
 
+test "a bad group is read as scrambled, for one run" with scenarios {
+  command = each("get a", "list", "map", "stats", "regroup --dry-run")
+  with_card(() => {
+    _ = output_of("c put a hello")
+    (printed, bytes) = (output_of("c {command}"), read_file_bytes("c"))
+
+    // The journal doesn't reach group 7 yet.
+    expect output_of("c --bad-group 7 {command}") == printed
+    expect run_command("c --bad-group 15 --bad-group 7 --bad-group 15 {command}")
+      == failure(4, "the card is damaged: a page in group 15 is scrambled")
+    expect read_file_bytes("c") == bytes
+  })
+}
+
+test "a bad group has to be on the card" with scenarios {
+  group = each(-1, 16)
+  with_card(() => {
+    expect run_command("c --bad-group {group} list") == failure(2, "the card has no group {group}")
+  })
+}
+
+test "a command that writes can't have a bad group" with scenarios {
+  command = each("put a 1", "delete a", "apply", "checkpoint", "regroup", "format groups")
+  with_card(() => {
+    _ = output_of("c put a hello")
+    bytes = read_file_bytes("c")
+    outcome = run_command("{each("c", "d")} --bad-group 7 {command}")
+    expect outcome.exit_code == 2 and outcome.stderr.contains("a command that writes to CARD")
+    expect read_file_bytes("c") == bytes and read_file_bytes("d") is none
+  })
+}
+
 // Makes the commits, cuts the power once a checkpoint has written them home, and then damages the
 // entry in this group of the journal. The records fill one group, so there are no bystanders.
 fn lose_entry_after_cut(commits: Str, group: Int) {
