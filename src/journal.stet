@@ -473,3 +473,54 @@ pub fn Journal.recover(edit self) -> List<List<u8>> {
   @end = end
   entries
 }
+
+// What's left of a damaged journal: a round, and its entries without the anchor.
+pub data Remains { round: Size, entries: List<List<u8>> }
+
+// The latest round that has a whole entry or anchor anywhere, or else the first.
+fn Journal.read_latest_round(self) -> Size {
+  claim every snapshot: Snapshot {
+    if succeeds and card.held(snapshot, @page_size) {
+      has_no_later_round(snapshot, @capacities(), result, @group_sizes.size)
+    }
+  }
+
+  var round: Size = 1
+  for group in 0..@group_sizes.size {
+    invariant every snapshot: Snapshot {
+      if card.held(snapshot, @page_size) {
+        has_no_later_round(snapshot, @capacities(), round, group)
+      }
+    }
+
+    if @read_entry(group, round + 1) is some(found) { round = found.round }
+  }
+
+  round
+}
+
+// Reads the latest round's entries, up to the first that's unreadable. Unlike `recover`, it needs
+// no anchor, and doesn't mind whole entries after a gap.
+pub fn Journal.salvage(self) -> Remains {
+  claim every snapshot: Snapshot {
+    if succeeds and card.held(snapshot, @page_size) { result.are_all_on(snapshot, @capacities()) }
+  }
+
+  round = @read_latest_round()
+  var entries = List<List<u8>>(), end = anchor_groups
+  while end < @group_sizes.size {
+    invariant end >= anchor_groups
+    invariant every snapshot: Snapshot {
+      if card.held(snapshot, @page_size) {
+        has_entries(snapshot, @capacities(), round, entries)
+          and end == end_of_entries(@capacities(), entries)
+      }
+    }
+
+    found = @read_entry(end, round) else break
+    entries.push(found.entry)
+    end = found.end
+  }
+
+  Remains { round, entries }
+}

@@ -58,6 +58,39 @@ test "a lost entry or anchor is reported if a later entry is whole" {
   expect recovered() fails Damage.entry_lost(2)
 }
 
+// Damages these groups, and returns the round and the entries that are left.
+fn salvaged_without(groups: [Int]) -> (Int, Text) {
+  for group in groups { Card.groups[group][0][24] ^= 1 }
+  remains = unread().salvage()
+  (remains.round, remains.entries.map(entry => entry.utf8_lossy()).join(" "))
+}
+
+// The second round's entries are in groups 2 to 4, and the first's last is still in group 5.
+fn write_two_rounds() {
+  var journal = started()
+  for _ in 0..4 { journal.append("old") }
+  journal.restart("second")
+  for entry in ["a", "b", "c"] { journal.append(entry) }
+}
+
+test "salvage reads up to the first unreadable entry" {
+  write_two_rounds()
+  (group, kept) = each((2, ""), (3, "a"), (4, "a b"), (5, "a b c"))
+  expect salvaged_without([group]) == (2, kept)
+}
+
+test "salvage needs no anchor" {
+  write_two_rounds()
+  expect salvaged_without([0, 1][each(0..=1)..each(1..=2)]) == (2, "a b c")
+}
+
+test "an entry after a gap still shows which round is the latest" {
+  write_two_rounds()
+  expect salvaged_without([0, 2, 3]) == (2, "")
+}
+
+test "a blank journal is taken to be in its first round" { expect salvaged_without([]) == (1, "") }
+
 test "two torn entries can't add up to the first" {
   var journal = started()
   journal.append("a" + "x".repeat(104))

@@ -78,6 +78,45 @@ pub spec fn Journal.is_latest(self, snapshot: Snapshot) -> Bool {
   }
 }
 
+// The first group after these entries, which don't include an anchor.
+spec fn end_of_entries(capacities: [Int], entries: [List<u8>]) -> Int {
+  last = entries.last() else return 2
+  end_in(capacities, end_of_entries(capacities, entries[..entries.size - 1]), last.size)
+}
+
+// Whether a round begins with these entries, whether or not it still has its anchor.
+spec fn has_entries(
+  snapshot: Snapshot,
+  capacities: [Int],
+  round: Size,
+  entries: [List<u8>],
+) -> Bool {
+  last = entries.last() else return true
+  earlier = entries[..entries.size - 1]
+  has_entries(snapshot, capacities, round, earlier)
+    and has_entry(snapshot, capacities, round, end_of_entries(capacities, earlier), last)
+}
+
+// Whether no whole entry that starts before group `end` is from a later round than this.
+spec fn has_no_later_round(snapshot: Snapshot, capacities: [Int], round: Size, end: Int) -> Bool {
+  every start in 0..end {
+    every later: Size {
+      every entry: List<u8> {
+        later <= round or not has_entry(snapshot, capacities, later, start, entry)
+      }
+    }
+  }
+}
+
+// Whether these are the card's latest round, and all of its entries up to the first gap.
+spec fn Remains.are_all_on(self, snapshot: Snapshot, capacities: [Int]) -> Bool {
+  has_no_later_round(snapshot, capacities, @round, capacities.size)
+    and has_entries(snapshot, capacities, @round, @entries)
+    and every entry: List<u8> {
+      not has_entry(snapshot, capacities, @round, end_of_entries(capacities, @entries), entry)
+    }
+}
+
 // A round stays on the card, whatever happens to the groups that it doesn't need.
 pub proof fn needed_groups_are_enough(
   journal: Journal,
