@@ -6,7 +6,7 @@
 // prefers a page's copy there to whatever is in its slot.
 //
 // After a `card.Fault` nobody knows what the card holds, so drop the pager and open it again.
-part committing, checkpointing, regrouping, durability, proofs/pager
+part committing, checkpointing, regrouping, salvaging, durability, proofs/pager
 
 import ./backlog { Backlog }
 import ./card { Image, Snapshot }

@@ -139,6 +139,75 @@ test "an entry that a checkpoint couldn't follow is reported" {
   expect reopen() fails Damage.bad_entry
 }
 
+// The pages in use that can be read, as "NUMBER=TEXT", and the group of each unreadable one.
+data Salvaged { pages: List<Text>, unreadable: List<Int> = [], is_journal_damaged: Bool = true }
+
+fn salvaged_without(groups: [Int]) -> Salvaged {
+  for group in groups {
+    for edit image in Card.groups[group] { image.fill(0xff) }
+  }
+
+  var pages = List<Text>()
+  losses = salvage(test_layout(), found => {
+    if found.contents is some(bytes) { pages.push("{found.number}={bytes.utf8_lossy()}") }
+    true
+  })
+
+  unreadable = List.filled_by(14, group => List.filled(losses.unreadable[group], group)).flatten()
+  Salvaged { pages: pages.sorted(), unreadable, is_journal_damaged: losses.is_journal_damaged }
+}
+
+// Cuts a checkpoint's power after this many writes and syncs, and keeps all that it wrote.
+fn Pager.cut_checkpoint(edit self, steps: Int) {
+  Card.steps_left = steps
+  expect @checkpoint() fails card.Fault(_)
+  Card.restart(:keep_all)
+}
+
+test "a page that the journal has is salvaged from a scrambled group" {
+  _ = with_one_change()
+  expect salvaged_without([8])
+    == Salvaged { pages: ["1=new"], unreadable: [8, 8, 8], is_journal_damaged: false }
+}
+
+test "a page at home whose commit is dropped isn't salvaged" {
+  var pager = with_one_change()
+  pager.put([0, 1], "last")
+  pager.cut_checkpoint(3)
+  expect salvaged_without([3]) == Salvaged { pages: ["1=new", "2=old"], unreadable: [8] }
+}
+
+test "with no journal left, only the latest round's pages are in doubt" {
+  var pager = with_one_change()
+  pager.checkpoint()
+  expect salvaged_without([0, 1, 2, 3, 4, 5, 6, 7])
+    == Salvaged { pages: ["0=old", "2=old"], unreadable: [8] }
+}
+
+test "a dropped move that's half written leaves a slot unreadable" {
+  var pager = with_one_change()
+  pager.put([4], "far")
+  pager.checkpoint()
+  pager.move_pages([Swap { first: pager.places[0].slot, second: pager.places[4].slot }])
+  pager.cut_checkpoint(2)
+  expect salvaged_without([2]) == Salvaged { pages: ["1=new", "2=old", "4=far"], unreadable: [9] }
+}
+
+test "salvage stops at an entry that makes no sense" {
+  var pager = with_one_change()
+  outside = Map.of_pairs([(Slot { group: 2, index: 0 }, Page { number: 0 })])
+  pager.journal.append(each(Entry { totals: Totals {}, pages: outside }.encode(), copy "?".bytes))
+  pager.put([0], "later")
+  expect salvaged_without([]) == Salvaged { pages: ["0=old", "1=new", "2=old"] }
+}
+
+test "a page with an impossible number is unreadable" {
+  _ = with_one_change()
+  Card.groups[8][2] = Page { number: 24 }.image(Slot { group: 8, index: 2 }, 128)
+  expect salvaged_without([])
+    == Salvaged { pages: ["0=old", "1=new"], unreadable: [8], is_journal_damaged: false }
+}
+
 // The rest of this file checks `copies_if_unmoved` against a twin card whose pages never move.
 
 type PageNumber = Int where 0 <= it < 24
