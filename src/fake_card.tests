@@ -61,6 +61,11 @@ pub FakeCard is Card {
 
 pub fn FakeCard.is_synced(self) -> Bool { @unsynced.is_empty() }
 
+pub fn FakeCard.scramble(edit self, group: Int) {
+  var rng = random.new(group)
+  for edit image in @groups[group] { image = rng.bytes(image.size) }
+}
+
 // Harms whatever wasn't synced, and turns the power back on.
 pub fn FakeCard.restart(edit self, harm: Harm, seed: Int = 0) {
   var rng = random.new(seed)

@@ -143,10 +143,7 @@ test "an entry that a checkpoint couldn't follow is reported" {
 data Salvaged { pages: List<Text>, unreadable: List<Int> = [], is_journal_damaged: Bool = true }
 
 fn salvaged_without(groups: [Int]) -> Salvaged {
-  for group in groups {
-    for edit image in Card.groups[group] { image.fill(0xff) }
-  }
-
+  for group in groups { Card.scramble(group) }
   var pages = List<Text>()
   losses = salvage(test_layout(), found => {
     if found.contents is some(bytes) { pages.push("{found.number}={bytes.utf8_lossy()}") }

@@ -1,9 +1,13 @@
 // Keeps records, each a key and a value, in the pager's pages. A record has whole pages to itself,
 // and keeps them when it changes, so a page is written only as often as its own record is.
+part examining
+
 import cursor
+import ./card
 import ./forecast { Forecast, Owner, Plan }
+import ./journal
 import ./layout { Layout }
-import ./pager { Pager }
+import ./pager { Losses, Pager }
 
 pub type Key = Text where is_word(it), "has to be one word, with no control characters"
 
@@ -106,12 +110,16 @@ pub fn Records.get(self, key: Str) -> List<u8>? {
   value
 }
 
+// How much of a value fits in one page, beside this key.
+fn piece_size_for(layout: Layout, key: Str) -> Int {
+  layout.page_capacity() - piece_overhead - key.size
+}
+
 // Returns the contents of a record's pages. A record may have only as many as the journal is sure
 // to take, so that it can still be replaced or deleted however its pages come to be scattered.
 fn split(layout: Layout, key: Str, value: [u8]) -> List<List<u8>> {
-  room = layout.page_capacity() - piece_overhead
-  piece_size = room - key.size
-  if piece_size < 1 { fail Refusal.key_too_long(room - 1) }
+  piece_size = piece_size_for(layout, key)
+  if piece_size < 1 { fail Refusal.key_too_long(piece_size_for(layout, "") - 1) }
   max_size = piece_size * layout.sure_pages
   if value.size > max_size { fail Refusal.value_too_long(max_size) }
   List.filled_by(max(value.size.ceil_div(piece_size), 1), position => {
