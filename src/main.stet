@@ -10,7 +10,7 @@ import ./journal
 import ./layout { Layout }
 import ./pager
 import ./power
-import ./records { Change, Key, Records }
+import ./records { Change, Findings, Key, Records }
 import ./report
 import ./script
 import ./wear
@@ -58,6 +58,7 @@ type Command =
   | regroup(RegroupOptions)  // move often-written pages together, if that saves copying
   | map  // print each group's write counts
   | stats  // print the copying that was done, and what regrouping has saved
+  | check  // print what's damaged, and how many records are whole
 
 data FormatOptions {
   journal: Int?,  // how many groups the journal gets (by default an eighth, from 6 to 128)
@@ -97,7 +98,7 @@ table access_for(request: Request) -> Access {
 
 fn Command.writes_to_card(self) -> Bool {
   match self {
-    :get(_) | :list | :map | :stats => false
+    :get(_) | :list | :map | :stats | :check => false
     :regroup(chosen) => not chosen.dry_run
     :format(_, _) | :put(_, _) | :delete(_) | :apply(_) | :checkpoint => true
   }
@@ -159,6 +160,24 @@ fn serve(path: Path, cut_at: power.WriteNumber?, bad_groups: [Int], request: Req
   }
 }
 
+// Reads all that a card has, even if it's damaged.
+fn examine(path: Path, bad_groups: [Int]) -> Findings {
+  claim card.write never called and io.File.write_at never called
+
+  var file = card_file.open(path, :read_only)
+  described = copy file.layout
+  with Card = edit file, Card = wear.Worn.new(described.geometry, bad_groups) {
+    records.examine(described)
+  }
+}
+
+data Outcome { printed: List<u8>, found_damage: Bool = false }
+
+fn check(path: Path, bad_groups: [Int]) -> Outcome {
+  found = examine(path, bad_groups)
+  Outcome { printed: report.findings(found).into_bytes(), found_damage: not found.is_sound }
+}
+
 fn format(
   path: Path,
   cut_at: power.WriteNumber?,
@@ -174,11 +193,13 @@ fn format(
   report.shape(chosen).into_bytes()
 }
 
-// Returns what to print.
-fn run(options: Options) -> List<u8> {
+fn run(options: Options) -> Outcome {
   path = options.card.path()
   request: Request = match options.command {
-    :format(groups, chosen) => return format(path, options.cut_power_at, groups.path(), chosen)
+    :format(groups, chosen) => return Outcome {
+      printed: format(path, options.cut_power_at, groups.path(), chosen),
+    }
+    :check => return check(path, options.bad_groups)
     :put(key, value) => :put(Change { key, value: system.raw_name_bytes(value.text()) })
     :get(key) => :get(key)
     :delete(key) => :delete(key)
@@ -190,7 +211,7 @@ fn run(options: Options) -> List<u8> {
     :stats => :stats
   }
 
-  serve(path, options.cut_power_at, options.bad_groups, request)
+  Outcome { printed: serve(path, options.cut_power_at, options.bad_groups, request) }
 }
 
 table Exit  | code: u8 {
@@ -204,7 +225,12 @@ fn stop(exit: Exit, message: LogLine) -> u8 { io.report(exit.code, "neighbors: {
 
 fn main() -> u8 {
   options = cli.read<Options>("neighbors") catch e { return cli.report(e) }
-  io.with_stdout(print => print(run(options))) catch failure {
+  var found_damage = false
+  io.with_stdout(print => {
+    outcome = run(options)
+    found_damage = outcome.found_damage
+    print(outcome.printed)
+  }) catch failure {
     return match failure {
       NoSuchRecord(e) => stop(:refused, "there's no record {e.key}")
       records.Refusal(e) => stop(:refused, "{e}")
@@ -225,5 +251,5 @@ fn main() -> u8 {
     }
   }
 
-  0
+  if found_damage { Exit.damaged.code } else { 0 }
 }

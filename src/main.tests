@@ -164,7 +164,7 @@ test "a card that the first version wrote keeps its records" with scenarios {
     expect output_of("c map") == "group 8: 6 6\ngroup 9: 0 .\ngroup 10: 0 0\n"
     expect (stat("commits"), stat("bystander copies"), stat("pages moved")) == (18, 12, 2)
     listed = "a 6\nb old\nc 6\nlong {"x".repeat(150)}\n"
-    expect output_of("c list") == listed
+    expect output_of("c list") == listed and output_of("c check") == "whole records: 4\n"
     expect output_of("c checkpoint") == "" and output_of("c list") == listed
   })
 }
@@ -190,6 +190,7 @@ test "a cut scrambles one whole group of the file, and no record is lost" with s
     expect every page in 0..64 { scrambled[page] == (page / 4 == group) }
 
     expect output_of("c list") == "a 3\nb old\nc old\nd old\ne old\n"
+    expect output_of("c check") == "whole records: 5\n"
     expect output_of("c --cut-power-at 99 put e new") + output_of("c checkpoint") == ""
     expect output_of("c list") == "a 3\nb old\nc old\nd old\ne new\n"
   })
@@ -361,6 +362,7 @@ table Concurrent | arguments: Str {
   delete         | "c delete e"
   checkpoint     | "c checkpoint"
   list           | "c list"
+  check          | "c check"
 }
 
 test "two commands at once act as if one ran after the other" (
@@ -394,5 +396,74 @@ test "a format whose power is cut leaves no card" with scenarios {
   with_card(() => {
     expect run_command("d --cut-power-at {write_number} format groups").exit_code == 3
     expect read_file_bytes("d") is none
+  })
+}
+
+// Makes the card of the ticket's cases. Group 8 has ama, ben and two of cyd's three pages, group 9
+// has cyd's last, dee, eve and fay's first, and the journal has changes to eve and then hal.
+fn put_learners() {
+  script = "begin\nput ama lesson 1\nput ben {"b".repeat(87)}\nput cyd {"c".repeat(200)}\n"
+    + "put dee lesson 1\nput eve lesson 1\nput fay {"f".repeat(100)}\nput gus {"g".repeat(100)}\n"
+    + "commit\nput ama lesson 2\nput ama lesson 3\nput ama lesson 4\nput eve lesson 2\n"
+    + "put hal lesson 1\n"
+  expect output_of("c apply", input: script) == ""
+}
+
+const journal_damaged = "journal damaged: recent commits may be lost\n"
+
+fn damage_report(stdout: Str) -> CommandResult { CommandResult { exit_code: 4, stdout } }
+
+test "a check says what's damaged, and changes nothing" with scenarios {
+  with_card(() => {
+    put_learners()
+    bytes = read_file_bytes("c")
+    expect output_of("c check") == "whole records: 8\n"
+    expect run_command("c --bad-group 3 check")
+      == damage_report(journal_damaged + "whole records: 7\n")
+    expect run_command("c --bad-group 0 --bad-group 1 check")
+      == damage_report(journal_damaged + "whole records: 8\n")
+    expect run_command("c --bad-group 15 --bad-group 9 check") == damage_report(
+      "unreadable pages in group 9: 3\nunreadable pages in group 15: 4\n"
+        + "broken: ben\nbroken: cyd\nbroken: fay\nwhole records: 4\n"
+    )
+    expect read_file_bytes("c") == bytes
+  })
+}
+
+test "a check exits with 4 just when a listing does, and else prints one line" with scenarios {
+  group = each(0..16)
+  with_card(() => {
+    put_learners()
+    checked = run_command("c --bad-group {group} check")
+    listed = run_command("c --bad-group {group} list")
+    expect checked.exit_code == listed.exit_code
+    expect (checked.exit_code == 0)
+      == (checked.stdout == "whole records: {listed.stdout.lines().size}\n")
+  })
+}
+
+test "a check reports a page that's newer than the journal" with scenarios {
+  with_card(() => {
+    lose_entry_after_cut("put a earlier\n{renew_all}", 3)
+    expect run_command("c check")
+      == damage_report(journal_damaged + "unreadable pages in group 8: 3\nwhole records: 1\n")
+  })
+}
+
+// This shows a limit, which README.md gives.
+test "if a round's first commit is cut and its anchor is lost, the round before is in doubt"
+    with scenarios {
+  with_card(() => {
+    _ = output_of("c apply", input: "put a old\nput b old")
+    _ = output_of("c checkpoint") + output_of("c put b new") + output_of("c checkpoint")
+    expect run_command("c --cut-power-at 1 put c new").exit_code == 3
+    expect run_command("c --bad-group 1 check")
+      == damage_report(journal_damaged + "unreadable pages in group 8: 1\nwhole records: 1\n")
+  })
+}
+
+test "a check refuses a file that isn't a whole card" with scenarios {
+  with_card(() => {
+    expect run_command("groups check") == failure(2, "groups isn't a whole card")
   })
 }

@@ -2,7 +2,7 @@
 import printf
 import ./forecast { Forecast, Plan }
 import ./layout { Layout }
-import ./records { Records }
+import ./records { Findings, Records }
 
 pub fn shape(layout: Layout) -> Text {
   pages = layout.geometry.page_count()
@@ -20,6 +20,17 @@ pub fn listing(stored: Records) -> Text {
   }
 
   text
+}
+
+pub fn findings(found: Findings) -> Text {
+  var text = ""
+  if found.losses.is_journal_damaged { text.add("journal damaged: recent commits may be lost\n") }
+  for group, count in found.losses.unreadable {
+    if count > 0 { text.add("unreadable pages in group {group}: {count}\n") }
+  }
+
+  for key in found.broken { text.add("broken: {key}\n") }
+  text + "whole records: {found.whole.size}\n"
 }
 
 // One line for each group that's in use, with its pages' write counts and a dot for a free page.
