@@ -1,8 +1,6 @@
 // How to find out which records a card has whole, whether it's sound or damaged.
 part of records
 
-pub data Record { key: Text, value: List<u8> }
-
 // The records are in the order of their keys.
 pub data Findings {
   // Whether the card opens. If it does, it has no losses and no broken records.

@@ -61,8 +61,23 @@ spec fn reserve_for(waiting: Backlog, layout: Layout) -> Int {
   entry.full_size(waiting.bystander_count(layout), layout.geometry.page_size)
 }
 
-// Fills a new card with free pages. Even those have checksums, so that damage can't pass for one.
-pub fn format(layout: Layout) {
+// Gives a new card's first pages these contents, and leaves the rest free. Even free pages have
+// checksums, so that damage can't pass for one.
+pub fn format(layout: Layout, contents: [List<u8>] = []) {
+  require contents.size <= layout.home_page_count()
+
+  // No card opens without an anchor, and this one gets it only once all its pages are durable.
+  claim before Journal.restart(_, _) {
+    after card.write(_, _) returned _ { card.sync returned _ }
+      and every group in layout.journal_groups..layout.group_count() {
+        card.write(group) returned _
+      }
+  }
+
+  claim if succeeds {
+    Journal.restart returned _ and after card.write(_, _) returned _ { card.sync returned _ }
+  }
+
   // The journal is wiped too, so that it holds nothing from before and its space is really there.
   for group in 0..layout.journal_groups {
     bytes = List.filled(layout.geometry.page_size, u8(0))
@@ -71,8 +86,9 @@ pub fn format(layout: Layout) {
 
   for group in layout.journal_groups..layout.group_count() {
     images = List.filled_by(layout.group_size(group), index => {
-      free = Page { number: layout.first_number(group) + index }
-      Image { index, bytes: free.image(Slot { group, index }, layout.geometry.page_size) }
+      number = layout.first_number(group) + index
+      first = Page { number, contents: contents.get(number) }
+      Image { index, bytes: first.image(Slot { group, index }, layout.geometry.page_size) }
     })
 
     card.write(group, images)

@@ -19,6 +19,8 @@ fn is_word(text: Str) -> Bool {
 // A value of none deletes the record.
 pub data Change { key: Key, value: List<u8>? }
 
+pub data Record { key: Text, value: List<u8> }
+
 pub type Refusal = key_too_long(max_size: Int) | value_too_long(max_size: Int) | card_full
 
 pub Refusal is Shown {
@@ -125,6 +127,23 @@ fn split(layout: Layout, key: Str, value: [u8]) -> List<List<u8>> {
   List.filled_by(max(value.size.ceil_div(piece_size), 1), position => {
     Piece { key, position, bytes: value.chunk_up_to(position, piece_size) }.encode()
   })
+}
+
+pub data Unfit { key: Text, refusal: Refusal }
+
+// Returns the contents of the first pages of a new card that has these records, in this order.
+pub fn pack(layout: Layout, records: [Record]) -> List<List<u8>> {
+  var pages = List<List<u8>>()
+  for record in records {
+    pieces = split(layout, record.key, record.value) catch refusal {
+      fail Unfit { key: record.key, refusal }
+    }
+
+    pages.append(pieces)
+    if pages.size > layout.home_page_count() { fail Unfit { key: record.key, refusal: :card_full } }
+  }
+
+  pages
 }
 
 // Returns the lowest free pages, in order.
