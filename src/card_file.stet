@@ -26,6 +26,7 @@ pub data NotACard {}
 data Extent { offset: Int, size: Int }
 
 pub type CardFile {
+  pub readonly description: Text,
   pub readonly layout: Layout,
   file: io.File,
   mark_offset: Int,
@@ -54,7 +55,7 @@ pub fn create<E>(
   header.extend(label)
 
   file = io.create_new(path, replacing: none)
-  var created = CardFile { layout, file, mark_offset: header.size }
+  var created = CardFile { description, layout, file, mark_offset: header.size }
   {
     created.file.lock()
     io.sync_parent(path)
@@ -87,7 +88,13 @@ pub fn open(path: Path, access: Access) -> CardFile {
     fail NotACard {}
   }
 
-  var opened = CardFile { layout: described, file, mark_offset: preamble_size + label.size }
+  var opened = CardFile {
+    description,
+    layout: described,
+    file,
+    mark_offset: preamble_size + label.size,
+  }
+
   if size != opened.full_size() { fail NotACard {} }
   opened.is_marked = (opened.file.read_exact(opened.mark_offset, 1) else fail NotACard {})[0] != 0
   if opened.is_marked and access is :read_write { opened.save_again() }

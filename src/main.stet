@@ -59,9 +59,15 @@ type Command =
   | map  // print each group's write counts
   | stats  // print the copying that was done, and what regrouping has saved
   | check  // print what's damaged, and how many records are whole
+  | copy(new: cli.File, groups: cli.File?, CopyOptions)  // make a new card with the same records
 
 data FormatOptions {
   journal: Int?,  // how many groups the journal gets (by default an eighth, from 6 to 128)
+}
+
+data CopyOptions {
+  journal: Int?,  // how many groups the journal gets (without GROUPS, by default as many as CARD's)
+  rescue: Bool,   // if CARD is damaged, copy just its whole records
 }
 
 data RegroupOptions {
@@ -76,6 +82,7 @@ Options is cli.Cli {
 }
 
 FormatOptions is cli.Cli { journal as "--journal N" }
+CopyOptions is cli.Cli { journal as "--journal N" }
 RegroupOptions is cli.Cli
 
 // What a command asks of a card that already exists.
@@ -98,7 +105,7 @@ table access_for(request: Request) -> Access {
 
 fn Command.writes_to_card(self) -> Bool {
   match self {
-    :get(_) | :list | :map | :stats | :check => false
+    :get(_) | :list | :map | :stats | :check | :copy(_, _, _) => false
     :regroup(chosen) => not chosen.dry_run
     :format(_, _) | :put(_, _) | :delete(_) | :apply(_) | :checkpoint => true
   }
@@ -106,6 +113,7 @@ fn Command.writes_to_card(self) -> Bool {
 
 data NoSuchRecord { key: Text }
 data ScriptNotText {}
+data NeedsRescue {}
 
 fn apply(edit stored: Records, commits: [script.Commit]) {
   for commit in commits {
@@ -160,21 +168,28 @@ fn serve(path: Path, cut_at: power.WriteNumber?, bad_groups: [Int], request: Req
   }
 }
 
+data Examined { description: Text, journal_groups: Int, found: Findings }
+
 // Reads all that a card has, even if it's damaged.
-fn examine(path: Path, bad_groups: [Int]) -> Findings {
+fn examine(path: Path, bad_groups: [Int]) -> Examined {
   claim card.write never called and io.File.write_at never called
 
   var file = card_file.open(path, :read_only)
+  description = copy file.description
   described = copy file.layout
   with Card = edit file, Card = wear.Worn.new(described.geometry, bad_groups) {
-    records.examine(described)
+    Examined {
+      description,
+      journal_groups: described.journal_groups,
+      found: records.examine(described),
+    }
   }
 }
 
 data Outcome { printed: List<u8>, found_damage: Bool = false }
 
 fn check(path: Path, bad_groups: [Int]) -> Outcome {
-  found = examine(path, bad_groups)
+  found = examine(path, bad_groups).found
   Outcome { printed: report.findings(found).into_bytes(), found_damage: not found.is_sound }
 }
 
@@ -193,6 +208,31 @@ fn format(
   report.shape(chosen).into_bytes()
 }
 
+fn copy_card(options: Options, new: Path, groups: Path?, wanted: CopyOptions) {
+  // The old card is only examined, and `create` never opens a file that exists.
+  claim never uses files except [examine, io.read_text, card_file.create, Card]
+  claim before card_file.create(_, _, _, _) {
+    wanted.rescue or any examine(_, _) returned source { source.found.is_sound }
+  }
+
+  given: Text? = if groups is some(path) { io.read_text(path) } else { none }
+  source = examine(options.card.path(), options.bad_groups)
+  description = given else source.description
+  default_journal: Int? = if given is none { source.journal_groups } else { none }
+  chosen = Layout.new(geometry.parse(description), wanted.journal else default_journal)
+  if not source.found.is_sound and not wanted.rescue { fail NeedsRescue {} }
+
+  contents = records.pack(chosen, source.found.whole)
+  card_file.create(new, description, chosen, (edit file) => {
+    with Card = edit file, Card = power.Supply.new(chosen.geometry, options.cut_power_at) {
+      pager.format(chosen, contents)
+    }
+
+    // It prints here so that even this failure leaves no new card.
+    io.write_stdout(report.shape(chosen) + report.findings(source.found))
+  })
+}
+
 fn run(options: Options) -> Outcome {
   path = options.card.path()
   request: Request = match options.command {
@@ -200,6 +240,10 @@ fn run(options: Options) -> Outcome {
       printed: format(path, options.cut_power_at, groups.path(), chosen),
     }
     :check => return check(path, options.bad_groups)
+    :copy(new, groups, wanted) => {
+      copy_card(options, new.path(), groups?.path(), wanted)
+      return Outcome { printed: [] }
+    }
     :put(key, value) => :put(Change { key, value: system.raw_name_bytes(value.text()) })
     :get(key) => :get(key)
     :delete(key) => :delete(key)
@@ -234,6 +278,10 @@ fn main() -> u8 {
     return match failure {
       NoSuchRecord(e) => stop(:refused, "there's no record {e.key}")
       records.Refusal(e) => stop(:refused, "{e}")
+      records.Unfit(e) => stop(
+        :refused,
+        "the record {system.unquoted_line(e.key)} doesn't fit the new card: {e.refusal}",
+      )
       pager.TooLarge(_) => stop(:refused, "the commit and its bystanders don't fit in the journal")
       geometry.Mistake(e) => stop(:unusable, "{e}")
       script.Mistake(e) => stop(:unusable, "line {e.line}: {e.problem.message}")
@@ -245,6 +293,7 @@ fn main() -> u8 {
       card.Fault(:broken(reason)) => stop(:unusable, "{system.unquoted_line(reason)}")
       card.Fault(:power_cut(group)) =>
         stop(:power_cut, "the power was cut, and group {group} is scrambled")
+      NeedsRescue(_) => stop(:damaged, "the card is damaged: see `check`, or use --rescue")
       journal.Damage(e) => stop(:damaged, "the card is damaged: {e}")
       pager.Damage(e) => stop(:damaged, "the card is damaged: {e}")
       records.Damage(_) => stop(:damaged, "the card is damaged: some pages aren't a whole record")
