@@ -33,6 +33,7 @@
 - `format` and `copy` never replace a file. If one fails or its power is cut, it removes the new
   card. If it's killed, the unfinished card counts as damaged or isn't a whole card, and has to be
   removed by hand.
+- If the disk fails so that the new card can't be removed either, the run says so.
 - A copy whose report can't be printed has failed too, and is removed.
 - With GROUPS and no `--journal`, a copy's journal has the default size, and not the old card's.
 - `copy` gives up its turn at the old card once it has read it, before it makes the new one.

@@ -63,7 +63,11 @@ pub fn create<E>(
     created.file.resize(created.full_size())
     fill(edit created)
   } catch failure {
-    io.remove(path)
+    io.remove(path) catch e {
+      io.print_error("neighbors: the new card may be left behind, since removing it failed too")
+      fail e
+    }
+
     fail failure
   }
 }

@@ -186,11 +186,13 @@ fn examine(path: Path, bad_groups: [Int]) -> Examined {
   }
 }
 
-data Outcome { printed: List<u8>, found_damage: Bool = false }
+fn print(bytes: [u8]) { io.with_stdout(add => add(bytes)) }
 
-fn check(path: Path, bad_groups: [Int]) -> Outcome {
+// Returns the exit code.
+fn check(path: Path, bad_groups: [Int]) -> u8 {
   found = examine(path, bad_groups).found
-  Outcome { printed: report.findings(found).into_bytes(), found_damage: not found.is_sound }
+  print(report.findings(found))
+  if found.is_sound { 0 } else { Exit.damaged.code }
 }
 
 fn format(
@@ -233,16 +235,18 @@ fn copy_card(options: Options, new: Path, groups: Path?, wanted: CopyOptions) {
   })
 }
 
-fn run(options: Options) -> Outcome {
+// Returns the exit code.
+fn run(options: Options) -> u8 {
   path = options.card.path()
   request: Request = match options.command {
-    :format(groups, chosen) => return Outcome {
-      printed: format(path, options.cut_power_at, groups.path(), chosen),
+    :format(groups, chosen) => {
+      print(format(path, options.cut_power_at, groups.path(), chosen))
+      return 0
     }
     :check => return check(path, options.bad_groups)
     :copy(new, groups, wanted) => {
       copy_card(options, new.path(), groups?.path(), wanted)
-      return Outcome { printed: [] }
+      return 0
     }
     :put(key, value) => :put(Change { key, value: system.raw_name_bytes(value.text()) })
     :get(key) => :get(key)
@@ -255,7 +259,8 @@ fn run(options: Options) -> Outcome {
     :stats => :stats
   }
 
-  Outcome { printed: serve(path, options.cut_power_at, options.bad_groups, request) }
+  print(serve(path, options.cut_power_at, options.bad_groups, request))
+  0
 }
 
 table Exit  | code: u8 {
@@ -269,12 +274,7 @@ fn stop(exit: Exit, message: LogLine) -> u8 { io.report(exit.code, "neighbors: {
 
 fn main() -> u8 {
   options = cli.read<Options>("neighbors") catch e { return cli.report(e) }
-  var found_damage = false
-  io.with_stdout(print => {
-    outcome = run(options)
-    found_damage = outcome.found_damage
-    print(outcome.printed)
-  }) catch failure {
+  run(options) catch failure {
     return match failure {
       NoSuchRecord(e) => stop(:refused, "there's no record {e.key}")
       records.Refusal(e) => stop(:refused, "{e}")
@@ -299,6 +299,4 @@ fn main() -> u8 {
       records.Damage(_) => stop(:damaged, "the card is damaged: some pages aren't a whole record")
     }
   }
-
-  if found_damage { Exit.damaged.code } else { 0 }
 }

@@ -1,7 +1,7 @@
 // These tests run the real main on a simulated machine.
 import server/scenarios {
-  CommandResult, check_all_or_nothing, check_concurrent, read_file, read_file_bytes, run_command,
-  write_file,
+  CommandResult, check_all_or_nothing, check_concurrent, power_loss, read_file, read_file_bytes,
+  run_command, write_file,
 }
 
 // Runs a command that has to succeed, and returns what it printed.
@@ -589,5 +589,32 @@ test "a copy takes its turn with a writer" with scenarios {
     fill_journal()
     (first, second) = each(("c copy d", "c put e new"), ("c put e new", "c copy d"))
     check_concurrent(first, second, reads: ["c list", "d list"])
+  })
+}
+
+test "if the machine itself fails, a copy is whole or doesn't pass for sound" with scenarios {
+  set_time_limit(120s)
+  with_card(() => {
+    put_learners()
+
+    // A writer clears its mark without a sync, so that's settled before the bytes are compared.
+    power_loss()
+    (listed, bytes) = (output_of("c list"), read_file_bytes("c"))
+    outcome = simulate(() => run_command("c copy d"))
+    power_loss()
+
+    expect read_file_bytes("c") == bytes
+    if outcome.exit_code == 0 or run_command("d check").exit_code == 0 {
+      expect output_of("d list") == listed
+    }
+
+    // Any other code is a failure, but for 137, which is a kill or a loss of power.
+    if outcome.exit_code is not 0 | 137 {
+      expect outcome.stdout == ""
+
+      // The warning may be lost on its way too, so this looks at what the program tried to write.
+      warned = Stderr.write.calls.any(call => call.args.bytes.contains("removing it failed too"))
+      expect read_file_bytes("d") is none or warned
+    }
   })
 }
