@@ -9,14 +9,31 @@ PROGRAM = os.environ["PROGRAM"]
 rng = random.Random(1)
 
 
-def run(*arguments, script="", codes=(0,)):
-    done = subprocess.run([PROGRAM, "card", *arguments], input=script, capture_output=True, text=True)
+def run(*arguments, script="", codes=(0,), card="card"):
+    done = subprocess.run([PROGRAM, card, *arguments], input=script, capture_output=True, text=True)
     assert done.returncode in codes, (arguments, done.returncode, done.stderr)
     return done
 
 
-def records():
-    return dict(line.split(" ", 1) for line in run("list").stdout.splitlines())
+def records(card="card"):
+    return dict(line.split(" ", 1) for line in run("list", card=card).stdout.splitlines())
+
+
+def check_rescue(history, seed):
+    """Rescues the card with some bad groups, and looks for a moment when it had those records."""
+    chooser = random.Random(seed)
+    groups = chooser.sample(range(24), chooser.choice([0, 1, 2, 12, 24]))
+    groups += chooser.sample(range(24, 100), chooser.randint(0, 2))
+    options = [word for group in groups for word in ("--bad-group", str(group))]
+    checked = run(*options, "check", codes=(0, 4))
+    assert checked.returncode == run(*options, "list", codes=(0, 4)).returncode, seed
+    assert run(*options, "copy", "new", "--rescue").stdout.endswith(checked.stdout), seed
+    rescued = records("new")
+    os.remove("new")
+    if "unreadable" in checked.stdout:
+        assert any(rescued.items() <= state.items() for state in history), seed
+    else:
+        assert rescued in history, seed
 
 
 def random_commits(count):
@@ -58,6 +75,7 @@ run("format", "groups", "--journal", "24")
 model = {f"k{number}": "old" for number in range(100)}
 run("apply", script="".join(f"put {key} old\n" for key in model))
 
+history = list(states({}, [{key: "old"} for key in model]))
 for turn in range(300):
     commits = random_commits(12)
     script = script_for(commits)
@@ -73,6 +91,8 @@ for turn in range(300):
         run("--cut-power-at", str(rng.randint(1, 12)), "regroup", codes=(0, 3))
     model = records()
     assert model == expected, turn
+    history += possible[:possible.index(expected) + 1]
+    check_rescue(history, turn)
 
 saved = int(run("stats").stdout.split("copies saved by regrouping: ")[1])
 assert saved > 0, saved

@@ -25,4 +25,12 @@ awk 'BEGIN {
 test "$(wc -l < before)" -eq 100001
 "$PROGRAM" card regroup | grep -q '^made'
 "$PROGRAM" card list | cmp - before
+
+# It's rescued to a small card and copied back, so that there's only one large file at a time.
+test "$("$PROGRAM" card check)" = 'whole records: 100001'
+printf 'page-size 256\ngroups 0-131071 of 8\n' > fewer
+"$PROGRAM" card --bad-group 0 --bad-group 1 copy small fewer --rescue | grep -q '^journal damaged'
 rm card
+"$PROGRAM" small copy card groups | grep -q 'whole records: 100001'
+"$PROGRAM" card list | cmp - before
+rm card small

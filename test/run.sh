@@ -29,5 +29,20 @@ expect_exit 1 "$PROGRAM" card get bo
 expect_exit 2 "$PROGRAM" missing list
 expect_text err 'no such file or folder'
 
+# A copy keeps the bytes that `list` would alter.
+expect_exit 0 "$PROGRAM" card put raw "$(printf 'a\377\nb')"
+mkdir elsewhere
+expect_exit 0 "$PROGRAM" card copy elsewhere/spare
+expect_exit 0 "$PROGRAM" elsewhere/spare get raw
+printf 'a\377\nb\n' | cmp - out
+
+expect_exit 4 "$PROGRAM" card --bad-group 127 check
+expect_text out 'unreadable pages in group 127: 8'
+
+if [ -c /dev/full ]; then
+  expect_exit 2 sh -c '"$PROGRAM" card copy unreported > /dev/full'
+  test ! -e unreported
+fi
+
 expect_exit 0 "$PROGRAM" --help
 expect_text out usage
