@@ -35,12 +35,18 @@ seq 500 | awk '{ print "put learner" ($1 % 8 + 1) * 50 " lesson " $1 }' > lesson
 ./neighbors card regroup
 ./neighbors card apply lessons
 ./neighbors card stats
+
+# Rehearse a worn-out group, and rescue the other learners to a new card.
+./neighbors card --bad-group 20 check
+./neighbors card --bad-group 20 copy rescued --rescue
 ```
 
 ## Commands
 
-Each is `neighbors CARD [--cut-power-at N] COMMAND`. With that option, the run's Nth write scrambles
-its whole group, and the run stops there.
+Each is `neighbors CARD [--cut-power-at N] [--bad-group G]... COMMAND`. With `--cut-power-at`, the
+run's Nth write scrambles its whole group, and the run stops there. With `--bad-group`, the run reads
+that group of CARD as scrambled, though the file isn't changed. It can't be used with a command that
+writes to CARD.
 
 | Command | What it does |
 |-|-|
@@ -51,6 +57,8 @@ its whole group, and the run stops there.
 | `regroup [--dry-run]` | Moves pages, and prints the predicted saving |
 | `map` | Prints the write counts of each group that's in use, with a dot for a free page |
 | `stats` | Prints the copies that were made, and those that the same checkpoints would have made had no page moved |
+| `check` | Prints what's damaged, and how many records are whole |
+| `copy NEW [GROUPS] [--journal N] [--rescue]` | Makes a new card with the same records, byte for byte. With `--rescue`, it copies a damaged card's whole records |
 
 The exit code is 1 for a missing record or one that doesn't fit, 2 for wrong input or a failing
 file, 3 for a simulated power cut, and 4 for damage that no power cut explains. But damage at the
@@ -68,7 +76,38 @@ group 65 67
 
 Every run reads and checks the whole card, which takes about 40 ms for 64 MiB, so use `apply` for
 many changes. Memory is about 100 bytes for each page, and 200 for each record. On top of that, a
-checkpoint can take twice the journal's size, and `apply` and `list` hold their whole text.
+checkpoint can take twice the journal's size, `apply` and `list` hold their whole text, and `check`
+and `copy` hold every record.
+
+## Checking, copying and rescuing
+
+Every other command refuses a damaged card. `check` exits with 4 just when they would, and prints
+lines like these. A sound card, as after any power cut, gets only the last.
+
+```text
+journal damaged: recent commits may be lost
+unreadable pages in group 9: 3
+broken: ben
+whole records: 4
+```
+
+A damaged journal is read up to its first unreadable entry, and the commits from there on are
+dropped, each whole. Its first two groups hold no commits. A page is unreadable if the journal
+doesn't have it, and at home it's scrambled or may be newer than the commits that are kept. Free
+pages count too. A record is broken if one of its pages is missing. There are three limits:
+
+- A page doesn't say whether it's its record's last. So while any page is unreadable, a record whose
+  last readable page is exactly full is broken too.
+- A record with no readable page can't be named.
+- If a power cut spoils the first commit after a checkpoint, and the journal's first two groups are
+  damaged before the next one, nothing may be left to show that the checkpoint finished. The pages
+  that it changed are then unreadable.
+
+`copy` makes NEW as `format` would, and prints what `format` prints and then what `check` prints for
+the old card. Without GROUPS, NEW has the old card's description and, unless `--journal` is given,
+its journal's size. Records fill its pages from the first, in `list`'s order, and all its counts
+start at 0. If a record doesn't fit, `copy` names the first such key and exits with 1. It never
+replaces a file, `--cut-power-at` counts its writes to NEW, and a failure or a cut leaves no NEW.
 
 ## What `regroup` predicts
 
@@ -115,9 +154,9 @@ what was written and synced, and that a power cut harms only groups written sinc
 - A commit that succeeds is synced, has given its pages their new contents, and has changed no
   other. After one that fails, none of its changes counts as journaled, though recovery may find its
   entry whole.
-- Apart from `format`, nothing else in the engine writes to the card. A command that only reads never
-  writes to it or to its file. (After a kill or a disk failure, a writer first saves the file's bytes
-  again as they are. These proofs don't cover that.)
+- Apart from making a new card, nothing else in the engine writes to one. A command that only reads
+  never writes to it or to its file. (After a kill or a disk failure, a writer first saves the file's
+  bytes again as they are. These proofs don't cover that.)
 
 **Proved: the journal has room**
 - It always has room for the next checkpoint's bystanders, and every entry that's appended fits.
@@ -131,6 +170,17 @@ what was written and synced, and that a power cut harms only groups written sinc
   than its stated cost. That says nothing of the copies that are really made afterward.
 - The steps are taken in order, and none after one has failed. Each makes just its swaps, and keeps
   every page with its number, count and contents. In the end the counts are where the plan had them.
+
+**Proved: checking and copying**
+- `check` and `copy` write nothing while they read the old card. That `copy` then writes only to a
+  file that didn't exist is only tested.
+- Without `--rescue`, `copy` makes no card from one that it found damaged.
+- A damaged journal is read from the latest round that has a whole entry or anchor, in order, up to
+  its first gap and no further. Which pages are then taken from their homes is only tested.
+- A value that's joined from some of its own pages is exact or is called broken, and is never cut
+  short, so long as a missing page has been noticed. Noticing that is only tested.
+- A new card gets its anchor, without which it can't open, only once every home group is written and
+  synced. If it's made successfully, the anchor is synced too.
 
 **Checked as it runs**
 - The checksum of each page and entry that's read.
@@ -147,6 +197,10 @@ what was written and synced, and that a power cut harms only groups written sinc
   half changed. The tests compare the engine with a plain map, cutting the power at every write and
   sync of a long run and of a regrouping, and at random in generated runs on generated groups.
 - That a card with a damaged journal is either refused, or is as it was after some earlier commit.
+- That rescued records are all from one commit, with any groups scrambled after generated changes,
+  moves and cuts, and that no more are lost than the rules above say.
+- That a copy has every whole record byte for byte, and is finished or doesn't pass for sound when
+  the real machine is killed, loses power or has a failing disk. That `check` and `list` agree.
 - That the card's file acts as a card, even when the real machine is killed, loses power or has a
   failing disk, or two commands run at once, and that a card from the first version still reads.
 - That a write count goes up when it should, a plan's cost, and that the search finds good steps
@@ -156,7 +210,8 @@ what was written and synced, and that a power cut harms only groups written sinc
 - The figures of `stats`, against a twin card with the same checkpoints, through moves and cuts.
 - The reading of descriptions and scripts, and that changing a large card stays quick.
 
-To read the code, start at src/pager.stet and its parts: committing.stet, checkpointing.stet and
-regrouping.stet. Below it are journal.stet and card.stet, above it is records.stet, and plans come
-from forecast.stet and gather.stet. The claims' terms are in card.stet, journal_on_card.stet and
-durability.stet, and their lemmas in src/proofs/. `stet doc FILE --code` leaves the proofs out.
+To read the code, start at src/pager.stet and its parts: committing.stet, checkpointing.stet,
+regrouping.stet and salvaging.stet. Below it are journal.stet and card.stet, above it are
+records.stet and its part examining.stet, and plans come from forecast.stet and gather.stet. The
+claims' terms are in card.stet, journal_on_card.stet and durability.stet, and their lemmas in
+src/proofs/. `stet doc FILE --code` leaves the proofs out.
