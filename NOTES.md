@@ -4,9 +4,9 @@
 - The ticket says that damage to the journal's first two groups alone drops no commit. There's one
   case where `check` can't tell that it was alone: a power cut spoiled the first commit after a
   checkpoint, and the latest anchor is damaged before another commit is made. The card can then
-  look just like one whose checkpoint stopped halfway, and whose first entry is damaged. Trusting its
-  homes could mix two commits, so rule 10 wins, and the pages that changed in the round before count
-  as unreadable. Is that right? Always telling the two apart would take a new card format.
+  look just like one whose checkpoint stopped halfway, and whose first entry is damaged. Trusting
+  its homes could mix two commits, so rule 10 wins, and the pages that changed in the round before
+  count as unreadable. Is that right? Always telling the two apart would take a new card format.
 
 ## Rules that must always hold
 1. A record that was committed is never lost, even if a power cut scrambles the whole group that is

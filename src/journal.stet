@@ -481,18 +481,12 @@ pub data Remains { round: Size, entries: List<List<u8>> }
 fn Journal.read_latest_round(self) -> Size {
   claim every snapshot: Snapshot {
     if succeeds and card.held(snapshot, @page_size) {
-      has_no_later_round(snapshot, @capacities(), result, @group_sizes.size)
+      has_no_later_round(snapshot, @capacities(), result)
     }
   }
 
   var round: Size = 1
   for group in 0..@group_sizes.size {
-    invariant every snapshot: Snapshot {
-      if card.held(snapshot, @page_size) {
-        has_no_later_round(snapshot, @capacities(), round, group)
-      }
-    }
-
     if @read_entry(group, round + 1) is some(found) { round = found.round }
   }
 
@@ -509,7 +503,6 @@ pub fn Journal.salvage(self) -> Remains {
   round = @read_latest_round()
   var entries = List<List<u8>>(), end = anchor_groups
   while end < @group_sizes.size {
-    invariant end >= anchor_groups
     invariant every snapshot: Snapshot {
       if card.held(snapshot, @page_size) {
         has_entries(snapshot, @capacities(), round, entries)

@@ -97,9 +97,9 @@ spec fn has_entries(
     and has_entry(snapshot, capacities, round, end_of_entries(capacities, earlier), last)
 }
 
-// Whether no whole entry that starts before group `end` is from a later round than this.
-spec fn has_no_later_round(snapshot: Snapshot, capacities: [Int], round: Size, end: Int) -> Bool {
-  every start in 0..end {
+// Whether no whole entry or anchor is from a later round than this.
+spec fn has_no_later_round(snapshot: Snapshot, capacities: [Int], round: Size) -> Bool {
+  every start in 0..capacities.size {
     every later: Size {
       every entry: List<u8> {
         later <= round or not has_entry(snapshot, capacities, later, start, entry)
@@ -110,7 +110,7 @@ spec fn has_no_later_round(snapshot: Snapshot, capacities: [Int], round: Size, e
 
 // Whether these are the card's latest round, and all of its entries up to the first gap.
 spec fn Remains.are_all_on(self, snapshot: Snapshot, capacities: [Int]) -> Bool {
-  has_no_later_round(snapshot, capacities, @round, capacities.size)
+  has_no_later_round(snapshot, capacities, @round)
     and has_entries(snapshot, capacities, @round, @entries)
     and every entry: List<u8> {
       not has_entry(snapshot, capacities, @round, end_of_entries(capacities, @entries), entry)
