@@ -1,12 +1,7 @@
 # Notes
 
 ## Open questions
-- The ticket says that damage to the journal's first two groups alone drops no commit. There's one
-  case where `check` can't tell that it was alone: a power cut spoiled the first commit after a
-  checkpoint, and the latest anchor is damaged before another commit is made. The card can then
-  look just like one whose checkpoint stopped halfway, and whose first entry is damaged. Trusting
-  its homes could mix two commits, so rule 10 wins, and the pages that changed in the round before
-  count as unreadable. Is that right? Always telling the two apart would take a new card format.
+None.
 
 ## Rules that must always hold
 1. A record that was committed is never lost, even if a power cut scrambles the whole group that is
@@ -25,6 +20,9 @@
     were after one and the same commit.
 11. A copy that succeeds is durable and has every whole record. For a sound card, that's every record.
 12. `check` exits with 4 just when `list` would.
+13. Once `wipe` has succeeded, nothing that was deleted or replaced before it is left in the card's
+    file, and that is durable.
+14. `wipe` changes no record and no write count, wherever the power is cut.
 
 ## Other rules
 - A card has at most 2^24 pages, since each takes memory. A page has 128 to 65,536 bytes.
@@ -77,3 +75,7 @@
   record may stay where it is if the journal can't take its whole move at once.
 - A free page isn't counted as a bystander copy or as a moved page.
 - `stats` counts a checkpoint that was cut short, in all its figures, once its bystanders are saved.
+- `wipe` also removes what's left of a commit that was cut short and didn't happen.
+- `wipe` writes the whole journal every time, even on a card that has just been wiped.
+- A wipe, finished or cut short, adds no case in which damage to the journal's first two groups
+  alone costs a record.

@@ -101,7 +101,7 @@ pages count too. A record is broken if one of its pages is missing. There are th
 - A record with no readable page can't be named.
 - If a power cut spoils the first commit after a checkpoint, and the journal's first two groups are
   damaged before the next one, nothing may be left to show that the checkpoint finished. The pages
-  that it changed are then unreadable.
+  that it changed are then unreadable, since trusting them could mix two commits.
 
 `copy` makes NEW as `format` would, and prints what `format` prints and then what `check` prints for
 the old card. Without GROUPS, NEW has the old card's description and, unless `--journal` is given,
