@@ -329,6 +329,50 @@ pub fn Journal.restart(edit self, anchor: [u8]) {
   @end = anchor_groups
 }
 
+// Gives each of the groups `start..end` this short entry and then zeros, and waits until that's
+// durable.
+fn Journal.overwrite(self, round: Size, start: Int, end: Int, entry: [u8]) {
+  proved require 0 <= start <= end <= @group_sizes.size and entry.size <= max_anchor_size
+  proved require every group in start..end { not @needs(group) }
+  claim before card.write(group, _) { start <= group < end }
+  claim if succeeds {
+    after card.write(_, _) returned _ { card.sync returned _ }
+  }
+
+  for group in start..end {
+    padding = List.filled(@capacity(group) - entry.size, u8(0))
+    @write_group(group, header_for(round, group, entry), entry + padding)
+  }
+
+  card.sync()
+}
+
+// Overwrites every byte of an empty journal, so that it holds nothing but copies of this anchor.
+//
+// Zeros alone won't do. If the latest anchor is damaged, `recover` goes back to the round before,
+// and if both are, `salvage` needs some entry to show that the last round with changes is over. So
+// this leaves the journal as if a round had been filled with entries that change nothing.
+pub fn Journal.wipe(edit self, anchor: [u8]) {
+  require anchor.size <= max_anchor_size and anchor_groups < @group_sizes.size
+  proved require @is_empty()
+
+  last = @group_sizes.size - 1
+  is_last_wiped = @read_entry(last, 1) is some(found) and found.entry == anchor
+
+  for _ in 0..anchor_groups {
+    group = (@round + 1) % anchor_groups
+    @overwrite(@round + 1, group, group + 1, anchor)
+    @round += 1
+    @has_torn_entry = false
+  }
+
+  // A cut mustn't take away that sign either. So the last group goes first, since the pager keeps
+  // it for bystanders, unless an earlier wipe's entry is there, which may be the only one.
+  if not is_last_wiped { @overwrite(@round - 1, last, last + 1, anchor) }
+  @overwrite(@round - 1, anchor_groups, last, anchor)
+  if is_last_wiped { @overwrite(@round - 1, last, last + 1, anchor) }
+}
+
 data Found { round: Size, end: Int, entry: List<u8> }
 
 fn Journal.read_bytes(self, start: Int, end: Int, size: Size) -> List<u8> {

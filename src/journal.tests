@@ -104,6 +104,47 @@ test "two torn entries can't add up to the first" {
   expect recovered() == ["anchor"] or recovered() == ["anchor", "b" + "x".repeat(104)]
 }
 
+test "a wipe leaves nothing in any group but its header and the anchor" {
+  for group in 0..9 { Card.scramble(group) }
+  var journal = started()
+  journal.append("x".repeat(900))
+  journal.restart("second")
+  for _ in 0..each(1, 2) { journal.wipe("clean") }
+
+  for group in 0..9 {
+    bytes = Card.groups[group].flatten()[header_size..]
+    expect bytes.starts_with("clean") and bytes[5..].all(byte => byte == 0)
+  }
+
+  expect recovered() == ["clean"] and Card.is_synced()
+  journal.append("a")
+  expect recovered() == ["clean", "a"]
+}
+
+// The second round's anchor is in group 0, and the first round's entries are still there.
+fn with_ended_round() -> Journal {
+  var journal = started()
+  for _ in 0..4 { journal.append("old") }
+  journal.restart("second")
+  journal
+}
+
+test "a wipe writes the last group before the other entries, unless it's wiped already" {
+  var journal = with_ended_round()
+  Card.written.clear()
+  journal.wipe("clean")
+  journal.wipe("clean")
+  expect Card.written == [1, 0, 8, 2, 3, 4, 5, 6, 7, 1, 0, 2, 3, 4, 5, 6, 7, 8]
+}
+
+test "a wiped journal doesn't go back to an old round when its anchors are lost" {
+  var journal = with_ended_round()
+  journal.wipe("clean")
+  Card.scramble(0)
+  expect recovered() == List.filled(8, "clean")
+  expect salvaged_without([1]).0 == 3
+}
+
 type Step = append(u8) | append_long(u8) | restart
 data Attempt { step: Step, cut_after: u8?, harm: Harm }
 
