@@ -233,3 +233,10 @@ fn Pager.drop_journal(edit self) {
     empty_is_on(self, snapshot, anchor, encoded)
   }
 }
+
+// Leaves nothing on the card but its current pages and its totals. A page fills its slot, so once a
+// checkpoint has written the changed ones home, only the journal has anything older.
+pub fn Pager.wipe(edit self) {
+  @checkpoint()
+  @journal.wipe(Entry { totals: @totals }.encode())
+}

@@ -90,6 +90,20 @@ test "a page's write count is the rounds in which it was rewritten, and it lasts
   }
 }
 
+test "a wipe counts just what a checkpoint does" {
+  var pager = with_one_change()
+  (before, places) = (copy Card.groups, copy pager.places)
+  pager.checkpoint()
+  totals = pager.totals
+
+  Card.groups = before
+  pager = reopen()
+  for _ in 0..2 {
+    pager.wipe()
+    expect pager.totals == totals and reopen().totals == totals and reopen().places == places
+  }
+}
+
 test "a commit that changes nothing writes nothing" {
   var pager = with_one_change()
   pager.put([0, 2], "old")
@@ -213,7 +227,7 @@ type CutAfter = Int where 0 <= it < 12
 // A size of none frees the page.
 type Sizes = List<(PageNumber, u8?)>
 
-type Action = commit(Sizes) | swap(PageNumber, PageNumber) | regroup | checkpoint
+type Action = commit(Sizes) | swap(PageNumber, PageNumber) | regroup | checkpoint | wipe
 data Attempt { action: Action, cut_after: CutAfter? = none, harm: Harm = :scramble_all }
 
 fn Pager.act(edit self, action: Action) {
@@ -224,6 +238,7 @@ fn Pager.act(edit self, action: Action) {
     :swap(a, b) => @move_pages([Swap { first: @places[a].slot, second: @places[b].slot }])
     :regroup => _ = @regroup(List.filled(@places.size, none))
     :checkpoint => @checkpoint()
+    :wipe => @wipe()
   }
 }
 

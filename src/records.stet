@@ -198,6 +198,8 @@ pub fn Records.commit(edit self, changes: [Change]) {
 
 pub fn Records.checkpoint(edit self) { @pager.checkpoint() }
 
+pub fn Records.wipe(edit self) { @pager.wipe() }
+
 // By page number. A record of several pages goes by the number of its first.
 fn Records.owners(self) -> List<Owner> {
   var owners = List<Owner>.filled(@pager.places.size, none)

@@ -187,7 +187,7 @@ fn pages_for(model: Model) -> Int {
   model.map((key, value) => max(value.size.ceil_div(128 - 38 - key.size), 1)).sum()
 }
 
-type Step = commit(List<Change>) | checkpoint | regroup
+type Step = commit(List<Change>) | checkpoint | regroup | wipe
 
 // Takes a step, in which the power may be cut. If it is, this harms the card and opens it again.
 // Either way, it checks the records against the model, and returns whether there was a cut.
@@ -197,6 +197,7 @@ fn take_step(edit records: Records, edit model: Model, step: Step, harm: Harm, s
     match step {
       :commit(changes) => records.commit(changes)
       :checkpoint => records.checkpoint()
+      :wipe => records.wipe()
       :regroup => {
         plan = records.regroup()
         expect records.forecast().copies == plan.copies_after
@@ -305,6 +306,7 @@ type Action =
   | checkpoint
   | rewrite_often(KeyNumber, KeyNumber)
   | regroup
+  | wipe
 
 data Attempt { action: Action, cut_after: Steps?, harm: Harm }
 
@@ -319,6 +321,7 @@ fn Action.steps(self, turn: Int) -> (List<Step>, Step) {
     )
     :checkpoint => ([], :checkpoint)
     :regroup => ([], :regroup)
+    :wipe => ([], :wipe)
     :rewrite_often(first, second) => (frequent_rewrites(["{first}", "{second}"]), :regroup)
   }
 }
@@ -352,6 +355,108 @@ test "records match a Map through any changes and cuts" (shape: Shape, attempts:
   records.checkpoint()
   totals = records.pager.totals
   expect totals.moved_pages > 0 or totals.copies_if_unmoved == totals.bystander_copies
+}
+
+// Whether every byte of the card is a current page, the totals, a header or zero.
+fn Records.has_clean_card(self) -> Bool {
+  totals = entry.Entry { totals: @pager.totals }.encode()
+  for group in 0..@pager.layout.journal_groups {
+    rest = Card.groups[group].flatten()[24..].strip_prefix(totals) else return false
+    if rest.any(byte => byte != 0) { return false }
+  }
+
+  for number, place in @pager.places {
+    contents = @pager.read(number).contents else []
+    rest =
+      Card.groups[place.slot.group][place.slot.index][32..].strip_prefix(contents) else return false
+    if rest.any(byte => byte != 0) { return false }
+  }
+
+  true
+}
+
+test "after any changes, moves and cuts, a wipe leaves the records, their counts and nothing else" (
+  shape: Shape,
+  attempts: List<Attempt>,
+) {
+  var records = make_attempts(shape, attempts, _ => {})
+  (model, places, totals) = (records.contents(), copy records.pager.places, records.pager.totals)
+  records.wipe()
+  Card.restart(:scramble_all)
+
+  wiped = open(shape.layout())
+  expect wiped.contents() == model and wiped.pager.places == places and wiped.has_clean_card()
+  now = wiped.pager.totals
+  expect (now.commits, now.writes, now.moved_pages)
+    == (totals.commits, totals.writes, totals.moved_pages)
+  expect now.bystander_copies >= totals.bystander_copies
+  expect now.copies_if_unmoved >= totals.copies_if_unmoved
+}
+
+// Checks that damage to either anchor, or to both, would cost none of these records.
+fn expect_kept_without_anchors(layout: Layout, latest: Model) {
+  sound = copy Card.groups
+  for (first, last) in [(0, 0), (1, 1), (0, 1)] {
+    for group in first..=last { Card.scramble(group) }
+    found = examine(layout)
+    expect found.contents() == latest and found.losses.unreadable.sum() == 0
+    Card.groups = sound
+  }
+}
+
+// Cuts a wipe's power after this many writes and syncs, and checks that no record or count changed.
+// Returns whether it was cut.
+fn wipe_with_cut(edit records: Records, cut_after: Int, harm: Harm) -> Bool {
+  var model = records.contents()
+  (places, commits) = (copy records.pager.places, records.pager.totals.commits)
+  Card.steps_left = cut_after
+  was_cut = take_step(edit records, edit model, :wipe, harm, cut_after)
+  Card.steps_left = none
+  expect records.pager.places == places and records.pager.totals.commits == commits
+  expect was_cut or records.has_clean_card()
+  expect_kept_without_anchors(records.pager.layout, model)
+  was_cut
+}
+
+test "cuts at any writes or syncs of two wipes lose nothing, even if the anchors are damaged too" {
+  layout = each(Shape.all).layout()
+  harm = each(Harm.all)
+
+  // The journal is as full as commits can make it.
+  var records = filled(layout, [2, 1, 1]), start = copy Card.groups
+  for size in 0..100 {
+    Card.written.clear()
+    records.commit([put("0", size)])
+    if Card.written.any(group => group < 2) { break }
+    start = Card.groups
+  }
+
+  for first_cut in 0..1000 {
+    Card.groups = start
+    records = open(layout)
+    was_cut = wipe_with_cut(edit records, first_cut, harm)
+    between = copy Card.groups
+    for second_cut in 0..1000 {
+      Card.groups = between
+      records = open(layout)
+      if not wipe_with_cut(edit records, second_cut, harm) { break }
+    }
+
+    expect records.has_clean_card()
+    if not was_cut { return }
+  }
+
+  panic("the wipe never finished")
+}
+
+test "after wipes that are cut or finished, damage to the anchors alone loses nothing" (
+  shape: Shape,
+  attempts: List<Attempt>,
+  cuts: List<(u8, Harm)>,
+) {
+  commit = Attempt { action: :commit([(0, 190)]), cut_after: none, harm: :keep_all }
+  var records = make_attempts(shape, attempts + [commit], _ => {})
+  for (cut_after, harm) in cuts { _ = wipe_with_cut(edit records, cut_after % 32, harm) }
 }
 
 test "whatever part of the journal is damaged, a card that opens is as it was after some commit" (
@@ -456,14 +561,7 @@ test "damage to the anchors alone loses nothing, unless a round's first entry wa
   commit = Attempt { action: :commit([(0, 190)]), cut_after: none, harm }
   ending = Attempt { action: :checkpoint, cut_after, harm }
   records = make_attempts(shape, attempts + [commit, ending], _ => {})
-  latest = records.contents()
-  sound = copy Card.groups
-  for (first, last) in [(0, 0), (1, 1), (0, 1)] {
-    Card.groups = sound
-    for group in first..=last { Card.scramble(group) }
-    found = examine(shape.layout())
-    expect found.contents() == latest and found.losses.unreadable.sum() == 0
-  }
+  expect_kept_without_anchors(shape.layout(), records.contents())
 }
 
 test "a damaged entry drops its own commit and the later ones, and no more" (
