@@ -20,6 +20,7 @@ claim never uses card.write except [
   pager.format,
   journal.Journal.append,
   journal.Journal.restart,
+  journal.Journal.wipe,
   pager.Pager.write_home,
 ]
 
@@ -27,6 +28,7 @@ claim never uses Card.write except [card.write]
 claim never uses backlog.Backlog.add except [pager.recover, pager.Pager.save]
 claim never uses journal.Journal.append except [pager.Pager.save]
 claim never uses journal.Journal.restart except [pager.format, pager.Pager.checkpoint]
+claim never uses journal.Journal.wipe except [pager.Pager.wipe]
 
 claim never uses pager.Pager.save except [
   pager.Pager.commit,
@@ -60,6 +62,7 @@ type Command =
   | stats  // print the copying that was done, and what regrouping has saved
   | check  // print what's damaged, and how many records are whole
   | copy(new: cli.File, groups: cli.File?, CopyOptions)  // make a new card with the same records
+  | wipe  // remove every trace of deleted records and replaced values from the card's file
 
 data FormatOptions {
   journal: Int?,  // how many groups the journal gets (by default an eighth, from 6 to 128)
@@ -97,17 +100,18 @@ type Request =
   | regroup
   | map
   | stats
+  | wipe
 
 table access_for(request: Request) -> Access {
-  :get(_) or :list or :plan or :map or :stats                   => :read_only
-  :put(_) or :delete(_) or :apply(_) or :checkpoint or :regroup => :read_write
+  :get(_) or :list or :plan or :map or :stats                            => :read_only
+  :put(_) or :delete(_) or :apply(_) or :checkpoint or :regroup or :wipe => :read_write
 }
 
 fn Command.writes_to_card(self) -> Bool {
   match self {
     :get(_) | :list | :map | :stats | :check | :copy(_, _, _) => false
     :regroup(chosen) => not chosen.dry_run
-    :format(_, _) | :put(_, _) | :delete(_) | :apply(_) | :checkpoint => true
+    :format(_, _) | :put(_, _) | :delete(_) | :apply(_) | :checkpoint | :wipe => true
   }
 }
 
@@ -148,6 +152,7 @@ fn answer(edit stored: Records, request: Request) -> List<u8> {
     :regroup => return report.regrouping(stored.regroup(), is_dry_run: false).into_bytes()
     :map => return report.write_counts(stored.forecast()).into_bytes()
     :stats => return report.stats(stored).into_bytes()
+    :wipe => stored.wipe()
   }
 
   []
@@ -257,6 +262,7 @@ fn run(options: Options) -> u8 {
     :regroup(chosen) => if chosen.dry_run { :plan } else { :regroup }
     :map => :map
     :stats => :stats
+    :wipe => :wipe
   }
 
   print(serve(path, options.cut_power_at, options.bad_groups, request))
