@@ -237,6 +237,32 @@ fn Pager.drop_journal(edit self) {
 // Leaves nothing on the card but its current pages and its totals. A page fills its slot, so once a
 // checkpoint has written the changed ones home, only the journal has anything older.
 pub fn Pager.wipe(edit self) {
+  // No page changes, and so no write count does.
+  claim if succeeds { (old self).pages_are_kept(self) }
+  claim @places == old @places
+  claim if succeeds {
+    after card.write(_, _) returned _ { card.sync returned _ }
+  }
+
+  // The journal is overwritten only once every page can be read from its home.
+  claim before Journal.wipe(_, _) { (old self).pages_are_home() }
+
+  // Then every byte of it is a header, a zero, or part of an entry that has no pages.
+  claim every snapshot: Snapshot {
+    if succeeds and @has_written(snapshot) {
+      @is_on(snapshot) and any bytes: List<u8> {
+        Entry { totals: @totals }.is_in(bytes) and @journal.is_wiped(snapshot, bytes)
+      }
+    }
+  }
+
   @checkpoint()
-  @journal.wipe(Entry { totals: @totals }.encode())
+  anchor = Entry { totals: @totals }
+  encoded = anchor.encode()
+  @journal.wipe(encoded)
+  prove every snapshot: Snapshot {
+    if @has_written(snapshot) { @is_on(snapshot) and @journal.is_wiped(snapshot, encoded) }
+  } by {
+    empty_is_on(self, snapshot, anchor, encoded)
+  }
 }

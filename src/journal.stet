@@ -329,19 +329,74 @@ pub fn Journal.restart(edit self, anchor: [u8]) {
   @end = anchor_groups
 }
 
-// Gives each of the groups `start..end` this short entry and then zeros, and waits until that's
-// durable.
-fn Journal.overwrite(self, round: Size, start: Int, end: Int, entry: [u8]) {
-  proved require 0 <= start <= end <= @group_sizes.size and entry.size <= max_anchor_size
-  proved require every group in start..end { not @needs(group) }
-  claim before card.write(group, _) { start <= group < end }
+// Writes a whole group, with this short entry and then zeros.
+fn Journal.fill_group(self, round: Size, group: Int, entry: [u8]) {
+  proved require 0 <= group < @group_sizes.size and not @needs(group)
+  proved require entry.size <= max_anchor_size
+  claim every card.write(written, _) returned _ { written == group }
+  claim every other: Int { other == group or not card.was_endangered(other) }
+  claim every snapshot: Snapshot {
+    if succeeds and card.took_writes(snapshot, @page_size) {
+      has_only(snapshot, @capacities(), round, group, entry)
+    }
+  }
+
+  padding = List.filled(@capacity(group) - entry.size, u8(0))
+  @write_group(group, header_for(round, group, entry), entry + padding)
+}
+
+// Begins the next round as `restart` does, but fills the anchor's whole group.
+fn Journal.wipe_spare_anchor(edit self, anchor: [u8]) {
+  proved require @is_empty() and anchor.size <= max_anchor_size
+  claim @is_empty() and @capacities() == (old self).capacities()
+  claim @round == if succeeds { old @round + 1 } else { old @round }
   claim if succeeds {
     after card.write(_, _) returned _ { card.sync returned _ }
   }
 
-  for group in start..end {
-    padding = List.filled(@capacity(group) - entry.size, u8(0))
-    @write_group(group, header_for(round, group, entry), entry + padding)
+  claim every snapshot: Snapshot {
+    if succeeds and card.took_writes(snapshot, @page_size) {
+      has_only(snapshot, @capacities(), @round, @round % 2, anchor)
+    }
+  }
+
+  @fill_group(@round + 1, (@round + 1) % anchor_groups, anchor)
+  card.sync()
+  @round += 1
+  @has_torn_entry = false
+}
+
+// Fills every group after the anchors. The group `first` is durable before any other is written.
+fn Journal.wipe_entries(self, round: Size, first: Int, entry: [u8]) {
+  proved require @is_empty() and anchor_groups <= first < @group_sizes.size
+  proved require entry.size <= max_anchor_size
+  claim every card.write(group, _) returned _ { anchor_groups <= group < @group_sizes.size }
+  claim every group: Int {
+    anchor_groups <= group < @group_sizes.size or not card.was_endangered(group)
+  }
+
+  claim every snapshot: Snapshot {
+    if succeeds and card.took_writes(snapshot, @page_size) {
+      every group in anchor_groups..@group_sizes.size {
+        has_only(snapshot, @capacities(), round, group, entry)
+      }
+    }
+  }
+
+  @fill_group(round, first, entry)
+  card.sync()
+  for group in anchor_groups..@group_sizes.size {
+    invariant every card.write(written, _) returned _ { written == first or written < group }
+    invariant every snapshot: Snapshot {
+      if card.took_writes(snapshot, @page_size) {
+        has_only(snapshot, @capacities(), round, first, entry)
+          and every done in anchor_groups..group {
+            has_only(snapshot, @capacities(), round, done, entry)
+          }
+      }
+    }
+
+    if group != first { @fill_group(round, group, entry) }
   }
 
   card.sync()
@@ -355,22 +410,44 @@ fn Journal.overwrite(self, round: Size, start: Int, end: Int, entry: [u8]) {
 pub fn Journal.wipe(edit self, anchor: [u8]) {
   require anchor.size <= max_anchor_size and anchor_groups < @group_sizes.size
   proved require @is_empty()
-
-  last = @group_sizes.size - 1
-  is_last_wiped = @read_entry(last, 1) is some(found) and found.entry == anchor
-
-  for _ in 0..anchor_groups {
-    group = (@round + 1) % anchor_groups
-    @overwrite(@round + 1, group, group + 1, anchor)
-    @round += 1
-    @has_torn_entry = false
+  claim before card.write(group, _) { 0 <= group < old @group_sizes.size }
+  claim every group: Int {
+    if group >= old @group_sizes.size { not card.was_endangered(group) }
   }
 
-  // A cut mustn't take away that sign either. So the last group goes first, since the pager keeps
-  // it for bystanders, unless an earlier wipe's entry is there, which may be the only one.
-  if not is_last_wiped { @overwrite(@round - 1, last, last + 1, anchor) }
-  @overwrite(@round - 1, anchor_groups, last, anchor)
-  if is_last_wiped { @overwrite(@round - 1, last, last + 1, anchor) }
+  claim @is_empty() and @capacities() == (old self).capacities()
+  claim if succeeds {
+    after card.write(_, _) returned _ { card.sync returned _ }
+  }
+
+  claim every snapshot: Snapshot {
+    if succeeds and card.took_writes(snapshot, @page_size) {
+      @is_on(snapshot, [anchor]) and @is_wiped(snapshot, anchor)
+    }
+  }
+
+  // A cut mustn't spoil the entries that `salvage` goes by before a new one is durable. The last
+  // group never has a commit, as the pager keeps it for bystanders, so it's safe to begin there,
+  // unless it has an earlier wipe's entry, which may be the only one.
+  last = @group_sizes.size - 1
+  first = if @read_entry(last, 1)?.entry == anchor { anchor_groups } else { last }
+
+  @wipe_spare_anchor(anchor)
+  @wipe_spare_anchor(anchor)
+  prove every snapshot: Snapshot {
+    if card.took_writes(snapshot, @page_size) {
+      has_only(snapshot, @capacities(), @round - 1, (@round - 1) % 2, anchor)
+        and has_only(snapshot, @capacities(), @round, @round % 2, anchor)
+    }
+  }
+
+  @wipe_entries(@round - 1, first, anchor)
+  prove every snapshot: Snapshot {
+    if card.took_writes(snapshot, @page_size) {
+      has_only(snapshot, @capacities(), @round - 1, (@round - 1) % 2, anchor)
+        and has_only(snapshot, @capacities(), @round, @round % 2, anchor)
+    }
+  }
 }
 
 data Found { round: Size, end: Int, entry: List<u8> }

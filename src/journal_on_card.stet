@@ -78,6 +78,30 @@ pub spec fn Journal.is_latest(self, snapshot: Snapshot) -> Bool {
   }
 }
 
+// Whether this group has nothing but this entry, with its header before it and zeros after it.
+spec fn has_only(
+  snapshot: Snapshot,
+  capacities: [Int],
+  round: Size,
+  group: Int,
+  entry: [u8],
+) -> Bool {
+  opaque
+  rest = snapshot.bytes(group, header_size, capacities.get(group) else 0)
+  has_entry(snapshot, capacities, round, group, entry)
+    and rest.size == capacities.get(group)
+    and rest.starts_with(entry)
+    and every at in entry.size..rest.size { rest[at] == 0 }
+}
+
+// Whether every one of the journal's groups has only this entry, from this round or the one before.
+pub spec fn Journal.is_wiped(self, snapshot: Snapshot, entry: [u8]) -> Bool {
+  @round >= 1 and every group in 0..@group_sizes.size {
+    round = if group == @round % 2 { @round } else { @round - 1 }
+    has_only(snapshot, @capacities(), round, group, entry)
+  }
+}
+
 // The first group after these entries, which don't include an anchor.
 spec fn end_of_entries(capacities: [Int], entries: [List<u8>]) -> Int {
   last = entries.last() else return 2
