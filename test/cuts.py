@@ -108,3 +108,24 @@ for turn in range(20):
     found = records()
     assert found in states(model, commits), turn
     model = found
+
+# Wipes come between more cut commits and moves, and often follow a wipe that was cut itself.
+for turn in range(60):
+    commits = [{"leaver": f"lesson {turn}"}, *random_commits(12), {"leaver": None}]
+    run("--cut-power-at", str(rng.randint(1, 60)), "apply", script=script_for(commits), codes=(0, 3))
+    run("--cut-power-at", str(rng.randint(1, 12)), "regroup", codes=(0, 3))
+    model, counts = records(), run("map").stdout
+    run("--cut-power-at", str(rng.randint(1, 40)), "wipe", codes=(0, 3))
+    assert records() == model, turn
+    assert run("wipe").stdout == "" and records() == model and run("map").stdout == counts, turn
+
+    # The start of a value is always in one piece, at home.
+    with open("card", "rb") as card:
+        contents = card.read()
+    words = [value[:16] for commit in commits for value in commit.values() if value] + ["leaver"]
+    for word in words:
+        is_kept = word in model or any(value.startswith(word) for value in model.values())
+        assert (word.encode() in contents) == is_kept, (turn, word)
+
+    checked = run("--bad-group", "0", "--bad-group", "1", "check", codes=(4,))
+    assert checked.stdout.splitlines()[1:] == [f"whole records: {len(model)}"], turn

@@ -26,6 +26,12 @@ test "$(wc -l < before)" -eq 100001
 "$PROGRAM" card regroup | grep -q '^made'
 "$PROGRAM" card list | cmp - before
 
+"$PROGRAM" card put leaver 'lesson 4'
+"$PROGRAM" card delete leaver
+grep -qaF leaver card
+"$PROGRAM" card wipe
+if grep -qaF leaver card; then exit 1; fi
+
 # It's rescued to a small card and copied back, so that there's only one large file at a time.
 test "$("$PROGRAM" card check)" = 'whole records: 100001'
 printf 'page-size 256\ngroups 0-131071 of 8\n' > fewer
