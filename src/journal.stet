@@ -410,6 +410,9 @@ fn Journal.wipe_entries(self, round: Size, first: Int, entry: [u8]) {
 pub fn Journal.wipe(edit self, anchor: [u8]) {
   require anchor.size <= max_anchor_size and anchor_groups < @group_sizes.size
   proved require @is_empty()
+
+  // It writes only in the journal, and `fill_group` can't be given a group that's still needed.
+  claim never uses card.write except [Journal.fill_group]
   claim before card.write(group, _) { 0 <= group < old @group_sizes.size }
   claim every group: Int {
     if group >= old @group_sizes.size { not card.was_endangered(group) }
