@@ -76,6 +76,9 @@ None.
 - A free page isn't counted as a bystander copy or as a moved page.
 - `stats` counts a checkpoint that was cut short, in all its figures, once its bystanders are saved.
 - `wipe` also removes what's left of a commit that was cut short and didn't happen.
+- `wipe` leaves the card's description as it is, comments included.
+- After a kill or a disk failure, a writer that refuses a damaged card, as `wipe` does, has still
+  saved the file's bytes again as they were, and cleared the one byte that marks it as unsynced.
 - `wipe` writes the whole journal every time, even on a card that has just been wiped.
 - A wipe, finished or cut short, adds no case in which damage to the journal's first two groups
   alone costs a record.

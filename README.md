@@ -39,6 +39,10 @@ seq 500 | awk '{ print "put learner" ($1 % 8 + 1) * 50 " lesson " $1 }' > lesson
 # Rehearse a worn-out group, and rescue the other learners to a new card.
 ./neighbors card --bad-group 20 check
 ./neighbors card --bad-group 20 copy rescued --rescue
+
+# A learner has left. Take their name and lessons out of the file before the card is passed on.
+./neighbors card delete learner399
+./neighbors card wipe
 ```
 
 ## Commands
@@ -59,6 +63,7 @@ writes to CARD.
 | `stats` | Prints the copies that were made, and those that the same checkpoints would have made had no page moved |
 | `check` | Prints what's damaged, and how many records are whole |
 | `copy NEW [GROUPS] [--journal N] [--rescue]` | Makes a new card with the same records, byte for byte. With `--rescue`, it copies a damaged card's whole records |
+| `wipe` | Removes all that's left of deleted records and replaced values from the card's file |
 
 The exit code is 1 for a missing record or one that doesn't fit, 2 for wrong input or a failing
 file, 3 for a simulated power cut, and 4 for damage that no power cut explains. But damage at the
@@ -108,6 +113,20 @@ the old card. Without GROUPS, NEW has the old card's description and, unless `--
 its journal's size. Records fill its pages from the first, in `list`'s order, and all its counts
 start at 0. If a record doesn't fit, `copy` names the first such key and exits with 1. It never
 replaces a file, `--cut-power-at` counts its writes to NEW, and a failure or a cut leaves no NEW.
+
+## Wiping
+
+Deleted records and replaced values stay in the card's file, mostly in old entries of the journal,
+even after a checkpoint. Once `wipe` has exited with 0, the file holds nothing of them, neither key
+nor value, and that's durable. No other command wipes.
+
+**That's about the file's bytes, and not about the disk beneath it.** A file system or a drive may
+keep old blocks, and `wipe` can't reach those, or any backup or copy of the file.
+
+It works in place: it makes a checkpoint, whose bystanders are counted as usual, and then overwrites
+the whole journal. It isn't a commit, and changes no record and no write count. If it's cut short or
+fails, no record is lost, but old bytes may be left, so run it again. It refuses a damaged card,
+which keeps all that it had: use `copy --rescue`, and pass on only the new card.
 
 ## What `regroup` predicts
 
@@ -182,6 +201,13 @@ what was written and synced, and that a power cut harms only groups written sinc
 - A new card gets its anchor, without which it can't open, only once every home group is written and
   synced. If it's made successfully, the anchor is synced too.
 
+**Proved: wiping**
+- A wipe that succeeds is synced, and has kept every page with its place, write count and contents.
+- It overwrites the journal only once every page can be read from its home, and from then on writes
+  nowhere else.
+- After that, each of the journal's groups has only a header, the card's totals and zeros. That
+  nothing old is left in the rest of the file is only tested.
+
 **Checked as it runs**
 - The checksum of each page and entry that's read.
 - On opening, that the journal has room for its bystanders, and that each page is there once and is
@@ -192,7 +218,7 @@ what was written and synced, and that a power cut harms only groups written sinc
 - That those steps add up over a whole run of commands and cuts, starting from `format`, and that a
   card always opens after a cut, and isn't refused as damaged. That also rests on scrambled bytes
   failing a 64-bit checksum.
-- That commits, checkpoints and moves succeed on a sound card, and neither fail nor panic.
+- That commits, checkpoints, moves and wipes succeed on a sound card, and neither fail nor panic.
 - How records are split among pages and found again, and so that no committed *record* is lost or
   half changed. The tests compare the engine with a plain map, cutting the power at every write and
   sync of a long run and of a regrouping, and at random in generated runs on generated groups.
@@ -201,6 +227,11 @@ what was written and synced, and that a power cut harms only groups written sinc
   moves and cuts, and that no more are lost than the rules above say.
 - That a copy has every whole record byte for byte, and is finished or doesn't pass for sound when
   the real machine is killed, loses power or has a failing disk. That `check` and `list` agree.
+- That after generated changes, moves and cuts, a wipe leaves each home slot with just its current
+  page and zeros, and `stats` with its history. That a search of the file then finds nothing that was
+  deleted or replaced, even after a kill or a loss of power.
+- That two wipes in a row, cut at any writes or syncs, change no record or count, and lose no record
+  if the journal's first two groups are damaged as well.
 - That the card's file acts as a card, even when the real machine is killed, loses power or has a
   failing disk, or two commands run at once, and that a card from the first version still reads.
 - That a write count goes up when it should, a plan's cost, and that the search finds good steps
