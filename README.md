@@ -157,56 +157,65 @@ pages fill the journal sooner, which makes more checkpoints, while `regroup` mak
 
 ## How sure it is
 
-The proofs are about pages, and about one operation at a time. They take it that the card reads back
-what was written and synced, and that a power cut harms only groups written since the last sync.
+The proofs are about pages, and about one operation at a time. So the main promise, that no committed
+*record* is lost over many commands and power cuts, is only tested. So is that each command calls
+the right operation, as when `regroup --dry-run` only reads. The proofs assume that the card reads
+back what was written and synced, and that a power cut harms only groups written since the last sync.
 
-**Proved: no page is lost**
+Below, a page's *home* is its place outside the journal, and an *entry* is one commit, one step of a
+regrouping, or a checkpoint's bystanders. A round begins with a short entry, its *anchor*, in one of
+the journal's first two groups. *Recovery* is the reading of the journal when a card is opened.
+
+**Proved: one operation loses no page**
 - No journal write goes to a group that holds the current round's entries or its anchor, or to a
   group outside the journal. Once it reports success, the entry is synced, and whole where recovery
   looks for it. It stays so whatever happens to the groups that the round doesn't need.
-- If the card opens, recovery has found every whole entry of the latest round, in order, and gives
-  the same pages as the run that wrote just those entries. Pages and entries read back exactly.
-- A journaled page is read the same whatever its home group holds.
+- If the card opens, recovery has read the entries of the latest round that has a whole anchor, in
+  order, up to the first that's unreadable. It gives the same pages as the run that wrote just those.
+  That a card is refused if whole entries follow such a gap is only tested.
+- Pages and entries read back exactly, and a journaled page is read the same whatever its home holds.
 - A checkpoint saves each bystander as it was, and writes a group only when the journal has all its
   pages. So if it's cut short, no page changes, even if every home group that it wrote is scrambled.
 - The journal is dropped only after every changed page is home with its latest contents, and synced.
 - A commit that succeeds is synced, has given its pages their new contents, and has changed no
-  other. After one that fails, none of its changes counts as journaled, though recovery may find its
-  entry whole.
-- Apart from making a new card, nothing else in the engine writes to one. A command that only reads
-  never writes to it or to its file. (After a kill or a disk failure, a writer first saves the file's
-  bytes again as they are. These proofs don't cover that.)
+  other. If it fails, that run doesn't use any of its changes, though the next may find it whole.
+- Only making a new card, journaling, checkpoints and wipes write to a card. Reading never writes to
+  it or to its file. (After a kill or a disk failure, a writer first saves the file's bytes again as
+  they are. These proofs don't cover that.)
 
 **Proved: the journal has room**
 - It always has room for the next checkpoint's bystanders, and every entry that's appended fits.
-- A commit that names no more pages than the largest record has is never refused as too large.
+- A commit that changes no more pages than the "largest record" that `format` prints is never refused
+  as too large for the journal.
 
 **Proved: regrouping**
-- Pages move only by a plan that was approved for the write counts that the pager remembers. It reads
-  those from the pages when the card is opened, and takes them from each page that it saves.
-  Telling it which pages are one record is only tested.
+- Pages move only by a plan that was approved for the write counts recorded in the pages. That the
+  plan knows which pages are one record is only tested.
 - Each step of the plan lowers the predicted bystander copies, and the whole plan lowers them by more
-  than its stated cost. That says nothing of the copies that are really made afterward.
+  than its stated cost. That the prediction follows the rule above, and that the cost is right, are
+  only tested. Nothing is proved of the copies that are really made afterward.
 - The steps are taken in order, and none after one has failed. Each makes just its swaps, and keeps
   every page with its number, count and contents. In the end the counts are where the plan had them.
 
 **Proved: checking and copying**
 - `check` and `copy` write nothing while they read the old card. That `copy` then writes only to a
   file that didn't exist is only tested.
-- Without `--rescue`, `copy` makes no card from one that it found damaged.
-- A damaged journal is read from the latest round that has a whole entry or anchor, in order, up to
-  its first gap and no further. Which pages are then taken from their homes is only tested.
-- A value that's joined from some of its own pages is exact or is called broken, and is never cut
-  short, so long as a missing page has been noticed. Noticing that is only tested.
+- Without `--rescue`, `copy` makes no card from one that it found damaged. Finding the damage is only
+  tested.
+- A rescue takes the commits of one round, in order, up to the first that's unreadable, and no whole
+  entry is from a later round. That the round it picks isn't too late, and which pages it then takes
+  from their homes, are only tested.
+- A rescued value is never cut short: it's exact, or its record is called broken. That rests on
+  noticing each missing page, and on all its pages being from one version, which are only tested.
 - A new card gets its anchor, without which it can't open, only once every home group is written and
   synced. If it's made successfully, the anchor is synced too.
 
 **Proved: wiping**
 - A wipe that succeeds is synced, and has kept every page with its place, write count and contents.
-- It overwrites the journal only once every page can be read from its home, and from then on writes
-  nowhere else.
-- After that, each of the journal's groups has only a header, the card's totals and zeros. That
-  nothing old is left in the rest of the file is only tested.
+- It overwrites the journal only once every page can be read from its home, and that overwriting
+  stays inside the journal.
+- After that, the journal has only headers, the card's totals for `stats`, and zeros. That nothing
+  old is left in the rest of the file is only tested.
 
 **Checked as it runs**
 - The checksum of each page and entry that's read.
