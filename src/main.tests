@@ -79,6 +79,25 @@ test "a script stops at the first commit that fails, and a mistake in it changes
   })
 }
 
+test "a script whose last line has no newline changes nothing" with scenarios {
+  (script, line) = each(
+    ("delete ann", 1),
+    ("put ben lesson 1\nput anna lesson 1", 2),
+    ("begin\nput cy lesson 1\ndelete anna\ncommit", 4),
+    ("put dee lesson 1\n# and now the oth", 2),
+  )
+  command = each("c apply", "c apply script")
+  with_card(() => {
+    expect output_of("c apply", input: "put ann lesson 3\nput anna lesson 7\n") == ""
+    bytes = read_file_bytes("c")
+    write_file("script", script)
+    expect run_command(command, input: script)
+      == failure(2, "line {line}: the newline is missing, so the script may have been cut short")
+    expect output_of("c apply", input: "") == "" and read_file_bytes("c") == bytes
+    expect output_of("c list") == "ann lesson 3\nanna lesson 7\n"
+  })
+}
+
 test "a damaged page is reported, and not printed" with scenarios {
   with_card(() => {
     _ = output_of("c put a hello")
