@@ -98,6 +98,39 @@ test "a script whose last line has no newline changes nothing" with scenarios {
   })
 }
 
+table ScriptLine | words: Str {
+  put            | "put anna 12"
+  put_accented   | "put ann\u{e9} \u{e9}"
+  delete         | "delete anna"
+  begin          | "begin"
+  commit         | "commit"
+  comment        | "# a"
+  blank          | " "
+}
+
+test "wherever a script is cut, only its whole lines can change a record" (
+  lines: [ScriptLine; 3],
+  has_returns: Bool,
+) with scenarios {
+  script = lines.map(line => line.words + if has_returns { "\r\n" } else { "\n" }).join("")
+  with_card(() => {
+    _ = output_of("c apply", input: "put ann 3\nput anna 7\n")
+    start = read_file_bytes("c") else panic("the card exists")
+    var after_whole_lines: List<Text> = [output_of("c list")]
+    for size in 1..=script.size {
+      write_file("c", start)
+      arrived = script.bytes[..size]
+      outcome = run_command("c apply", input: arrived)
+      if arrived.ends_with("\n") {
+        after_whole_lines.push(output_of("c list"))
+      } else {
+        expect after_whole_lines.has(output_of("c list"))
+        expect outcome.exit_code == 2
+      }
+    }
+  })
+}
+
 test "a damaged page is reported, and not printed" with scenarios {
   with_card(() => {
     _ = output_of("c put a hello")
