@@ -23,6 +23,7 @@ None.
 13. Once `wipe` has succeeded, nothing that was deleted or replaced before it is left in the card's
     file, and that is durable.
 14. `wipe` changes no record and no write count, wherever the power is cut.
+15. A script's line that was cut short never changes a record.
 
 ## Other rules
 - A card has at most 2^24 pages, since each takes memory. A page has 128 to 65,536 bytes.
@@ -62,8 +63,9 @@ None.
 - A script is UTF-8. Blank lines and lines that start with # are skipped, and deleting a missing
   record is allowed. A mistake anywhere in it changes nothing, but a commit that fails leaves the
   earlier ones made.
-- In a script, `put KEY` alone stores an empty value, and the last line needs no newline. So a script
-  that was cut short is noticed only between `begin` and `commit`.
+- In a script, `put KEY` alone stores an empty value.
+- A script's missing last newline is reported ahead of any other mistake in it. A description's last
+  line needs no newline.
 - A key or a value that's spelled like an option, such as `-h`, has to come after `--`.
 - A page's write count starts again when it's freed or passes to another record, however often that
   happens, and its first filling isn't counted.

@@ -69,6 +69,10 @@ The exit code is 1 for a missing record or one that doesn't fit, 2 for wrong inp
 file, 3 for a simulated power cut, and 4 for damage that no power cut explains. But damage at the
 journal's end looks like a power cut, so it can drop the latest commits, each whole, without a word.
 
+A script that isn't empty has to end with a newline, or else `apply` exits with 2 and changes
+nothing. That catches a script that was cut short within a line. A cut just after a newline is
+noticed only between `begin` and `commit`.
+
 A description puts each page in exactly one group. Groups may differ in size, and are numbered from
 0 in the order given.
 
@@ -248,7 +252,9 @@ the journal's first two groups. *Recovery* is the reading of the journal when a 
 - The prediction: against its rule in exact fractions, against the copies that independent records
   really cause, and that it's zero for a group with just one record's pages, all with one count.
 - The figures of `stats`, against a twin card with the same checkpoints, through moves and cuts.
-- The reading of descriptions and scripts, and that changing a large card stays quick.
+- The reading of descriptions and scripts, and that a script's line that was cut at any byte changes
+  no record.
+- That changing a large card stays quick.
 
 To read the code, start at src/pager.stet and its parts: committing.stet, checkpointing.stet,
 regrouping.stet and salvaging.stet. Below it are journal.stet and card.stet, above it are

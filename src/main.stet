@@ -116,7 +116,6 @@ fn Command.writes_to_card(self) -> Bool {
 }
 
 data NoSuchRecord { key: Text }
-data ScriptNotText {}
 data NeedsRescue {}
 
 fn apply(edit stored: Records, commits: [script.Commit]) {
@@ -130,8 +129,7 @@ fn apply(edit stored: Records, commits: [script.Commit]) {
 
 // The whole script is read first, so that a mistake in it changes nothing.
 fn read_script(file: cli.File?) -> List<script.Commit> {
-  text = io.reader_or_stdin(file?.path()).read_all().into_text() else fail ScriptNotText {}
-  script.parse(text)
+  script.parse(io.reader_or_stdin(file?.path()).read_all())
 }
 
 // Returns what to print.
@@ -291,7 +289,7 @@ fn main() -> u8 {
       pager.TooLarge(_) => stop(:refused, "the commit and its bystanders don't fit in the journal")
       geometry.Mistake(e) => stop(:unusable, "{e}")
       script.Mistake(e) => stop(:unusable, "line {e.line}: {e.problem.message}")
-      ScriptNotText(_) => stop(:unusable, "the script isn't UTF-8")
+      script.NotText(_) => stop(:unusable, "the script isn't UTF-8")
       layout.Misfit(e) => stop(:unusable, "{e} (see --journal)")
       wear.NoSuchGroup(e) => stop(:unusable, "the card has no group {e.group}")
       io.Error(e) => stop(:unusable, "{e}")

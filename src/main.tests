@@ -65,9 +65,9 @@ test "a script stops at the first commit that fails, and a mistake in it changes
   with_card(() => {
     write_file("script", "put a 1\nput b 2\nbegin\ndelete a\nput c 3\ncommit\n")
     expect output_of("c apply script") == ""
-    expect run_command("c apply", input: "put x 1\nbegin")
+    expect run_command("c apply", input: "put x 1\nbegin\n")
       == failure(2, "line 2: `begin` has no `commit`")
-    expect run_command("c apply", input: [0xff]) == failure(2, "the script isn't UTF-8")
+    expect run_command("c apply", input: [0xff, '\n']) == failure(2, "the script isn't UTF-8")
 
     many = List.filled_by(25, n => "put key{n} {"x".repeat(80)}\n").join("")
     outcome = run_command("c apply", input: "put d 4\nbegin\n{many}commit\nput e 5\n")
@@ -178,7 +178,7 @@ test "a command that writes can't have a bad group" with scenarios {
 // Makes the commits, cuts the power once a checkpoint has written them home, and then damages the
 // entry in this group of the journal. The records fill one group, so there are no bystanders.
 fn lose_entry_after_cut(commits: Str, group: Int) {
-  _ = output_of("c apply", input: "put a old\nput b old\nput c old\nput d old")
+  _ = output_of("c apply", input: "put a old\nput b old\nput c old\nput d old\n")
   _ = output_of("c checkpoint")
   _ = output_of("c apply", input: commits)
   expect run_command("c --cut-power-at 2 checkpoint")
@@ -189,7 +189,7 @@ fn lose_entry_after_cut(commits: Str, group: Int) {
   write_file("c", bytes)
 }
 
-const renew_all = "begin\nput a new\nput b new\nput c new\nput d new\ncommit"
+const renew_all = "begin\nput a new\nput b new\nput c new\nput d new\ncommit\n"
 
 test "a commit that's at home, but gone from the journal, isn't listed half made" with scenarios {
   with_card(() => {
@@ -251,7 +251,7 @@ test "a cut scrambles one whole group of the file, and no record is lost" with s
 // Rewrites one record of each of the first three groups, in each of ten rounds.
 fn rewrite_three() {
   for turn in 0..10 {
-    _ = output_of("c apply", input: "put k0 {turn}\nput k5 {turn}\nput k10 {turn}")
+    _ = output_of("c apply", input: "put k0 {turn}\nput k5 {turn}\nput k10 {turn}\n")
     _ = output_of("c checkpoint")
   }
 }
@@ -284,8 +284,8 @@ test "regrouping moves hot pages together, and says what that should save" with 
 }
 
 test "a new record isn't taken to be hot because it has a deleted one's page" with scenarios {
-  changes = "delete k0\ndelete k5\ndelete k10\nput a 1\nput b 1\nput c 1"
-  script = each(changes, "begin\n{changes}\ncommit")
+  changes = "delete k0\ndelete k5\ndelete k10\nput a 1\nput b 1\nput c 1\n"
+  script = each(changes, "begin\n{changes}commit\n")
   with_card(() => {
     scatter_hot_records()
     _ = output_of("c apply", input: script)
@@ -383,7 +383,7 @@ test "regrouping doesn't split pages that are written together" with scenarios {
   // Three records of three pages take turns, and each shares a group with one that never changes.
   with_card(() => {
     for key in 0..3 {
-      _ = output_of("c apply", input: "put {key} {"x".repeat(250)}\nput k{key} old")
+      _ = output_of("c apply", input: "put {key} {"x".repeat(250)}\nput k{key} old\n")
     }
 
     _ = output_of("c checkpoint")
@@ -508,7 +508,7 @@ test "a check reports a page that's newer than the journal" with scenarios {
 test "if a round's first commit is cut and its anchor is lost, the round before is in doubt"
     with scenarios {
   with_card(() => {
-    _ = output_of("c apply", input: "put a old\nput b old")
+    _ = output_of("c apply", input: "put a old\nput b old\n")
     _ = output_of("c checkpoint") + output_of("c put b new") + output_of("c checkpoint")
     expect run_command("c --cut-power-at 1 put c new").exit_code == 3
     expect run_command("c --bad-group 1 check")

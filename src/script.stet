@@ -16,9 +16,12 @@ pub table Problem | message: LogLine {
   nested_begin    | "`begin` comes before the last one's `commit`"
   stray_commit    | "`commit` has no `begin`"
   unfinished      | "`begin` has no `commit`"
+  no_newline      | "the newline is missing, so the script may have been cut short"
 }
 
 pub data Mistake { line: Int, problem: Problem }
+
+pub data NotText {}
 
 fn parse_change(text: Str, line: Int) -> Change {
   (verb, operands) = text.cut(' ')
@@ -32,7 +35,13 @@ fn parse_change(text: Str, line: Int) -> Change {
   Change { key: Key.of(key) else fail Mistake { line, problem: :bad_key }, value: contents }
 }
 
-pub fn parse(script: Str) -> List<Commit> {
+pub fn parse(bytes: [u8]) -> List<Commit> {
+  // This comes first, since a cut may look like any other mistake, or fall inside a character.
+  if not bytes.is_empty() and not bytes.ends_with("\n") {
+    fail Mistake { line: bytes.split('\n').count(), problem: :no_newline }
+  }
+
+  script = bytes.utf8() else fail NotText {}
   var commits = List<Commit>(), begun: Commit? = none
   for index, text in script.lines() {
     line = index + 1
