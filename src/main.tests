@@ -588,6 +588,29 @@ test "a damaged card is copied only by a rescue, which takes its whole records" 
   })
 }
 
+const cut_short = "file cut short\n"
+
+// Leaves the card's file with only its first bytes, and returns them.
+fn cut_file(size: Int) -> List<u8> {
+  var bytes = read_file_bytes("c") else panic("the card exists")
+  bytes.truncate(size)
+  write_file("c", bytes)
+  bytes
+}
+
+test "a card whose file lacks its last byte is checked and rescued" with scenarios {
+  with_card(() => {
+    _ = output_of("c put ann 1") + output_of("c checkpoint")
+    bytes = cut_file(4096 + 64 * 128 - 1)
+    findings = cut_short + "unreadable pages in group 15: 1\nwhole records: 1\n"
+    expect run_command("c check") == damage_report(findings)
+    expect run_command("c copy d")
+      == failure(4, "the card is damaged: see `check`, or use --rescue")
+    expect output_of("c copy d --rescue") == same_shape + findings
+    expect output_of("d list") == "ann 1\n" and read_file_bytes("c") == bytes
+  })
+}
+
 fn unfit(key: Str, reason: Str) -> CommandResult {
   failure(1, "the record {key} doesn't fit the new card: {reason}")
 }
