@@ -1,7 +1,7 @@
 // These tests run the real main on a simulated machine.
 import server/scenarios {
   CommandResult, check_all_or_nothing, check_concurrent, power_loss, read_file, read_file_bytes,
-  run_command, write_file,
+  remove_file, run_command, write_file,
 }
 
 // Runs a command that has to succeed, and returns what it printed.
@@ -608,6 +608,85 @@ test "a card whose file lacks its last byte is checked and rescued" with scenari
       == failure(4, "the card is damaged: see `check`, or use --rescue")
     expect output_of("c copy d --rescue") == same_shape + findings
     expect output_of("d list") == "ann 1\n" and read_file_bytes("c") == bytes
+  })
+}
+
+// Where the journal's eight groups are in a file of 48 pages.
+table Order | groups: Str {
+  first     | "groups 0-47 of 4"
+  last      | "groups 16-47 of 4\ngroups 0-15 of 4"
+  anchors   | "groups 40-47 of 4\ngroups 0-39 of 4"
+  mixed     | "groups 0-7 of 4\ngroup 47 8 9 10\ngroup 11 46 12 13\ngroup 14 15 44 42\ngroups 16-27 of 4\ngroup 45 28 29 30\ngroup 31 43 32 33\ngroups 34-41 of 4"
+}
+
+type Learner = Int where 0 <= it < 4
+type Lesson = short | full_page | long | deleted
+type Event = commit([(Learner, Lesson); 2]) | checkpoint | cut_checkpoint(Learner)
+
+// Returns the card's listing after each event.
+fn listings_after(events: [Event]) -> List<Text> {
+  var listings: List<Text> = [""]
+  for turn, event in events {
+    match event {
+      :commit(changes) => {
+        lines = changes.map(((learner, lesson)) => match lesson {
+          :short => put_digits("{learner}", turn, 5)
+          :full_page => put_digits("{learner}", turn, 89)
+          :long => put_digits("{learner}", turn, 150)
+          :deleted => "delete {learner}\n"
+        })
+
+        _ = output_of("c apply", input: "begin\n{lines.join("")}commit\n")
+      }
+      :checkpoint => _ = output_of("c checkpoint")
+      :cut_checkpoint(writes) => _ = run_command("c --cut-power-at {writes + 1} checkpoint")
+    }
+
+    listings.push(output_of("c list"))
+  }
+
+  listings
+}
+
+// Returns what `check` prints, and the listing of what's rescued.
+fn rescue(name: Str) -> (Text, Text) {
+  findings = run_command("{name} check").stdout
+  expect output_of("{name} copy rescued --rescue").ends_with(findings)
+  listing = output_of("rescued list")
+  remove_file("rescued")
+  (findings, listing)
+}
+
+type PageCount = Int where 1 <= it <= 48
+type KeptBytes = Int where 0 <= it < 128
+
+test "a file of any length is rescued as if its missing pages were scrambled, and else refused" (
+  order: Order,
+  events: [Event; 6],
+  cuts: [(PageCount, KeptBytes); 4],
+) with scenarios {
+  set_time_limit(120s)
+  with_card(() => {
+    remove_file("c")
+    write_file("groups", "page-size 128\n{order.groups}")
+    _ = output_of("c format groups --journal 8")
+    listings = listings_after(events)
+    whole = read_file_bytes("c") else panic("the card exists")
+    for (missing_pages, kept_bytes) in cuts {
+      start = whole.size - missing_pages * 128
+      write_file("twin", whole[..start] + whole[start..].map(byte => ~byte))
+      (expected_findings, expected_listing) = rescue("twin")
+
+      write_file("c", whole[..start + kept_bytes])
+      (findings, listing) = rescue("c")
+      expect findings == cut_short + expected_findings and listing == expected_listing
+      expect listings.any(earlier => listing.lines().all(line => earlier.lines().has(line)))
+      for command in ["check", "list", "put a 1", "copy d"] {
+        expect run_command("c {command}").exit_code == 4
+      }
+
+      expect read_file_bytes("c") == whole[..start + kept_bytes] and read_file_bytes("d") is none
+    }
   })
 }
 
