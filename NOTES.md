@@ -24,6 +24,8 @@ None.
     file, and that is durable.
 14. `wipe` changes no record and no write count, wherever the power is cut.
 15. A script's line that was cut short never changes a record.
+16. However short its file, a card's rescued records are exact and all from one commit, and no record
+    is lost that scrambling the missing pages would have left whole.
 
 ## Other rules
 - A card has at most 2^24 pages, since each takes memory. A page has 128 to 65,536 bytes.
@@ -80,7 +82,9 @@ None.
 - `wipe` also removes what's left of a commit that was cut short and didn't happen.
 - `wipe` leaves the card's description as it is, comments included.
 - After a kill or a disk failure, a writer that refuses a damaged card, as `wipe` does, has still
-  saved the file's bytes again as they were, and cleared the one byte that marks it as unsynced.
+  saved the file's bytes again as they were, and cleared the one byte that marks it as unsynced. But
+  a file that's cut short is never written.
+- A file's label ends with the card's description, so the padding after that may be missing too.
 - `wipe` writes the whole journal every time, even on a card that has just been wiped.
 - A wipe, finished or cut short, adds no case in which damage to the journal's first two groups
   alone costs a record.

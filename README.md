@@ -94,17 +94,23 @@ Every other command refuses a damaged card. `check` exits with 4 just when they 
 lines like these. A sound card, as after any power cut, gets only the last.
 
 ```text
+file cut short
 journal damaged: recent commits may be lost
 unreadable pages in group 9: 3
 broken: ben
 whole records: 4
 ```
 
+The card's file begins with a *label*, which holds its description. A file that has its whole label
+but is shorter than its card is damaged, whichever pages are missing, and each page that's partly or
+wholly missing is read as scrambled. A file that's too long isn't a card, and is refused with 2.
+
 A damaged journal is read up to its first unreadable entry, and the commits from there on are
 dropped, each whole. Its first two groups hold no commits. A page is unreadable if the journal
 doesn't have it, and at home it's scrambled or may be newer than the commits that are kept. Free
-pages count too. A record is broken if one of its pages is missing. There are three limits:
+pages count too. A record is broken if one of its pages is missing. There are four limits:
 
+- A label that's damaged or cut puts the card beyond rescue. Even with GROUPS, it's refused with 2.
 - A page doesn't say whether it's its record's last. So while any page is unreadable, a record whose
   last readable page is exactly full is broken too.
 - A record with no readable page can't be named.
@@ -238,6 +244,8 @@ the journal's first two groups. *Recovery* is the reading of the journal when a 
 - That a card with a damaged journal is either refused, or is as it was after some earlier commit.
 - That rescued records are all from one commit, with any groups scrambled after generated changes,
   moves and cuts, and that no more are lost than the rules above say.
+- That a file which is cut short is rescued just as if its missing pages were scrambled, wherever in
+  it the journal lies, and that the other commands refuse it and leave it alone.
 - That a copy has every whole record byte for byte, and is finished or doesn't pass for sound when
   the real machine is killed, loses power or has a failing disk. That `check` and `list` agree.
 - That after generated changes, moves and cuts, a wipe leaves each home slot with just its current

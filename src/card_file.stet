@@ -5,7 +5,11 @@
 // the system goes on showing bytes that it will never save. So a byte after the label marks the
 // file from each write until its sync, and a writer that finds the mark saves the file's bytes
 // again.
+//
+// A file that's cut short after its label can only be read, and its missing pages read as
+// scrambled.
 import io
+import random
 import xxh
 import ./card { Card, Image }
 import ./geometry
@@ -21,6 +25,7 @@ const alignment = 4096
 const chunk_size = 1 << 20
 
 pub data NotACard {}
+pub data CutShort {}
 
 // Bytes of the file.
 data Extent { offset: Int, size: Int }
@@ -31,7 +36,11 @@ pub type CardFile {
   file: io.File,
   mark_offset: Int,
   is_marked: Bool = false,
+  // The file's size, if that's less than the card's.
+  cut_size: Int? = none,
 }
+
+pub fn CardFile.is_cut_short(self) -> Bool { @cut_size is not none }
 
 fn CardFile.pages_offset(self) -> Int { (@mark_offset + 1).round_up(alignment) }
 
@@ -77,6 +86,8 @@ pub type Access = read_only | read_write
 // Waits its turn: a card has either one writer or any number of readers.
 pub fn open(path: Path, access: Access) -> CardFile {
   claim if access is :read_only { io.File.write_at never called }
+  claim if succeeds and result.is_cut_short() { access is :read_only }
+  claim if fails CutShort(_) { io.File.write_at never called }
 
   file = if access is :read_write { io.open_to_write(path, create: false) } else { io.open(path) }
   file.lock(shared: access is :read_only)
@@ -99,7 +110,13 @@ pub fn open(path: Path, access: Access) -> CardFile {
     mark_offset: preamble_size + label.size,
   }
 
-  if size != opened.full_size() { fail NotACard {} }
+  if size > opened.full_size() { fail NotACard {} }
+  if size < opened.full_size() {
+    if access is :read_write { fail CutShort {} }
+    opened.cut_size = size
+    return opened
+  }
+
   opened.is_marked = (opened.file.read_exact(opened.mark_offset, 1) else fail NotACard {})[0] != 0
   if opened.is_marked and access is :read_write { opened.save_again() }
   opened
@@ -145,15 +162,27 @@ fn CardFile.save_again(edit self) {
   @settle()
 }
 
+// How many of an extent's bytes are in pages that the file has whole.
+fn CardFile.whole_size(self, extent: Extent) -> Int {
+  end = @cut_size else return extent.size
+  present = (end - extent.offset).clamp(0, extent.size)
+  present - present % @layout.geometry.page_size
+}
+
 pub CardFile is Card {
   fn read(self, group: Int, first: Int, count: Int) -> Card.read {
+    page_size = @layout.geometry.page_size
     var bytes = List<u8>()
     for extent in @extents(group, List.filled_by(count, step => first + step)) {
-      piece = @file.read_exact(extent.offset, extent.size) catch e {
-        return :failed(:broken("{e}"))
-      }
-
+      size = @whole_size(extent)
+      piece = @file.read_exact(extent.offset, size) catch e { return :failed(:broken("{e}")) }
       bytes.append(piece else return :failed(:broken("the card's file has shrunk")))
+
+      // Zeros won't do for a missing page, since they could complete an entry that ends with some.
+      for offset in extent.offset + size..extent.offset + extent.size by page_size {
+        var rng = random.new(offset)
+        bytes.append(rng.bytes(page_size))
+      }
     }
 
     :done(bytes)

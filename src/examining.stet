@@ -5,9 +5,15 @@ part of records
 pub data Findings {
   // Whether the card opens. If it does, it has no losses and no broken records.
   is_sound: Bool,
+  is_cut_short: Bool = false,
   losses: Losses = Losses {},
   broken: List<Text> = [],
   whole: List<Record> = [],
+}
+
+// A card whose file is cut short is damaged, even if none of the missing pages was needed.
+pub fn Findings.with_file_cut_short(take self) -> Findings {
+  Findings { ..self, is_sound: false, is_cut_short: true }
 }
 
 // The part of a value that one page has.

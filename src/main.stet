@@ -165,6 +165,7 @@ fn serve(path: Path, cut_at: power.WriteNumber?, bad_groups: [Int], request: Req
   var file = card_file.open(path, access_for(request))
   described = copy file.layout
   worn = wear.Worn.new(described.geometry, bad_groups)
+  if file.is_cut_short() { fail card_file.CutShort {} }
   with Card = edit file, Card = worn, Card = power.Supply.new(described.geometry, cut_at) {
     var stored = records.open(described)
     answer(edit stored, request)
@@ -180,11 +181,13 @@ fn examine(path: Path, bad_groups: [Int]) -> Examined {
   var file = card_file.open(path, :read_only)
   description = copy file.description
   described = copy file.layout
+  is_cut_short = file.is_cut_short()
   with Card = edit file, Card = wear.Worn.new(described.geometry, bad_groups) {
+    found = records.examine(described)
     Examined {
       description,
       journal_groups: described.journal_groups,
-      found: records.examine(described),
+      found: if is_cut_short { found.with_file_cut_short() } else { found },
     }
   }
 }
@@ -298,6 +301,7 @@ fn main() -> u8 {
       card.Fault(:power_cut(group)) =>
         stop(:power_cut, "the power was cut, and group {group} is scrambled")
       NeedsRescue(_) => stop(:damaged, "the card is damaged: see `check`, or use --rescue")
+      card_file.CutShort(_) => stop(:damaged, "the card is damaged: its file is cut short")
       journal.Damage(e) => stop(:damaged, "the card is damaged: {e}")
       pager.Damage(e) => stop(:damaged, "the card is damaged: {e}")
       records.Damage(_) => stop(:damaged, "the card is damaged: some pages aren't a whole record")

@@ -611,6 +611,33 @@ test "a card whose file lacks its last byte is checked and rescued" with scenari
   })
 }
 
+test "every other command refuses a file that's cut short, even if it lacks nothing of use"
+    with scenarios {
+  with_card(() => {
+    remove_file("c")
+    write_file("groups", "page-size 128\ngroups 32-63 of 4\ngroups 0-31 of 4\n")
+    _ = output_of("c format groups --journal 8") + output_of("c put a 1")
+    bytes = cut_file(4096 + 64 * 128 - 1)
+    expect run_command("c check") == damage_report(cut_short + "whole records: 1\n")
+    reads = ["get a", "list", "map", "stats", "regroup --dry-run"]
+    for command in reads[..] + ["put a 2", "delete a", "apply", "checkpoint", "regroup", "wipe"] {
+      expect run_command("c {command}") == failure(4, "the card is damaged: its file is cut short")
+    }
+
+    expect run_command("c --bad-group 16 check") == run_command("c --bad-group 16 list")
+    expect read_file_bytes("c") == bytes
+  })
+}
+
+test "a file with only its label has no whole record" with scenarios {
+  with_card(() => {
+    _ = output_of("c put a 1")
+    _ = cut_file(36 + (read_file("groups") else panic("it was given")).size)
+    unreadable = List.filled_by(8, n => "unreadable pages in group {8 + n}: 4\n").join("")
+    expect rescue("c") == (cut_short + journal_damaged + unreadable + "whole records: 0\n", "")
+  })
+}
+
 // Where the journal's eight groups are in a file of 48 pages.
 table Order | groups: Str {
   first     | "groups 0-47 of 4"

@@ -24,6 +24,7 @@ pub fn listing(stored: Records) -> Text {
 
 pub fn findings(found: Findings) -> Text {
   var text = ""
+  if found.is_cut_short { text.add("file cut short\n") }
   if found.losses.is_journal_damaged { text.add("journal damaged: recent commits may be lost\n") }
   for group, count in found.losses.unreadable {
     if count > 0 { text.add("unreadable pages in group {group}: {count}\n") }
