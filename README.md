@@ -262,10 +262,11 @@ the journal's first two groups. *Recovery* is the reading of the journal when a 
 - The figures of `stats`, against a twin card with the same checkpoints, through moves and cuts.
 - The reading of descriptions and scripts, and that a script's line that was cut at any byte changes
   no record.
-- That changing a large card stays quick.
+- That changing a large card stays quick, and so does planning a regrouping, with groups of
+  16 to 4,096 pages.
 
 To read the code, start at src/pager.stet and its parts: committing.stet, checkpointing.stet,
 regrouping.stet and salvaging.stet. Below it are journal.stet and card.stet, above it are
-records.stet and its part examining.stet, and plans come from forecast.stet and gather.stet. The
-claims' terms are in card.stet, journal_on_card.stet and durability.stet, and their lemmas in
-src/proofs/. `stet doc FILE --code` leaves the proofs out.
+records.stet and its part examining.stet, and plans come from forecast.stet, gather.stet and
+draft.stet. The claims' terms are in card.stet, journal_on_card.stet and durability.stet, and their
+lemmas in src/proofs/. `stet doc FILE --code` leaves the proofs out.

@@ -137,26 +137,75 @@ pub fn Forecast.new(take counts: Counts, rounds: Size) -> Forecast {
   Forecast { copies: counts.sum(group => group_copies(group, rounds)), counts, rounds }
 }
 
-pub fn Forecast.count_at(self, slot: Slot) -> Count? { @counts[slot.group][slot.index] }
-
-fn Forecast.set(edit self, slot: Slot, count: Count?) {
-  before = group_copies(@counts[slot.group], @rounds)
-  @counts[slot.group][slot.index] = count
-  @copies += group_copies(@counts[slot.group], @rounds) - before
+spec fn are_distinct(groups: [Int]) -> Bool {
+  every at, group in groups { not groups[..at].has(group) }
 }
 
-pub fn Forecast.swap(edit self, swap: Swap) {
-  claim @counts == after_swap(old @counts, swap) and @rounds == old @rounds
+// The groups that a step changes, each of them once.
+pub fn groups_of(step: Step) -> List<Int> {
+  claim are_distinct(result)
+  claim every swap in step {
+    result.has(swap.first.group) and result.has(swap.second.group)
+  }
 
-  (first, second) = (@count_at(swap.first), @count_at(swap.second))
-  @set(swap.first, second)
-  @set(swap.second, first)
+  Set.of(step.flat_map(swap => [swap.first.group, swap.second.group])).keys()
 }
 
+pub fn copies_in(counts: Counts, groups: [Int], rounds: Size) -> Int {
+  claim result == copies_of_groups(counts, groups, rounds)
+
+  groups.sum(group => group_copies(counts[group], rounds))
+}
+
+spec fn copies_of_groups(counts: Counts, groups: [Int], rounds: Size) -> Int {
+  groups.sum(group => if counts.get(group) is some(held) { card_copies([held], rounds) } else { 0 })
+}
+
+spec fn differ_only_in(before: Counts, after: Counts, groups: [Int]) -> Bool {
+  before.size == after.size
+    and every group in 0..before.size { groups.has(group) or before[group] == after[group] }
+}
+
+// The card's prediction changes by as much as that of the groups that changed.
+proof fn other_groups_cancel(before: Counts, after: Counts, groups: [Int], rounds: Size) {
+  require are_distinct(groups) and differ_only_in(before, after, groups)
+  decreases groups.size
+  claim card_copies(after, rounds) - card_copies(before, rounds)
+    == copies_of_groups(after, groups, rounds) - copies_of_groups(before, groups, rounds)
+
+  if groups.last() is some(last) {
+    rest = groups[..groups.size - 1]
+    between = if 0 <= last < after.size { after.with_item_at(last, before[last]) } else { after }
+    other_groups_cancel(before, between, rest, rounds)
+    prove copies_of_groups(between, rest, rounds) == copies_of_groups(after, rest, rounds)
+  } else {
+    prove before == after
+  }
+}
+
+fn swap_counts(edit counts: Counts, swap: Swap) {
+  claim counts == after_swap(old counts, swap)
+
+  Swap { first, second } = swap
+  moved = counts[first.group][first.index]
+  counts[first.group][first.index] = replace(edit counts[second.group][second.index], moved)
+}
+
+// A group is predicted again once for the whole step, and not for each of its swaps.
 pub fn Forecast.take_step(edit self, step: Step) {
   claim @counts == after_step(old @counts, step) and @rounds == old @rounds
 
-  for swap in step { @swap(swap) }
+  groups = groups_of(step)
+  before = copies_in(@counts, groups, @rounds)
+  for done, swap in step {
+    invariant @counts == after_step(old @counts, step[..done])
+    invariant differ_only_in(old @counts, @counts, groups)
+
+    swap_counts(edit @counts, swap)
+  }
+
+  proof other_groups_cancel(old @counts, @counts, groups, @rounds)
+  @copies += copies_in(@counts, groups, @rounds) - before
 }
 
 pub fn Forecast.pages_in(self, group: Int) -> Int {
@@ -167,8 +216,7 @@ pub fn Forecast.pages_in(self, group: Int) -> Int {
 pub fn Forecast.cost_of(self, step: Step) -> Int {
   claim result >= 0
 
-  groups = Set.of(step.flat_map(swap => [swap.first.group, swap.second.group]))
-  groups.keys().sum(group => @pages_in(group))
+  groups_of(step).sum(group => @pages_in(group))
 }
 
 pub type Plan {

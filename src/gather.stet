@@ -1,5 +1,6 @@
 // Proposes moves that bring often-written pages together. This is only a search for good moves:
 // `forecast.approve` decides which are made.
+import ./draft { Draft }
 import ./forecast { Count, Forecast, Owner, Step, Swap }
 import ./page { Slot }
 
@@ -28,7 +29,7 @@ fn with_records_together(hottest_first: [HotPage]) -> List<HotPage> {
 
 // The pages that are written at least twice as often as some neighbor, with the hottest last.
 // Any other page is already among its like, and stays unless a hotter one needs its slot.
-fn misplaced_pages(now: Forecast) -> List<HotPage> {
+fn misplaced_pages(now: Draft) -> List<HotPage> {
   var pages = List<HotPage>()
   for group, counts in now.counts {
     coldest = counts.filter_map(count => count?.writes).min() else continue
@@ -43,26 +44,50 @@ fn misplaced_pages(now: Forecast) -> List<HotPage> {
   with_records_together(pages).reversed()
 }
 
-fn copies_if(edit now: Forecast, swap: Swap) -> Int {
+fn saving_if(edit now: Draft, swap: Swap) -> Int {
   now.swap(swap)
-  copies = now.copies
+  saving = now.saving
   now.swap(swap)
-  copies
+  saving
 }
 
-// Brings a page into the target group, in place of a free page or of the coldest one.
-fn best_swap(edit now: Forecast, hot: HotPage, target: Int) -> Swap? {
-  counts = now.counts[target]
-  coldest = counts.find_min_by(count => count?.writes else hot.writes)
-  var indexes = List<Int>()
-  if coldest is some(index) and counts[index]?.writes is some(writes) and writes < hot.writes {
-    indexes.push(index)
+// A group that hot pages are brought into.
+type Target {
+  group: Int,
+  // The count and the index of each page in use.
+  coldest_first: Heap<(Size, Int)>,
+  // The indexes of the free pages, with the first last.
+  free: List<Int>,
+}
+
+fn is_colder(first: (Size, Int), second: (Size, Int)) -> Bool { first < second }
+
+fn Target.new(now: Draft, group: Int) -> Target {
+  var in_use = List<(Size, Int)>(), free = List<Int>()
+  for index, count in reverse now.counts[group] {
+    if count?.writes is some(writes) { in_use.push((writes, index)) } else { free.push(index) }
   }
 
-  if counts.find(none) is some(index) { indexes.push(index) }
-  swaps = indexes.map(index => Swap { first: hot.slot, second: Slot { group: target, index } })
-  best = try swaps.map(swap => copies_if(edit now, swap)).find_min_by(copies => copies)
-  swaps[best]
+  Target { group, coldest_first: Heap.of(in_use, is_colder), free }
+}
+
+fn Target.swap_for(self, hot: HotPage, index: Int) -> Swap {
+  Swap { first: hot.slot, second: Slot { group: @group, index } }
+}
+
+// Brings a page in, in place of a free page or of the coldest one, whichever saves more.
+fn Target.bring_in(edit self, edit now: Draft, hot: HotPage) -> Swap? {
+  var swaps = List<Swap>()
+  if @coldest_first.peek() is some((writes, index)) and writes < hot.writes {
+    swaps.push(@swap_for(hot, index))
+  }
+
+  if @free.last() is some(index) { swaps.push(@swap_for(hot, index)) }
+  best = swaps[try swaps.map(swap => saving_if(edit now, swap)).find_min_by(saving => -saving)]
+  if now.count_at(best.second) is none { @free.pop() } else { @coldest_first.pop(is_colder) }
+  @coldest_first.push((hot.writes, best.second.index), is_colder)
+  now.swap(best)
+  best
 }
 
 // How many of these pages, from the first, belong to one record.
@@ -74,29 +99,28 @@ fn first_record_size(pages: [HotPage]) -> Int {
 // Tries the candidates in the target one after another, and offers as many as gain the most. One
 // alone may not pay for the move where several do. It leaves `now` as it was.
 fn best_offer(
-  edit now: Forecast,
+  edit now: Draft,
   candidates: [HotPage],
   target: Int,
   max_swaps: Int,
   fits: fn(Step) -> Bool,
 ) -> Offer {
-  before = now.copies
+  before = now.saving
+  var filling = Target.new(now, target)
   var tried = List<Swap>(), sources = Set<Int>(), cost = now.pages_in(target)
   var best_size = 0, best_gain = 0
   outside = candidates.filter(hot => hot.slot.group != target)
   for hot in outside.first_items(max(max_swaps, first_record_size(outside))) {
-    swap = best_swap(edit now, hot, target) else break
     if not sources.has(hot.slot.group) { cost += now.pages_in(hot.slot.group) }
     sources.add(hot.slot.group)
-    now.swap(swap)
-    tried.push(swap)
-    gain = before - now.copies - cost
+    tried.push(filling.bring_in(edit now, hot) else break)
+    gain = now.saving - before - cost
     if gain > best_gain and (tried.size <= max_swaps or fits(tried)) {
       (best_size, best_gain) = (tried.size, gain)
     }
   }
 
-  for swap in reverse tried { now.swap(swap) }
+  now.undo(tried)
   tried.truncate(best_size)
   Offer { target, step: tried, gain: best_gain }
 }
@@ -109,7 +133,7 @@ type Pass {
   is_settled: List<Bool>,
 }
 
-fn Pass.new(now: Forecast) -> Pass {
+fn Pass.new(now: Draft) -> Pass {
   var roomy = List.filled_by(now.counts.size, group => group)
   roomy.retain(group => not now.counts[group].is_empty())
   roomy.sort_by_int(group => now.pages_in(group))
@@ -118,7 +142,7 @@ fn Pass.new(now: Forecast) -> Pass {
 }
 
 // Returns up to `count` of the hottest pages that are still waiting where they were.
-fn Pass.hottest(edit self, now: Forecast, count: Int) -> List<HotPage> {
+fn Pass.hottest(edit self, now: Draft, count: Int) -> List<HotPage> {
   var found = List<HotPage>()
   while found.size < count {
     hot = @waiting.pop() else break
@@ -139,7 +163,7 @@ fn Pass.targets(edit self, lead: HotPage) -> List<Int> {
 
 fn Pass.run(
   edit self,
-  edit now: Forecast,
+  edit now: Draft,
   max_swaps: Int,
   fits: fn(Step) -> Bool,
   edit steps: List<Step>,
@@ -152,8 +176,7 @@ fn Pass.run(
 
     // A step has to fit in the journal, so a large group may take several to fill.
     var offer = copy if offers[1].gain > offers[0].gain { offers[1] } else { offers[0] }
-    while offer.gain > 0 {
-      now.take_step(offer.step)
+    while offer.gain > 0 and now.take_if_it_pays(offer.step) {
       steps.push(offer.step)
       candidates = @hottest(now, now.counts[offer.target].size)
       offer = best_offer(edit now, candidates, offer.target, max_swaps, fits)
@@ -165,8 +188,8 @@ fn Pass.run(
 
 // Returns steps of at most `max_swaps` each. Moving only part of a record seldom pays, so a step
 // for one record may have more, if it `fits`. This ends because every step lowers the prediction.
-pub fn propose(take now: Forecast, max_swaps: Int, fits: fn(Step) -> Bool) -> List<Step> {
-  var steps = List<Step>()
+pub fn propose(start: Forecast, max_swaps: Int, fits: fn(Step) -> Bool) -> List<Step> {
+  var now = Draft.new(start), steps = List<Step>()
   loop {
     earlier = steps.size
     var pass = Pass.new(now)

@@ -111,3 +111,24 @@ test "the plans for one-page records stay exactly as they were" {
   expect plans.count("Swap") == 1065
   expect xxh.xxh64(plans) == 2496022425389044414
 }
+
+// A search that predicts every swap in full, with no tallies, saves 141,101 copies here.
+test "plans for groups that are tallied are approved whole, and save as much" {
+  var rng = random.new(2), saving = 0
+  for _ in 0..200 {
+    rounds = Size(2 + rng.below(30))
+    counts = List.filled_by(2 + rng.below(6), _ => List.filled_by(10 + rng.below(40), _ => {
+      if rng.below(4) == 0 { return none }
+      writes = Size(if rng.below(8) == 0 { rng.below(rounds + 1) } else { 0 })
+      some(Count { writes, owner: if rng.below(2) == 0 { u32(rng.below(6)) } else { none } })
+    }))
+
+    start = Forecast.new(counts, rounds)
+    steps = propose(start, 1 + rng.below(8), step => step.size <= 10)
+    plan = forecast.approve(start, steps)
+    expect plan.steps == steps
+    saving += plan.copies_before - plan.copies_after - plan.cost
+  }
+
+  expect saving >= 141_000
+}
