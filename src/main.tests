@@ -1,4 +1,5 @@
 // These tests run the real main on a simulated machine.
+import file_details
 import server/scenarios {
   CommandResult, check_all_or_nothing, check_concurrent, power_loss, read_file, read_file_bytes,
   remove_file, run_command, write_file,
@@ -799,6 +800,19 @@ test "if the machine itself fails, a copy is whole or doesn't pass for sound" wi
       warned = Stderr.write.calls.any(call => call.args.bytes.contains("removing it failed too"))
       expect read_file_bytes("d") is none or warned
     }
+  })
+}
+
+fn mode_of(path: Path) -> Int? { file_details.metadata(path, follow: true)?.mode }
+
+test "a copy has its card's permissions, and its owner can read and write it" with scenarios {
+  (mode, expected) = each((0o600, 0o600), (0o400, 0o600), (0o640, 0o640))
+  options = each("", " groups", " --rescue")
+  with_card(() => {
+    expect mode_of("c") == 0o644
+    file_details.chmod("c", mode)
+    _ = output_of("c copy d{options}")
+    expect mode_of("d") == expected and mode_of("c") == mode
   })
 }
 
