@@ -1,8 +1,8 @@
 // These tests run the real main on a simulated machine.
 import file_details
 import server/scenarios {
-  CommandResult, check_all_or_nothing, check_concurrent, power_loss, read_file, read_file_bytes,
-  remove_file, run_command, write_file,
+  CommandResult, check_all_or_nothing, check_concurrent, main_host, power_loss, read_file,
+  read_file_bytes, remove_file, run_command, write_file,
 }
 
 // Runs a command that has to succeed, and returns what it printed.
@@ -813,6 +813,60 @@ test "a copy has its card's permissions, and its owner can read and write it" wi
     file_details.chmod("c", mode)
     _ = output_of("c copy d{options}")
     expect mode_of("d") == expected and mode_of("c") == mode
+  })
+}
+
+type Rights = Int where 0 <= it <= 7
+
+// What someone who doesn't own a file, and is in these groups, may do with it.
+fn rights_at(path: Path, groups: [Int]) -> Int {
+  found = file_details.metadata(path, follow: true) else return 0
+  (if groups.has(found.group) { found.mode >> 3 } else { found.mode }) & 7
+}
+
+fn expect_no_more_open(new: Path, card: Path) {
+  for groups in [[0][..], [7], [1000], [7, 0], [7, 1000], []] {
+    expect (rights_at(new, groups) & ~rights_at(card, groups)) == 0
+  }
+}
+
+// Gives the card this mode and the group 7. Root can give a copy that group, but user 1000 can't.
+fn share_card(mode: Int, user: Int, umask: Int) {
+  file_details.chown("c", none, 7)
+  file_details.chmod("c", mode)
+  main_host().edit_disk(disk => {
+    (disk.user, disk.group, disk.default_umask) = (user, user, umask)
+  })
+}
+
+test "a copy lets in nobody whom its card keeps out, whatever the mode, the group and the umask" (
+  group: Rights,
+  others: Rights,
+  is_root: Bool,
+) with scenarios {
+  umask = each(0, 0o022, 0o077)
+  with_card(() => {
+    shared = group * 8 + others
+    share_card(0o400 + shared, if is_root { 0 } else { 1000 }, umask)
+    _ = output_of("c copy d")
+    expect_no_more_open("d", "c")
+    expect mode_of("d") == 0o600 + if is_root { shared } else { (group & others) * 0o11 }
+  })
+}
+
+test "a copy is no more open than its card at any moment when it's stopped" with scenarios {
+  set_time_limit(120s)
+  user = each(0, 1000)
+  with_card(() => {
+    share_card(0o640, user, umask: 0)
+    power_loss()
+    outcome = simulate(() => run_command("c copy d"))
+    expect_no_more_open("d", "c")
+    power_loss()
+    expect_no_more_open("d", "c")
+    if outcome.exit_code == 0 {
+      expect mode_of("d") == if user == 0 { 0o640 } else { 0o600 }
+    }
   })
 }
 
