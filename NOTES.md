@@ -26,6 +26,7 @@ None.
 15. A script's line that was cut short never changes a record.
 16. However short its file, a card's rescued records are exact and all from one commit, and no record
     is lost that scrambling the missing pages would have left whole.
+17. A copy is never more open to other users than its card, at any moment.
 
 ## Other rules
 - A card has at most 2^24 pages, since each takes memory. A page has 128 to 65,536 bytes.
@@ -37,6 +38,9 @@ None.
 - If the disk fails so that the new card can't be removed either, the run says so.
 - A copy whose report can't be printed has failed too, and is removed.
 - With GROUPS and no `--journal`, a copy's journal has the default size, and not the old card's.
+- A copy gets the card's group and ACL too, and its owner if root makes it, but no set-ID or sticky
+  bit. The umask doesn't count. If the card has an ACL and its group can't be kept, only the copy's
+  owner is let in.
 - `copy` gives up its turn at the old card once it has read it, before it makes the new one.
 - A key is one word with no control characters, and has to leave room in a page for one byte.
 - A record takes whole pages, each of which spends 38 bytes and a copy of the key.

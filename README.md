@@ -124,6 +124,11 @@ its journal's size. Records fill its pages from the first, in `list`'s order, an
 start at 0. If a record doesn't fit, `copy` names the first such key and exits with 1. It never
 replaces a file, `--cut-power-at` counts its writes to NEW, and a failure or a cut leaves no NEW.
 
+NEW gets the old card's permissions, except that its owner can always read and write it. If you may
+not give it the old card's group, its group and others get only what the old card gives to both. If
+its disk ignores modes and would let more users in, `copy` exits with 2. The permissions of the
+folders that the two are in aren't compared.
+
 ## Wiping
 
 Deleted records and replaced values stay in the card's file, mostly in old entries of the journal,
@@ -248,6 +253,7 @@ the journal's first two groups. *Recovery* is the reading of the journal when a 
   it the journal lies, and that the other commands refuse it and leave it alone.
 - That a copy has every whole record byte for byte, and is finished or doesn't pass for sound when
   the real machine is killed, loses power or has a failing disk. That `check` and `list` agree.
+- That a copy has its card's permissions, and is no more open at any step on the way.
 - That after generated changes, moves and cuts, a wipe leaves each home slot with just its current
   page and zeros, and `stats` with its history. That a search of the file then finds nothing that was
   deleted or replaced, even after a kill or a loss of power.

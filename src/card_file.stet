@@ -14,6 +14,7 @@ import xxh
 import ./card { Card, Image }
 import ./geometry
 import ./layout { Layout }
+import ./permissions
 
 const magic = "neighbor card 1\n"
 
@@ -49,11 +50,12 @@ fn CardFile.full_size(self) -> Int {
 }
 
 // Makes a card of zeros, passes it to `fill`, and removes it again if that fails. The layout has to
-// come from this description.
+// come from this description. A copy gets the permissions of its `original` before it's written.
 pub fn create<E>(
   path: Path,
   description: Str,
   take layout: Layout,
+  original: read io.File?,
   fill: fn(edit CardFile) fails E,
 ) {
   var label = List<u8>(), header = copy magic.bytes
@@ -63,10 +65,16 @@ pub fn create<E>(
   header.put_le64(xxh.xxh64(label))
   header.extend(label)
 
-  file = io.create_new(path, replacing: none)
+  file = if original is none {
+    io.create_new(path, replacing: none)
+  } else {
+    permissions.create_private(path)
+  }
+
   var created = CardFile { description, layout, file, mark_offset: header.size }
   {
     created.file.lock()
+    if original is some(card) { permissions.pass_on(card, created.file) }
     io.sync_parent(path)
     created.file.write_at(0, header)
     created.file.resize(created.full_size())
@@ -120,6 +128,12 @@ pub fn open(path: Path, access: Access) -> CardFile {
   opened.is_marked = (opened.file.read_exact(opened.mark_offset, 1) else fail NotACard {})[0] != 0
   if opened.is_marked and access is :read_write { opened.save_again() }
   opened
+}
+
+// Lets other runs have their turns. The file stays open, so it's this card's even if it's renamed.
+pub fn CardFile.end_turn(take self) -> io.File {
+  @file.unlock()
+  take @file
 }
 
 // Where these pages of a group are in the file. Pages that lie side by side share an extent.

@@ -10,7 +10,7 @@ fn test_layout() -> Layout { Layout.new(geometry.parse(description), 11) }
 fn filled(byte: u8) -> List<u8> { List.filled(128, byte) }
 
 fn create_card() {
-  create("card", description, test_layout(), (edit created) => {
+  create("card", description, test_layout(), none, (edit created) => {
     with Card = edit created {
       card.write(6, [0, 1, 2].map(index => Image { index, bytes: filled(u8(index + 1)) }))
       card.write(7, [Image { index: 0, bytes: filled(9) }])
@@ -31,7 +31,13 @@ test "a group's pages go to their physical places" {
 test "a card is never created over a file, or left half made" {
   create_card()
   expect create_card() fails io.Error { reason: :exists, .. }
-  expect create("other", description, test_layout(), (edit _) => fail NotACard {}) fails NotACard {}
+  expect create(
+    "other",
+    description,
+    test_layout(),
+    none,
+    (edit _) => fail NotACard {},
+  ) fails NotACard {}
   expect io.list_names(".") == ["card"]
 }
 

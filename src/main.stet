@@ -9,6 +9,7 @@ import ./geometry
 import ./journal
 import ./layout { Layout }
 import ./pager
+import ./permissions
 import ./power
 import ./records { Change, Findings, Key, Records }
 import ./report
@@ -172,7 +173,7 @@ fn serve(path: Path, cut_at: power.WriteNumber?, bad_groups: [Int], request: Req
   }
 }
 
-data Examined { description: Text, journal_groups: Int, found: Findings }
+data Examined { description: Text, journal_groups: Int, found: Findings, file: io.File }
 
 // Reads all that a card has, even if it's damaged.
 fn examine(path: Path, bad_groups: [Int]) -> Examined {
@@ -181,14 +182,15 @@ fn examine(path: Path, bad_groups: [Int]) -> Examined {
   var file = card_file.open(path, :read_only)
   description = copy file.description
   described = copy file.layout
-  is_cut_short = file.is_cut_short()
-  with Card = edit file, Card = wear.Worn.new(described.geometry, bad_groups) {
-    found = records.examine(described)
-    Examined {
-      description,
-      journal_groups: described.journal_groups,
-      found: if is_cut_short { found.with_file_cut_short() } else { found },
-    }
+  found = with Card = edit file, Card = wear.Worn.new(described.geometry, bad_groups) {
+    records.examine(described)
+  }
+
+  Examined {
+    description,
+    journal_groups: described.journal_groups,
+    found: if file.is_cut_short() { found.with_file_cut_short() } else { found },
+    file: file.end_turn(),
   }
 }
 
@@ -196,7 +198,7 @@ fn print(bytes: [u8]) { io.with_stdout(add => add(bytes)) }
 
 // Returns the exit code.
 fn check(path: Path, bad_groups: [Int]) -> u8 {
-  found = examine(path, bad_groups).found
+  Examined { found, .. } = examine(path, bad_groups)
   print(report.findings(found))
   if found.is_sound { 0 } else { Exit.damaged.code }
 }
@@ -209,7 +211,7 @@ fn format(
 ) -> List<u8> {
   description = io.read_text(groups)
   chosen = Layout.new(geometry.parse(description), options.journal)
-  card_file.create(path, description, chosen, (edit file) => {
+  card_file.create(path, description, chosen, original: none, (edit file) => {
     with Card = edit file, Card = power.Supply.new(chosen.geometry, cut_at) { pager.format(chosen) }
   })
 
@@ -219,7 +221,7 @@ fn format(
 fn copy_card(options: Options, new: Path, groups: Path?, wanted: CopyOptions) {
   // The old card is only examined, and `create` never opens a file that exists.
   claim never uses files except [examine, io.read_text, card_file.create, Card]
-  claim before card_file.create(_, _, _, _) {
+  claim before card_file.create(_, _, _, _, _) {
     wanted.rescue or any examine(_, _) returned source { source.found.is_sound }
   }
 
@@ -231,7 +233,7 @@ fn copy_card(options: Options, new: Path, groups: Path?, wanted: CopyOptions) {
   if not source.found.is_sound and not wanted.rescue { fail NeedsRescue {} }
 
   contents = records.pack(chosen, source.found.whole)
-  card_file.create(new, description, chosen, (edit file) => {
+  card_file.create(new, description, chosen, source.file, (edit file) => {
     with Card = edit file, Card = power.Supply.new(chosen.geometry, options.cut_power_at) {
       pager.format(chosen, contents)
     }
@@ -296,6 +298,8 @@ fn main() -> u8 {
       layout.Misfit(e) => stop(:unusable, "{e} (see --journal)")
       wear.NoSuchGroup(e) => stop(:unusable, "the card has no group {e.group}")
       io.Error(e) => stop(:unusable, "{e}")
+      permissions.TooOpen(_) =>
+        stop(:unusable, "the new card's disk would let in users whom {options.card} keeps out")
       card_file.NotACard(_) => stop(:unusable, "{options.card} isn't a whole card")
       card.Fault(:broken(reason)) => stop(:unusable, "{system.unquoted_line(reason)}")
       card.Fault(:power_cut(group)) =>

@@ -834,6 +834,7 @@ fn expect_no_more_open(new: Path, card: Path) {
 fn share_card(mode: Int, user: Int, umask: Int) {
   file_details.chown("c", none, 7)
   file_details.chmod("c", mode)
+  io.sync("c")
   main_host().edit_disk(disk => {
     (disk.user, disk.group, disk.default_umask) = (user, user, umask)
   })
@@ -860,6 +861,7 @@ test "a copy is no more open than its card at any moment when it's stopped" with
   with_card(() => {
     share_card(0o640, user, umask: 0)
     power_loss()
+    expect mode_of("c") == 0o640
     outcome = simulate(() => run_command("c copy d"))
     expect_no_more_open("d", "c")
     power_loss()
@@ -867,6 +869,20 @@ test "a copy is no more open than its card at any moment when it's stopped" with
     if outcome.exit_code == 0 {
       expect mode_of("d") == if user == 0 { 0o640 } else { 0o600 }
     }
+  })
+}
+
+test "on a disk that ignores modes, a copy is made only if it's no more open" with scenarios {
+  with_card(() => {
+    main_host().edit_disk(disk => { disk.fixed_mode = 0o755 })
+    expect output_of("c copy d") == same_shape + "whole records: 0\n"
+
+    main_host().edit_disk(disk => { disk.fixed_mode = none })
+    file_details.chmod("c", 0o640)
+    main_host().edit_disk(disk => { disk.fixed_mode = 0o755 })
+    expect run_command("c copy e")
+      == failure(2, "the new card's disk would let in users whom c keeps out")
+    expect read_file_bytes("e") is none
   })
 }
 

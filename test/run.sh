@@ -36,6 +36,13 @@ expect_exit 0 "$PROGRAM" card copy elsewhere/spare
 expect_exit 0 "$PROGRAM" elsewhere/spare get raw
 printf 'a\377\nb\n' | cmp - out
 
+# A copy has its card's mode, whatever the umask, even if the card is reached by a link.
+ln -s card link
+chmod 440 card
+expect_exit 0 sh -c 'umask 077 && "$PROGRAM" link copy private'
+test "$(ls -l private | cut -c 1-10)" = -rw-r-----
+chmod 644 card
+
 expect_exit 4 "$PROGRAM" card --bad-group 127 check
 expect_text out 'unreadable pages in group 127: 8'
 
