@@ -49,6 +49,8 @@ expect_text out 'unreadable pages in group 127: 8'
 if [ -c /dev/full ]; then
   expect_exit 2 sh -c '"$PROGRAM" card copy unreported > /dev/full'
   test ! -e unreported
+  expect_exit 2 sh -c '"$PROGRAM" unreported format groups > /dev/full'
+  test ! -e unreported || { echo "a format that failed left its card"; exit 1; }
 fi
 
 expect_exit 0 "$PROGRAM" --help
