@@ -58,6 +58,11 @@ pub fn create<E>(
   original: read io.File?,
   fill: fn(edit CardFile) fails E,
 ) {
+  claim if fails {
+    after io.create_new(_, _) returned _ { io.remove(path) called }
+      and after permissions.create_private(_) returned _ { io.remove(path) called }
+  }
+
   var label = List<u8>(), header = copy magic.bytes
   label.put_le32(u32(layout.journal_groups))
   label.extend(description)

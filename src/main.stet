@@ -245,6 +245,9 @@ fn copy_card(options: Options, new: Path, groups: Path?, wanted: CopyOptions) {
 
 // Returns the exit code.
 fn run(options: Options) -> u8 {
+  // Nothing can fail once a new card has been kept.
+  claim if card_file.create returned _ { succeeds and result == 0 }
+
   path = options.card.path()
   request: Request = match options.command {
     :format(groups, chosen) => {
