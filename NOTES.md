@@ -27,6 +27,7 @@ None.
 16. However short its file, a card's rescued records are exact and all from one commit, and no record
     is lost that scrambling the missing pages would have left whole.
 17. A copy is never more open to other users than its card, at any moment.
+18. A `format` or `copy` that fails leaves no new card.
 
 ## Other rules
 - A card has at most 2^24 pages, since each takes memory. A page has 128 to 65,536 bytes.
@@ -36,7 +37,7 @@ None.
   card. If it's killed, the unfinished card counts as damaged or isn't a whole card, and has to be
   removed by hand.
 - If the disk fails so that the new card can't be removed either, the run says so.
-- A copy whose report can't be printed has failed too, and is removed.
+- A `format` or `copy` whose report can't be printed, even to a closed pipe, has failed too.
 - With GROUPS and no `--journal`, a copy's journal has the default size, and not the old card's.
 - A copy gets the card's group and ACL too, and its owner if root makes it, but no set-ID or sticky
   bit. The umask doesn't count. If the card has an ACL and its group can't be kept, only the copy's

@@ -224,6 +224,7 @@ the journal's first two groups. *Recovery* is the reading of the journal when a 
   noticing each missing page, and on all its pages being from one version, which are only tested.
 - A new card gets its anchor, without which it can't open, only once every home group is written and
   synced. If it's made successfully, the anchor is synced too.
+- A `format` or `copy` that fails after making its file always asks for that file to be removed.
 
 **Proved: wiping**
 - A wipe that succeeds is synced, and has kept every page with its place, write count and contents.

@@ -203,19 +203,13 @@ fn check(path: Path, bad_groups: [Int]) -> u8 {
   if found.is_sound { 0 } else { Exit.damaged.code }
 }
 
-fn format(
-  path: Path,
-  cut_at: power.WriteNumber?,
-  groups: Path,
-  options: FormatOptions,
-) -> List<u8> {
+fn format(path: Path, cut_at: power.WriteNumber?, groups: Path, options: FormatOptions) {
   description = io.read_text(groups)
   chosen = Layout.new(geometry.parse(description), options.journal)
   card_file.create(path, description, chosen, original: none, (edit file) => {
     with Card = edit file, Card = power.Supply.new(chosen.geometry, cut_at) { pager.format(chosen) }
+    io.write_stdout(report.shape(chosen))
   })
-
-  report.shape(chosen).into_bytes()
 }
 
 fn copy_card(options: Options, new: Path, groups: Path?, wanted: CopyOptions) {
@@ -238,20 +232,19 @@ fn copy_card(options: Options, new: Path, groups: Path?, wanted: CopyOptions) {
       pager.format(chosen, contents)
     }
 
-    // It prints here so that even this failure leaves no new card.
     io.write_stdout(report.shape(chosen) + report.findings(source.found))
   })
 }
 
 // Returns the exit code.
 fn run(options: Options) -> u8 {
-  // Nothing can fail once a new card has been kept.
+  // Nothing can fail once a new card has been kept, so its report is printed inside `create`.
   claim if card_file.create returned _ { succeeds and result == 0 }
 
   path = options.card.path()
   request: Request = match options.command {
     :format(groups, chosen) => {
-      print(format(path, options.cut_power_at, groups.path(), chosen))
+      format(path, options.cut_power_at, groups.path(), chosen)
       return 0
     }
     :check => return check(path, options.bad_groups)
