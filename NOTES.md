@@ -65,8 +65,7 @@ None.
 - A page that passes its checksum, but has an impossible number or no part of a record, is unreadable.
 - `--bad-group` works with every command that only reads CARD, including `regroup --dry-run`.
 - Runs take turns: one that writes waits for all others, and ones that read wait only for a writer.
-- `get` prints the exact value and a newline. `list` sorts by key, and shows a control character or
-  a byte that isn't UTF-8 as U+FFFD.
+- `get` prints the exact value and a newline. `list` sorts by key.
 - A script is UTF-8. Blank lines and lines that start with # are skipped, and deleting a missing
   record is allowed. A mistake anywhere in it changes nothing, but a commit that fails leaves the
   earlier ones made.

@@ -88,6 +88,12 @@ many changes. Memory is about 100 bytes for each page, and 200 for each record. 
 checkpoint can take twice the journal's size, `apply` and `list` hold their whole text, and `check`
 and `copy` hold every record.
 
+Runs take turns at a card, but readers that keep overlapping can keep a writer waiting for as long
+as they keep coming.
+
+`list` shows control characters, direction marks such as U+200F, and bytes that aren't UTF-8 as
+U+FFFD, so only `get` and `copy` are exact.
+
 ## Checking, copying and rescuing
 
 Every other command refuses a damaged card. `check` exits with 4 just when they would, and prints
