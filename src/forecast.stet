@@ -178,8 +178,6 @@ proof fn other_groups_cancel(before: Counts, after: Counts, groups: [Int], round
     between = if 0 <= last < after.size { after.with_item_at(last, before[last]) } else { after }
     other_groups_cancel(before, between, rest, rounds)
     prove copies_of_groups(between, rest, rounds) == copies_of_groups(after, rest, rounds)
-  } else {
-    prove before == after
   }
 }
 
