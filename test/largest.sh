@@ -39,4 +39,12 @@ printf 'page-size 256\ngroups 0-131071 of 8\n' > fewer
 rm card
 "$PROGRAM" small copy card groups | grep -q 'whole records: 100001'
 "$PROGRAM" card list | cmp - before
+
+# Its records are all in the first 32 MiB. With pages missing, the one whose last is full is in doubt.
+rm small
+truncate -s 32M card
+"$PROGRAM" card copy small fewer --rescue > findings
+grep -q '^file cut short' findings
+grep -v '^big ' before > whole
+"$PROGRAM" small list | cmp - whole
 rm card small
