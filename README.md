@@ -49,16 +49,16 @@ seq 500 | awk '{ print "put learner" ($1 % 8 + 1) * 50 " lesson " $1 }' > lesson
 
 Each is `neighbors CARD [--cut-power-at N] [--bad-group G]... COMMAND`. With `--cut-power-at`, the
 run's Nth write scrambles its whole group, and the run stops there. With `--bad-group`, the run reads
-that group of CARD as scrambled, though the file isn't changed. It can't be used with a command that
-writes to CARD.
+that group of CARD as scrambled, though the file isn't changed. It works with every command that only
+reads CARD, including `regroup --dry-run`, and can't be used with one that writes to it.
 
 | Command | What it does |
 |-|-|
-| `format GROUPS [--journal N]` | Makes a new card from a description. Its first N groups are the journal |
-| `put KEY VALUE`, `get KEY`, `delete KEY`, `list` | Change and read records |
+| `format GROUPS [--journal N]` | Makes a new card from a description. Its first N groups are the journal. It never replaces a file |
+| `put KEY VALUE`, `get KEY`, `delete KEY`, `list` | Change and read records. `get` prints the exact value and a newline, and `list` sorts by key |
 | `apply [SCRIPT]` | Runs lines of `put KEY VALUE` and `delete KEY`, from a file or standard input. Each is a commit, unless several are between the lines `begin` and `commit` |
 | `checkpoint` | Writes the journal's pages home now |
-| `regroup [--dry-run]` | Moves pages, and prints the predicted saving |
+| `regroup [--dry-run]` | Moves pages, and prints the predicted saving. No other command moves a page |
 | `map` | Prints the write counts of each group that's in use, with a dot for a free page |
 | `stats` | Prints the copies that were made, and those that the same checkpoints would have made had no page moved |
 | `check` | Prints what's damaged, and how many records are whole |
@@ -88,16 +88,16 @@ many changes. Memory is about 100 bytes for each page, and 200 for each record. 
 checkpoint can take twice the journal's size, `apply` and `list` hold their whole text, and `check`
 and `copy` hold every record.
 
-Runs take turns at a card, but readers that keep overlapping can keep a writer waiting for as long
-as they keep coming.
+Runs take turns at a card: one that writes waits for all others, and ones that read wait only for a
+writer. So readers that keep overlapping can keep a writer waiting for as long as they keep coming.
 
 `list` shows control characters, direction marks such as U+200F, and bytes that aren't UTF-8 as
 U+FFFD, so only `get` and `copy` are exact.
 
 ## Checking, copying and rescuing
 
-Every other command refuses a damaged card. `check` exits with 4 just when they would, and prints
-lines like these. A sound card, as after any power cut, gets only the last.
+Every other command refuses a damaged card whole, even if only a free page is bad. `check` exits with
+4 just when they would, and prints lines like these. A sound card, as after any power cut, gets only the last.
 
 ```text
 file cut short
