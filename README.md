@@ -68,6 +68,7 @@ reads CARD, including `regroup --dry-run`, and can't be used with one that write
 The exit code is 1 for a missing record or one that doesn't fit, 2 for wrong input or a failing
 file, 3 for a simulated power cut, and 4 for damage that no power cut explains. But damage at the
 journal's end looks like a power cut, so it can drop the latest commits, each whole, without a word.
+A dropped commit can bring back a deleted record, which `wipe` then keeps.
 
 A script that isn't empty has to end with a newline, or else `apply` exits with 2 and changes
 nothing. That catches a script that was cut short within a line. A cut just after a newline is
@@ -114,14 +115,17 @@ wholly missing is read as scrambled. A file that's too long isn't a card, and is
 A damaged journal is read up to its first unreadable entry, and the commits from there on are
 dropped, each whole. Its first two groups hold no commits. A page is unreadable if the journal
 doesn't have it, and at home it's scrambled or may be newer than the commits that are kept. Free
-pages count too. A record is broken if one of its pages is missing. There are four limits:
+pages count too. A record is broken if one of its pages is missing. There are five limits:
 
 - A label that's damaged or cut puts the card beyond rescue. Even with GROUPS, it's refused with 2.
 - A page doesn't say whether it's its record's last. So while any page is unreadable, a record whose
   last readable page is exactly full is broken too.
 - A record with no readable page can't be named.
-- If a power cut spoils the first commit after a checkpoint, and the journal's first two groups are
-  damaged before the next one, nothing may be left to show that the checkpoint finished. The pages
+- Two bad groups in the journal can cost records that are intact at home, even with no power cut. If
+  they held all that showed that the last checkpoint finished, the pages that it changed are
+  unreadable.
+- If a power cut spoils the first commit after a checkpoint, and either of the journal's first two
+  groups is damaged before the next one, nothing may be left to show that the checkpoint finished. The pages
   that it changed are then unreadable, since trusting them could mix two commits.
 
 `copy` makes NEW as `format` would, and prints what `format` prints and then what `check` prints for
