@@ -1044,3 +1044,34 @@ test "if the machine itself fails during a wipe and again during the next, no re
     check_all_or_nothing("c wipe", reads: ["c list", "c map"], ignored_files: ["c"])
   })
 }
+
+test "a card with interleaved groups keeps its records and its figures through a cut"
+    with scenarios {
+  with_card(() => {
+    write_file(
+      "interleaved",
+      "page-size 128\ngroups 0-31 of 4\ngroup 32 34 36 38  # interleaved with the next\n"
+        + "group 33 35 37 39\ngroups 40-47 of 4",
+    )
+    shape =
+      "card: 48 pages of 128 bytes in 12 groups\njournal: groups 0-7\nlargest record: 4 pages\n"
+    expect output_of("d format interleaved --journal 8") == shape
+
+    first = ["ann", "ben", "cy", "dee"].map(key => "put {key} lesson 1\n").join("")
+    later = List.filled_by(15, n => "put ann lesson {n + 2}\n").join("")
+    expect output_of("d apply", input: "begin\n{first}commit\n{later}") == ""
+    expect run_command("d --cut-power-at 2 checkpoint")
+      == failure(3, "the power was cut, and group 8 is scrambled")
+    expect output_of("d get ben") == "lesson 1\n"
+    expect output_of("d stats")
+      == shape
+        + "records: 4\npages in use: 4\npages free: 12\npages in the journal: 4\ncommits: 16\n"
+        + "bystander copies: 9\nbystander copies had no page moved: 9\npages moved: 0\n"
+        + "copies saved by regrouping: 0\n"
+    expect output_of("d regroup --dry-run")
+      == "would make 1 swap, for at most 4 page copies\n"
+        + "bystander copies if the recorded writes are repeated: 9 before, 0 after\n"
+        + "predicted saving: 5 copies\n"
+    expect output_of("d delete ben") == "" and output_of("d map") == "group 8: 3 . 0 0\n"
+  })
+}
