@@ -47,7 +47,7 @@ data Options {
   bad_groups: List<Int>,             // read group G of CARD as scrambled, without changing it
   command: Command,
 }
-  where bad_groups.is_empty() or not command.writes_to_card(),
+  where bad_groups.is_empty() or command.access() is :read_only,
     "--bad-group can't be used with a command that writes to CARD"
 
 type Command =
@@ -89,30 +89,12 @@ FormatOptions is cli.Cli { journal as "--journal N" }
 CopyOptions is cli.Cli { journal as "--journal N" }
 RegroupOptions is cli.Cli
 
-// What a command asks of a card that already exists.
-type Request =
-  | put(Change)
-  | get(Key)
-  | delete(Key)
-  | list
-  | apply(List<script.Commit>)
-  | checkpoint
-  | plan
-  | regroup
-  | map
-  | stats
-  | wipe
-
-table access_for(request: Request) -> Access {
-  :get(_) or :list or :plan or :map or :stats                            => :read_only
-  :put(_) or :delete(_) or :apply(_) or :checkpoint or :regroup or :wipe => :read_write
-}
-
-fn Command.writes_to_card(self) -> Bool {
+// What a command does to CARD. A copy writes only to its new card.
+fn Command.access(self) -> Access {
   match self {
-    :get(_) | :list | :map | :stats | :check | :copy(_, _, _) => false
-    :regroup(chosen) => not chosen.dry_run
-    :format(_, _) | :put(_, _) | :delete(_) | :apply(_) | :checkpoint | :wipe => true
+    :get(_) | :list | :map | :stats | :check | :copy(_, _, _) => :read_only
+    :regroup(chosen) => if chosen.dry_run { :read_only } else { :read_write }
+    :format(_, _) | :put(_, _) | :delete(_) | :apply(_) | :checkpoint | :wipe => :read_write
   }
 }
 
@@ -128,48 +110,56 @@ fn apply(edit stored: Records, commits: [script.Commit]) {
   }
 }
 
-// The whole script is read first, so that a mistake in it changes nothing.
 fn read_script(file: cli.File?) -> List<script.Commit> {
   script.parse(io.reader_or_stdin(file?.path()).read_all())
 }
 
-// Returns what to print.
-fn answer(edit stored: Records, request: Request) -> List<u8> {
-  claim if access_for(request) is :read_only { card.write never called }
+// Returns what to print. `commits` is the script of an `apply`.
+fn answer(edit stored: Records, command: Command, commits: [script.Commit]) -> List<u8> {
+  claim if command.access() is :read_only { card.write never called }
 
-  match request {
-    :put(change) => stored.commit([change])
+  match command {
+    :put(key, value) => stored.commit([Change { key, value: system.raw_name_bytes(value.text()) }])
     :get(key) => return concat([stored.get(key) else fail NoSuchRecord { key }, "\n"])
     :delete(key) => {
       if not stored.has(key) { fail NoSuchRecord { key } }
       stored.commit([Change { key, value: none }])
     }
     :list => return report.listing(stored).into_bytes()
-    :apply(commits) => apply(edit stored, commits)
+    :apply(_) => apply(edit stored, commits)
     :checkpoint => stored.checkpoint()
-    :plan => return report.regrouping(stored.plan_regrouping(), is_dry_run: true).into_bytes()
-    :regroup => return report.regrouping(stored.regroup(), is_dry_run: false).into_bytes()
+    :regroup(chosen) => {
+      plan = if chosen.dry_run { stored.plan_regrouping() } else { stored.regroup() }
+      return report.regrouping(plan, chosen.dry_run).into_bytes()
+    }
     :map => return report.write_counts(stored.forecast()).into_bytes()
     :stats => return report.stats(stored).into_bytes()
     :wipe => stored.wipe()
+    :format(_, _) | :check | :copy(_, _, _) => panic("`run` doesn't open the records for these")
   }
 
   []
 }
 
-fn serve(path: Path, cut_at: power.WriteNumber?, bad_groups: [Int], request: Request) -> List<u8> {
+// Runs a command that needs the records of a sound card, and returns what to print.
+fn serve(options: Options) -> List<u8> {
   // Opening the card doesn't write either, whether through the engine or straight to its file.
-  claim if access_for(request) is :read_only {
+  claim if options.command.access() is :read_only {
     card.write never called and io.File.write_at never called
   }
 
-  var file = card_file.open(path, access_for(request))
+  // The whole script is read first, so that a mistake in it changes nothing, and so that no other
+  // run has to wait while it arrives.
+  commits = if options.command is :apply(source) { read_script(source) } else { [] }
+
+  var file = card_file.open(options.card.path(), options.command.access())
   described = copy file.layout
-  worn = wear.Worn.new(described.geometry, bad_groups)
+  worn = wear.Worn.new(described.geometry, options.bad_groups)
   if file.is_cut_short() { fail card_file.CutShort {} }
-  with Card = edit file, Card = worn, Card = power.Supply.new(described.geometry, cut_at) {
+  supply = power.Supply.new(described.geometry, options.cut_power_at)
+  with Card = edit file, Card = worn, Card = take supply {
     var stored = records.open(described)
-    answer(edit stored, request)
+    answer(edit stored, options.command, commits)
   }
 }
 
@@ -242,29 +232,13 @@ fn run(options: Options) -> u8 {
   claim if card_file.create returned _ { succeeds and result == 0 }
 
   path = options.card.path()
-  request: Request = match options.command {
-    :format(groups, chosen) => {
-      format(path, options.cut_power_at, groups.path(), chosen)
-      return 0
-    }
+  match options.command {
+    :format(groups, chosen) => format(path, options.cut_power_at, groups.path(), chosen)
     :check => return check(path, options.bad_groups)
-    :copy(new, groups, wanted) => {
-      copy_card(options, new.path(), groups?.path(), wanted)
-      return 0
-    }
-    :put(key, value) => :put(Change { key, value: system.raw_name_bytes(value.text()) })
-    :get(key) => :get(key)
-    :delete(key) => :delete(key)
-    :list => :list
-    :apply(file) => :apply(read_script(file))
-    :checkpoint => :checkpoint
-    :regroup(chosen) => if chosen.dry_run { :plan } else { :regroup }
-    :map => :map
-    :stats => :stats
-    :wipe => :wipe
+    :copy(new, groups, wanted) => copy_card(options, new.path(), groups?.path(), wanted)
+    else => print(serve(options))
   }
 
-  print(serve(path, options.cut_power_at, options.bad_groups, request))
   0
 }
 
