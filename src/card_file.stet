@@ -10,32 +10,22 @@
 // scrambled.
 import io
 import random
-import xxh
 import ./card { Card, Image }
-import ./geometry
-import ./layout { Layout }
+import ./label { Label, NotACard }
 import ./permissions
-
-const magic = "neighbor card 1\n"
-
-// After the magic come the label's size and its checksum.
-const preamble_size = magic.size + 16
 
 // Pages start at a multiple of this, so that they don't share a block of the disk with the label.
 const alignment = 4096
 const chunk_size = 1 << 20
 
-pub data NotACard {}
 pub data CutShort {}
 
 // Bytes of the file.
 data Extent { offset: Int, size: Int }
 
 pub type CardFile {
-  pub readonly description: Text,
-  pub readonly layout: Layout,
+  pub readonly label: Label,
   file: io.File,
-  mark_offset: Int,
   is_marked: Bool = false,
   // The file's size, if that's less than the card's.
   cut_size: Int? = none,
@@ -43,18 +33,21 @@ pub type CardFile {
 
 pub fn CardFile.is_cut_short(self) -> Bool { @cut_size is not none }
 
-fn CardFile.pages_offset(self) -> Int { (@mark_offset + 1).round_up(alignment) }
+fn CardFile.page_size(self) -> Int { @label.layout.geometry.page_size }
+
+fn CardFile.mark_offset(self) -> Int { @label.size() }
+
+fn CardFile.pages_offset(self) -> Int { (@mark_offset() + 1).round_up(alignment) }
 
 fn CardFile.full_size(self) -> Int {
-  @pages_offset() + @layout.geometry.page_count() * @layout.geometry.page_size
+  @pages_offset() + @label.layout.geometry.page_count() * @page_size()
 }
 
-// Makes a card of zeros, passes it to `fill`, and removes it again if that fails. The layout has to
-// come from this description. A copy gets the permissions of its `original` before it's written.
+// Makes a card of zeros, passes it to `fill`, and removes it again if that fails. A copy gets the
+// permissions of its `original` before it's written.
 pub fn create<E>(
   path: Path,
-  description: Str,
-  take layout: Layout,
+  take new_label: Label,
   original: read io.File?,
   fill: fn(edit CardFile) fails E,
 ) {
@@ -63,25 +56,18 @@ pub fn create<E>(
       and after permissions.create_private(_) returned _ { io.remove(path) called }
   }
 
-  var label = List<u8>(), header = copy magic.bytes
-  label.put_le32(u32(layout.journal_groups))
-  label.extend(description)
-  header.put_le64(u64(label.size))
-  header.put_le64(xxh.xxh64(label))
-  header.extend(label)
-
   file = if original is none {
     io.create_new(path, replacing: none)
   } else {
     permissions.create_private(path)
   }
 
-  var created = CardFile { description, layout, file, mark_offset: header.size }
+  var created = CardFile { label: new_label, file }
   {
     created.file.lock()
     if original is some(card) { permissions.pass_on(card, created.file) }
     io.sync_parent(path)
-    created.file.write_at(0, header)
+    created.file.write_at(0, created.label.encode())
     created.file.resize(created.full_size())
     fill(edit created)
   } catch failure {
@@ -105,24 +91,7 @@ pub fn open(path: Path, access: Access) -> CardFile {
   file = if access is :read_write { io.open_to_write(path, create: false) } else { io.open(path) }
   file.lock(shared: access is :read_only)
   size = file.size()
-
-  preamble = file.read_exact(0, preamble_size) else fail NotACard {}
-  label_size = preamble.load_le64(magic.size)
-  if not preamble.starts_with(magic) or label_size < 4 or label_size > size { fail NotACard {} }
-  label = file.read_exact(preamble_size, Int(label_size)) else fail NotACard {}
-  if xxh.xxh64(label) != preamble.load_le64(magic.size + 8) { fail NotACard {} }
-  description = label[4..].utf8() else fail NotACard {}
-  described = Layout.new(geometry.parse(description), Int(label.load_le32(0))) catch _ {
-    fail NotACard {}
-  }
-
-  var opened = CardFile {
-    description,
-    layout: described,
-    file,
-    mark_offset: preamble_size + label.size,
-  }
-
+  var opened = CardFile { label: label.read(file, size), file }
   if size > opened.full_size() { fail NotACard {} }
   if size < opened.full_size() {
     if access is :read_write { fail CutShort {} }
@@ -130,7 +99,7 @@ pub fn open(path: Path, access: Access) -> CardFile {
     return opened
   }
 
-  opened.is_marked = (opened.file.read_exact(opened.mark_offset, 1) else fail NotACard {})[0] != 0
+  opened.is_marked = (opened.file.read_exact(opened.mark_offset(), 1) else fail NotACard {})[0] != 0
   if opened.is_marked and access is :read_write { opened.save_again() }
   opened
 }
@@ -143,10 +112,10 @@ pub fn CardFile.end_turn(take self) -> io.File {
 
 // Where these pages of a group are in the file. Pages that lie side by side share an extent.
 fn CardFile.extents(self, group: Int, indexes: [Int]) -> List<Extent> {
-  size = @layout.geometry.page_size
+  size = @page_size()
   var extents = List<Extent>()
   for index in indexes {
-    offset = @pages_offset() + @layout.geometry.groups[group][index] * size
+    offset = @pages_offset() + @label.layout.geometry.groups[group][index] * size
     if edit extents.last() is some(last) and last.offset + last.size == offset {
       last.size += size
     } else {
@@ -159,7 +128,7 @@ fn CardFile.extents(self, group: Int, indexes: [Int]) -> List<Extent> {
 
 fn CardFile.set_mark(edit self, is_marked: Bool) {
   if is_marked != @is_marked {
-    @file.write_at(@mark_offset, [if is_marked { 1 } else { 0 }])
+    @file.write_at(@mark_offset(), [if is_marked { 1 } else { 0 }])
   }
 
   @is_marked = is_marked
@@ -185,12 +154,12 @@ fn CardFile.save_again(edit self) {
 fn CardFile.whole_size(self, extent: Extent) -> Int {
   end = @cut_size else return extent.size
   present = (end - extent.offset).clamp(0, extent.size)
-  present - present % @layout.geometry.page_size
+  present - present % @page_size()
 }
 
 pub CardFile is Card {
   fn read(self, group: Int, first: Int, count: Int) -> Card.read {
-    page_size = @layout.geometry.page_size
+    page_size = @page_size()
     var bytes = List<u8>()
     for extent in @extents(group, List.filled_by(count, step => first + step)) {
       size = @whole_size(extent)

@@ -5,12 +5,15 @@ with Fs, Disk, FileInfo, FileControl = FakeDisk.new()
 // Group 6 has the pages at 6, 7 and 9, and group 7 has the one between them.
 const description = "page-size 128\ngroups 0-5 of 1\ngroup 6-7 9\ngroup 8\ngroups 10-13 of 1"
 
-fn test_layout() -> Layout { Layout.new(geometry.parse(description), 11) }
+// The label has 36 bytes before its description.
+const label_end = 36 + description.size
+
+fn test_label() -> Label { Label.new(description, 11) }
 
 fn filled(byte: u8) -> List<u8> { List.filled(128, byte) }
 
 fn create_card() {
-  create("card", description, test_layout(), none, (edit created) => {
+  create("card", test_label(), none, (edit created) => {
     with Card = edit created {
       card.write(6, [0, 1, 2].map(index => Image { index, bytes: filled(u8(index + 1)) }))
       card.write(7, [Image { index: 0, bytes: filled(9) }])
@@ -24,31 +27,23 @@ test "a group's pages go to their physical places" {
   expect Fs.files["card"][4096 + 6 * 128..4096 + 10 * 128]
     == [1, 2, 9, 3].flat_map(n => filled(u8(n)))
   var opened = open("card", :read_only)
-  expect opened.layout.journal_groups == 11
+  expect opened.label.layout.journal_groups == 11
   with Card = edit opened { expect card.read(6, 1, 2) == filled(2) + filled(3) }
 }
 
 test "a card is never created over a file, or left half made" {
   create_card()
   expect create_card() fails io.Error { reason: :exists, .. }
-  expect create(
-    "other",
-    description,
-    test_layout(),
-    none,
-    (edit _) => fail NotACard {},
-  ) fails NotACard {}
+  expect create("other", test_label(), none, (edit _) => fail NotACard {}) fails NotACard {}
   expect io.list_names(".") == ["card"]
 }
 
 test "a file with a damaged label isn't a card" {
   create_card()
-  at = each(0..preamble_size + description.size)
+  at = each(0..label_end)
   Fs.files["card"][at] ^= 1
   expect open("card", :read_only) fails NotACard {}
 }
-
-const label_end = preamble_size + 4 + description.size
 
 test "a file that's too long, or is cut within its label, isn't a card" {
   create_card()

@@ -7,7 +7,8 @@ import ./card { Card }
 import ./card_file { Access }
 import ./geometry
 import ./journal
-import ./layout { Layout }
+import ./label { Label }
+import ./layout
 import ./pager
 import ./permissions
 import ./power
@@ -153,7 +154,7 @@ fn serve(options: Options) -> List<u8> {
   commits = if options.command is :apply(source) { read_script(source) } else { [] }
 
   var file = card_file.open(options.card.path(), options.command.access())
-  described = copy file.layout
+  described = copy file.label.layout
   worn = wear.Worn.new(described.geometry, options.bad_groups)
   if file.is_cut_short() { fail card_file.CutShort {} }
   supply = power.Supply.new(described.geometry, options.cut_power_at)
@@ -170,8 +171,8 @@ fn examine(path: Path, bad_groups: [Int]) -> Examined {
   claim card.write never called and io.File.write_at never called
 
   var file = card_file.open(path, :read_only)
-  description = copy file.description
-  described = copy file.layout
+  description = copy file.label.description
+  described = copy file.label.layout
   found = with Card = edit file, Card = wear.Worn.new(described.geometry, bad_groups) {
     records.examine(described)
   }
@@ -194,9 +195,9 @@ fn check(path: Path, bad_groups: [Int]) -> u8 {
 }
 
 fn format(path: Path, cut_at: power.WriteNumber?, groups: Path, options: FormatOptions) {
-  description = io.read_text(groups)
-  chosen = Layout.new(geometry.parse(description), options.journal)
-  card_file.create(path, description, chosen, original: none, (edit file) => {
+  new_label = Label.new(io.read_text(groups), options.journal)
+  chosen = new_label.layout
+  card_file.create(path, new_label, original: none, (edit file) => {
     with Card = edit file, Card = power.Supply.new(chosen.geometry, cut_at) { pager.format(chosen) }
     io.write_stdout(report.shape(chosen))
   })
@@ -205,19 +206,19 @@ fn format(path: Path, cut_at: power.WriteNumber?, groups: Path, options: FormatO
 fn copy_card(options: Options, new: Path, groups: Path?, wanted: CopyOptions) {
   // The old card is only examined, and `create` never opens a file that exists.
   claim never uses files except [examine, io.read_text, card_file.create, Card]
-  claim before card_file.create(_, _, _, _, _) {
+  claim before card_file.create(_, _, _, _) {
     wanted.rescue or any examine(_, _) returned source { source.found.is_sound }
   }
 
   given: Text? = if groups is some(path) { io.read_text(path) } else { none }
   source = examine(options.card.path(), options.bad_groups)
-  description = given else source.description
   default_journal: Int? = if given is none { source.journal_groups } else { none }
-  chosen = Layout.new(geometry.parse(description), wanted.journal else default_journal)
+  new_label = Label.new(given else source.description, wanted.journal else default_journal)
+  chosen = new_label.layout
   if not source.found.is_sound and not wanted.rescue { fail NeedsRescue {} }
 
   contents = records.pack(chosen, source.found.whole)
-  card_file.create(new, description, chosen, source.file, (edit file) => {
+  card_file.create(new, new_label, source.file, (edit file) => {
     with Card = edit file, Card = power.Supply.new(chosen.geometry, options.cut_power_at) {
       pager.format(chosen, contents)
     }
@@ -270,7 +271,7 @@ fn main() -> u8 {
       io.Error(e) => stop(:unusable, "{e}")
       permissions.TooOpen(_) =>
         stop(:unusable, "the new card's disk would let in users whom {options.card} keeps out")
-      card_file.NotACard(_) => stop(:unusable, "{options.card} isn't a whole card")
+      label.NotACard(_) => stop(:unusable, "{options.card} isn't a whole card")
       card.Fault(:broken(reason)) => stop(:unusable, "{system.unquoted_line(reason)}")
       card.Fault(:power_cut(group)) =>
         stop(:power_cut, "the power was cut, and group {group} is scrambled")
