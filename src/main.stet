@@ -194,12 +194,23 @@ fn check(path: Path, bad_groups: [Int]) -> u8 {
   if found.is_sound { 0 } else { Exit.damaged.code }
 }
 
-fn format(path: Path, cut_at: power.WriteNumber?, groups: Path, options: FormatOptions) {
-  new_label = Label.new(io.read_text(groups), options.journal)
+// Makes a card whose first pages have these contents, and prints its shape. A copy also gets the
+// permissions of its `source`, and prints what was found there.
+fn make_card(
+  path: Path,
+  new_label: Label,
+  cut_at: power.WriteNumber?,
+  contents: [List<u8>] = [],
+  source: read Examined? = none,
+) {
   chosen = new_label.layout
-  card_file.create(path, new_label, original: none, (edit file) => {
-    with Card = edit file, Card = power.Supply.new(chosen.geometry, cut_at) { pager.format(chosen) }
-    io.write_stdout(report.shape(chosen))
+  card_file.create(path, new_label, source?.file, (edit file) => {
+    with Card = edit file, Card = power.Supply.new(chosen.geometry, cut_at) {
+      pager.format(chosen, contents)
+    }
+
+    findings = if source is some(examined) { report.findings(examined.found) } else { "" }
+    io.write_stdout(report.shape(chosen) + findings)
   })
 }
 
@@ -214,17 +225,10 @@ fn copy_card(options: Options, new: Path, groups: Path?, wanted: CopyOptions) {
   source = examine(options.card.path(), options.bad_groups)
   default_journal: Int? = if given is none { source.journal_groups } else { none }
   new_label = Label.new(given else source.description, wanted.journal else default_journal)
-  chosen = new_label.layout
   if not source.found.is_sound and not wanted.rescue { fail NeedsRescue {} }
 
-  contents = records.pack(chosen, source.found.whole)
-  card_file.create(new, new_label, source.file, (edit file) => {
-    with Card = edit file, Card = power.Supply.new(chosen.geometry, options.cut_power_at) {
-      pager.format(chosen, contents)
-    }
-
-    io.write_stdout(report.shape(chosen) + report.findings(source.found))
-  })
+  contents = records.pack(new_label.layout, source.found.whole)
+  make_card(new, new_label, options.cut_power_at, contents, source)
 }
 
 // Returns the exit code.
@@ -234,7 +238,8 @@ fn run(options: Options) -> u8 {
 
   path = options.card.path()
   match options.command {
-    :format(groups, chosen) => format(path, options.cut_power_at, groups.path(), chosen)
+    :format(groups, wanted) =>
+      make_card(path, Label.new(io.read_text(groups.path()), wanted.journal), options.cut_power_at)
     :check => return check(path, options.bad_groups)
     :copy(new, groups, wanted) => copy_card(options, new.path(), groups?.path(), wanted)
     else => print(serve(options))
