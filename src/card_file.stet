@@ -9,10 +9,10 @@
 // A file that's cut short after its label can only be read, and its missing pages read as
 // scrambled.
 import io
-import random
 import ./card { Card, Image }
 import ./label { Label, NotACard }
 import ./permissions
+import ./wear
 
 // Pages start at a multiple of this, so that they don't share a block of the disk with the label.
 const alignment = 4096
@@ -168,8 +168,7 @@ pub CardFile is Card {
 
       // Zeros won't do for a missing page, since they could complete an entry that ends with some.
       for offset in extent.offset + size..extent.offset + extent.size by page_size {
-        var rng = random.new(offset)
-        bytes.append(rng.bytes(page_size))
+        bytes.append(wear.scrambled_page(seed: offset, page_size: page_size))
       }
     }
 

@@ -15,17 +15,21 @@ pub fn Worn.new(geometry: Geometry, bad_groups: [Int]) -> Worn {
   Worn { page_size: geometry.page_size, bad_groups: Set.of(bad_groups) }
 }
 
+// What a scrambled page reads as. It's the same for the same seed, so give each page its own.
+pub fn scrambled_page(seed: Int, page_size: Int) -> List<u8> {
+  var rng = random.new(seed)
+  rng.bytes(page_size)
+}
+
 pub Worn is Card {
   forward write, sync
 
   fn read(self, group: Int, first: Int, count: Int) -> Card.read {
     if not @bad_groups.has(group) { return Card.read(group, first, count) }
 
-    // A page has the same noise each time that it's read.
     var noise = List<u8>()
     for index in first..first + count {
-      var rng = random.new(group * geometry.max_pages + index)
-      noise.append(rng.bytes(@page_size))
+      noise.append(scrambled_page(group * geometry.max_pages + index, @page_size))
     }
 
     :done(noise)
