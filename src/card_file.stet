@@ -6,8 +6,8 @@
 // file from each write until its sync, and a writer that finds the mark saves the file's bytes
 // again.
 //
-// A file that's cut short after its label can only be read, and its missing pages read as
-// scrambled.
+// A file that's cut short after its label still opens, untouched, and its missing pages read as
+// scrambled. That makes the card damaged, so it's for the caller to refuse it or examine it.
 import io
 import ./card { Card, Image }
 import ./label { Label, NotACard }
@@ -17,8 +17,6 @@ import ./wear
 // Pages start at a multiple of this, so that they don't share a block of the disk with the label.
 const alignment = 4096
 const chunk_size = 1 << 20
-
-pub data CutShort {}
 
 // Bytes of the file.
 data Extent { offset: Int, size: Int }
@@ -85,8 +83,7 @@ pub type Access = read_only | read_write
 // Waits its turn: a card has either one writer or any number of readers.
 pub fn open(path: Path, access: Access) -> CardFile {
   claim if access is :read_only { io.File.write_at never called }
-  claim if succeeds and result.is_cut_short() { access is :read_only }
-  claim if fails CutShort(_) { io.File.write_at never called }
+  claim if succeeds and result.is_cut_short() { io.File.write_at never called }
 
   file = if access is :read_write { io.open_to_write(path, create: false) } else { io.open(path) }
   file.lock(shared: access is :read_only)
@@ -94,7 +91,6 @@ pub fn open(path: Path, access: Access) -> CardFile {
   var opened = CardFile { label: label.read(file, size), file }
   if size > opened.full_size() { fail NotACard {} }
   if size < opened.full_size() {
-    if access is :read_write { fail CutShort {} }
     opened.cut_size = size
     return opened
   }

@@ -53,14 +53,13 @@ test "a file that's too long, or is cut within its label, isn't a card" {
   expect open("card", each(Access.all)) fails NotACard {}
 }
 
-test "a file that's cut after its label can only be read, even if it's marked as unsynced" {
+test "a file that's cut after its label opens untouched, even if it's marked as unsynced" {
   create_card()
   Fs.files["card"][label_end] = 1
   size = each(label_end, label_end + 1, 4096, 4096 + 14 * 128 - 1)
   Fs.files["card"].truncate(size)
   bytes = copy Fs.files["card"]
-  expect open("card", :read_write) fails CutShort {}
-  expect open("card", :read_only).is_cut_short() and Fs.files["card"] == bytes
+  expect open("card", each(Access.all)).is_cut_short() and Fs.files["card"] == bytes
 }
 
 test "bytes that a failed sync left behind are saved before the next writer builds on them" {

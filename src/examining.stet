@@ -3,17 +3,13 @@ part of records
 
 // The records are in the order of their keys.
 pub data Findings {
-  // Whether the card opens. If it does, it has no losses and no broken records.
+  // Whether the other commands accept the card: its file is whole, and its records open. If so, it
+  // has no losses and no broken records.
   is_sound: Bool,
-  is_cut_short: Bool = false,
+  is_cut_short: Bool,
   losses: Losses = Losses {},
   broken: List<Text> = [],
   whole: List<Record> = [],
-}
-
-// A card whose file is cut short is damaged, even if none of the missing pages was needed.
-pub fn Findings.with_file_cut_short(take self) -> Findings {
-  Findings { ..self, is_sound: false, is_cut_short: true }
 }
 
 // The part of a value that one page has.
@@ -58,7 +54,7 @@ fn join(fragments: [Fragment], piece_size: Int, is_any_page_missing: Bool) -> Li
   if may_go_on and is_any_page_missing { none } else { joined }
 }
 
-fn salvage(layout: Layout) -> Findings {
+fn salvage(layout: Layout, is_cut_short: Bool) -> Findings {
   var fragments = Map<Text, List<Fragment>>()
   losses = pager.salvage(layout, page => {
     contents = page.contents else return true
@@ -69,7 +65,7 @@ fn salvage(layout: Layout) -> Findings {
   })
 
   is_any_page_missing = losses.unreadable.any(count => count > 0)
-  var findings = Findings { is_sound: false, losses }
+  var findings = Findings { is_sound: false, is_cut_short, losses }
   for key in fragments.keys().sorted() {
     var found = fragments.swap_remove(key) else panic("it's one of the keys")
     found.sort_by(fragment => fragment.position)
@@ -86,13 +82,15 @@ fn Records.all(self) -> List<Record> {
   @keys().map(key => Record { key, value: @get(key) else panic("a listed key has a value") })
 }
 
-// A sound card is read just as any other command reads it.
-pub fn examine(layout: Layout) -> Findings {
+// A card that opens is read just as any other command reads it. One whose file is cut short is
+// damaged even then, though none of the missing pages was needed.
+pub fn examine(layout: Layout, is_cut_short: Bool = false) -> Findings {
   claim card.write never called
+  claim if succeeds and is_cut_short { not result.is_sound }
 
   whole = open(layout).all() catch journal.Damage(_) | pager.Damage(_) | Damage(_) {
-    return salvage(layout)
+    return salvage(layout, is_cut_short)
   }
 
-  Findings { is_sound: true, whole }
+  Findings { is_sound: not is_cut_short, is_cut_short, whole }
 }

@@ -101,6 +101,7 @@ fn Command.access(self) -> Access {
 
 data NoSuchRecord { key: Text }
 data NeedsRescue {}
+data CutShort {}
 
 fn apply(edit stored: Records, commits: [script.Commit]) {
   for commit in commits {
@@ -149,6 +150,13 @@ fn serve(options: Options) -> List<u8> {
     card.write never called and io.File.write_at never called
   }
 
+  // A file that's cut short is refused, and left as it is.
+  claim before records.open(_) {
+    any card_file.open(_, _) returned opened { not opened.is_cut_short() }
+  }
+
+  claim if fails CutShort(_) { io.File.write_at never called }
+
   // The whole script is read first, so that a mistake in it changes nothing, and so that no other
   // run has to wait while it arrives.
   commits = if options.command is :apply(source) { read_script(source) } else { [] }
@@ -156,7 +164,7 @@ fn serve(options: Options) -> List<u8> {
   var file = card_file.open(options.card.path(), options.command.access())
   described = copy file.label.layout
   worn = wear.Worn.new(described.geometry, options.bad_groups)
-  if file.is_cut_short() { fail card_file.CutShort {} }
+  if file.is_cut_short() { fail CutShort {} }
   supply = power.Supply.new(described.geometry, options.cut_power_at)
   with Card = edit file, Card = worn, Card = take supply {
     var stored = records.open(described)
@@ -173,16 +181,12 @@ fn examine(path: Path, bad_groups: [Int]) -> Examined {
   var file = card_file.open(path, :read_only)
   description = copy file.label.description
   described = copy file.label.layout
+  is_cut_short = file.is_cut_short()
   found = with Card = edit file, Card = wear.Worn.new(described.geometry, bad_groups) {
-    records.examine(described)
+    records.examine(described, is_cut_short)
   }
 
-  Examined {
-    description,
-    journal_groups: described.journal_groups,
-    found: if file.is_cut_short() { found.with_file_cut_short() } else { found },
-    file: file.end_turn(),
-  }
+  Examined { description, journal_groups: described.journal_groups, found, file: file.end_turn() }
 }
 
 fn print(bytes: [u8]) { io.with_stdout(add => add(bytes)) }
@@ -281,7 +285,7 @@ fn main() -> u8 {
       card.Fault(:power_cut(group)) =>
         stop(:power_cut, "the power was cut, and group {group} is scrambled")
       NeedsRescue(_) => stop(:damaged, "the card is damaged: see `check`, or use --rescue")
-      card_file.CutShort(_) => stop(:damaged, "the card is damaged: its file is cut short")
+      CutShort(_) => stop(:damaged, "the card is damaged: its file is cut short")
       journal.Damage(e) => stop(:damaged, "the card is damaged: {e}")
       pager.Damage(e) => stop(:damaged, "the card is damaged: {e}")
       records.Damage(_) => stop(:damaged, "the card is damaged: some pages aren't a whole record")
