@@ -554,6 +554,35 @@ fn Journal.read_latest_anchor(self) -> Found {
   }
 }
 
+// Returns a round's entries after its anchor, up to the first that's unreadable, and the group
+// where they end.
+fn Journal.read_entries(self, round: Size) -> (List<List<u8>>, Int) {
+  claim if succeeds { anchor_groups <= result.1 <= @group_sizes.size }
+  claim every snapshot: Snapshot {
+    if succeeds and card.held(snapshot, @page_size) {
+      has_just_entries(snapshot, @capacities(), round, result.0)
+        and result.1 == end_of_entries(@capacities(), result.0)
+    }
+  }
+
+  var entries = List<List<u8>>(), end = anchor_groups
+  while end < @group_sizes.size {
+    invariant every snapshot: Snapshot {
+      if card.held(snapshot, @page_size) {
+        has_entries(snapshot, @capacities(), round, entries)
+          and end == end_of_entries(@capacities(), entries)
+      }
+    }
+
+    found = @read_entry(end, round) else break
+    if found.round != round { break }
+    entries.push(found.entry)
+    end = found.end
+  }
+
+  (entries, end)
+}
+
 // Reads the latest round from the card, and returns its entries in order, with the anchor first.
 pub fn Journal.recover(edit self) -> List<List<u8>> {
   claim card.write never called
@@ -565,36 +594,17 @@ pub fn Journal.recover(edit self) -> List<List<u8>> {
   }
 
   Found { round, entry: anchor, .. } = @read_latest_anchor()
-  var entries: List<List<u8>> = [anchor], end = anchor_groups
-  while end < @group_sizes.size {
-    invariant entries.size > 0
-    invariant every snapshot: Snapshot {
-      if card.held(snapshot, @page_size) {
-        has_round(snapshot, @capacities(), round, entries)
-          and end == end_of_round(@capacities(), entries)
-      }
-    }
-
-    found = @read_entry(end, round) else break
-    if found.round != round { break }
-    entries.push(found.entry)
-    end = found.end
-  }
+  var (entries, end) = @read_entries(round)
 
   // A power cut can only spoil the last entry, so a whole one after the gap means other damage.
   for group in end..@group_sizes.size {
-    invariant every snapshot: Snapshot {
-      if group > end and card.held(snapshot, @page_size) {
-        every entry: List<u8> { not has_entry(snapshot, @capacities(), round, end, entry) }
-      }
-    }
-
     if @read_entry(group, round) is not none { fail Damage.entry_lost(end) }
   }
 
   @has_torn_entry = end < @group_sizes.size and card.read(end, 0, 1).load_le64(8) == round
   @round = round
   @end = end
+  entries.insert(0, anchor)
   entries
 }
 
@@ -625,19 +635,6 @@ pub fn Journal.salvage(self) -> Remains {
   }
 
   round = @read_latest_round()
-  var entries = List<List<u8>>(), end = anchor_groups
-  while end < @group_sizes.size {
-    invariant every snapshot: Snapshot {
-      if card.held(snapshot, @page_size) {
-        has_entries(snapshot, @capacities(), round, entries)
-          and end == end_of_entries(@capacities(), entries)
-      }
-    }
-
-    found = @read_entry(end, round) else break
-    entries.push(found.entry)
-    end = found.end
-  }
-
+  (entries, _) = @read_entries(round)
   Remains { round, entries }
 }

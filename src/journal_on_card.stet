@@ -38,30 +38,45 @@ spec fn has_anchor(snapshot: Snapshot, capacities: [Int], round: Size, anchor: [
   anchor.size <= max_anchor_size and has_entry(snapshot, capacities, round, round % 2, anchor)
 }
 
-// The first group after a round's entries, of which the first is its anchor.
-spec fn end_of_round(capacities: [Int], entries: [List<u8>]) -> Int {
+// The first group after these entries, if they're the first of a round after its anchor.
+spec fn end_of_entries(capacities: [Int], entries: [List<u8>]) -> Int {
   claim if capacities.size >= 2 { result >= 2 }
 
-  if entries.size <= 1 { return 2 }
-  end_in(
-    capacities,
-    end_of_round(capacities, entries[..entries.size - 1]),
-    entries[entries.size - 1].size,
-  )
+  last = entries.last() else return 2
+  end_in(capacities, end_of_entries(capacities, entries[..entries.size - 1]), last.size)
 }
 
-spec fn has_round(snapshot: Snapshot, capacities: [Int], round: Size, entries: [List<u8>]) -> Bool {
-  last = entries.last() else return false
-  if entries.size == 1 { return has_anchor(snapshot, capacities, round, last) }
+// Whether a round begins with these entries, whether or not it still has its anchor.
+spec fn has_entries(
+  snapshot: Snapshot,
+  capacities: [Int],
+  round: Size,
+  entries: [List<u8>],
+) -> Bool {
+  last = entries.last() else return true
   earlier = entries[..entries.size - 1]
-  has_round(snapshot, capacities, round, earlier)
-    and has_entry(snapshot, capacities, round, end_of_round(capacities, earlier), last)
+  has_entries(snapshot, capacities, round, earlier)
+    and has_entry(snapshot, capacities, round, end_of_entries(capacities, earlier), last)
 }
 
-// Whether this journal's round is on the card, and is made of these entries.
+// Whether these are all of a round's entries, up to the first gap.
+spec fn has_just_entries(
+  snapshot: Snapshot,
+  capacities: [Int],
+  round: Size,
+  entries: [List<u8>],
+) -> Bool {
+  has_entries(snapshot, capacities, round, entries) and every entry: List<u8> {
+    not has_entry(snapshot, capacities, round, end_of_entries(capacities, entries), entry)
+  }
+}
+
+// Whether this journal's round is on the card, and is made of these entries, its anchor first.
 pub spec fn Journal.is_on(self, snapshot: Snapshot, entries: [List<u8>]) -> Bool {
-  has_round(snapshot, @capacities(), @round, entries)
-    and end_of_round(@capacities(), entries) == @end
+  entries.size > 0
+    and has_anchor(snapshot, @capacities(), @round, entries[0])
+    and has_entries(snapshot, @capacities(), @round, entries[1..])
+    and end_of_entries(@capacities(), entries[1..]) == @end
 }
 
 // Whether the card has this entry just after the journal's end.
@@ -102,25 +117,6 @@ pub spec fn Journal.is_wiped(self, snapshot: Snapshot, entry: [u8]) -> Bool {
   }
 }
 
-// The first group after these entries, which don't include an anchor.
-spec fn end_of_entries(capacities: [Int], entries: [List<u8>]) -> Int {
-  last = entries.last() else return 2
-  end_in(capacities, end_of_entries(capacities, entries[..entries.size - 1]), last.size)
-}
-
-// Whether a round begins with these entries, whether or not it still has its anchor.
-spec fn has_entries(
-  snapshot: Snapshot,
-  capacities: [Int],
-  round: Size,
-  entries: [List<u8>],
-) -> Bool {
-  last = entries.last() else return true
-  earlier = entries[..entries.size - 1]
-  has_entries(snapshot, capacities, round, earlier)
-    and has_entry(snapshot, capacities, round, end_of_entries(capacities, earlier), last)
-}
-
 // Whether no whole entry or anchor is from a later round than this.
 spec fn has_no_later_round(snapshot: Snapshot, capacities: [Int], round: Size) -> Bool {
   every start in 0..capacities.size {
@@ -135,10 +131,7 @@ spec fn has_no_later_round(snapshot: Snapshot, capacities: [Int], round: Size) -
 // Whether these are the card's latest round, and all of its entries up to the first gap.
 spec fn Remains.are_all_on(self, snapshot: Snapshot, capacities: [Int]) -> Bool {
   has_no_later_round(snapshot, capacities, @round)
-    and has_entries(snapshot, capacities, @round, @entries)
-    and every entry: List<u8> {
-      not has_entry(snapshot, capacities, @round, end_of_entries(capacities, @entries), entry)
-    }
+    and has_just_entries(snapshot, capacities, @round, @entries)
 }
 
 // A round stays on the card, whatever happens to the groups that it doesn't need.
@@ -155,7 +148,8 @@ pub proof fn needed_groups_are_enough(
 
   claim journal.is_on(after, entries)
 
-  round_is_kept(before, after, journal.capacities(), journal.round, entries)
+  entries_are_kept(before, after, journal.capacities(), journal.round, entries[1..])
+  entry_is_kept(before, after, journal.capacities(), journal.round, journal.round % 2, entries[0])
 }
 
 // Recovery finds every entry of a round that's on the card, unless a later round has begun.

@@ -80,24 +80,22 @@ proof fn entry_is_kept(
   bytes_are_kept(before, after, capacities, start, entry.size)
 }
 
-proof fn round_is_kept(
+proof fn entries_are_kept(
   before: Snapshot,
   after: Snapshot,
   capacities: [Int],
   round: Size,
   entries: [List<u8>],
 ) {
-  require capacities.size >= 2, every capacity in capacities { capacity >= max_anchor_size }
-  require has_round(before, capacities, round, entries)
-  require after.group(round % 2) == before.group(round % 2)
-  require agree_on(before, after, 2, end_of_round(capacities, entries))
+  require capacities.size >= 2, has_entries(before, capacities, round, entries)
+  require agree_on(before, after, 2, end_of_entries(capacities, entries))
   decreases entries.size
-  claim has_round(after, capacities, round, entries)
+  claim has_entries(after, capacities, round, entries)
 
-  if entries.size > 1 {
+  if entries.size > 0 {
     earlier = entries[..entries.size - 1]
-    start = end_of_round(capacities, earlier)
-    round_is_kept(before, after, capacities, round, earlier)
+    start = end_of_entries(capacities, earlier)
+    entries_are_kept(before, after, capacities, round, earlier)
     entry_is_kept(before, after, capacities, round, start, entries[entries.size - 1])
   }
 }
@@ -109,13 +107,15 @@ proof fn round_has_each_entry(
   entries: [List<u8>],
   at: Int,
 ) {
-  require has_round(snapshot, capacities, round, entries), 0 <= at < entries.size
+  require has_entries(snapshot, capacities, round, entries), 0 <= at < entries.size
   decreases entries.size
-  claim if at == 0 {
-    has_anchor(snapshot, capacities, round, entries[0])
-  } else {
-    has_entry(snapshot, capacities, round, end_of_round(capacities, entries[..at]), entries[at])
-  }
+  claim has_entry(
+    snapshot,
+    capacities,
+    round,
+    end_of_entries(capacities, entries[..at]),
+    entries[at],
+  )
 
   if at < entries.size - 1 {
     round_has_each_entry(snapshot, capacities, round, entries[..entries.size - 1], at)
@@ -130,7 +130,7 @@ proof fn rounds_agree(
   b: [List<u8>],
   count: Int,
 ) {
-  require has_round(snapshot, capacities, round, a), has_round(snapshot, capacities, round, b)
+  require has_entries(snapshot, capacities, round, a), has_entries(snapshot, capacities, round, b)
   require 0 <= count <= min(a.size, b.size)
   decreases count
   claim a[..count] == b[..count]
@@ -155,11 +155,12 @@ proof fn latest_has_the_rest(
   claim if latest.round == other.round { entries.is_prefix_of(found) }
 
   capacities = latest.capacities()
-  round_has_each_entry(snapshot, capacities, other.round, entries, 0)
   if latest.round == other.round {
-    rounds_agree(snapshot, capacities, other.round, entries, found, min(entries.size, found.size))
-    if found.size < entries.size {
-      round_has_each_entry(snapshot, capacities, other.round, entries, found.size)
+    (ours, theirs) = (entries[1..], found[1..])
+    prove entries[0] == found[0]
+    rounds_agree(snapshot, capacities, other.round, ours, theirs, min(ours.size, theirs.size))
+    if theirs.size < ours.size {
+      round_has_each_entry(snapshot, capacities, other.round, ours, theirs.size)
     }
   }
 }
