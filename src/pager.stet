@@ -99,6 +99,12 @@ pub fn format(layout: Layout, contents: [List<u8>] = []) {
   empty.restart(Entry { totals: Totals {} }.encode())
 }
 
+// Returns none unless these bytes are an entry, and each of its pages fits its slot on this card.
+fn decode_entry(layout: Layout, bytes: [u8]) -> Entry? {
+  saved = entry.decode(bytes) catch _ { return none }
+  if saved.pages.all((slot, held) => layout.can_hold(slot, held)) { saved } else { none }
+}
+
 // Reads the journal. The pager that this returns doesn't know its pages' places yet.
 fn recover(take layout: Layout) -> Pager {
   claim if succeeds { identical(result.layout, layout) }
@@ -120,8 +126,7 @@ fn recover(take layout: Layout) -> Pager {
 
     invariant every slot, held in waiting.pages { layout.can_hold(slot, held) }
 
-    saved = entry.decode(bytes) catch _ { fail Damage.bad_entry }
-    if not saved.pages.all((slot, held) => layout.can_hold(slot, held)) { fail Damage.bad_entry }
+    saved = decode_entry(layout, bytes) else fail Damage.bad_entry
     waiting.add(saved.pages)
     totals = saved.totals
     is_mid_checkpoint = saved.has_bystanders

@@ -30,8 +30,7 @@ fn read_kept(layout: Layout) -> Kept {
   remains = Journal.new(layout.geometry, layout.journal_groups).salvage()
   var kept = Kept { round: remains.round }
   for bytes in remains.entries {
-    saved = entry.decode(bytes) catch _ { break }
-    if not saved.pages.all((slot, held) => layout.can_hold(slot, held)) { break }
+    saved = decode_entry(layout, bytes) else break
     for slot, held in saved.pages { kept.pages[slot] = held }
   }
 
