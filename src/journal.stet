@@ -294,6 +294,16 @@ pub fn Journal.append(edit self, entry: [u8]) {
   @end = end
 }
 
+// Where the next round's anchor goes. This round doesn't need that group.
+fn Journal.spare_anchor_group(self) -> Int { (@round + 1) % anchor_groups }
+
+// Call this only once the next round's anchor is durable.
+fn Journal.enter_next_round(edit self) {
+  @round += 1
+  @end = anchor_groups
+  @has_torn_entry = false
+}
+
 // Drops every entry, and begins the next round with this anchor.
 pub fn Journal.restart(edit self, anchor: [u8]) {
   require anchor.size <= max_anchor_size
@@ -321,12 +331,9 @@ pub fn Journal.restart(edit self, anchor: [u8]) {
     if succeeds and card.took_writes(snapshot, @page_size) { @is_on(snapshot, [anchor]) }
   }
 
-  round = @round + 1
-  group = round % anchor_groups
-  @write_entry(round, group, group + 1, anchor)
-  @round = round
-  @has_torn_entry = false
-  @end = anchor_groups
+  group = @spare_anchor_group()
+  @write_entry(@round + 1, group, group + 1, anchor)
+  @enter_next_round()
 }
 
 // Writes a whole group, with this short entry and then zeros.
@@ -345,25 +352,34 @@ fn Journal.fill_group(self, round: Size, group: Int, entry: [u8]) {
   @write_group(group, header_for(round, group, entry), entry + padding)
 }
 
-// Begins the next round as `restart` does, but fills the anchor's whole group.
-fn Journal.wipe_spare_anchor(edit self, anchor: [u8]) {
+// Fills both of the anchors' groups. Only the spare one may be written, so this begins two rounds:
+// once the first one's anchor is durable, the other group is the spare one.
+fn Journal.wipe_anchors(edit self, anchor: [u8]) {
   proved require @is_empty() and anchor.size <= max_anchor_size
   claim @is_empty() and @capacities() == (old self).capacities()
-  claim @round == if succeeds { old @round + 1 } else { old @round }
+  claim if succeeds { @round == old @round + 2 } else { old @round <= @round <= old @round + 1 }
   claim if succeeds {
     after card.write(_, _) returned _ { card.sync returned _ }
   }
 
   claim every snapshot: Snapshot {
-    if succeeds and card.took_writes(snapshot, @page_size) {
-      has_only(snapshot, @capacities(), @round, @round % 2, anchor)
-    }
+    if succeeds and card.took_writes(snapshot, @page_size) { @has_wiped_anchors(snapshot, anchor) }
   }
 
-  @fill_group(@round + 1, (@round + 1) % anchor_groups, anchor)
-  card.sync()
-  @round += 1
-  @has_torn_entry = false
+  for done in 0..anchor_groups {
+    invariant @round == old @round + done and @is_empty()
+    invariant done != 1 or every card.write(written, _) returned _ { written == @round % 2 }
+    invariant every snapshot: Snapshot {
+      if card.took_writes(snapshot, @page_size) {
+        (done < 1 or has_only(snapshot, @capacities(), @round, @round % 2, anchor))
+          and (done < 2 or has_only(snapshot, @capacities(), @round - 1, (@round - 1) % 2, anchor))
+      }
+    }
+
+    @fill_group(@round + 1, @spare_anchor_group(), anchor)
+    card.sync()
+    @enter_next_round()
+  }
 }
 
 // Fills every group after the anchors. The group `first` is durable before any other is written.
@@ -435,21 +451,10 @@ pub fn Journal.wipe(edit self, anchor: [u8]) {
   last = @group_sizes.size - 1
   first = if @read_entry(last, 1)?.entry == anchor { anchor_groups } else { last }
 
-  @wipe_spare_anchor(anchor)
-  @wipe_spare_anchor(anchor)
-  prove every snapshot: Snapshot {
-    if card.took_writes(snapshot, @page_size) {
-      has_only(snapshot, @capacities(), @round - 1, (@round - 1) % 2, anchor)
-        and has_only(snapshot, @capacities(), @round, @round % 2, anchor)
-    }
-  }
-
+  @wipe_anchors(anchor)
   @wipe_entries(@round - 1, first, anchor)
   prove every snapshot: Snapshot {
-    if card.took_writes(snapshot, @page_size) {
-      has_only(snapshot, @capacities(), @round - 1, (@round - 1) % 2, anchor)
-        and has_only(snapshot, @capacities(), @round, @round % 2, anchor)
-    }
+    if card.took_writes(snapshot, @page_size) { @has_wiped_anchors(snapshot, anchor) }
   }
 }
 

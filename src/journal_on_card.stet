@@ -109,6 +109,14 @@ spec fn has_only(
     and every at in entry.size..rest.size { rest[at] == 0 }
 }
 
+// Whether the anchors' groups have only this anchor, one for this round and one for the round
+// before.
+spec fn Journal.has_wiped_anchors(self, snapshot: Snapshot, anchor: [u8]) -> Bool {
+  @round >= 1
+    and has_only(snapshot, @capacities(), @round - 1, (@round - 1) % 2, anchor)
+    and has_only(snapshot, @capacities(), @round, @round % 2, anchor)
+}
+
 // Whether every one of the journal's groups has only this entry, from this round or the one before.
 pub spec fn Journal.is_wiped(self, snapshot: Snapshot, entry: [u8]) -> Bool {
   @round >= 1 and every group in 0..@group_sizes.size {
