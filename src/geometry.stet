@@ -8,7 +8,10 @@
 // The pager keeps a little memory for every page, so a slip of the finger mustn't ask for billions.
 pub const max_pages = 1 << 24
 
-pub type PageSize = Int where 128 <= it <= 65536
+pub const min_page_size = 128
+const max_page_size = 65536
+
+pub type PageSize = Int where min_page_size <= it <= max_page_size
 
 pub type Geometry {
   pub readonly page_size: PageSize,
@@ -32,7 +35,8 @@ pub Mistake is Shown {
     match self {
       :unknown_line(line) =>
         "line {line}: expected `page-size BYTES`, `group PAGES...` or `groups FIRST-LAST of N`"
-      :bad_page_size(line) => "line {line}: give the page size once, from 128 to 65536 bytes"
+      :bad_page_size(line) =>
+        "line {line}: give the page size once, from {min_page_size} to {max_page_size} bytes"
       :bad_pages(line) => "line {line}: expected a page or FIRST-LAST, from 0 to {max_pages - 1}"
       :uneven_groups(line) => "line {line}: those pages don't divide into groups of that size"
       :repeated_page(line, position) => "line {line}: page {position} is already in a group"

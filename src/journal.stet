@@ -15,11 +15,11 @@ import xxh
 import ./card { Image, Snapshot }
 import ./geometry { Geometry, PageSize }
 
-const anchor_groups = 2
+pub const anchor_groups = 2
 const header_size = 24
 
 // An anchor has to fit in one group, which may be a single page of the smallest size.
-pub const max_anchor_size = 128 - header_size
+pub const max_anchor_size = geometry.min_page_size - header_size
 
 // A journal that no power cut could have left.
 pub type Damage = no_anchor | entry_lost(group: Int)

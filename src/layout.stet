@@ -17,7 +17,7 @@ pub type Layout {
   pub readonly sure_pages: Int,
   // For each home group, and then for the end, how many slots the home groups before it have.
   first_numbers: List<Int>,
-} where 2 <= journal_groups < geometry.groups.size
+} where journal.anchor_groups <= journal_groups < geometry.groups.size
   claim @largest_group >= 1
   claim every group in @journal_groups..@geometry.groups.size {
     @geometry.groups[group].size <= @largest_group
@@ -74,7 +74,7 @@ pub fn Layout.new(take geometry: Geometry, wanted_groups: Int?) -> Layout {
   journal_groups = wanted_groups
     else (geometry.groups.size / 8).clamp(smallest_default_journal, largest_default_journal)
   if journal_groups >= geometry.groups.size { fail Misfit.journal_too_large(journal_groups) }
-  if journal_groups < 2 { fail Misfit.journal_too_small(journal_groups) }
+  if journal_groups < journal.anchor_groups { fail Misfit.journal_too_small(journal_groups) }
 
   largest_group = geometry.groups[journal_groups..].map(group => group.size).max() else 1
   sure_pages = count_sure_pages(geometry, Journal.new(geometry, journal_groups), largest_group)

@@ -78,7 +78,7 @@ pub fn format(layout: Layout, contents: [List<u8>] = []) {
     Journal.restart returned _ and after card.write(_, _) returned _ { card.sync returned _ }
   }
 
-  // The journal is wiped too, so that it holds nothing from before and its space is really there.
+  // The journal is filled with zeros, so that it holds nothing old and its space is really there.
   for group in 0..layout.journal_groups {
     bytes = List.filled(layout.geometry.page_size, u8(0))
     card.write(group, List.filled_by(layout.group_size(group), index => Image { index, bytes }))
@@ -154,7 +154,7 @@ pub fn open<E>(take layout: Layout, visit: fn(Page) fails E) -> Pager {
   claim card.write never called
   claim every snapshot: Snapshot {
     if succeeds and result.has_read(snapshot) {
-      result.takes_over(snapshot) and result.records(snapshot, result.places)
+      result.takes_over(snapshot) and result.has_places(snapshot, result.places)
     }
   }
 
@@ -166,14 +166,14 @@ pub fn open<E>(take layout: Layout, visit: fn(Page) fails E) -> Pager {
 }
 
 // Whether the card has the page with this number at this place, with that write count.
-spec fn Pager.records_one(self, snapshot: Snapshot, number: Int, place: Place) -> Bool {
+spec fn Pager.has_place(self, snapshot: Snapshot, number: Int, place: Place) -> Bool {
   @page_in(snapshot, place.slot) is some(found)
     and found.number == number
     and place_of(found, place.slot) == place
 }
 
-spec fn Pager.records(self, snapshot: Snapshot, places: [Place]) -> Bool {
-  every number, place in places { @records_one(snapshot, number, place) }
+spec fn Pager.has_places(self, snapshot: Snapshot, places: [Place]) -> Bool {
+  every number, place in places { @has_place(snapshot, number, place) }
 }
 
 // Whether the places that have been found are in different slots, all of them before `next`.
@@ -187,10 +187,11 @@ spec fn are_before(found: [Place?], layout: Layout, group: Int, index: Int) -> B
   }
 }
 
-spec fn Pager.records_each(self, found: [Place?]) -> Bool {
+// Whether the card that was read has each of the places that have been found so far.
+spec fn Pager.has_found_places(self, found: [Place?]) -> Bool {
   every snapshot: Snapshot {
     every number, known in found {
-      if @has_read(snapshot) and known is some(place) { @records_one(snapshot, number, place) }
+      if @has_read(snapshot) and known is some(place) { @has_place(snapshot, number, place) }
     }
   }
 }
@@ -208,15 +209,15 @@ fn Pager.read_places<E>(self, visit: fn(Page) fails E) -> List<Place> {
   }
 
   claim every snapshot: Snapshot {
-    if succeeds and @has_read(snapshot) { @records(snapshot, result) }
+    if succeeds and @has_read(snapshot) { @has_places(snapshot, result) }
   }
 
   var found = List<Place?>.filled(@layout.home_page_count(), none)
   for group in @layout.journal_groups..@layout.group_count() {
-    invariant are_before(found, @layout, group, 0) and @records_each(found)
+    invariant are_before(found, @layout, group, 0) and @has_found_places(found)
 
     for index, current in @read_group(group) {
-      invariant are_before(found, @layout, group, index) and @records_each(found)
+      invariant are_before(found, @layout, group, index) and @has_found_places(found)
 
       slot = Slot { group, index }
       if found.get(current.number) is not some(none) { fail Damage.misnumbered_page(slot) }
