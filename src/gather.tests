@@ -2,28 +2,28 @@ import random
 import xxh
 import ./sample_counts { forecast_of_singles, long, singles }
 
-type Counts = List<List<Size?>>
+// The write count of each slot's page, by group. A free page has none.
+type WritesByGroup = List<List<Size?>>
 
-// Returns the counts after regrouping, with each group's hottest first.
-fn gathered(counts: Counts, rounds: Size, max_swaps: Int = 8) -> Counts {
-  var now = forecast_of_singles(counts, rounds)
+// Returns the write counts after regrouping, with each group's hottest first.
+fn gathered(take now: Forecast, max_swaps: Int = 8) -> WritesByGroup {
   for step in propose(now, max_swaps, _ => true) { now.take_step(step) }
   now.counts.map(group => group.map(count => count?.writes).sorted_by(count => -(count else -1)))
 }
 
 test "hot pages that were scattered end up together, even one swap at a time" {
-  expect gathered([[0, 90, 0], [80, 0, 0], [0, 0, 0], [0, 0, 70]], 100, each(1, 8))
-    == [[90, 80, 70], [0, 0, 0], [0, 0, 0], [0, 0, 0]]
+  now = forecast_of_singles([[0, 90, 0], [80, 0, 0], [0, 0, 0], [0, 0, 70]], 100)
+  expect gathered(now, each(1, 8)) == [[90, 80, 70], [0, 0, 0], [0, 0, 0], [0, 0, 0]]
 }
 
 test "an empty or a small group is used if that saves more" {
-  expect gathered([[50, 0, 0], [50, 0, 0], [none, none, none]], 100)
+  expect gathered(forecast_of_singles([[50, 0, 0], [50, 0, 0], [none, none, none]], 100))
     == [[0, 0, none], [0, 0, none], [50, 50, none]]
-  expect gathered([[50, 0, 0, 0], [0]], 100) == [[0, 0, 0, 0], [50]]
+  expect gathered(forecast_of_singles([[50, 0, 0, 0], [0]], 100)) == [[0, 0, 0, 0], [50]]
 }
 
 test "pages stay if they're already together, all alike, or seldom written" {
-  counts: Counts = each(
+  counts: WritesByGroup = each(
     [[50, 40], [0, 0], [none, none]],
     [[9, 9], [9, 9]],
     [[1, 0], [1, 0]],
@@ -34,22 +34,16 @@ test "pages stay if they're already together, all alike, or seldom written" {
   expect propose(forecast_of_singles(counts, 100), 8, _ => true).is_empty()
 }
 
-// Returns the write counts after regrouping, for the groups that aren't empty.
-fn gathered_records(take now: Forecast, max_swaps: Int) -> List<List<Size>> {
-  for step in propose(now, max_swaps, _ => true) { now.take_step(step) }
-  groups = now.counts.map(group => group.filter_map(count => count?.writes).sorted())
-  groups.filter(group => not group.is_empty())
-}
-
 test "a record's busy pages move together, even if their counts differ a little" {
   (idle, empty) = (singles([0, 0]), singles([none, none, none, none]))
   counts = [long(1, [30, 28]) + idle, long(2, [29, 27]) + idle, empty, empty]
-  expect gathered_records(Forecast.new(counts, 100), 8) == [[0, 0], [0, 0], [28, 30], [27, 29]]
+  expect gathered(Forecast.new(counts, 100))
+    == [[0, 0, none, none], [0, 0, none, none], [30, 28, none, none], [29, 27, none, none]]
 }
 
 test "a record's seldom written pages stay behind" {
   counts = [long(1, [90, 1, 1, 0]), long(2, [80, 1, 1, 0]), singles([none, none])]
-  expect gathered_records(Forecast.new(counts, 100), 8) == [[0, 1, 1], [0, 1, 1], [80, 90]]
+  expect gathered(Forecast.new(counts, 100)) == [[1, 1, 0, none], [1, 1, 0, none], [90, 80]]
 }
 
 test "a record with more pages than a step is sure to take moves whole, if that fits" {
