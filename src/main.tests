@@ -16,6 +16,17 @@ fn failure(exit_code: Int, message: Str) -> CommandResult {
   CommandResult { exit_code, stderr: "neighbors: {message}\n" }
 }
 
+// What `format` prints for the card of `with_card`.
+const card_shape =
+  "card: 64 pages of 128 bytes in 16 groups\njournal: groups 0-7\nlargest record: 4 pages\n"
+
+// Where things are in that card's file.
+const description_offset = 36
+const pages_offset = 4096
+const page_size = 128
+const pages_per_group = 4
+const file_size = pages_offset + 64 * page_size
+
 // Runs a scene with a new card named c. Its journal is groups 0 to 7, and it has 32 more pages.
 fn with_card(scene: fn()) {
   scenarios.run(
@@ -23,11 +34,19 @@ fn with_card(scene: fn()) {
     autostart: false,
     files: [("groups", "page-size 128\ngroups 0-63 of 4\n")],
     () => {
-      expect output_of("c format groups --journal 8")
-        == "card: 64 pages of 128 bytes in 16 groups\njournal: groups 0-7\nlargest record: 4 pages\n"
+      expect output_of("c format groups --journal 8") == card_shape
       scene()
     },
   )
+}
+
+fn card_bytes() -> List<u8> { read_file_bytes("c") else panic("the card exists") }
+
+// Changes one bit of a group's first page, in the file itself.
+fn damage_group(group: Int) {
+  var bytes = card_bytes()
+  bytes[pages_offset + group * pages_per_group * page_size] ^= 1
+  write_file("c", bytes)
 }
 
 test "records are put, read, listed and deleted" with scenarios {
@@ -90,11 +109,11 @@ test "a script whose last line has no newline changes nothing" with scenarios {
   command = each("c apply", "c apply script")
   with_card(() => {
     expect output_of("c apply", input: "put ann lesson 3\nput anna lesson 7\n") == ""
-    bytes = read_file_bytes("c")
+    bytes = card_bytes()
     write_file("script", script)
     expect run_command(command, input: script)
       == failure(2, "line {line}: the newline is missing, so the script may have been cut short")
-    expect output_of("c apply", input: "") == "" and read_file_bytes("c") == bytes
+    expect output_of("c apply", input: "") == "" and card_bytes() == bytes
     expect output_of("c list") == "ann lesson 3\nanna lesson 7\n"
   })
 }
@@ -116,7 +135,7 @@ test "wherever a script is cut, only its whole lines can change a record" (
   script = lines.map(line => line.words + if has_returns { "\r\n" } else { "\n" }).join("")
   with_card(() => {
     _ = output_of("c apply", input: "put ann 3\nput anna 7\n")
-    start = read_file_bytes("c") else panic("the card exists")
+    start = card_bytes()
     var after_whole_lines: List<Text> = [output_of("c list")]
     for size in 1..=script.size {
       write_file("c", start)
@@ -136,7 +155,7 @@ test "a damaged page is reported, and not printed" with scenarios {
   with_card(() => {
     _ = output_of("c put a hello")
     _ = output_of("c checkpoint")
-    var bytes = read_file_bytes("c") else panic("the card exists")
+    var bytes = card_bytes()
     bytes[bytes.find_last_where(byte => byte != 0) else panic("it isn't blank")] ^= 1
     write_file("c", bytes)
     expect run_command("c list")
@@ -148,13 +167,13 @@ test "a bad group is read as scrambled, for one run" with scenarios {
   command = each("get a", "list", "map", "stats", "regroup --dry-run")
   with_card(() => {
     _ = output_of("c put a hello")
-    (printed, bytes) = (output_of("c {command}"), read_file_bytes("c"))
+    (printed, bytes) = (output_of("c {command}"), card_bytes())
 
     // The journal doesn't reach group 7 yet.
     expect output_of("c --bad-group 7 {command}") == printed
     expect run_command("c --bad-group 15 --bad-group 7 --bad-group 15 {command}")
       == failure(4, "the card is damaged: a page in group 15 is scrambled")
-    expect read_file_bytes("c") == bytes
+    expect card_bytes() == bytes
   })
 }
 
@@ -169,10 +188,10 @@ test "a command that writes can't have a bad group" with scenarios {
   command = each("put a 1", "delete a", "apply", "checkpoint", "regroup", "format groups", "wipe")
   with_card(() => {
     _ = output_of("c put a hello")
-    bytes = read_file_bytes("c")
+    bytes = card_bytes()
     outcome = run_command("{each("c", "d")} --bad-group 7 {command}")
     expect outcome.exit_code == 2 and outcome.stderr.contains("a command that writes to CARD")
-    expect read_file_bytes("c") == bytes and read_file_bytes("d") is none
+    expect card_bytes() == bytes and read_file_bytes("d") is none
   })
 }
 
@@ -184,10 +203,7 @@ fn lose_entry_after_cut(commits: Str, group: Int) {
   _ = output_of("c apply", input: commits)
   expect run_command("c --cut-power-at 2 checkpoint")
     == failure(3, "the power was cut, and group 1 is scrambled")
-
-  var bytes = read_file_bytes("c") else panic("the card exists")
-  bytes[4096 + group * 4 * 128] ^= 1
-  write_file("c", bytes)
+  damage_group(group)
 }
 
 const renew_all = "begin\nput a new\nput b new\nput c new\nput d new\ncommit\n"
@@ -238,9 +254,9 @@ test "a cut scrambles one whole group of the file, and no record is lost" with s
       == failure(3, "the power was cut, and group {group} is scrambled")
 
     // A page that the engine wrote always has some zeros in a row.
-    bytes = read_file_bytes("c") else panic("the card exists")
-    scrambled = bytes[4096..].chunks(128).map(page => not page.contains([0, 0, 0]))
-    expect every page in 0..64 { scrambled[page] == (page / 4 == group) }
+    scrambled =
+      card_bytes()[pages_offset..].chunks(page_size).map(page => not page.contains([0, 0, 0]))
+    expect every page in 0..64 { scrambled[page] == (page / pages_per_group == group) }
 
     expect output_of("c list") == "a 3\nb old\nc old\nd old\ne old\n"
     expect output_of("c check") == "whole records: 5\n"
@@ -271,12 +287,11 @@ test "regrouping moves hot pages together, and says what that should save" with 
     expect output_of("c map")
       .starts_with("group 8: 10 0 0 0\ngroup 9: 0 10 0 0\ngroup 10: 0 0 10 0\n")
 
-    (listed, bytes) = (output_of("c list"), read_file_bytes("c"))
+    (listed, bytes) = (output_of("c list"), card_bytes())
     saving = " 2 swaps, for at most 12 page copies\n"
       + "bystander copies if the recorded writes are repeated: 90 before, 10 after\n"
       + "predicted saving: 68 copies\n"
-    expect output_of("c regroup --dry-run") == "would make" + saving
-      and read_file_bytes("c") == bytes
+    expect output_of("c regroup --dry-run") == "would make" + saving and card_bytes() == bytes
     expect output_of("c regroup") == "made" + saving
     expect output_of("c map")
       .starts_with("group 8: 10 10 10 0\ngroup 9: 0 0 0 0\ngroup 10: 0 0 0 0\n")
@@ -313,7 +328,7 @@ test "the saving that's reported is what the same checkpoints copy more without 
     with scenarios {
   with_card(() => {
     scatter_hot_records()
-    start = read_file_bytes("c") else panic("the card exists")
+    start = card_bytes()
     rewrite_three()
     unmoved = stat("bystander copies")
     expect stat("copies saved by regrouping") == 0
@@ -454,8 +469,8 @@ test "a format whose power is cut leaves no card" with scenarios {
   })
 }
 
-// Makes the card of the ticket's cases. Group 8 has ama, ben and two of cyd's three pages, group 9
-// has cyd's last, dee, eve and fay's first, and the journal has changes to eve and then hal.
+// Puts eight learners. Group 8 has ama, ben and two of cyd's three pages, group 9 has cyd's last,
+// dee, eve and fay's first, and the journal has changes to eve and then hal.
 fn put_learners() {
   script = "begin\nput ama lesson 1\nput ben {"b".repeat(87)}\nput cyd {"c".repeat(200)}\n"
     + "put dee lesson 1\nput eve lesson 1\nput fay {"f".repeat(100)}\nput gus {"g".repeat(100)}\n"
@@ -471,7 +486,7 @@ fn damage_report(stdout: Str) -> CommandResult { CommandResult { exit_code: 4, s
 test "a check says what's damaged, and changes nothing" with scenarios {
   with_card(() => {
     put_learners()
-    bytes = read_file_bytes("c")
+    bytes = card_bytes()
     expect output_of("c check") == "whole records: 8\n"
     expect run_command("c --bad-group 3 check")
       == damage_report(journal_damaged + "whole records: 7\n")
@@ -481,7 +496,7 @@ test "a check says what's damaged, and changes nothing" with scenarios {
       "unreadable pages in group 9: 3\nunreadable pages in group 15: 4\n"
         + "broken: ben\nbroken: cyd\nbroken: fay\nwhole records: 4\n"
     )
-    expect read_file_bytes("c") == bytes
+    expect card_bytes() == bytes
   })
 }
 
@@ -523,17 +538,14 @@ test "a check refuses a file that isn't a whole card" with scenarios {
   })
 }
 
-const same_shape =
-  "card: 64 pages of 128 bytes in 16 groups\njournal: groups 0-7\nlargest record: 4 pages\n"
-
 test "a copy has every record, in order from its first page, and no history" with scenarios {
   rescue = each("", " --rescue")
   with_card(() => {
     put_learners()
     _ = output_of("c delete ben") + output_of("c put abe 'a\tb'")
-    bytes = read_file_bytes("c")
-    expect output_of("c copy d{rescue}") == same_shape + "whole records: 8\n"
-    expect read_file_bytes("c") == bytes
+    bytes = card_bytes()
+    expect output_of("c copy d{rescue}") == card_shape + "whole records: 8\n"
+    expect card_bytes() == bytes
     expect output_of("d list") == output_of("c list") and output_of("d get abe") == "a\tb\n"
     expect output_of("d map") == "group 8: 0 0 0 0\ngroup 9: 0 0 0 0\ngroup 10: 0 0 0 0\n"
     expect output_of("d stats").contains(
@@ -572,7 +584,7 @@ test "a card that the first version wrote can be copied" with scenarios {
 test "a damaged card is copied only by a rescue, which takes its whole records" with scenarios {
   with_card(() => {
     put_learners()
-    bytes = read_file_bytes("c")
+    bytes = card_bytes()
     expect run_command("c --bad-group 9 copy d")
       == failure(4, "the card is damaged: see `check`, or use --rescue")
     expect read_file_bytes("d") is none
@@ -584,16 +596,23 @@ test "a damaged card is copied only by a rescue, which takes its whole records" 
         + "unreadable pages in group 9: 3\nbroken: ben\nbroken: cyd\nbroken: fay\nwhole records: 4\n"
     expect output_of("d list")
       == "ama lesson 4\neve lesson 2\ngus {"g".repeat(100)}\nhal lesson 1\n"
-    expect read_file_bytes("c") == bytes
-    expect output_of("c copy spare") == same_shape + "whole records: 8\n"
+    expect card_bytes() == bytes
+    expect output_of("c copy spare") == card_shape + "whole records: 8\n"
   })
 }
 
 const cut_short = "file cut short\n"
 
+// Replaces the card with a new one that has these groups.
+fn reformat(groups: Str) {
+  remove_file("c")
+  write_file("groups", "page-size {page_size}\n{groups}")
+  _ = output_of("c format groups --journal 8")
+}
+
 // Leaves the card's file with only its first bytes, and returns them.
 fn cut_file(size: Int) -> List<u8> {
-  var bytes = read_file_bytes("c") else panic("the card exists")
+  var bytes = card_bytes()
   bytes.truncate(size)
   write_file("c", bytes)
   bytes
@@ -602,23 +621,22 @@ fn cut_file(size: Int) -> List<u8> {
 test "a card whose file lacks its last byte is checked and rescued" with scenarios {
   with_card(() => {
     _ = output_of("c put ann 1") + output_of("c checkpoint")
-    bytes = cut_file(4096 + 64 * 128 - 1)
+    bytes = cut_file(file_size - 1)
     findings = cut_short + "unreadable pages in group 15: 1\nwhole records: 1\n"
     expect run_command("c check") == damage_report(findings)
     expect run_command("c copy d")
       == failure(4, "the card is damaged: see `check`, or use --rescue")
-    expect output_of("c copy d --rescue") == same_shape + findings
-    expect output_of("d list") == "ann 1\n" and read_file_bytes("c") == bytes
+    expect output_of("c copy d --rescue") == card_shape + findings
+    expect output_of("d list") == "ann 1\n" and card_bytes() == bytes
   })
 }
 
 test "every other command refuses a file that's cut short, even if it lacks nothing of use"
     with scenarios {
   with_card(() => {
-    remove_file("c")
-    write_file("groups", "page-size 128\ngroups 32-63 of 4\ngroups 0-31 of 4\n")
-    _ = output_of("c format groups --journal 8") + output_of("c put a 1")
-    bytes = cut_file(4096 + 64 * 128 - 1)
+    reformat("groups 32-63 of 4\ngroups 0-31 of 4\n")
+    _ = output_of("c put a 1")
+    bytes = cut_file(file_size - 1)
     expect run_command("c check") == damage_report(cut_short + "whole records: 1\n")
     reads = ["get a", "list", "map", "stats", "regroup --dry-run"]
     for command in reads[..] + ["put a 2", "delete a", "apply", "checkpoint", "regroup", "wipe"] {
@@ -626,14 +644,14 @@ test "every other command refuses a file that's cut short, even if it lacks noth
     }
 
     expect run_command("c --bad-group 16 check") == run_command("c --bad-group 16 list")
-    expect read_file_bytes("c") == bytes
+    expect card_bytes() == bytes
   })
 }
 
 test "a file with only its label has no whole record" with scenarios {
   with_card(() => {
     _ = output_of("c put a 1")
-    _ = cut_file(36 + (read_file("groups") else panic("it was given")).size)
+    _ = cut_file(description_offset + (read_file("groups") else panic("it was given")).size)
     unreadable = List.filled_by(8, n => "unreadable pages in group {8 + n}: 4\n").join("")
     expect rescue("c") == (cut_short + journal_damaged + unreadable + "whole records: 0\n", "")
   })
@@ -686,7 +704,7 @@ fn rescue(name: Str) -> (Text, Text) {
 }
 
 type PageCount = Int where 1 <= it <= 48
-type KeptBytes = Int where 0 <= it < 128
+type KeptBytes = Int where 0 <= it < page_size
 
 test "a file of any length is rescued as if its missing pages were scrambled, and else refused" (
   order: Order,
@@ -695,13 +713,11 @@ test "a file of any length is rescued as if its missing pages were scrambled, an
 ) with scenarios {
   set_time_limit(120s)
   with_card(() => {
-    remove_file("c")
-    write_file("groups", "page-size 128\n{order.groups}")
-    _ = output_of("c format groups --journal 8")
+    reformat(order.groups)
     listings = listings_after(events)
-    whole = read_file_bytes("c") else panic("the card exists")
+    whole = card_bytes()
     for (missing_pages, kept_bytes) in cuts {
-      start = whole.size - missing_pages * 128
+      start = whole.size - missing_pages * page_size
       write_file("twin", whole[..start] + whole[start..].map(byte => ~byte))
       (expected_findings, expected_listing) = rescue("twin")
 
@@ -713,7 +729,7 @@ test "a file of any length is rescued as if its missing pages were scrambled, an
         expect run_command("c {command}").exit_code == 4
       }
 
-      expect read_file_bytes("c") == whole[..start + kept_bytes] and read_file_bytes("d") is none
+      expect card_bytes() == whole[..start + kept_bytes] and read_file_bytes("d") is none
     }
   })
 }
@@ -759,11 +775,11 @@ test "a copy whose power is cut prints nothing and leaves no card" with scenario
   write_number = each(1..=17)
   with_card(() => {
     put_learners()
-    bytes = read_file_bytes("c")
+    bytes = card_bytes()
     group = if write_number == 17 { 1 } else { write_number - 1 }
     expect run_command("c --cut-power-at {write_number} copy d")
       == failure(3, "the power was cut, and group {group} is scrambled")
-    expect read_file_bytes("d") is none and read_file_bytes("c") == bytes
+    expect read_file_bytes("d") is none and card_bytes() == bytes
     expect output_of("c --cut-power-at 18 copy d").ends_with("whole records: 8\n")
   })
 }
@@ -783,11 +799,11 @@ test "if the machine itself fails, a copy is whole or doesn't pass for sound" wi
 
     // A writer clears its mark without a sync, so that's settled before the bytes are compared.
     power_loss()
-    (listed, bytes) = (output_of("c list"), read_file_bytes("c"))
+    (listed, bytes) = (output_of("c list"), card_bytes())
     outcome = simulate(() => run_command("c copy d"))
     power_loss()
 
-    expect read_file_bytes("c") == bytes
+    expect card_bytes() == bytes
     if outcome.exit_code == 0 or run_command("d check").exit_code == 0 {
       expect output_of("d list") == listed
     }
@@ -875,7 +891,7 @@ test "a copy is no more open than its card at any moment when it's stopped" with
 test "on a disk that ignores modes, a copy is made only if it's no more open" with scenarios {
   with_card(() => {
     main_host().edit_disk(disk => { disk.fixed_mode = 0o755 })
-    expect output_of("c copy d") == same_shape + "whole records: 0\n"
+    expect output_of("c copy d") == card_shape + "whole records: 0\n"
 
     main_host().edit_disk(disk => { disk.fixed_mode = none })
     file_details.chmod("c", 0o640)
@@ -888,13 +904,14 @@ test "on a disk that ignores modes, a copy is made only if it's no more open" wi
 
 // Which of these words a search of the card's file finds.
 fn found_in_file(words: [Text]) -> List<Text> {
-  bytes = read_file_bytes("c") else panic("the card exists")
+  bytes = card_bytes()
   words.filter(word => bytes.contains(word))
 }
 
+// The words that `delete_ben` leaves in the file, but in no record.
 const gone: List<Text> = ["ben", "lesson 1", "lesson 4"]
 
-// Makes the card of the ticket's cases.
+// Leaves a deleted record, ben, and a replaced value of ann's in the journal.
 fn delete_ben() {
   script = "put ann lesson 1\nput ben lesson 4\nput cy lesson 2\nput ann lesson 3\ndelete ben\n"
   expect output_of("c apply", input: script) == ""
@@ -955,7 +972,7 @@ test "the other commands can't tell a wipe from a checkpoint" with scenarios {
   with_card(() => {
     scatter_hot_records()
     _ = output_of("c regroup") + output_of("c delete k20") + output_of("c put k9 new")
-    start = read_file_bytes("c") else panic("the card exists")
+    start = card_bytes()
     _ = output_of("c checkpoint")
     expected = reports_from_now_on()
 
@@ -983,12 +1000,11 @@ test "a wipe refuses a damaged card, and changes nothing" with scenarios {
   group = each(3, 15)
   with_card(() => {
     delete_ben()
-    var bytes = read_file_bytes("c") else panic("the card exists")
-    bytes[4096 + group * 4 * 128] ^= 1
-    write_file("c", bytes)
+    damage_group(group)
+    bytes = card_bytes()
     outcome = run_command("c wipe")
     expect outcome.exit_code == 4 and outcome == run_command("c list")
-    expect read_file_bytes("c") == bytes
+    expect card_bytes() == bytes
   })
 }
 
