@@ -1,52 +1,16 @@
 // These tests run the real main on a simulated machine.
 import file_details
+import io
 import server/scenarios {
   CommandResult, check_all_or_nothing, check_concurrent, main_host, power_loss, read_file,
   read_file_bytes, remove_file, run_command, write_file,
 }
-
-// Runs a command that has to succeed, and returns what it printed.
-fn output_of(arguments: Str, input: Str = "") -> Text {
-  outcome = run_command(arguments, input: input)
-  expect outcome.exit_code == 0 and outcome.stderr == ""
-  outcome.stdout
+import ./command_tests/helpers {
+  card_bytes, card_shape, damage_group, damage_report, description_offset, failure, file_size,
+  journal_damaged, output_of, page_size, pages_offset, pages_per_group, put_digits, stat, with_card,
 }
-
-fn failure(exit_code: Int, message: Str) -> CommandResult {
-  CommandResult { exit_code, stderr: "neighbors: {message}\n" }
-}
-
-// What `format` prints for the card of `with_card`.
-const card_shape =
-  "card: 64 pages of 128 bytes in 16 groups\njournal: groups 0-7\nlargest record: 4 pages\n"
-
-// Where things are in that card's file.
-const description_offset = 36
-const pages_offset = 4096
-const page_size = 128
-const pages_per_group = 4
-const file_size = pages_offset + 64 * page_size
-
-// Runs a scene with a new card named c. Its journal is groups 0 to 7, and it has 32 more pages.
-fn with_card(scene: fn()) {
-  scenarios.run(
-    main,
-    autostart: false,
-    files: [("groups", "page-size 128\ngroups 0-63 of 4\n")],
-    () => {
-      expect output_of("c format groups --journal 8") == card_shape
-      scene()
-    },
-  )
-}
-
-fn card_bytes() -> List<u8> { read_file_bytes("c") else panic("the card exists") }
-
-// Changes one bit of a group's first page, in the file itself.
-fn damage_group(group: Int) {
-  var bytes = card_bytes()
-  bytes[pages_offset + group * pages_per_group * page_size] ^= 1
-  write_file("c", bytes)
+import ./command_tests/sample_cards {
+  fill_journal, lose_entry_after_cut, put_learners, renew_all, rewrite_three, scatter_hot_records,
 }
 
 test "records are put, read, listed and deleted" with scenarios {
@@ -195,19 +159,6 @@ test "a command that writes can't have a bad group" with scenarios {
   })
 }
 
-// Makes the commits, cuts the power once a checkpoint has written them home, and then damages the
-// entry in this group of the journal. The records fill one group, so there are no bystanders.
-fn lose_entry_after_cut(commits: Str, group: Int) {
-  _ = output_of("c apply", input: "put a old\nput b old\nput c old\nput d old\n")
-  _ = output_of("c checkpoint")
-  _ = output_of("c apply", input: commits)
-  expect run_command("c --cut-power-at 2 checkpoint")
-    == failure(3, "the power was cut, and group 1 is scrambled")
-  damage_group(group)
-}
-
-const renew_all = "begin\nput a new\nput b new\nput c new\nput d new\ncommit\n"
-
 test "a commit that's at home, but gone from the journal, isn't listed half made" with scenarios {
   with_card(() => {
     lose_entry_after_cut("put a earlier\n{renew_all}", 3)
@@ -238,13 +189,6 @@ test "a card that the first version wrote keeps its records" with scenarios {
   })
 }
 
-// Leaves records at home in two groups, and a journal so full that the next commit empties it.
-fn fill_journal() {
-  for key in ["a", "b", "c", "d", "e"] { _ = output_of("c put {key} old") }
-  _ = output_of("c checkpoint")
-  for turn in 0..4 { _ = output_of("c put a {turn}") }
-}
-
 test "a cut scrambles one whole group of the file, and no record is lost" with scenarios {
   // The commit first saves the bystanders, writes home, and restarts the journal.
   (write_number, group) = each((1, 6), (2, 8), (3, 1), (4, 2))
@@ -263,20 +207,6 @@ test "a cut scrambles one whole group of the file, and no record is lost" with s
     expect output_of("c --cut-power-at 99 put e new") + output_of("c checkpoint") == ""
     expect output_of("c list") == "a 3\nb old\nc old\nd old\ne new\n"
   })
-}
-
-// Rewrites one record of each of the first three groups, in each of ten rounds.
-fn rewrite_three() {
-  for turn in 0..10 {
-    _ = output_of("c apply", input: "put k0 {turn}\nput k5 {turn}\nput k10 {turn}\n")
-    _ = output_of("c checkpoint")
-  }
-}
-
-fn scatter_hot_records() {
-  _ = output_of("c apply", input: List.filled_by(32, n => "put k{n} old\n").join(""))
-  _ = output_of("c checkpoint")
-  rewrite_three()
 }
 
 test "regrouping moves hot pages together, and says what that should save" with scenarios {
@@ -310,11 +240,6 @@ test "a new record isn't taken to be hot because it has a deleted one's page" wi
   })
 }
 
-fn stat(name: Str) -> Int {
-  line = output_of("c stats").lines().filter_map(line => line.strip_prefix("{name}: ")?.to_int())
-  line.first() else panic("there's no such line")
-}
-
 test "a checkpoint that's cut short isn't reported as a loss from regrouping" with scenarios {
   write_number = each(1..=3)
   with_card(() => {
@@ -342,9 +267,6 @@ test "the saving that's reported is what the same checkpoints copy more without 
     expect stat("bystander copies") + stat("pages moved") == unmoved - 68
   })
 }
-
-// A script's line that fills a record with the last digit of `turn`.
-fn put_digits(key: Str, turn: Int, size: Int) -> Text { "put {key} {"{turn % 10}".repeat(size)}\n" }
 
 test "long records that take turns, each in a group of its own, aren't moved" with scenarios {
   with_card(() => {
@@ -468,20 +390,6 @@ test "a format whose power is cut leaves no card" with scenarios {
     expect read_file_bytes("d") is none
   })
 }
-
-// Puts eight learners. Group 8 has ama, ben and two of cyd's three pages, group 9 has cyd's last,
-// dee, eve and fay's first, and the journal has changes to eve and then hal.
-fn put_learners() {
-  script = "begin\nput ama lesson 1\nput ben {"b".repeat(87)}\nput cyd {"c".repeat(200)}\n"
-    + "put dee lesson 1\nput eve lesson 1\nput fay {"f".repeat(100)}\nput gus {"g".repeat(100)}\n"
-    + "commit\nput ama lesson 2\nput ama lesson 3\nput ama lesson 4\nput eve lesson 2\n"
-    + "put hal lesson 1\n"
-  expect output_of("c apply", input: script) == ""
-}
-
-const journal_damaged = "journal damaged: recent commits may be lost\n"
-
-fn damage_report(stdout: Str) -> CommandResult { CommandResult { exit_code: 4, stdout } }
 
 test "a check says what's damaged, and changes nothing" with scenarios {
   with_card(() => {
