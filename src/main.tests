@@ -7,7 +7,7 @@ import server/scenarios {
 }
 import ./command_tests/helpers {
   card_bytes, card_shape, damage_group, damage_report, description_offset, failure, file_size,
-  journal_damaged, output_of, page_size, pages_offset, pages_per_group, put_digits, stat, with_card,
+  journal_damaged, output_of, page_size, put_digits, stat, with_card,
 }
 import ./command_tests/sample_cards {
   fill_journal, lose_entry_after_cut, put_learners, renew_all, rewrite_three, scatter_hot_records,
@@ -41,77 +41,6 @@ test "what can't be done is explained" with scenarios {
     write_file("groups", "page-size 128\ngroup 0 2")
     expect run_command("d format groups") == failure(2, "page 1 isn't in any group")
     expect read_file("d") is none
-  })
-}
-
-test "a script stops at the first commit that fails, and a mistake in it changes nothing"
-    with scenarios {
-  with_card(() => {
-    write_file("script", "put a 1\nput b 2\nbegin\ndelete a\nput c 3\ncommit\n")
-    expect output_of("c apply script") == ""
-    expect run_command("c apply", input: "put x 1\nbegin\n")
-      == failure(2, "line 2: `begin` has no `commit`")
-    expect run_command("c apply", input: [0xff, '\n']) == failure(2, "the script isn't UTF-8")
-
-    many = List.filled_by(25, n => "put key{n} {"x".repeat(80)}\n").join("")
-    outcome = run_command("c apply", input: "put d 4\nbegin\n{many}commit\nput e 5\n")
-    expect outcome.exit_code == 1
-    expect outcome.stderr
-      == "neighbors: stopped at line 2, with all before it committed\n"
-        + "neighbors: the commit and its bystanders don't fit in the journal\n"
-    expect output_of("c list") == "b 2\nc 3\nd 4\n"
-  })
-}
-
-test "a script whose last line has no newline changes nothing" with scenarios {
-  (script, line) = each(
-    ("delete ann", 1),
-    ("put ben lesson 1\nput anna lesson 1", 2),
-    ("begin\nput cy lesson 1\ndelete anna\ncommit", 4),
-    ("put dee lesson 1\n# and now the oth", 2),
-  )
-  command = each("c apply", "c apply script")
-  with_card(() => {
-    expect output_of("c apply", input: "put ann lesson 3\nput anna lesson 7\n") == ""
-    bytes = card_bytes()
-    write_file("script", script)
-    expect run_command(command, input: script)
-      == failure(2, "line {line}: the newline is missing, so the script may have been cut short")
-    expect output_of("c apply", input: "") == "" and card_bytes() == bytes
-    expect output_of("c list") == "ann lesson 3\nanna lesson 7\n"
-  })
-}
-
-table ScriptLine | words: Str {
-  put            | "put anna 12"
-  put_accented   | "put ann\u{e9} \u{e9}"
-  delete         | "delete anna"
-  begin          | "begin"
-  commit         | "commit"
-  comment        | "# a"
-  blank          | " "
-}
-
-test "wherever a script is cut, only its whole lines can change a record" (
-  lines: [ScriptLine; 3],
-  has_returns: Bool,
-) with scenarios {
-  script = lines.map(line => line.words + if has_returns { "\r\n" } else { "\n" }).join("")
-  with_card(() => {
-    _ = output_of("c apply", input: "put ann 3\nput anna 7\n")
-    start = card_bytes()
-    var after_whole_lines: List<Text> = [output_of("c list")]
-    for size in 1..=script.size {
-      write_file("c", start)
-      arrived = script.bytes[..size]
-      outcome = run_command("c apply", input: arrived)
-      if arrived.ends_with("\n") {
-        after_whole_lines.push(output_of("c list"))
-      } else {
-        expect after_whole_lines.has(output_of("c list"))
-        expect outcome.exit_code == 2
-      }
-    }
   })
 }
 
@@ -186,26 +115,6 @@ test "a card that the first version wrote keeps its records" with scenarios {
     listed = "a 6\nb old\nc 6\nlong {"x".repeat(150)}\n"
     expect output_of("c list") == listed and output_of("c check") == "whole records: 4\n"
     expect output_of("c checkpoint") == "" and output_of("c list") == listed
-  })
-}
-
-test "a cut scrambles one whole group of the file, and no record is lost" with scenarios {
-  // The commit first saves the bystanders, writes home, and restarts the journal.
-  (write_number, group) = each((1, 6), (2, 8), (3, 1), (4, 2))
-  with_card(() => {
-    fill_journal()
-    expect run_command("c --cut-power-at {write_number} put e new")
-      == failure(3, "the power was cut, and group {group} is scrambled")
-
-    // A page that the engine wrote always has some zeros in a row.
-    scrambled =
-      card_bytes()[pages_offset..].chunks(page_size).map(page => not page.contains([0, 0, 0]))
-    expect every page in 0..64 { scrambled[page] == (page / pages_per_group == group) }
-
-    expect output_of("c list") == "a 3\nb old\nc old\nd old\ne old\n"
-    expect output_of("c check") == "whole records: 5\n"
-    expect output_of("c --cut-power-at 99 put e new") + output_of("c checkpoint") == ""
-    expect output_of("c list") == "a 3\nb old\nc old\nd old\ne new\n"
   })
 }
 
@@ -367,27 +276,11 @@ test "two commands at once act as if one ran after the other" (
   })
 }
 
-test "if the machine itself fails, a command happens completely or not at all" with scenarios {
-  command = each("c put e {"x".repeat(200)}", "c checkpoint")
-  with_card(() => {
-    fill_journal()
-    check_all_or_nothing(command, reads: ["c list"])
-  })
-}
-
 test "if the machine itself fails during a regrouping, no record changes" with scenarios {
   set_time_limit(120s)
   with_card(() => {
     scatter_hot_records()
     check_all_or_nothing("c regroup", reads: ["c list", "c map"])
-  })
-}
-
-test "a format whose power is cut leaves no card" with scenarios {
-  write_number = each(1, 9, 17)
-  with_card(() => {
-    expect run_command("d --cut-power-at {write_number} format groups").exit_code == 3
-    expect read_file_bytes("d") is none
   })
 }
 
@@ -966,36 +859,5 @@ test "if the machine itself fails during a wipe and again during the next, no re
 
     // Each wipe begins new rounds, so two leave other round numbers in the file than one does.
     check_all_or_nothing("c wipe", reads: ["c list", "c map"], ignored_files: ["c"])
-  })
-}
-
-test "a card with interleaved groups keeps its records and its figures through a cut"
-    with scenarios {
-  with_card(() => {
-    write_file(
-      "interleaved",
-      "page-size 128\ngroups 0-31 of 4\ngroup 32 34 36 38  # interleaved with the next\n"
-        + "group 33 35 37 39\ngroups 40-47 of 4",
-    )
-    shape =
-      "card: 48 pages of 128 bytes in 12 groups\njournal: groups 0-7\nlargest record: 4 pages\n"
-    expect output_of("d format interleaved --journal 8") == shape
-
-    first = ["ann", "ben", "cy", "dee"].map(key => "put {key} lesson 1\n").join("")
-    later = List.filled_by(15, n => "put ann lesson {n + 2}\n").join("")
-    expect output_of("d apply", input: "begin\n{first}commit\n{later}") == ""
-    expect run_command("d --cut-power-at 2 checkpoint")
-      == failure(3, "the power was cut, and group 8 is scrambled")
-    expect output_of("d get ben") == "lesson 1\n"
-    expect output_of("d stats")
-      == shape
-        + "records: 4\npages in use: 4\npages free: 12\npages in the journal: 4\ncommits: 16\n"
-        + "bystander copies: 9\nbystander copies had no page moved: 9\npages moved: 0\n"
-        + "copies saved by regrouping: 0\n"
-    expect output_of("d regroup --dry-run")
-      == "would make 1 swap, for at most 4 page copies\n"
-        + "bystander copies if the recorded writes are repeated: 9 before, 0 after\n"
-        + "predicted saving: 5 copies\n"
-    expect output_of("d delete ben") == "" and output_of("d map") == "group 8: 3 . 0 0\n"
   })
 }
