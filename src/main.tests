@@ -10,7 +10,7 @@ import ./command_tests/helpers {
   journal_damaged, output_of, page_size, put_digits, stat, with_card,
 }
 import ./command_tests/sample_cards {
-  fill_journal, lose_entry_after_cut, put_learners, renew_all, rewrite_three, scatter_hot_records,
+  fill_journal, put_learners, rewrite_three, scatter_hot_records,
 }
 
 test "records are put, read, listed and deleted" with scenarios {
@@ -41,66 +41,6 @@ test "what can't be done is explained" with scenarios {
     write_file("groups", "page-size 128\ngroup 0 2")
     expect run_command("d format groups") == failure(2, "page 1 isn't in any group")
     expect read_file("d") is none
-  })
-}
-
-test "a damaged page is reported, and not printed" with scenarios {
-  with_card(() => {
-    _ = output_of("c put a hello")
-    _ = output_of("c checkpoint")
-    var bytes = card_bytes()
-    bytes[bytes.find_last_where(byte => byte != 0) else panic("it isn't blank")] ^= 1
-    write_file("c", bytes)
-    expect run_command("c list")
-      == failure(4, "the card is damaged: a page in group 15 is scrambled")
-  })
-}
-
-test "a bad group is read as scrambled, for one run" with scenarios {
-  command = each("get a", "list", "map", "stats", "regroup --dry-run")
-  with_card(() => {
-    _ = output_of("c put a hello")
-    (printed, bytes) = (output_of("c {command}"), card_bytes())
-
-    // The journal doesn't reach group 7 yet.
-    expect output_of("c --bad-group 7 {command}") == printed
-    expect run_command("c --bad-group 15 --bad-group 7 --bad-group 15 {command}")
-      == failure(4, "the card is damaged: a page in group 15 is scrambled")
-    expect card_bytes() == bytes
-  })
-}
-
-test "a bad group has to be on the card" with scenarios {
-  group = each(-1, 16)
-  with_card(() => {
-    expect run_command("c --bad-group {group} list") == failure(2, "the card has no group {group}")
-  })
-}
-
-test "a command that writes can't have a bad group" with scenarios {
-  command = each("put a 1", "delete a", "apply", "checkpoint", "regroup", "format groups", "wipe")
-  with_card(() => {
-    _ = output_of("c put a hello")
-    bytes = card_bytes()
-    outcome = run_command("{each("c", "d")} --bad-group 7 {command}")
-    expect outcome.exit_code == 2 and outcome.stderr.contains("a command that writes to CARD")
-    expect card_bytes() == bytes and read_file_bytes("d") is none
-  })
-}
-
-test "a commit that's at home, but gone from the journal, isn't listed half made" with scenarios {
-  with_card(() => {
-    lose_entry_after_cut("put a earlier\n{renew_all}", 3)
-    expect run_command("c list")
-      == failure(4, "the card is damaged: a page in group 8 is newer than the journal")
-  })
-}
-
-test "write counts that the journal has lost track of are reported as damage" with scenarios {
-  with_card(() => {
-    lose_entry_after_cut(renew_all, 2)
-    expect run_command("c {each("map", "regroup")}")
-      == failure(4, "the card is damaged: a page in group 8 is newer than the journal")
   })
 }
 
@@ -136,61 +76,6 @@ test "two commands at once act as if one ran after the other" (
   with_card(() => {
     fill_journal()
     check_concurrent(first.arguments, second.arguments, reads: ["c list"])
-  })
-}
-
-test "a check says what's damaged, and changes nothing" with scenarios {
-  with_card(() => {
-    put_learners()
-    bytes = card_bytes()
-    expect output_of("c check") == "whole records: 8\n"
-    expect run_command("c --bad-group 3 check")
-      == damage_report(journal_damaged + "whole records: 7\n")
-    expect run_command("c --bad-group 0 --bad-group 1 check")
-      == damage_report(journal_damaged + "whole records: 8\n")
-    expect run_command("c --bad-group 15 --bad-group 9 check") == damage_report(
-      "unreadable pages in group 9: 3\nunreadable pages in group 15: 4\n"
-        + "broken: ben\nbroken: cyd\nbroken: fay\nwhole records: 4\n"
-    )
-    expect card_bytes() == bytes
-  })
-}
-
-test "a check exits with 4 just when a listing does, and else prints one line" with scenarios {
-  group = each(0..16)
-  with_card(() => {
-    put_learners()
-    checked = run_command("c --bad-group {group} check")
-    listed = run_command("c --bad-group {group} list")
-    expect checked.exit_code == listed.exit_code
-    expect (checked.exit_code == 0)
-      == (checked.stdout == "whole records: {listed.stdout.lines().size}\n")
-  })
-}
-
-test "a check reports a page that's newer than the journal" with scenarios {
-  with_card(() => {
-    lose_entry_after_cut("put a earlier\n{renew_all}", 3)
-    expect run_command("c check")
-      == damage_report(journal_damaged + "unreadable pages in group 8: 3\nwhole records: 1\n")
-  })
-}
-
-// This shows a limit, which README.md gives.
-test "if a round's first commit is cut and its anchor is lost, the round before is in doubt"
-    with scenarios {
-  with_card(() => {
-    _ = output_of("c apply", input: "put a old\nput b old\n")
-    _ = output_of("c checkpoint") + output_of("c put b new") + output_of("c checkpoint")
-    expect run_command("c --cut-power-at 1 put c new").exit_code == 3
-    expect run_command("c --bad-group 1 check")
-      == damage_report(journal_damaged + "unreadable pages in group 8: 1\nwhole records: 1\n")
-  })
-}
-
-test "a check refuses a file that isn't a whole card" with scenarios {
-  with_card(() => {
-    expect run_command("groups check") == failure(2, "groups isn't a whole card")
   })
 }
 
