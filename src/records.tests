@@ -12,9 +12,22 @@ fn test_layout() -> Layout {
 
 with Card = FakeCard.new(test_layout().geometry)
 
-fn formatted() -> Records {
-  pager.format(test_layout())
-  open(test_layout())
+// Replaces the card with a newly formatted one, and opens it.
+fn formatted(layout: Layout) -> Records {
+  Card.replace_with(layout.geometry)
+  pager.format(layout)
+  open(layout)
+}
+
+// Calls `run` with 0, 1, 2 and so on, as the number of writes and syncs to allow before it cuts the
+// power. `run` returns whether the cut came, and this ends with the first that finishes without
+// one.
+fn cut_at_each_step<E>(run: fn(Int) -> Bool fails E) {
+  for cut_after in 0..1000 {
+    if not run(cut_after) { return }
+  }
+
+  panic("it never finished without a cut")
 }
 
 // How much of a value fits in a page, beside a key of one letter.
@@ -27,7 +40,7 @@ fn put(key: Str, size: Int) -> Change {
 fn delete(key: Str) -> Change { Change { key, value: none } }
 
 test "a value of any allowed size reads back" {
-  var records = formatted()
+  var records = formatted(test_layout())
   change = put("a", each(0, 1, piece_size(), piece_size() + 1, 4 * piece_size()))
   records.commit([change])
   expect records.get("a") == change.value and open(test_layout()).get("a") == change.value
@@ -35,14 +48,14 @@ test "a value of any allowed size reads back" {
 }
 
 test "the last change to a key counts" {
-  var records = formatted()
+  var records = formatted(test_layout())
   records.commit([put("b", 1), put("a", 300), delete("b"), delete("c"), put("c", 2), put("a", 3)])
   expect records.keys() == ["a", "c"] and records.get("a") == [0, 1, 2]
   expect records.free_page_count() == 10
 }
 
 test "a refused commit changes nothing" {
-  var records = formatted()
+  var records = formatted(test_layout())
   largest = piece_size() * test_layout().sure_pages
   expect records.commit([put("a", 1), put("b", largest + 1)]) fails Refusal.value_too_long(largest)
   expect records.commit([put("k".repeat(piece_size() + 1), 0)]) fails Refusal.key_too_long(
@@ -52,10 +65,7 @@ test "a refused commit changes nothing" {
 }
 
 test "a commit that the journal refuses leaves its pages free for the next" {
-  layout = Shape.even.layout()
-  Card.replace_with(layout.geometry)
-  pager.format(layout)
-  var records = open(layout)
+  var records = formatted(Shape.even.layout())
   filling = ["a", "b", "c", "d", "e", "f"].map(key => put(key, 4 * piece_size()))
   expect records.commit(filling) fails pager.TooLarge {}
   expect records.free_page_count() == 24
@@ -64,7 +74,7 @@ test "a commit that the journal refuses leaves its pages free for the next" {
 }
 
 test "a full card takes a record only in place of another" {
-  var records = formatted()
+  var records = formatted(test_layout())
   for key in ["a", "b", "c"] { records.commit([put(key, 4 * piece_size())]) }
   expect records.commit([put("d", 0)]) fails Refusal.card_full
   records.commit([put("d", 2 * piece_size()), delete("b")])
@@ -72,14 +82,14 @@ test "a full card takes a record only in place of another" {
 }
 
 test "pages that aren't a whole record are reported" {
-  var records = formatted()
+  var records = formatted(test_layout())
   stray = each(Piece { key: "a", position: 1, bytes: [] }.encode(), copy "?".bytes)
   records.pager.commit(Map.of_pairs([(0, some(stray))]))
   expect open(test_layout()) fails Damage {}
 }
 
 test "pages that aren't a whole record are found by an examination" {
-  var records = formatted()
+  var records = formatted(test_layout())
   records.commit([put("b", piece_size())])
   records.pager.commit(Map.of_pairs([
     (1, some(Piece { key: "a", position: 1, bytes: [] }.encode())),
@@ -126,9 +136,7 @@ fn Records.rewrite(edit self, keys: [Text]) -> Int {
 
 // Fills a new card with records of these many pages, whose keys are 0, 1 and so on.
 fn filled(layout: Layout, lengths: [Int]) -> Records {
-  Card.replace_with(layout.geometry)
-  pager.format(layout)
-  var records = open(layout)
+  var records = formatted(layout)
   for key, pages in lengths { records.commit([put("{key}", 80 * pages)]) }
   records.checkpoint()
   records
@@ -235,11 +243,8 @@ test "a cut at any write or sync of a long run loses no committed record" {
     if turn % 5 == 4 { steps.push(:commit([delete("{turn % 3}")])) }
   }
 
-  // Each pass cuts the power one write or sync later, until the run finishes without a cut.
-  for cut_after in 0..1000 {
-    Card.replace_with(shape.layout().geometry)
-    pager.format(shape.layout())
-    var records = open(shape.layout()), model = Model(), was_cut = false
+  cut_at_each_step(cut_after => {
+    var records = formatted(shape.layout()), model = Model(), was_cut = false
     Card.steps_left = cut_after
     for step in steps {
       was_cut |= take_step(edit records, edit model, step, harm, cut_after)
@@ -251,10 +256,8 @@ test "a cut at any write or sync of a long run loses no committed record" {
     Card.steps_left = none
     records.checkpoint()
     expect records.pager.totals.copies_if_unmoved == records.pager.totals.bystander_copies
-    if not was_cut { return }
-  }
-
-  panic("the run never finished")
+    was_cut
+  })
 }
 
 fn frequent_rewrites(keys: [Text]) -> List<Step> {
@@ -269,10 +272,8 @@ fn frequent_rewrites(keys: [Text]) -> List<Step> {
 test "a cut at any write or sync of a regrouping changes no record, and predicts no more copies" {
   shape = each(Shape.even, :uneven)
   harm = each(Harm.all)
-  for cut_after in 0..1000 {
-    Card.replace_with(shape.layout().geometry)
-    pager.format(shape.layout())
-    var records = open(shape.layout()), model = Model()
+  cut_at_each_step(cut_after => {
+    var records = formatted(shape.layout()), model = Model()
     for key in 0..16 {
       _ = take_step(edit records, edit model, :commit([put("{key}", 9)]), harm, 0)
     }
@@ -288,13 +289,9 @@ test "a cut at any write or sync of a regrouping changes no record, and predicts
     expect records.forecast().copies <= before
     Card.steps_left = none
     _ = take_step(edit records, edit model, :checkpoint, harm, 0)
-    if not was_cut {
-      expect records.forecast().copies < before / 2
-      return
-    }
-  }
-
-  panic("the regrouping never finished")
+    expect was_cut or records.forecast().copies < before / 2
+    was_cut
+  })
 }
 
 type KeyNumber = Int where 0 <= it < 8
@@ -329,9 +326,7 @@ fn Action.steps(self, turn: Int) -> (List<Step>, Step) {
 // Makes the attempts on a new card of eight records, and passes the records to `visit` after every
 // step.
 fn make_attempts(shape: Shape, attempts: [Attempt], visit: fn(Records)) -> Records {
-  Card.replace_with(shape.layout().geometry)
-  pager.format(shape.layout())
-  var records = open(shape.layout()), model = Model()
+  var records = formatted(shape.layout()), model = Model()
   for key in 0..8 {
     _ = take_step(edit records, edit model, :commit([put("{key}", 9)]), :keep_all, 0)
     visit(records)
@@ -431,22 +426,20 @@ test "cuts at any writes or syncs of two wipes lose nothing, even if the anchors
     start = Card.groups
   }
 
-  for first_cut in 0..1000 {
+  cut_at_each_step(first_cut => {
     Card.groups = start
     records = open(layout)
     was_cut = wipe_with_cut(edit records, first_cut, harm)
     between = copy Card.groups
-    for second_cut in 0..1000 {
+    cut_at_each_step(second_cut => {
       Card.groups = between
       records = open(layout)
-      if not wipe_with_cut(edit records, second_cut, harm) { break }
-    }
+      wipe_with_cut(edit records, second_cut, harm)
+    })
 
     expect records.has_clean_card()
-    if not was_cut { return }
-  }
-
-  panic("the wipe never finished")
+    was_cut
+  })
 }
 
 test "after wipes that are cut or finished, damage to the anchors alone loses nothing" (
@@ -598,7 +591,7 @@ test "a damaged entry drops its own commit and the later ones, and no more" (
   }
 }
 
-test "scrambled homes cost just the records that the ticket calls broken" (
+test "scrambled homes cost just the records that miss a page, or whose last page is full" (
   shape: Shape,
   attempts: List<Attempt>,
   bad_homes: List<u8>,
@@ -671,7 +664,7 @@ test "a card that's cut while it's made is sound only if it's finished, and has 
   harm = each(Harm.all)
   layout = Shape.even.layout()
   given = [record("a", 1), record("b", 4 * piece_size()), record("c", 300), record("d", 0)]
-  for cut_after in 0..1000 {
+  cut_at_each_step(cut_after => {
     Card.replace_with(layout.geometry)
     Card.steps_left = cut_after
     var was_cut = false
@@ -681,10 +674,8 @@ test "a card that's cut while it's made is sound only if it's finished, and has 
     found = examine(layout)
     expect found.whole.all(kept => given.has(kept))
     expect if found.is_sound { found.whole == given } else { was_cut }
-    if not was_cut { return }
-  }
-
-  panic("the card was never finished")
+    was_cut
+  })
 }
 
 data Counted { contents: List<u8>?, writes: Size? }
@@ -825,9 +816,7 @@ test "the largest records can be replaced through cuts, whatever the groups' siz
   fillings: List<Filling>,
 ) {
   chosen = layout_of(journal_sizes, home_sizes) catch :journal_too_small(_) { return }
-  Card.replace_with(chosen.geometry)
-  pager.format(chosen)
-  var records = open(chosen), model = Model()
+  var records = formatted(chosen), model = Model()
   for turn, filling in fillings {
     size = min(filling.pages, chosen.sure_pages) * piece_size()
     value: List<u8>? = if size == 0 { none } else { List.filled(size, u8.wrap(turn)) }
@@ -860,17 +849,15 @@ fn with_largest_record_busy(layout: Layout, idle_before: Int) -> (Records, Model
 test "a busy record of the largest size is gathered, and survives a cut at any write or sync" {
   harm = each(Harm.all)
   layout = Layout.new(geometry.parse("page-size 128\ngroups 0-79 of 8"), 8)
-  for cut_after in 0..1000 {
+  cut_at_each_step(cut_after => {
     var (records, model) = with_largest_record_busy(layout, 2)
     before = records.forecast().copies
     expect before > 0
     Card.steps_left = cut_after
     was_cut = take_step(edit records, edit model, :regroup, harm, cut_after)
     expect records.forecast().copies == 0 or (was_cut and records.forecast().copies == before)
-    if not was_cut { return }
-  }
-
-  panic("the regrouping never finished")
+    was_cut
+  })
 }
 
 test "a record stays if the journal can't take its whole move" {
@@ -890,7 +877,7 @@ test "moving the largest record never overfills the journal, whatever the groups
 }
 
 test "a change to any one byte of the card is reported, or else alters no record" {
-  var records = formatted()
+  var records = formatted(test_layout())
   records.commit([put("a", 200), put("b", 9), put("c", 9)])
   records.checkpoint()
   records.commit([put("b", 5)])
