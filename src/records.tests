@@ -4,40 +4,12 @@ import ./entry
 import ./fake_card { FakeCard, Harm }
 import ./forecast
 import ./geometry
-
-// Twelve pages for records.
-fn test_layout() -> Layout {
-  Layout.new(geometry.parse("page-size 128\ngroups 0-43 of 4"), 8) catch _ { panic("it's valid") }
+import ./engine_tests/helpers {
+  GroupSize, PageCount, Shape, cut_at_each_step, delete, filled, formatted, layout_of, piece_size,
+  put, record, test_layout,
 }
 
 with Card = FakeCard.new(test_layout().geometry)
-
-// Replaces the card with a newly formatted one, and opens it.
-fn formatted(layout: Layout) -> Records {
-  Card.replace_with(layout.geometry)
-  pager.format(layout)
-  open(layout)
-}
-
-// Calls `run` with 0, 1, 2 and so on, as the number of writes and syncs to allow before it cuts the
-// power. `run` returns whether the cut came, and this ends with the first that finishes without
-// one.
-fn cut_at_each_step<E>(run: fn(Int) -> Bool fails E) {
-  for cut_after in 0..1000 {
-    if not run(cut_after) { return }
-  }
-
-  panic("it never finished without a cut")
-}
-
-// How much of a value fits in a page, beside a key of one letter.
-fn piece_size() -> Int { test_layout().page_capacity() - 7 }
-
-fn put(key: Str, size: Int) -> Change {
-  Change { key, value: List.filled_by(size, i => u8.wrap(i)) }
-}
-
-fn delete(key: Str) -> Change { Change { key, value: none } }
 
 test "a value of any allowed size reads back" {
   var records = formatted(test_layout())
@@ -101,10 +73,6 @@ test "pages that aren't a whole record are found by an examination" {
   expect found.broken == ["b"] and found.losses.unreadable[8] == 1 and not found.is_sound
 }
 
-fn record(key: Str, size: Int) -> Record {
-  Record { key, value: List.filled_by(size, i => u8.wrap(i)) }
-}
-
 test "packing names the first record that doesn't fit" {
   (layout, largest) = (test_layout(), 4 * piece_size())
   full = [record("a", largest), record("b", largest), record("c", largest)]
@@ -134,14 +102,6 @@ fn Records.rewrite(edit self, keys: [Text]) -> Int {
   @pager.totals.bystander_copies - before
 }
 
-// Fills a new card with records of these many pages, whose keys are 0, 1 and so on.
-fn filled(layout: Layout, lengths: [Int]) -> Records {
-  var records = formatted(layout)
-  for key, pages in lengths { records.commit([put("{key}", 80 * pages)]) }
-  records.checkpoint()
-  records
-}
-
 test "long records are gathered, and really save about what's predicted" {
   (visitors, percent_saved) = each((4, 50), (18, 80))
   layout = Layout.new(geometry.parse("page-size 128\ngroups 0-1023 of 8"), 32)
@@ -161,16 +121,6 @@ test "long records are gathered, and really save about what's predicted" {
   expect 100 * saving >= percent_saved * if_left
   expect (plan.copies_before - plan.copies_after - plan.cost - saving).abs() <= saving / 10
 }
-
-// The rest of this file compares the engine with a plain Map, while the power is cut.
-
-table Shape | description: Str                  | journal_groups: Int {
-  even      | "page-size 128\ngroups 0-55 of 4" | 8
-  single    | "page-size 128\ngroups 0-35 of 1" | 12
-  uneven    | "page-size 128\ngroups 0-1 of 1\ngroups 2-25 of 3\ngroup 26 28 30 32 34\ngroup 27 29\ngroup 31\ngroups 35-50 of 4\ngroup 33" | 10
-}
-
-fn Shape.layout(self) -> Layout { Layout.new(geometry.parse(@description), @journal_groups) }
 
 type Model = Map<Text, List<u8>>
 
@@ -792,19 +742,6 @@ test "if records change independently, the copies before and after are just as p
   after = records.rewrite_independently(keys)
   expect (before, after) == (plan.copies_before, plan.copies_after)
   expect after + plan.cost <= before
-}
-
-type GroupSize = Int where 1 <= it <= 6
-type PageCount = Int where 0 <= it <= 8
-
-fn layout_of(journal_sizes: [GroupSize; 8], home_sizes: [GroupSize; 8]) -> Layout {
-  var description = "page-size 128", first = 0
-  for size in journal_sizes[..] + home_sizes[..] {
-    description.add("\ngroup {first}-{first + size - 1}")
-    first += size
-  }
-
-  Layout.new(geometry.parse(description), 8)
 }
 
 // Gives a record full pages, or deletes it if there are none.
