@@ -8,6 +8,10 @@ import ./engine_tests/helpers {
   GroupSize, PageCount, Shape, cut_at_each_step, delete, filled, formatted, layout_of, piece_size,
   put, record, test_layout,
 }
+import ./engine_tests/model {
+  Action, Attempt, KeyNumber, Model, Step, StepCount, ValueSize, changes_for, contents_of,
+  expect_kept_without_anchors, frequent_rewrites, make_attempts, pages_for, take_step, whole_in,
+}
 
 with Card = FakeCard.new(test_layout().geometry)
 
@@ -122,68 +126,6 @@ test "long records are gathered, and really save about what's predicted" {
   expect (plan.copies_before - plan.copies_after - plan.cost - saving).abs() <= saving / 10
 }
 
-type Model = Map<Text, List<u8>>
-
-fn Records.contents(self) -> Model {
-  Map.of(@keys(), key => (key, @get(key) else panic("a listed key has a value")))
-}
-
-fn changed(take model: Model, changes: [Change]) -> Model {
-  for change in changes {
-    if change.value is some(value) {
-      model[change.key] = value
-    } else {
-      model.swap_remove(change.key)
-    }
-  }
-
-  model
-}
-
-// Each page has 128 bytes, and spends 38 of them and a copy of the key.
-fn pages_for(model: Model) -> Int {
-  model.map((key, value) => max(value.size.ceil_div(128 - 38 - key.size), 1)).sum()
-}
-
-type Step = commit(List<Change>) | checkpoint | regroup | wipe
-
-// Takes a step, in which the power may be cut. If it is, this harms the card and opens it again.
-// Either way, it checks the records against the model, and returns whether there was a cut.
-fn take_step(edit records: Records, edit model: Model, step: Step, harm: Harm, seed: Int) -> Bool {
-  if_done = if step is :commit(changes) { changed(model, changes) } else { model }
-  {
-    match step {
-      :commit(changes) => records.commit(changes)
-      :checkpoint => records.checkpoint()
-      :wipe => records.wipe()
-      :regroup => {
-        plan = records.regroup()
-        expect records.forecast().copies == plan.copies_after
-      }
-    }
-
-    model = if_done
-    expect Card.is_synced()
-  } catch e {
-    match e {
-      card.Fault(_) => {
-        Card.restart(harm, seed)
-        records = open(records.pager.layout)
-        expect records.contents() == model or records.contents() == if_done
-        model = records.contents()
-        return true
-      }
-      Refusal(:card_full) => expect pages_for(if_done) > records.pager.places.size
-      pager.TooLarge(_) => expect step is :commit(changes) and changes.size > 1
-      else => panic("only a power cut or a lack of room may stop a step")
-    }
-  }
-
-  expect records.contents() == model and open(records.pager.layout).contents() == model
-  expect records.free_page_count() == records.pager.places.size - pages_for(model)
-  false
-}
-
 test "a cut at any write or sync of a long run loses no committed record" {
   shape = each(Shape.all)
   harm = each(Harm.all)
@@ -210,15 +152,6 @@ test "a cut at any write or sync of a long run loses no committed record" {
   })
 }
 
-fn frequent_rewrites(keys: [Text]) -> List<Step> {
-  var steps = List<Step>()
-  for turn in 0..8 {
-    steps.append([:commit(keys.map(key => put(key, turn))), :checkpoint])
-  }
-
-  steps
-}
-
 test "a cut at any write or sync of a regrouping changes no record, and predicts no more copies" {
   shape = each(Shape.even, :uneven)
   harm = each(Harm.all)
@@ -242,57 +175,6 @@ test "a cut at any write or sync of a regrouping changes no record, and predicts
     expect was_cut or records.forecast().copies < before / 2
     was_cut
   })
-}
-
-type KeyNumber = Int where 0 <= it < 8
-type ValueSize = Int where 0 <= it <= 190
-type Steps = Int where 0 <= it < 10
-
-type Action =
-  | commit(List<(KeyNumber, ValueSize?)>)
-  | checkpoint
-  | rewrite_often(KeyNumber, KeyNumber)
-  | regroup
-  | wipe
-
-data Attempt { action: Action, cut_after: Steps?, harm: Harm }
-
-// The steps that lead up to an action, with no cut, and then the action's own.
-fn Action.steps(self, turn: Int) -> (List<Step>, Step) {
-  match self {
-    :commit(sizes) => (
-      [],
-      :commit(sizes.map(((key, size)) => {
-        Change { key: "{key}", value: size.map(n => List.filled(n, u8.wrap(turn))) }
-      })),
-    )
-    :checkpoint => ([], :checkpoint)
-    :regroup => ([], :regroup)
-    :wipe => ([], :wipe)
-    :rewrite_often(first, second) => (frequent_rewrites(["{first}", "{second}"]), :regroup)
-  }
-}
-
-// Makes the attempts on a new card of eight records, and passes the records to `visit` after every
-// step.
-fn make_attempts(shape: Shape, attempts: [Attempt], visit: fn(Records)) -> Records {
-  var records = formatted(shape.layout()), model = Model()
-  for key in 0..8 {
-    _ = take_step(edit records, edit model, :commit([put("{key}", 9)]), :keep_all, 0)
-    visit(records)
-  }
-
-  for turn, attempt in attempts {
-    (earlier, last) = attempt.action.steps(turn)
-    for at, step in earlier + [last] {
-      Card.steps_left = if at == earlier.size { attempt.cut_after } else { none }
-      _ = take_step(edit records, edit model, step, attempt.harm, turn)
-      visit(records)
-    }
-  }
-
-  Card.steps_left = none
-  records
 }
 
 test "records match a Map through any changes and cuts" (shape: Shape, attempts: List<Attempt>) {
@@ -325,12 +207,12 @@ test "after any changes, moves and cuts, a wipe leaves the records, their counts
   attempts: List<Attempt>,
 ) {
   var records = make_attempts(shape, attempts, _ => {})
-  (model, places, totals) = (records.contents(), copy records.pager.places, records.pager.totals)
+  (model, places, totals) = (contents_of(records), copy records.pager.places, records.pager.totals)
   records.wipe()
   Card.restart(:scramble_all)
 
   wiped = open(shape.layout())
-  expect wiped.contents() == model and wiped.pager.places == places and wiped.has_clean_card()
+  expect contents_of(wiped) == model and wiped.pager.places == places and wiped.has_clean_card()
   now = wiped.pager.totals
   expect (now.commits, now.writes, now.moved_pages)
     == (totals.commits, totals.writes, totals.moved_pages)
@@ -338,21 +220,10 @@ test "after any changes, moves and cuts, a wipe leaves the records, their counts
   expect now.copies_if_unmoved >= totals.copies_if_unmoved
 }
 
-// Checks that damage to either anchor, or to both, would cost none of these records.
-fn expect_kept_without_anchors(layout: Layout, latest: Model) {
-  sound = copy Card.groups
-  for (first, last) in [(0, 0), (1, 1), (0, 1)] {
-    for group in first..=last { Card.scramble(group) }
-    found = examine(layout)
-    expect found.contents() == latest and found.losses.unreadable.sum() == 0
-    Card.groups = sound
-  }
-}
-
 // Cuts a wipe's power after this many writes and syncs, and checks that no record or count changed.
 // Returns whether it was cut.
 fn wipe_with_cut(edit records: Records, cut_after: Int, harm: Harm) -> Bool {
-  var model = records.contents()
+  var model = contents_of(records)
   (places, commits) = (copy records.pager.places, records.pager.totals.commits)
   Card.steps_left = cut_after
   was_cut = take_step(edit records, edit model, :wipe, harm, cut_after)
@@ -405,13 +276,13 @@ test "after wipes that are cut or finished, damage to the anchors alone loses no
 test "whatever part of the journal is damaged, a card that opens is as it was after some commit" (
   shape: Shape,
   attempts: List<Attempt>,
-  cut_after: Steps,
+  cut_after: StepCount,
   harm: Harm,
 ) {
   // A checkpoint that's cut short leaves the homes with part of what the journal has.
   ending = Attempt { action: :checkpoint, cut_after, harm }
   var states: List<Model> = [Model()]
-  _ = make_attempts(shape, attempts + [ending], records => states.push(records.contents()))
+  _ = make_attempts(shape, attempts + [ending], records => states.push(contents_of(records)))
 
   sound = copy Card.groups
   for first in 0..shape.journal_groups {
@@ -419,7 +290,7 @@ test "whatever part of the journal is damaged, a card that opens is as it was af
     for last in first..shape.journal_groups {
       Card.groups[last][0][0] ^= 1
       found = open(shape.layout()) catch _ { continue }
-      expect states.has(found.contents())
+      expect states.has(contents_of(found))
       expect every place in found.pager.places {
         (place.writes else 0) <= found.pager.totals.writes.rounds
       }
@@ -427,25 +298,23 @@ test "whatever part of the journal is damaged, a card that opens is as it was af
   }
 }
 
-fn Findings.contents(self) -> Model { Map.of(@whole, record => (record.key, record.value)) }
-
 // Whether the card had every one of these records at this moment, and with no page unreadable, no
 // others.
 fn Findings.could_be_from(self, contents: Model) -> Bool {
-  if @losses.unreadable.sum() == 0 { return @broken.is_empty() and @contents() == contents }
+  if @losses.unreadable.sum() == 0 { return @broken.is_empty() and whole_in(self) == contents }
   @whole.all(record => contents.get(record.key) == record.value)
     and @broken.all(key => contents.has(key))
 }
 
-data Ending { regroups: Bool, cut_after: Steps, harm: Harm }
+data Ending { regroups: Bool, cut_after: StepCount, harm: Harm }
 
 // Makes the attempts, and then cuts the power in a regrouping or a checkpoint. Returns the records
 // as they were after each step.
 fn history_ending_in_cut(shape: Shape, attempts: [Attempt], ending: Ending) -> List<Model> {
   var states: List<Model> = [Model()]
-  var records = make_attempts(shape, attempts, records => states.push(records.contents()))
+  var records = make_attempts(shape, attempts, records => states.push(contents_of(records)))
   if ending.regroups {
-    var model = records.contents()
+    var model = contents_of(records)
     for step in frequent_rewrites(["1", "6"]) {
       _ = take_step(edit records, edit model, step, :keep_all, 0)
       states.push(model)
@@ -498,13 +367,13 @@ test "a regrouping that's cut anywhere, and then lost from the journal, drops no
 test "damage to the anchors alone loses nothing, unless a round's first entry was cut short" (
   shape: Shape,
   attempts: List<Attempt>,
-  cut_after: Steps?,
+  cut_after: StepCount?,
   harm: Harm,
 ) {
   commit = Attempt { action: :commit([(0, 190)]), cut_after: none, harm }
   ending = Attempt { action: :checkpoint, cut_after, harm }
   records = make_attempts(shape, attempts + [commit, ending], _ => {})
-  expect_kept_without_anchors(shape.layout(), records.contents())
+  expect_kept_without_anchors(shape.layout(), contents_of(records))
 }
 
 test "a damaged entry drops its own commit and the later ones, and no more" (
@@ -518,10 +387,9 @@ test "a damaged entry drops its own commit and the later ones, and no more" (
   // For each group that the round has filled, the records as they were before it was written.
   var before = Map<Int, Model>()
   for turn, size in sizes {
-    (earlier, groups) = (records.contents(), copy Card.groups)
+    (earlier, groups) = (contents_of(records), copy Card.groups)
     Card.written.clear()
-    :commit(changes) = Action.commit([size]).steps(turn).1 else panic("it's a commit")
-    records.commit(changes)
+    records.commit(changes_for([size], turn))
 
     // A new anchor means that the journal was full, so that commit is undone.
     if Card.written.any(group => group < 2) {
@@ -537,7 +405,7 @@ test "a damaged entry drops its own commit and the later ones, and no more" (
     Card.groups = sound
     Card.scramble(group)
     found = examine(shape.layout())
-    expect found.contents() == earlier and found.losses.unreadable.sum() == 0
+    expect whole_in(found) == earlier and found.losses.unreadable.sum() == 0
   }
 }
 
@@ -548,7 +416,7 @@ test "scrambled homes cost just the records that miss a page, or whose last page
 ) {
   var records = make_attempts(shape, attempts, _ => {})
   records.commit([put("3", piece_size() * each(1, 2))])
-  (layout, latest) = (shape.layout(), records.contents())
+  (layout, latest) = (shape.layout(), contents_of(records))
   for home in bad_homes.first_items(3) {
     Card.scramble(layout.journal_groups + home % (layout.group_count() - layout.journal_groups))
   }
@@ -576,7 +444,7 @@ test "scrambled homes cost just the records that miss a page, or whose last page
   }
 
   found = examine(layout)
-  expect found.contents() == whole and found.broken == broken
+  expect whole_in(found) == whole and found.broken == broken
   expect found.is_sound == missing.is_empty() and not found.losses.is_journal_damaged
   expect found.is_sound or found.losses.unreadable == unreadable
 }
@@ -592,7 +460,7 @@ test "a card that's made with records has them in its first pages, and no histor
 
   Card.replace_with(layout.geometry)
   pager.format(layout, pack(layout, given))
-  var records = open(layout), model = records.contents()
+  var records = open(layout), model = contents_of(records)
   expect records.all() == given and Card.is_synced()
   expect records.keys().flat_map(key => records.index[key])
     == List.filled_by(pages_for(model), number => number)
@@ -745,7 +613,7 @@ test "if records change independently, the copies before and after are just as p
 }
 
 // Gives a record full pages, or deletes it if there are none.
-data Filling { key: KeyNumber, pages: PageCount, cut_after: Steps?, harm: Harm, regroups: Bool }
+data Filling { key: KeyNumber, pages: PageCount, cut_after: StepCount?, harm: Harm, regroups: Bool }
 
 test "the largest records can be replaced through cuts, whatever the groups' sizes" (
   journal_sizes: [GroupSize; 8],
@@ -818,14 +686,14 @@ test "a change to any one byte of the card is reported, or else alters no record
   records.commit([put("a", 200), put("b", 9), put("c", 9)])
   records.checkpoint()
   records.commit([put("b", 5)])
-  before_last = records.contents()
+  before_last = contents_of(records)
   records.commit([put("c", 5)])
-  latest = records.contents()
+  latest = contents_of(records)
 
   group = each(0..11)
   for at in 0..4 * 128 {
     Card.groups[group][at / 128][at % 128] ^= 4
-    found: Model? = open(test_layout()).contents() catch _ { none }
+    found: Model? = contents_of(open(test_layout())) catch _ { none }
 
     // Damage to the last entry, which is in group 3, looks like a power cut.
     expect found is none or found == latest or (group == 3 and found == before_last)
