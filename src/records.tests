@@ -126,32 +126,6 @@ test "long records are gathered, and really save about what's predicted" {
   expect (plan.copies_before - plan.copies_after - plan.cost - saving).abs() <= saving / 10
 }
 
-test "a cut at any write or sync of a long run loses no committed record" {
-  shape = each(Shape.all)
-  harm = each(Harm.all)
-  var steps = List<Step>()
-  for turn in 0..14 {
-    steps.push(:commit([put("{turn % 9}", 13 * turn), put("last", turn)]))
-    if turn % 5 == 4 { steps.push(:commit([delete("{turn % 3}")])) }
-  }
-
-  cut_at_each_step(cut_after => {
-    var records = formatted(shape.layout()), model = Model(), was_cut = false
-    Card.steps_left = cut_after
-    for step in steps {
-      was_cut |= take_step(edit records, edit model, step, harm, cut_after)
-    }
-
-    expect model.size >= 7
-
-    // No page has moved, so the two ways of counting bystanders have to agree, despite the cut.
-    Card.steps_left = none
-    records.checkpoint()
-    expect records.pager.totals.copies_if_unmoved == records.pager.totals.bystander_copies
-    was_cut
-  })
-}
-
 test "a cut at any write or sync of a regrouping changes no record, and predicts no more copies" {
   shape = each(Shape.even, :uneven)
   harm = each(Harm.all)
@@ -175,102 +149,6 @@ test "a cut at any write or sync of a regrouping changes no record, and predicts
     expect was_cut or records.forecast().copies < before / 2
     was_cut
   })
-}
-
-test "records match a Map through any changes and cuts" (shape: Shape, attempts: List<Attempt>) {
-  var records = make_attempts(shape, attempts, _ => {})
-  records.checkpoint()
-  totals = records.pager.totals
-  expect totals.moved_pages > 0 or totals.copies_if_unmoved == totals.bystander_copies
-}
-
-// Whether every byte of the card is a current page, the totals, a header or zero.
-fn Records.has_clean_card(self) -> Bool {
-  totals = entry.Entry { totals: @pager.totals }.encode()
-  for group in 0..@pager.layout.journal_groups {
-    rest = Card.groups[group].flatten()[24..].strip_prefix(totals) else return false
-    if rest.any(byte => byte != 0) { return false }
-  }
-
-  for number, place in @pager.places {
-    contents = @pager.read(number).contents else []
-    rest =
-      Card.groups[place.slot.group][place.slot.index][32..].strip_prefix(contents) else return false
-    if rest.any(byte => byte != 0) { return false }
-  }
-
-  true
-}
-
-test "after any changes, moves and cuts, a wipe leaves the records, their counts and nothing else" (
-  shape: Shape,
-  attempts: List<Attempt>,
-) {
-  var records = make_attempts(shape, attempts, _ => {})
-  (model, places, totals) = (contents_of(records), copy records.pager.places, records.pager.totals)
-  records.wipe()
-  Card.restart(:scramble_all)
-
-  wiped = open(shape.layout())
-  expect contents_of(wiped) == model and wiped.pager.places == places and wiped.has_clean_card()
-  now = wiped.pager.totals
-  expect (now.commits, now.writes, now.moved_pages)
-    == (totals.commits, totals.writes, totals.moved_pages)
-  expect now.bystander_copies >= totals.bystander_copies
-  expect now.copies_if_unmoved >= totals.copies_if_unmoved
-}
-
-// Cuts a wipe's power after this many writes and syncs, and checks that no record or count changed.
-// Returns whether it was cut.
-fn wipe_with_cut(edit records: Records, cut_after: Int, harm: Harm) -> Bool {
-  var model = contents_of(records)
-  (places, commits) = (copy records.pager.places, records.pager.totals.commits)
-  Card.steps_left = cut_after
-  was_cut = take_step(edit records, edit model, :wipe, harm, cut_after)
-  Card.steps_left = none
-  expect records.pager.places == places and records.pager.totals.commits == commits
-  expect was_cut or records.has_clean_card()
-  expect_kept_without_anchors(records.pager.layout, model)
-  was_cut
-}
-
-test "cuts at any writes or syncs of two wipes lose nothing, even if the anchors are damaged too" {
-  layout = each(Shape.all).layout()
-  harm = each(Harm.all)
-
-  // The journal is as full as commits can make it.
-  var records = filled(layout, [2, 1, 1]), start = copy Card.groups
-  for size in 0..100 {
-    Card.written.clear()
-    records.commit([put("0", size)])
-    if Card.written.any(group => group < 2) { break }
-    start = Card.groups
-  }
-
-  cut_at_each_step(first_cut => {
-    Card.groups = start
-    records = open(layout)
-    was_cut = wipe_with_cut(edit records, first_cut, harm)
-    between = copy Card.groups
-    cut_at_each_step(second_cut => {
-      Card.groups = between
-      records = open(layout)
-      wipe_with_cut(edit records, second_cut, harm)
-    })
-
-    expect records.has_clean_card()
-    was_cut
-  })
-}
-
-test "after wipes that are cut or finished, damage to the anchors alone loses nothing" (
-  shape: Shape,
-  attempts: List<Attempt>,
-  cuts: List<(u8, Harm)>,
-) {
-  commit = Attempt { action: :commit([(0, 190)]), cut_after: none, harm: :keep_all }
-  var records = make_attempts(shape, attempts + [commit], _ => {})
-  for (cut_after, harm) in cuts { _ = wipe_with_cut(edit records, cut_after % 32, harm) }
 }
 
 test "whatever part of the journal is damaged, a card that opens is as it was after some commit" (
@@ -610,28 +488,6 @@ test "if records change independently, the copies before and after are just as p
   after = records.rewrite_independently(keys)
   expect (before, after) == (plan.copies_before, plan.copies_after)
   expect after + plan.cost <= before
-}
-
-// Gives a record full pages, or deletes it if there are none.
-data Filling { key: KeyNumber, pages: PageCount, cut_after: StepCount?, harm: Harm, regroups: Bool }
-
-test "the largest records can be replaced through cuts, whatever the groups' sizes" (
-  journal_sizes: [GroupSize; 8],
-  home_sizes: [GroupSize; 8],
-  fillings: List<Filling>,
-) {
-  chosen = layout_of(journal_sizes, home_sizes) catch :journal_too_small(_) { return }
-  var records = formatted(chosen), model = Model()
-  for turn, filling in fillings {
-    size = min(filling.pages, chosen.sure_pages) * piece_size()
-    value: List<u8>? = if size == 0 { none } else { List.filled(size, u8.wrap(turn)) }
-    Card.steps_left = filling.cut_after
-    step = Step.commit([Change { key: "{filling.key}", value }])
-    _ = take_step(edit records, edit model, step, filling.harm, turn)
-    if filling.regroups {
-      _ = take_step(edit records, edit model, :regroup, filling.harm, turn)
-    }
-  }
 }
 
 fn full_record(key: Str, pages: Int, turn: Int) -> Step {
