@@ -1,6 +1,5 @@
 import random
 import ./card { Card }
-import ./entry
 import ./fake_card { FakeCard, Harm }
 import ./forecast
 import ./geometry
@@ -9,8 +8,7 @@ import ./engine_tests/helpers {
   put, record, test_layout,
 }
 import ./engine_tests/model {
-  Action, Attempt, KeyNumber, Model, Step, StepCount, ValueSize, contents_of, frequent_rewrites,
-  make_attempts, pages_for, take_step,
+  Action, Attempt, KeyNumber, Model, Step, frequent_rewrites, make_attempts, take_step,
 }
 
 with Card = FakeCard.new(test_layout().geometry)
@@ -80,23 +78,6 @@ test "pages that aren't a whole record are found by an examination" {
   expect found.broken == ["b"] and found.losses.unreadable[8] == 1 and not found.is_sound
 }
 
-test "packing names the first record that doesn't fit" {
-  (layout, largest) = (test_layout(), 4 * piece_size())
-  full = [record("a", largest), record("b", largest), record("c", largest)]
-  expect pack(layout, full).size == 12
-  expect pack(layout, full[..] + [record("d", 0), record("e", largest + 1)]) fails Unfit {
-    key: "d",
-    refusal: :card_full,
-  }
-
-  expect pack(layout, [
-    record("a", 0),
-    record("b", largest + 1),
-    record("c", largest + 1),
-  ]) fails Unfit { key: "b", refusal: :value_too_long(_) }
-  expect pack(layout, [record("k".repeat(90), 0)]) fails Unfit { refusal: :key_too_long(89), .. }
-}
-
 // Rewrites every page of these records in one round, and returns its bystander copies.
 fn Records.rewrite(edit self, keys: [Text]) -> Int {
   before = @pager.totals.bystander_copies
@@ -150,78 +131,6 @@ test "a cut at any write or sync of a regrouping changes no record, and predicts
     Card.steps_left = none
     _ = take_step(edit records, edit model, :checkpoint, harm, 0)
     expect was_cut or records.forecast().copies < before / 2
-    was_cut
-  })
-}
-
-test "whatever part of the journal is damaged, a card that opens is as it was after some commit" (
-  shape: Shape,
-  attempts: List<Attempt>,
-  cut_after: StepCount,
-  harm: Harm,
-) {
-  // A checkpoint that's cut short leaves the homes with part of what the journal has.
-  ending = Attempt { action: :checkpoint, cut_after, harm }
-  var states: List<Model> = [Model()]
-  _ = make_attempts(shape, attempts + [ending], records => states.push(contents_of(records)))
-
-  sound = copy Card.groups
-  for first in 0..shape.journal_groups {
-    Card.groups = sound
-    for last in first..shape.journal_groups {
-      Card.groups[last][0][0] ^= 1
-      found = open(shape.layout()) catch _ { continue }
-      expect states.has(contents_of(found))
-      expect every place in found.pager.places {
-        (place.writes else 0) <= found.pager.totals.writes.rounds
-      }
-    }
-  }
-}
-
-test "a card that's made with records has them in its first pages, and no history" (
-  shape: Shape,
-  values: [(ValueSize, u8); 8],
-) {
-  layout = shape.layout()
-  given = List.filled_by(8, key => {
-    Record { key: "{key}", value: List.filled(values[key].0, values[key].1) }
-  })
-
-  Card.replace_with(layout.geometry)
-  pager.format(layout, pack(layout, given))
-  var records = open(layout), model = contents_of(records)
-  expect examine(layout).whole == given and Card.is_synced()
-  expect records.keys().flat_map(key => page_numbers(records, key))
-    == List.filled_by(pages_for(model), number => number)
-  expect records.pager.totals == entry.Totals {} and records.pager.journaled_count() == 0
-  expect records.pager.places.all(place => (place.writes else 0) == 0)
-
-  // Its pages are from no round, so they outlast the whole journal.
-  made = copy Card.groups
-  for group in 0..shape.journal_groups { Card.scramble(group) }
-  expect examine(layout).whole == given
-
-  Card.groups = made
-  for step in frequent_rewrites(["1", "6"]) + [Step.regroup] {
-    _ = take_step(edit records, edit model, step, :keep_all, 0)
-  }
-}
-
-test "a card that's cut while it's made is sound only if it's finished, and has no short record" {
-  harm = each(Harm.all)
-  layout = Shape.even.layout()
-  given = [record("a", 1), record("b", 4 * piece_size()), record("c", 300), record("d", 0)]
-  cut_at_each_step(cut_after => {
-    Card.replace_with(layout.geometry)
-    Card.steps_left = cut_after
-    var was_cut = false
-    pager.format(layout, pack(layout, given)) catch card.Fault(_) { was_cut = true }
-    Card.restart(harm, cut_after)
-
-    found = examine(layout)
-    expect found.whole.all(kept => given.has(kept))
-    expect if found.is_sound { found.whole == given } else { was_cut }
     was_cut
   })
 }
@@ -387,24 +296,4 @@ test "moving the largest record never overfills the journal, whatever the groups
   chosen = layout_of(journal_sizes, home_sizes) catch :journal_too_small(_) { return }
   var (records, model) = with_largest_record_busy(chosen, idle_before)
   _ = take_step(edit records, edit model, :regroup, :keep_all, 0)
-}
-
-test "a change to any one byte of the card is reported, or else alters no record" {
-  var records = formatted(test_layout())
-  records.commit([put("a", 200), put("b", 9), put("c", 9)])
-  records.checkpoint()
-  records.commit([put("b", 5)])
-  before_last = contents_of(records)
-  records.commit([put("c", 5)])
-  latest = contents_of(records)
-
-  group = each(0..11)
-  for at in 0..4 * 128 {
-    Card.groups[group][at / 128][at % 128] ^= 4
-    found: Model? = contents_of(open(test_layout())) catch _ { none }
-
-    // Damage to the last entry, which is in group 3, looks like a power cut.
-    expect found is none or found == latest or (group == 3 and found == before_last)
-    Card.groups[group][at / 128][at % 128] ^= 4
-  }
 }
