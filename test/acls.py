@@ -3,8 +3,9 @@
 import errno
 import os
 import struct
-import subprocess
 import sys
+
+from program import run
 
 ACCESS, DEFAULT = "system.posix_acl_access", "system.posix_acl_default"
 
@@ -15,10 +16,6 @@ def acl(owner, guest, group, others):
     entries = [(1, owner, anyone), (2, guest, 99), (4, group, anyone)]
     entries += [(16, guest | group, anyone), (32, others, anyone)]
     return struct.pack("<I", 2) + b"".join(struct.pack("<HHI", *entry) for entry in entries)
-
-
-def run(*arguments):
-    subprocess.run([os.environ["PROGRAM"], "card", *arguments], check=True, stdout=subprocess.DEVNULL)
 
 
 os.mkdir("open")

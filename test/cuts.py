@@ -5,14 +5,9 @@ import random
 import subprocess
 import time
 
-PROGRAM = os.environ["PROGRAM"]
+from program import PROGRAM, run
+
 rng = random.Random(1)
-
-
-def run(*arguments, script="", codes=(0,), card="card"):
-    done = subprocess.run([PROGRAM, card, *arguments], input=script, capture_output=True, text=True)
-    assert done.returncode in codes, (arguments, done.returncode, done.stderr)
-    return done
 
 
 def records(card="card"):
@@ -37,7 +32,7 @@ def check_rescue(history, seed):
 
 
 def random_commits(count):
-    """Each changes a few records, and mostly the same few. None deletes."""
+    """Each changes a few records, and mostly the same few. A value of `None` is a deletion."""
     def key():
         return f"k{rng.choice([3, 40, 77, 95]) if rng.random() < 0.85 else rng.randrange(100)}"
 

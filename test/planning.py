@@ -2,21 +2,10 @@
 """Checks that planning a regrouping doesn't take much longer than reading the card does."""
 import itertools
 import os
-import subprocess
 
-PROGRAM = os.environ["PROGRAM"]
+from program import run
+
 PAGES = 1 << 19
-
-
-def run(*arguments, script=""):
-    """Returns the output, and the processor time, which depends little on the machine's load."""
-    before = os.times()
-    done = subprocess.run(
-        [PROGRAM, "card", *arguments], input=script, text=True, check=True, stdout=subprocess.PIPE
-    )
-    after = os.times()
-    seconds = sum(after[2:4]) - sum(before[2:4])
-    return done.stdout, seconds
 
 
 def put_all(keys, pages, turn, span):
@@ -53,8 +42,9 @@ def check(group_size, record_pages, turns, span, least_saving):
     for turn, keys in enumerate([range(records), *turns(records)]):
         put_all(keys, record_pages, turn, span)
 
-    _, reading = run("check")
-    output, planning = run("regroup", "--dry-run")
+    reading = run("check").seconds
+    plan = run("regroup", "--dry-run")
+    output, planning = plan.stdout, plan.seconds
     os.remove("card")
     case = (group_size, record_pages, turns.__name__)
     assert planning < 10 * reading + 0.5, (case, planning, reading)

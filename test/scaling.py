@@ -1,28 +1,18 @@
 #!/usr/bin/env python3
 """Checks that no kind of change to a large card takes much longer than filling it did."""
-import os
-import subprocess
+from program import run
 
-PROGRAM = os.environ["PROGRAM"]
 RECORDS = 500_000
 BATCH = 1000
 
 
-def run(*arguments, script=""):
-    """Returns the processor time that it took, which depends little on the machine's load."""
-    before = os.times().children_user
-    subprocess.run(
-        [PROGRAM, "card", *arguments], input=script, text=True, check=True, stdout=subprocess.DEVNULL
-    )
-    return os.times().children_user - before
-
-
 def apply_to_each(line, numbers):
+    """Returns the processor time that it took."""
     def commit(batch):
         return "begin\n" + "".join(line.format(number) for number in batch) + "commit\n"
 
     batches = (numbers[first:first + BATCH] for first in range(0, RECORDS, BATCH))
-    return run("apply", script="".join(map(commit, batches)))
+    return run("apply", script="".join(map(commit, batches))).user_seconds
 
 
 with open("groups", "w") as groups:
