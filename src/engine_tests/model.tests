@@ -4,7 +4,7 @@ import ../fake_card { FakeCard, Harm }
 import ../layout { Layout }
 import ../pager
 import ../records { Change, Findings, Records, Refusal, examine, open }
-import ./helpers { Shape, formatted, put, record, test_layout }
+import ./helpers { Shape, formatted, put, test_layout }
 
 with Card = FakeCard.new(test_layout().geometry)
 

@@ -6,7 +6,7 @@ import ../forecast
 import ../geometry
 import ../layout { Layout }
 import ../records { Change, Records, key_in, page_numbers }
-import ./helpers { Shape, filled, record, test_layout }
+import ./helpers { Shape, filled, test_layout }
 import ./model { Action, Attempt, KeyNumber, make_attempts }
 
 with Card = FakeCard.new(test_layout().geometry)

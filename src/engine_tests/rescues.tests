@@ -4,7 +4,7 @@ import ../card { Card }
 import ../fake_card { FakeCard, Harm }
 import ../pager
 import ../records { Findings, examine, page_numbers }
-import ./helpers { Shape, piece_size, put, record, test_layout }
+import ./helpers { Shape, piece_size, put, test_layout }
 import ./model {
   Attempt, KeyNumber, Model, StepCount, ValueSize, changes_for, contents_of,
   expect_kept_without_anchors, frequent_rewrites, make_attempts, take_step, whole_in,
