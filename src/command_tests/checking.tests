@@ -53,6 +53,15 @@ test "if a round's first commit is cut and its anchor is lost, the round before 
   })
 }
 
+// This shows a limit, which README.md gives.
+test "two bad groups of the journal can cost records that are intact at home" {
+  with_card(() => {
+    _ = output_of("c apply", input: "put a 1\nput b 1\n") + output_of("c checkpoint")
+    expect run_command("c --bad-group 0 --bad-group 2 check")
+      == damage_report(journal_damaged + "unreadable pages in group 8: 2\nwhole records: 0\n")
+  })
+}
+
 test "a check refuses a file that isn't a whole card" {
   with_card(() => {
     expect run_command("groups check") == failure(2, "groups isn't a whole card")

@@ -102,6 +102,15 @@ test "a wipe refuses a damaged card, and changes nothing" {
   })
 }
 
+// This shows a limit, which README.md gives.
+test "damage at the journal's end can bring back a deleted record, which a wipe then keeps" {
+  with_card(() => {
+    _ = output_of("c apply", input: "put ann 1\nput ben 4\ndelete ben\n")
+    damage_group(4)
+    expect output_of("c wipe") == "" and output_of("c list") == "ann 1\nben 4\n"
+  })
+}
+
 test "a wipe whose power is cut changes no record, and the next one finishes it" {
   // After its checkpoint, it writes the anchors, the journal's last group, and then the others.
   groups = [7, 8, 0, 1, 0, 7, 2, 3, 4, 5, 6]
