@@ -1,56 +1,84 @@
 # neighbors
 
-A storage engine for cheap memory cards, on which a power cut during one write can scramble every
-page in the same physical group. It keeps records, each a key and a value, on a simulated card in
-one file. That file has to be kept on an ordinary disk, and not on such a card.
+`neighbors` is for people who have to keep records on cheap memory cards, as a literacy program does
+with its learners' lessons. Such a card stores its pages in groups, and if the power fails while one
+page is being written, every page in that group can be ruined. So saving one learner's lesson can
+destroy those of the learners beside it.
 
-- A commit goes to a journal, where every entry starts in a group of its own, so that writing a
-  later entry can't destroy an earlier one.
-- When the journal is full, a *checkpoint* writes the changed pages home. First it journals their
-  *bystanders*, the untouched pages in the same groups. The time between checkpoints is a *round*.
-- Each page counts the rounds in which it was rewritten. From those counts, `regroup` predicts the
-  bystander copies, and moves often-written pages together if that saves more than it costs.
+This program keeps records, each a key and a value, so that this doesn't happen. Before it writes to
+a group, it saves a copy of the neighboring pages somewhere safe. It can also move the records that
+change most often into the same groups, so that there's less to copy, and tell you what that saved.
+
+The card is simulated in one file, so you can cut its power whenever you like. Keep that file on an
+ordinary disk, and not on such a card.
 
 ## Try it
 
-Build it with `stet build`, which writes tmp/main. Then, from this folder:
+From this folder, build the program and go to an empty folder.
 
 ```sh
-cp tmp/main tmp/neighbors && cd tmp
-printf 'page-size 512\ngroups 0-1023 of 8\n' > groups
-./neighbors card format groups
-
-# 400 learners, of whom eight keep coming back.
-seq 400 | awk '{ print "put learner" $1 " lesson 1" }' | ./neighbors card apply
-seq 500 | awk '{ print "put learner" ($1 % 8 + 1) * 50 " lesson " $1 }' > lessons
-./neighbors card apply lessons
-./neighbors card checkpoint
-
-# Cut the power while learner7's group is written. Its neighbor learner6 survives.
-./neighbors card put learner7 'lesson 2'
-./neighbors card --cut-power-at 2 checkpoint
-./neighbors card get learner6
-
-# Move the eight together, and see what the same lessons cost now.
-./neighbors card regroup
-./neighbors card apply lessons
-./neighbors card stats
-
-# Rehearse a worn-out group, and rescue the other learners to a new card.
-./neighbors card --bad-group 20 check
-./neighbors card --bad-group 20 copy rescued --rescue
-
-# A learner has left. Take their name and lessons out of the file before the card is passed on.
-./neighbors card delete learner399
-./neighbors card wipe
+stet build -o tmp/neighbors
+PATH="$PWD/tmp:$PATH"
+cd "$(mktemp -d)"
 ```
+
+Describe a card that has 1,024 pages in groups of eight, make it, and enter 400 learners. Type what
+follows each `$`. The other lines are what's printed.
+
+```console
+$ printf 'page-size 512\ngroups 0-1023 of 8\n' > groups
+$ neighbors card format groups
+card: 1024 pages of 512 bytes in 128 groups
+journal: groups 0-15
+largest record: 13 pages
+$ seq 400 | awk '{ print "put learner" $1 " lesson 1" }' | neighbors card apply
+$ neighbors card checkpoint
+```
+
+Save a new lesson for learner7, and cut the power while its group is being written. The whole group
+is scrambled, but both that lesson and its neighbor's survive.
+
+```console
+$ neighbors card put learner7 'lesson 2'
+$ neighbors card --cut-power-at 2 checkpoint
+neighbors: the power was cut, and group 16 is scrambled
+$ neighbors card get learner7
+lesson 2
+$ neighbors card get learner6
+lesson 1
+```
+
+Now eight of the learners keep coming back. Move them together, repeat the same lessons, and see how
+much copying that has saved.
+
+```console
+$ seq 500 | awk '{ print "put learner" ($1 % 8 + 1) * 50 " lesson " $1 }' > lessons
+$ neighbors card apply lessons
+$ neighbors card regroup
+made 7 swaps, for at most 72 page copies
+bystander copies if the recorded writes are repeated: 3500 before, 92 after
+predicted saving: 3336 copies
+$ neighbors card apply lessons
+$ neighbors card stats | tail -n 1
+copies saved by regrouping: 2078
+```
+
+## How it works
+
+A change, or several that belong together, is a *commit*. It first goes to the *journal*, which has
+the card's first groups. Each *entry* there starts in a group of its own, so writing a later one
+can't destroy an earlier one.
+
+When the journal is full, a *checkpoint* writes each changed page to its *home*, which is its place
+in the rest of the card. Before that, it journals the *bystanders*, the untouched pages in the same
+groups. The time between two checkpoints is a *round*.
+
+Each page counts the rounds in which it was rewritten. From those counts, `regroup` predicts the
+bystander copies, and moves often-written pages together if that saves more than it costs.
 
 ## Commands
 
-Each is `neighbors CARD [--cut-power-at N] [--bad-group G]... COMMAND`. With `--cut-power-at`, the
-run's Nth write scrambles its whole group, and the run stops there. With `--bad-group`, the run reads
-that group of CARD as scrambled, though the file isn't changed. It works with every command that only
-reads CARD, including `regroup --dry-run`, and can't be used with one that writes to it.
+Every command has the form `neighbors CARD [--cut-power-at N] [--bad-group G]... COMMAND`.
 
 | Command | What it does |
 |-|-|
@@ -64,6 +92,11 @@ reads CARD, including `regroup --dry-run`, and can't be used with one that write
 | `check` | Prints what's damaged, and how many records are whole |
 | `copy NEW [GROUPS] [--journal N] [--rescue]` | Makes a new card with the same records, byte for byte. With `--rescue`, it copies a damaged card's whole records |
 | `wipe` | Removes all that's left of deleted records and replaced values from the card's file |
+
+With `--cut-power-at`, the run's Nth write scrambles its whole group, and the run stops there. With
+`--bad-group`, the run reads that group of CARD as scrambled, though the file isn't changed. That
+works with every command that only reads CARD, including `regroup --dry-run`, and can't be used with
+one that writes to it.
 
 The exit code is 1 for a missing record or one that doesn't fit, 2 for wrong input or a failing
 file, 3 for a simulated power cut, and 4 for damage that no power cut explains. But damage at the
@@ -97,8 +130,9 @@ U+FFFD, so only `get` and `copy` are exact.
 
 ## Checking, copying and rescuing
 
-Every other command refuses a damaged card whole, even if only a free page is bad. `check` exits with
-4 just when they would, and prints lines like these. A sound card, as after any power cut, gets only the last.
+Only `check` and `copy --rescue` can use a damaged card. Every other command refuses all of it, even
+if only a free page is bad. `check` exits with 4 just when they would, and prints lines like these. A
+sound card, as after any power cut, gets only the last.
 
 ```text
 file cut short
@@ -124,9 +158,9 @@ pages count too. A record is broken if one of its pages is missing. There are fi
 - Two bad groups in the journal can cost records that are intact at home, even with no power cut. If
   they held all that showed that the last checkpoint finished, the pages that it changed are
   unreadable.
-- If a power cut spoils the first commit after a checkpoint, and either of the journal's first two
-  groups is damaged before the next one, nothing may be left to show that the checkpoint finished. The pages
-  that it changed are then unreadable, since trusting them could mix two commits.
+- If a power cut spoils the first commit after a checkpoint, and one or both of the journal's first
+  two groups are damaged before the next commit, nothing may be left to show that the checkpoint
+  finished. The pages that it changed are then unreadable, since trusting them could mix two commits.
 
 `copy` makes NEW as `format` would, and prints what `format` prints and then what `check` prints for
 the old card. Without GROUPS, NEW has the old card's description and, unless `--journal` is given,
