@@ -76,6 +76,72 @@ groups. The time between two checkpoints is a *round*.
 Each page counts the rounds in which it was rewritten. From those counts, `regroup` predicts the
 bystander copies, and moves often-written pages together if that saves more than it costs.
 
+## What's proved, and what's only tested
+
+The compiler checks a proof for every input, while a test tries only some. The proofs here are about
+pages, and about one operation at a time. They assume that the card reads back what was written and
+synced, and that a power cut harms only the groups that were written since the last sync.
+
+### The three promises
+
+1. **Scrambling the whole group being written never loses a committed record. This is proved for
+   pages, and only tested for records.** It's proved that a checkpoint writes a group only when the
+   journal has all its pages just as they were, and drops the journal only when every changed page is
+   home and synced. So a checkpoint that's cut short changes no page. It's also proved that a commit
+   which succeeds is synced, and has changed its own pages and no others. That these steps add up
+   over many commands and cuts, that the card always opens again, and that records are split among
+   pages and found again correctly, is only tested. The tests compare the engine with a plain map,
+   and cut the power at every write and sync of a long run, and at random on generated cards.
+2. **No journal write shares a group with journal data that is still needed. This is proved.** No
+   such write touches a group that has one of the current round's entries, or a group outside the
+   journal. An entry that's reported as written is synced, and stays whole whatever happens to the
+   groups that the round doesn't need.
+3. **Pages are regrouped only when recorded write counts predict fewer bystander copies. This is
+   proved, but the prediction itself is only tested.** Pages move only by a plan that was approved
+   for their recorded counts. Each of its steps lowers the predicted copies, and the whole plan
+   lowers them by more than its stated cost. It's only tested that the counts go up when they should,
+   that the plan knows which pages are one record, that its cost is right, and that the prediction
+   follows the rule below. Nothing is proved of the copies that are really made afterward.
+
+### What else is proved
+
+- **Opening.** Pages and entries read back exactly. If a card opens, it has the pages of the latest
+  round's entries, in order, up to the first that's unreadable. It's only tested that a card is
+  refused if whole entries follow such a gap.
+- **Commits.** A run doesn't use any change of a commit that failed, though the next run may find the
+  commit whole. The journal always has room for the next checkpoint, and never refuses a commit that
+  changes no more pages than the "largest record" that `format` prints.
+- **Moves.** A plan's steps are taken in order, and none after one has failed. Each makes just its
+  swaps, and keeps every page's contents and write count.
+- **Reading.** A command that opens a card only to read never writes to it or to its file. Which
+  commands those are, and that each calls the right operation, is only tested.
+- **Rescues.** Without `--rescue`, `copy` makes no card from one that it found damaged. A rescue takes
+  the commits of one round, in order, up to the first that's unreadable, and never cuts a value
+  short. That rests on finding the damage, noticing each missing page, picking a round that isn't too
+  late and taking the right pages from their homes, all of which is only tested.
+- **New cards.** A new card gets the entry without which it can't open only once all its pages are
+  synced. A `format` or `copy` that fails after making its file always asks for it to be removed.
+- **Wiping.** A wipe overwrites the journal only once every page can be read from its home. One that
+  succeeds is synced, has kept every page as it was, and leaves only headers, zeros and the totals
+  for `stats` in the journal. It's only tested that nothing old is left in the rest of the file.
+
+### What else is only tested
+
+Everything else on this page is only tested, including that commands succeed on a sound card, the
+figures of `stats`, the reading of descriptions and scripts, a copy's permissions, that `copy` never
+replaces a file, and the speed of large cards. So is that a rescue's records are all from one commit,
+whichever groups are scrambled and wherever the file is cut.
+
+No proof covers the file acting as a card. The tests kill the real program, run two commands at once,
+simulate a machine that loses power or has a failing disk, and read a card from the first version.
+After a kill or a disk failure, a writer first saves the file's bytes again as they are, and the
+proofs about writes leave that out.
+
+Some things are checked as the program runs. Each page and entry that's read has to pass a 64-bit
+checksum, which scrambled bytes are assumed to fail. On opening, the journal has to have room for its
+bystanders, and each page has to be there once and be no newer than the journal. After that, a page
+that's read has to have the number and the count that are remembered for it.
+
 ## Commands
 
 Every command has the form `neighbors CARD [--cut-power-at N] [--bad-group G]... COMMAND`.
@@ -214,110 +280,14 @@ The second is exactly what a card that's never regrouped would copy **if it made
 the same moments**. Left to itself it wouldn't, so the real saving can be more or less. Scattered
 pages fill the journal sooner, which makes more checkpoints, while `regroup` makes some of its own.
 
-## How sure it is
+## Reading the code
 
-The proofs are about pages, and about one operation at a time. So the main promise, that no committed
-*record* is lost over many commands and power cuts, is only tested. So is that each command calls
-the right operation, as when `regroup --dry-run` only reads. The proofs assume that the card reads
-back what was written and synced, and that a power cut harms only groups written since the last sync.
+Start at src/pager.stet and its parts: committing.stet, checkpointing.stet, regrouping.stet and
+salvaging.stet. Below it are journal.stet, with parts for writing, wiping and reading, and card.stet.
+Above it are records.stet and its part examining.stet, and then main.stet. The card's file is in
+card_file.stet and label.stet, and plans come from forecast.stet, gather.stet and draft.stet.
 
-Below, a page's *home* is its place outside the journal, and an *entry* is one commit, one step of a
-regrouping, or a checkpoint's bystanders. A round begins with a short entry, its *anchor*, in one of
-the journal's first two groups. *Recovery* is the reading of the journal when a card is opened.
-
-**Proved: one operation loses no page**
-- No journal write goes to a group that holds the current round's entries or its anchor, or to a
-  group outside the journal. Once it reports success, the entry is synced, and whole where recovery
-  looks for it. It stays so whatever happens to the groups that the round doesn't need.
-- If the card opens, recovery has read the entries of the latest round that has a whole anchor, in
-  order, up to the first that's unreadable. It gives the same pages as the run that wrote just those.
-  That a card is refused if whole entries follow such a gap is only tested.
-- Pages and entries read back exactly, and a journaled page is read the same whatever its home holds.
-- A checkpoint saves each bystander as it was, and writes a group only when the journal has all its
-  pages. So if it's cut short, no page changes, even if every home group that it wrote is scrambled.
-- The journal is dropped only after every changed page is home with its latest contents, and synced.
-- A commit that succeeds is synced, has given its pages their new contents, and has changed no
-  other. If it fails, that run doesn't use any of its changes, though the next may find it whole.
-- Only making a new card, journaling, checkpoints and wipes write to a card. Reading never writes to
-  it or to its file. (After a kill or a disk failure, a writer first saves the file's bytes again as
-  they are. These proofs don't cover that.)
-
-**Proved: the journal has room**
-- It always has room for the next checkpoint's bystanders, and every entry that's appended fits.
-- A commit that changes no more pages than the "largest record" that `format` prints is never refused
-  as too large for the journal.
-
-**Proved: regrouping**
-- Pages move only by a plan that was approved for the write counts recorded in the pages. That the
-  plan knows which pages are one record is only tested.
-- Each step of the plan lowers the predicted bystander copies, and the whole plan lowers them by more
-  than its stated cost. That the prediction follows the rule above, and that the cost is right, are
-  only tested. Nothing is proved of the copies that are really made afterward.
-- The steps are taken in order, and none after one has failed. Each makes just its swaps, and keeps
-  every page with its number, count and contents. In the end the counts are where the plan had them.
-
-**Proved: checking and copying**
-- `check` and `copy` write nothing while they read the old card. That `copy` then writes only to a
-  file that didn't exist is only tested.
-- Without `--rescue`, `copy` makes no card from one that it found damaged. Finding the damage is only
-  tested.
-- A rescue takes the commits of one round, in order, up to the first that's unreadable, and no whole
-  entry is from a later round. That the round it picks isn't too late, and which pages it then takes
-  from their homes, are only tested.
-- A rescued value is never cut short: it's exact, or its record is called broken. That rests on
-  noticing each missing page, and on all its pages being from one version, which are only tested.
-- A new card gets its anchor, without which it can't open, only once every home group is written and
-  synced. If it's made successfully, the anchor is synced too.
-- A `format` or `copy` that fails after making its file always asks for that file to be removed.
-
-**Proved: wiping**
-- A wipe that succeeds is synced, and has kept every page with its place, write count and contents.
-- It overwrites the journal only once every page can be read from its home, and that overwriting
-  stays inside the journal.
-- After that, the journal has only headers, the card's totals for `stats`, and zeros. That nothing
-  old is left in the rest of the file is only tested.
-
-**Checked as it runs**
-- The checksum of each page and entry that's read.
-- On opening, that the journal has room for its bystanders, and that each page is there once and is
-  no newer than the journal.
-- After that, that a page which is read has the number and the count that are remembered for it.
-
-**Only tested**
-- That those steps add up over a whole run of commands and cuts, starting from `format`, and that a
-  card always opens after a cut, and isn't refused as damaged. That also rests on scrambled bytes
-  failing a 64-bit checksum.
-- That commits, checkpoints, moves and wipes succeed on a sound card, and neither fail nor panic.
-- How records are split among pages and found again, and so that no committed *record* is lost or
-  half changed. The tests compare the engine with a plain map, cutting the power at every write and
-  sync of a long run and of a regrouping, and at random in generated runs on generated groups.
-- That a card with a damaged journal is either refused, or is as it was after some earlier commit.
-- That rescued records are all from one commit, with any groups scrambled after generated changes,
-  moves and cuts, and that no more are lost than the rules above say.
-- That a file which is cut short is rescued just as if its missing pages were scrambled, wherever in
-  it the journal lies, and that the other commands refuse it and leave it alone.
-- That a copy has every whole record byte for byte, and is finished or doesn't pass for sound when
-  the real machine is killed, loses power or has a failing disk. That `check` and `list` agree.
-- That a copy has its card's permissions, and is no more open at any step on the way.
-- That after generated changes, moves and cuts, a wipe leaves each home slot with just its current
-  page and zeros, and `stats` with its history. That a search of the file then finds nothing that was
-  deleted or replaced, even after a kill or a loss of power.
-- That two wipes in a row, cut at any writes or syncs, change no record or count, and lose no record
-  if the journal's first two groups are damaged as well.
-- That the card's file acts as a card, even when the real machine is killed, loses power or has a
-  failing disk, or two commands run at once, and that a card from the first version still reads.
-- That a write count goes up when it should, a plan's cost, and that the search finds good steps
-  which fit in the journal.
-- The prediction: against its rule in exact fractions, against the copies that independent records
-  really cause, and that it's zero for a group with just one record's pages, all with one count.
-- The figures of `stats`, against a twin card with the same checkpoints, through moves and cuts.
-- The reading of descriptions and scripts, and that a script's line that was cut at any byte changes
-  no record.
-- That changing a large card stays quick, and so does planning a regrouping, with groups of
-  16 to 4,096 pages.
-
-To read the code, start at src/pager.stet and its parts: committing.stet, checkpointing.stet,
-regrouping.stet and salvaging.stet. Below it are journal.stet and card.stet, above it are
-records.stet and its part examining.stet, and plans come from forecast.stet, gather.stet and
-draft.stet. The claims' terms are in card.stet, journal_on_card.stet and durability.stet, and their
-lemmas in src/proofs/. `stet doc FILE --code` leaves the proofs out.
+The claims' terms are in card.stet, journal_on_card.stet and durability.stet, and their lemmas are in
+src/proofs/. `stet doc FILE --code` leaves the proofs out. A module's own tests are beside it. The
+tests of whole commands are in src/command_tests/, and those of the whole engine are in
+src/engine_tests/, with a file for each subject. The scripts in test/ run the built program.
