@@ -157,7 +157,6 @@ proof fn latest_has_the_rest(
   capacities = latest.capacities()
   if latest.round == other.round {
     (ours, theirs) = (entries[1..], found[1..])
-    prove entries[0] == found[0]
     rounds_agree(snapshot, capacities, other.round, ours, theirs, min(ours.size, theirs.size))
     if theirs.size < ours.size {
       round_has_each_entry(snapshot, capacities, other.round, ours, theirs.size)
