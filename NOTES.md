@@ -10,8 +10,8 @@ None.
 3. No journal write shares a group with journal data that is still needed.
 4. The journal always has room for a checkpoint, so a card can always be written again.
 5. Pages are regrouped only when the recorded write counts predict fewer bystander copies, by
-   README.md's rule that the pages of one record are written together. So a group that holds just one
-   record's pages, all with the same count, is predicted to cost no copies.
+   README.md's rule that the pages of one record are written together. So a group that holds just
+   one record's pages, all with the same count, is predicted to cost no copies.
 6. Neither `regroup` nor `wipe` changes or loses a record, or changes a write count, wherever the
    power is cut.
 7. Scrambled bytes are never given out as a record.
@@ -33,8 +33,8 @@ None.
 - A description's last line needs no newline.
 - The journal has an eighth of the groups by default, but from 6 to 128. It has to hold two pages
   and their bystanders, and leave at least one group for records.
-- If a `format` or `copy` is killed, the unfinished card counts as damaged or isn't a whole card, and
-  has to be removed by hand. If the disk fails so that it can't be removed, the run says so.
+- If a `format` or `copy` is killed, the unfinished card counts as damaged or isn't a whole card,
+  and has to be removed by hand. If the disk fails so that it can't be removed, the run says so.
 - A `format` or `copy` whose report can't be printed, even to a closed pipe, has failed.
 
 ### Records and commits
@@ -48,8 +48,8 @@ None.
 - A commit that was cut short may have happened or not. If its run was killed, readers may see it
   before it's durable, which it is once the next writer has run.
 - A commit that changes nothing isn't counted.
-- A group that a power cut scrambled is repaired by the next checkpoint, and is read from the journal
-  until then.
+- A group that a power cut scrambled is repaired by the next checkpoint, and is read from the
+  journal until then.
 
 ### Scripts
 - A script is UTF-8. Blank lines and lines that start with # are skipped, `put KEY` alone stores an
@@ -63,8 +63,8 @@ None.
 - Write counts never fade, so a page that was hot long ago stays hot.
 - A group's prediction is worked out in floating point, so an exact half may be rounded either way.
 - A page is gathered only if it's written at least twice as often as some page in its group.
-- Pages move in steps, each of which is one entry in the journal and has to pay for itself. So a long
-  record may stay where it is if the journal can't take its whole move at once.
+- Pages move in steps, each of which is one entry in the journal and has to pay for itself. So a
+  long record may stay where it is if the journal can't take its whole move at once.
 - `stats` counts a checkpoint that was cut short, in all its figures, once its bystanders are saved.
 
 ### Damage
@@ -74,7 +74,8 @@ None.
   One copy is kept, the journal's or else the first, and the other is unreadable.
 - If none of the journal's commits can be read, a rescue goes back to the start of the latest round
   that an anchor, an entry or a page at home is from.
-- A page that passes its checksum, but has an impossible number or no part of a record, is unreadable.
+- A page that passes its checksum, but has an impossible number or no part of a record, is
+  unreadable.
 - A file's label ends with the card's description, so a file that lacks the padding after that still
   has its whole label.
 - After a kill or a disk failure, a writer that refuses a damaged card, as `wipe` does, has still
@@ -93,5 +94,5 @@ None.
 - `wipe` doesn't touch the card's description, so any comments in that stay in the file.
 - `wipe` writes the whole journal every time, even on a card that has just been wiped.
 - After a wipe, finished or cut short, damage to the journal's first two groups alone costs a record
-  only within README.md's limit on a spoiled first commit. Within that limit, a wipe that's cut short
-  can change which of the two groups it is whose loss costs the record.
+  only within README.md's limit on a spoiled first commit. Within that limit, a wipe that's cut
+  short can change which of the two groups it is whose loss costs the record.

@@ -85,13 +85,14 @@ synced, and that a power cut harms only the groups that were written since the l
 ### The three promises
 
 1. **Scrambling the whole group being written never loses a committed record. This is proved for
-   pages, and only tested for records.** It's proved that a checkpoint writes a group only when the
-   journal has all its pages just as they were, and drops the journal only when every changed page is
-   home and synced. So a checkpoint that's cut short changes no page. It's also proved that a commit
-   which succeeds is synced, and has changed its own pages and no others. That these steps add up
-   over many commands and cuts, that the card always opens again, and that records are split among
-   pages and found again correctly, is only tested. The tests compare the engine with a plain map,
-   and cut the power at every write and sync of a long run, and at random on generated cards.
+   pages, and only tested for records.** It's proved that a checkpoint saves each bystander as it
+   was, writes a group only when the journal has all its pages, and drops the journal only when
+   every changed page is home and synced. So a checkpoint that's cut short changes no page. It's
+   also proved that a commit which succeeds is synced, and has changed its own pages and no others.
+   That these steps add up over many commands and cuts, that the card always opens again, and that
+   records are split among pages and found again correctly, is only tested. The tests compare the
+   engine with a plain map, and cut the power at every write and sync of a long run, and at random
+   on generated cards.
 2. **No journal write shares a group with journal data that is still needed. This is proved.** No
    such write touches a group that has one of the current round's entries, or a group outside the
    journal. An entry that's reported as written is synced, and stays whole whatever happens to the
@@ -99,26 +100,27 @@ synced, and that a power cut harms only the groups that were written since the l
 3. **Pages are regrouped only when recorded write counts predict fewer bystander copies. This is
    proved, but the prediction itself is only tested.** Pages move only by a plan that was approved
    for their recorded counts. Each of its steps lowers the predicted copies, and the whole plan
-   lowers them by more than its stated cost. It's only tested that the counts go up when they should,
-   that the plan knows which pages are one record, that its cost is right, and that the prediction
-   follows the rule below. Nothing is proved of the copies that are really made afterward.
+   lowers them by more than its stated cost. It's only tested that the counts go up when they
+   should, that the plan knows which pages are one record, that its cost is right, and that the
+   prediction follows the rule below. Nothing is proved of the copies that are really made
+   afterward.
 
 ### What else is proved
 
-- **Opening.** Pages and entries read back exactly. If a card opens, it has the pages of the latest
-  round's entries, in order, up to the first that's unreadable. It's only tested that a card is
-  refused if whole entries follow such a gap.
-- **Commits.** A run doesn't use any change of a commit that failed, though the next run may find the
-  commit whole. The journal always has room for the next checkpoint, and never refuses a commit that
-  changes no more pages than the "largest record" that `format` prints.
+- **Opening.** Pages and entries read back exactly. If a card opens, it has read the latest round
+  whose first entry is whole, in order, up to the first entry that's unreadable. It's only tested
+  that a card is refused if whole entries follow such a gap.
+- **Commits.** A run doesn't use any change of a commit that failed, though the next run may find
+  the commit whole. The journal always has room for the next checkpoint, and a commit is never too
+  large for it if it changes no more pages than the "largest record" that `format` prints.
 - **Moves.** A plan's steps are taken in order, and none after one has failed. Each makes just its
   swaps, and keeps every page's contents and write count.
 - **Reading.** A command that opens a card only to read never writes to it or to its file. Which
   commands those are, and that each calls the right operation, is only tested.
-- **Rescues.** Without `--rescue`, `copy` makes no card from one that it found damaged. A rescue takes
-  the commits of one round, in order, up to the first that's unreadable, and never cuts a value
-  short. That rests on finding the damage, noticing each missing page, picking a round that isn't too
-  late and taking the right pages from their homes, all of which is only tested.
+- **Rescues.** Without `--rescue`, `copy` makes no card from one that it found damaged. A rescue
+  takes the commits of one round, in order, up to the first that's unreadable, and never cuts a
+  value short. That rests on finding the damage, noticing each missing page, picking a round that
+  isn't too late and taking all of a record's pages from one version, and those are only tested.
 - **New cards.** A new card gets the entry without which it can't open only once all its pages are
   synced. A `format` or `copy` that fails after making its file always asks for it to be removed.
 - **Wiping.** A wipe overwrites the journal only once every page can be read from its home. One that
@@ -127,20 +129,20 @@ synced, and that a power cut harms only the groups that were written since the l
 
 ### What else is only tested
 
-Everything else on this page is only tested, including that commands succeed on a sound card, the
-figures of `stats`, the reading of descriptions and scripts, a copy's permissions, that `copy` never
-replaces a file, and the speed of large cards. So is that a rescue's records are all from one commit,
-whichever groups are scrambled and wherever the file is cut.
+Take everything else on this page as only tested. That includes the figures of `stats`, the reading
+of descriptions and scripts, a copy's permissions, and the speed of large cards. It's also only
+tested that commands succeed on a sound card, that `copy` never replaces a file, and that a rescue's
+records are all from one commit, whichever groups are scrambled and wherever the file is cut.
 
-No proof covers the file acting as a card. The tests kill the real program, run two commands at once,
-simulate a machine that loses power or has a failing disk, and read a card from the first version.
-After a kill or a disk failure, a writer first saves the file's bytes again as they are, and the
-proofs about writes leave that out.
+No proof covers the file acting as a card. The tests kill the real program, run two commands at
+once, simulate a machine that loses power or has a failing disk, and read a card from the first
+version. After a kill or a disk failure, a writer first saves the file's bytes again as they are,
+and the proofs about writes leave that out.
 
 Some things are checked as the program runs. Each page and entry that's read has to pass a 64-bit
-checksum, which scrambled bytes are assumed to fail. On opening, the journal has to have room for its
-bystanders, and each page has to be there once and be no newer than the journal. After that, a page
-that's read has to have the number and the count that are remembered for it.
+checksum, which scrambled bytes are assumed to fail. On opening, the journal has to have room for
+its bystanders, and each page has to be there once and be no newer than the journal. After that, a
+page that's read has to have the number and the count that are remembered for it.
 
 ## Commands
 
@@ -197,8 +199,8 @@ U+FFFD, so only `get` and `copy` are exact.
 ## Checking, copying and rescuing
 
 Only `check` and `copy --rescue` can use a damaged card. Every other command refuses all of it, even
-if only a free page is bad. `check` exits with 4 just when they would, and prints lines like these. A
-sound card, as after any power cut, gets only the last.
+if only a free page is bad. `check` exits with 4 just when they would, and prints lines like these.
+A sound card, as after any power cut, gets only the last.
 
 ```text
 file cut short
@@ -226,7 +228,8 @@ pages count too. A record is broken if one of its pages is missing. There are fi
   unreadable.
 - If a power cut spoils the first commit after a checkpoint, and one or both of the journal's first
   two groups are damaged before the next commit, nothing may be left to show that the checkpoint
-  finished. The pages that it changed are then unreadable, since trusting them could mix two commits.
+  finished. The pages that it changed are then unreadable, since trusting them could mix two
+  commits.
 
 `copy` makes NEW as `format` would, and prints what `format` prints and then what `check` prints for
 the old card. Without GROUPS, NEW has the old card's description and, unless `--journal` is given,
@@ -271,8 +274,9 @@ the prediction. `regroup` can then add copies, and `stats` shows a loss.
 ## What `stats` counts
 
 - *Bystander copies* are the pages in use that checkpoints have journaled as bystanders.
-- *Bystander copies had no page moved* adds up, for each of this card's rounds, the pages in use that
-  no commit changed in that round, but that on the new card shared a group with one that was changed.
+- *Bystander copies had no page moved* adds up, for each of this card's rounds, the pages in use
+  that no commit changed in that round, but that on the new card shared a group with one that was
+  changed.
 - *Copies saved by regrouping* is the second less the first, and less the pages in use that were
   moved. So it's negative just after a first regrouping.
 
@@ -283,11 +287,12 @@ pages fill the journal sooner, which makes more checkpoints, while `regroup` mak
 ## Reading the code
 
 Start at src/pager.stet and its parts: committing.stet, checkpointing.stet, regrouping.stet and
-salvaging.stet. Below it are journal.stet, with parts for writing, wiping and reading, and card.stet.
-Above it are records.stet and its part examining.stet, and then main.stet. The card's file is in
-card_file.stet and label.stet, and plans come from forecast.stet, gather.stet and draft.stet.
+salvaging.stet. Below it are journal.stet, with parts for writing, wiping and reading, and
+card.stet. Above it are records.stet and its part examining.stet, and then main.stet. The card's
+file is in card_file.stet and label.stet, and plans come from forecast.stet, gather.stet and
+draft.stet.
 
-The claims' terms are in card.stet, journal_on_card.stet and durability.stet, and their lemmas are in
-src/proofs/. `stet doc FILE --code` leaves the proofs out. A module's own tests are beside it. The
-tests of whole commands are in src/command_tests/, and those of the whole engine are in
+The claims' terms are in card.stet, journal_on_card.stet and durability.stet, and their lemmas are
+in src/proofs/. `stet doc FILE --code` leaves the proofs out. A module's own tests are beside it.
+The tests of whole commands are in src/command_tests/, and those of the whole engine are in
 src/engine_tests/, with a file for each subject. The scripts in test/ run the built program.
